@@ -14,12 +14,23 @@ pub type IdleCurrent = Int where 0 <= it <= highest_current
 // Where a part gets its power. A regulator is named by its position in the phone's list.
 pub type Supply = battery | regulator(Size)
 
+// The battery is 0, and the regulators follow it.
+pub fn Supply.rank(self) -> Int {
+  match self {
+    :battery => 0
+    :regulator(index) => index + 1
+  }
+}
+
+// Whether this is the battery, or a regulator that's earlier in the list than `position`.
+pub fn Supply.is_before(self, position: Size) -> Bool { @rank() <= position }
+
 pub data Battery { capacity: MilliampHours, voltage: Millivolts, limit: Microamps }
 
 pub table Kind | label: Str {
-  buck   | "Buck"
-  boost  | "Boost"
-  linear | "Linear"
+  buck         | "Buck"
+  boost        | "Boost"
+  linear       | "Linear"
 }
 
 // `idle` is drawn from the regulator's input whenever it's awake, on top of what `curve` loses. A

@@ -1,0 +1,148 @@
+// The power in every wire during one activity, worked out from the loads back to the battery.
+import ./loss { Loss, loss_in }
+import ./parts { Supply }
+import ./phone { Phone, feeds_through }
+import ./units { Nanowatts }
+
+pub data Flow {
+  // What each component uses.
+  loads: List<Nanowatts>,
+  // What each regulator delivers, and what it wastes in doing so.
+  outputs: List<Nanowatts>,
+  losses: List<Loss>,
+  battery: Nanowatts,
+}
+
+pub fn Flow.delivered_by(self, supply: Supply) -> Nanowatts {
+  match supply {
+    :battery => @battery
+    :regulator(index) => @outputs[index]
+  }
+}
+
+pub fn Flow.is_asleep(self, regulator: Size) -> Bool { @outputs[regulator] == 0 }
+
+fn Flow.draw_from(edit self, supply: Supply, power: Nanowatts) {
+  match supply {
+    :battery => @battery += power
+    :regulator(index) => @outputs[index] += power
+  }
+}
+
+// A component draws the same current at any voltage in its range.
+pub fn load_of(phone: Phone, component: Size, activity: Size) -> Nanowatts {
+  draw = phone.components[component].draws[activity]
+  if draw.is_awake {
+    phone.voltage_of(phone.components[component].supply) * draw.current
+  } else {
+    0
+  }
+}
+
+// Whether anything that `source` feeds is awake.
+pub spec fn is_needed(phone: Phone, source: Supply, activity: Size) -> Bool {
+  any component in phone.components {
+    component.draws[activity].is_awake and phone.feeds(source, component.supply)
+  }
+}
+
+pub fn solve(phone: Phone, activity: Size) -> Flow {
+  require activity < phone.activities.size
+  claim result.loads.size == phone.components.size
+  claim result.outputs.size == result.losses.size == phone.regulators.size
+  claim every index, load in result.loads { load == load_of(phone, index, activity) }
+
+  // Battery power always equals the loads plus the losses.
+  claim result.battery == result.loads.sum() + result.losses.sum(loss => loss.total())
+
+  // A regulator sleeps exactly when everything below it is off, and then it costs nothing.
+  claim every index in 0..phone.regulators.size {
+    result.is_asleep(index) == not is_needed(phone, :regulator(index), activity)
+  }
+
+  claim every index, loss in result.losses {
+    if result.is_asleep(index) { loss == Loss {} }
+  }
+
+  loads = List.filled_by(phone.components.size, index => load_of(phone, index, activity))
+  var flow = Flow {
+    loads,
+    outputs: List.filled(phone.regulators.size, 0),
+    losses: List.filled(phone.regulators.size, Loss {}),
+    battery: 0,
+  }
+
+  for index, component in phone.components {
+    invariant flow.battery + flow.outputs.sum() == loads[..index].sum()
+    invariant every done in 0..index {
+      flow.delivered_by(phone.components[done].supply) >= loads[done]
+    }
+
+    invariant every other, output in flow.outputs {
+      if output > 0 { is_needed(phone, :regulator(other), activity) }
+    }
+
+    flow.draw_from(component.supply, loads[index])
+  }
+
+  // A regulator comes after its supply, so going backward finishes each one before it's needed.
+  for index, regulator in reverse phone.regulators {
+    invariant flow.battery + flow.outputs[..index].sum()
+      == loads.sum() + flow.losses[index..].sum(loss => loss.total())
+    invariant every other, load in loads {
+      flow.delivered_by(phone.components[other].supply) >= load
+    }
+
+    invariant every done in index..phone.regulators.size {
+      flow.delivered_by(phone.regulators[done].supply) >= flow.outputs[done]
+    }
+
+    invariant every other, output in flow.outputs {
+      if output > 0 { is_needed(phone, :regulator(other), activity) }
+    }
+
+    invariant every other, loss in flow.losses {
+      if flow.is_asleep(other) { loss == Loss {} }
+    }
+
+    loss = loss_in(regulator, phone.voltage_of(regulator.supply), flow.outputs[index])
+    flow.losses[index] = loss
+    prove every component in phone.components {
+      if phone.feeds(:regulator(index), component.supply) {
+        phone.feeds(regulator.supply, component.supply)
+      }
+    } by {
+      feeds_through(phone, index, component.supply)
+    }
+
+    flow.draw_from(regulator.supply, flow.outputs[index] + loss.total())
+  }
+
+  prove every index in 0..phone.regulators.size {
+    every component in phone.components {
+      if phone.feeds(:regulator(index), component.supply) {
+        flow.outputs[index] >= flow.delivered_by(component.supply)
+      }
+    }
+  } by {
+    carries_all_below(phone, flow, index, component.supply)
+  }
+
+  flow
+}
+
+// If each regulator's supply carries at least its output, so does every supply further up.
+proof fn carries_all_below(phone: Phone, flow: Flow, source: Size, supply: Supply) {
+  require flow.outputs.size == phone.regulators.size and source < phone.regulators.size
+  require every index, regulator in phone.regulators {
+    flow.delivered_by(regulator.supply) >= flow.outputs[index]
+  }
+
+  require phone.feeds(:regulator(source), supply)
+  claim flow.outputs[source] >= flow.delivered_by(supply)
+  decreases supply.rank()
+
+  if supply is :regulator(below) and below != source {
+    carries_all_below(phone, flow, source, phone.regulators[below].supply)
+  }
+}

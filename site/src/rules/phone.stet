@@ -1,0 +1,125 @@
+// A whole phone, whose wiring is always one tree with the battery at its root.
+import ./parts { Activity, Battery, Component, Id, Regulator, Supply }
+import ./units { Microamps, Millivolts, minutes_a_day }
+
+pub const max_regulators = 20
+pub const max_components = 48
+pub const max_activities = 10
+
+// A phone as it's saved or edited, which nothing has checked yet.
+pub data Design {
+  battery: Battery,
+  regulators: List<Regulator>,
+  components: List<Component>,
+  activities: List<Activity>,
+}
+
+pub type Phone {
+  pub readonly battery: Battery,
+  pub readonly regulators: List<Regulator>,
+  pub readonly components: List<Component>,
+  pub readonly activities: List<Activity>,
+}
+  // A component has room for just one supply, and this says that it's really there.
+  claim every component in @components { component.supply.is_before(@regulators.size) }
+  // A regulator comes after its supply, so every path upward ends at the battery.
+  claim every index, regulator in @regulators { regulator.supply.is_before(index) }
+  claim every component in @components { component.draws.size == @activities.size }
+  claim @activities.sum(activity => activity.minutes) == minutes_a_day
+
+// Returns none if the design isn't a tree, or doesn't fill a day.
+pub fn Phone.of(take design: Design) -> Phone? {
+  claim if result is some(phone) { phone.design() == design }
+
+  if not (design.is_a_tree() and design.fills_a_day()) { return none }
+  if not (design.fits_the_page() and design.has_distinct_ids()) { return none }
+  Design { battery, regulators, components, activities } = take design
+  Phone { battery, regulators, components, activities }
+}
+
+pub fn Phone.design(self) -> Design {
+  Design {
+    battery: @battery,
+    regulators: @regulators,
+    components: @components,
+    activities: @activities,
+  }
+}
+
+fn Design.is_a_tree(self) -> Bool {
+  for index, regulator in @regulators {
+    if not regulator.supply.is_before(index) { return false }
+  }
+
+  @components.all(component => component.supply.is_before(@regulators.size))
+}
+
+fn Design.fills_a_day(self) -> Bool {
+  @activities.sum(activity => Int(activity.minutes)) == minutes_a_day
+    and @components.all(component => component.draws.size == @activities.size)
+}
+
+fn Design.fits_the_page(self) -> Bool {
+  @regulators.size <= max_regulators
+    and @components.size <= max_components
+    and @activities.size <= max_activities
+}
+
+fn Design.has_distinct_ids(self) -> Bool {
+  ids = @ids()
+  Set.of(ids).size == ids.size
+}
+
+pub fn Design.ids(self) -> List<Id> {
+  @regulators.map(it => it.id) + @components.map(it => it.id) + @activities.map(it => it.id)
+}
+
+pub fn Phone.supplies(self) -> List<Supply> {
+  var supplies: List<Supply> = [:battery]
+  for index in 0..@regulators.size { supplies.push(:regulator(index)) }
+
+  supplies
+}
+
+pub fn Phone.voltage_of(self, supply: Supply) -> Millivolts {
+  match supply {
+    :battery => @battery.voltage
+    :regulator(index) => @regulators[index].voltage
+  }
+}
+
+pub fn Phone.limit_of(self, supply: Supply) -> Microamps {
+  match supply {
+    :battery => @battery.limit
+    :regulator(index) => @regulators[index].limit
+  }
+}
+
+pub fn Phone.name_of(self, supply: Supply) -> Text {
+  match supply {
+    :battery => "Battery"
+    :regulator(index) => @regulators[index].name
+  }
+}
+
+// Whether the power of a part that's wired to `supply` passes through `source`. Every supply feeds
+// itself, and the battery feeds everything.
+pub fn Phone.feeds(self, source: Supply, supply: Supply) -> Bool {
+  claim terminates
+  decreases supply.rank()
+
+  if supply == source { return true }
+  :regulator(index) = supply else return false
+  @feeds(source, (@regulators.get(index) else return false).supply)
+}
+
+// Whatever a regulator feeds, its own supply feeds too.
+pub proof fn feeds_through(phone: Phone, index: Size, supply: Supply) {
+  require index < phone.regulators.size and phone.feeds(:regulator(index), supply)
+  claim phone.feeds(phone.regulators[index].supply, supply)
+  decreases supply.rank()
+
+  if supply is :regulator(below) and below != index {
+    feeds_through(phone, index, phone.regulators[below].supply)
+  }
+}

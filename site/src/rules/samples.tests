@@ -1,0 +1,98 @@
+// Phones for the tests of the other modules.
+import ./curve { Curve, Point }
+import ./parts { Activity, Battery, Component, Draw, Kind, Regulator, Supply }
+import ./phone { Design, Phone }
+import ./units { Microamps, Millivolts, VoltageRange }
+
+// These are positions in the lists of `small_design`.
+pub const boost = 0
+pub const linear = 1
+pub const buck = 2
+pub const sensor = 0
+pub const camera = 1
+pub const chip = 2
+pub const radio = 3
+pub const standby = 0
+pub const photos = 1
+
+// Its numbers are round, so that every answer can be worked out by hand.
+//
+//     Battery 4 V ─┬─ Boost 5 V, 80% ── Linear 2.5 V ─┬─ Sensor
+//                  │                                  └─ Camera
+//                  ├─ Buck 2 V, 50% ── Chip
+//                  └─ Radio
+pub fn small_design() -> Design {
+  Design {
+    battery: Battery { capacity: 1000, voltage: 4000, limit: 2_000_000 },
+    regulators: [
+      regulator(1, "Boost", :battery, :boost, 5000, limit: 500_000, idle: 1000, percent: 80),
+      regulator(2, "Linear", :regulator(0), :linear, 2500, limit: 300_000, idle: 200, percent: 90),
+      regulator(3, "Buck", :battery, :buck, 2000, limit: 150_000, idle: 50, percent: 50),
+    ],
+    components: [
+      component(4, "Sensor", :regulator(1), (1800, 3600), [40, 40]),
+      component(5, "Camera", :regulator(1), (2000, 2800), [0, 199_960]),
+      component(6, "Chip", :regulator(2), (1800, 2500), [1000, 100_000]),
+      component(7, "Radio", :battery, (3000, 5000), [500, 0]),
+    ],
+    activities: [
+      Activity { id: 8, name: "Standby", minutes: 1380 },
+      Activity { id: 9, name: "Photos", minutes: 60 },
+    ],
+  }
+}
+
+pub fn small_phone() -> Phone { checked(small_design()) }
+
+pub fn checked(design: Design) -> Phone { Phone.of(design) else panic("the sample is unsound") }
+
+fn regulator(
+  id: Int,
+  name: Str,
+  supply: Supply,
+  kind: Kind,
+  voltage: Millivolts,
+  limit: Microamps = 1,
+  idle: Int = 0,
+  percent: Int = 100,
+) -> Regulator {
+  curve = Curve { points: [Point { current: 1000, efficiency: percent * 100 }] }
+  Regulator { id, name, supply, kind, voltage, limit, idle, curve }
+}
+
+fn component(id: Int, name: Str, supply: Supply, range: (Int, Int), currents: [Int]) -> Component {
+  draws = currents.map(current => Draw { is_awake: current > 0, current: max(current, 1) })
+  Component { id, name, supply, range: VoltageRange { low: range.0, high: range.1 }, draws }
+}
+
+// The generator seldom hits on a sound phone, so it makes these, and `phone()` wires them up.
+pub data Sketch {
+  battery: Battery,
+  regulators: List<(u8, Regulator)>,
+  components: List<(u8, VoltageRange, Draw, Draw)>,
+}
+
+pub fn Sketch.phone(self) -> Phone {
+  var design = Design { ..small_design(), battery: @battery, regulators: [], components: [] }
+  for index, (pick, drawn) in @regulators.first_items(8) {
+    design.regulators.push(Regulator { ..drawn, id: 100 + index, supply: pick_supply(pick, index) })
+  }
+
+  for index, (pick, range, first, second) in @components.first_items(10) {
+    supply = pick_supply(pick, design.regulators.size)
+    design.components.push(Component {
+      id: 200 + index,
+      name: "Part {index}",
+      supply,
+      range,
+      draws: [first, second],
+    })
+  }
+
+  checked(design)
+}
+
+pub fn pick_supply(pick: u8, regulator_count: Size) -> Supply {
+  index = Int(pick) % (regulator_count + 1)
+  if index == regulator_count { :battery } else { :regulator(index) }
+}
