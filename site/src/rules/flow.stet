@@ -53,7 +53,7 @@ pub fn solve(phone: Phone, activity: Size) -> Flow {
   claim every index, load in result.loads { load == load_of(phone, index, activity) }
 
   // Battery power always equals the loads plus the losses.
-  claim result.battery == result.loads.sum() + result.losses.sum(loss => loss.total())
+  claim result.battery == result.loads.sum() + result.losses.sum(it => it.conversion + it.idle)
 
   // A regulator sleeps exactly when everything below it is off, and then it costs nothing.
   claim every index in 0..phone.regulators.size {
@@ -88,7 +88,7 @@ pub fn solve(phone: Phone, activity: Size) -> Flow {
   // A regulator comes after its supply, so going backward finishes each one before it's needed.
   for index, regulator in reverse phone.regulators {
     invariant flow.battery + flow.outputs[..index].sum()
-      == loads.sum() + flow.losses[index..].sum(loss => loss.total())
+      == loads.sum() + flow.losses[index..].sum(it => it.conversion + it.idle)
     invariant every other, load in loads {
       flow.delivered_by(phone.components[other].supply) >= load
     }

@@ -1,0 +1,35 @@
+import ./samples {
+  Sketch, boost, camera, checked, chip, linear, photos, sensor, small_design, small_phone, standby,
+}
+
+test "the only thing awake under a regulator pays for all of it" {
+  bill = bill_for(small_phone(), standby)
+  expect bill.costs == [5_500_000, 0, 4_200_000, 2_000_000]
+  expect bill.tolls[boost][sensor] == Loss { conversion: 300_000, idle: 4_000_000 }
+  expect bill.tolls[linear][sensor] == Loss { conversion: 100_000, idle: 1_000_000 }
+}
+
+test "two components share a regulator's loss by the power that they take" {
+  // The sensor takes 40 µA of 200 mA, which is one part in 5,000.
+  bill = bill_for(small_phone(), photos)
+  expect bill.tolls[linear][sensor] == Loss { conversion: 100_000, idle: 200 }
+  expect bill.tolls[linear][camera] == Loss { conversion: 499_900_000, idle: 999_800 }
+}
+
+test "a component's share upstream counts what it loses downstream" {
+  // The chip takes 5 mW from the boost. The sensor uses 0.1 mW, and takes 1.2 mW.
+  var design = small_design()
+  design.components[chip].supply = :regulator(boost)
+  bill = bill_for(checked(design), standby)
+  expect bill.tolls[boost][sensor].conversion == 300_000
+  expect bill.tolls[boost][chip].conversion == 1_250_000
+}
+
+test "a split loses nothing to rounding" { expect split(10, [1, 0, 1, 1]) == [3, 0, 3, 4] }
+
+test "a component costs its load and its tolls" (sketch: Sketch) {
+  bill = bill_for(sketch.phone(), standby)
+  for index, cost in bill.costs {
+    expect cost == bill.flow.loads[index] + bill.tolls.sum(tolls => tolls[index].total())
+  }
+}
