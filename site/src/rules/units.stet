@@ -9,6 +9,7 @@ pub const minutes_a_day = 1440
 pub type Millivolts = Int where lowest_voltage <= it <= highest_voltage
 pub type Microamps = Int where 1 <= it <= highest_current
 pub type Nanowatts = Int where 0 <= it
+pub type NanowattMinutes = Int where 0 <= it
 pub type Minutes = Int where 0 <= it <= minutes_a_day
 
 pub data VoltageRange { low: Millivolts, high: Millivolts } where low <= high
