@@ -25,6 +25,9 @@ pub fn Supply.rank(self) -> Int {
 // Whether this is the battery, or a regulator that's earlier in the list than `position`.
 pub fn Supply.is_before(self, position: Size) -> Bool { @rank() <= position }
 
+// Something that has a supply, by its position in the phone's list of its kind.
+pub type Part = component(Size) | regulator(Size)
+
 pub data Battery { capacity: MilliampHours, voltage: Millivolts, limit: Microamps }
 
 pub table Kind | label: Str {

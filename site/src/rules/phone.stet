@@ -1,5 +1,5 @@
 // A whole phone, whose wiring is always one tree with the battery at its root.
-import ./parts { Activity, Battery, Component, Id, Regulator, Supply }
+import ./parts { Activity, Battery, Component, Id, Part, Regulator, Supply }
 import ./units { Microamps, Millivolts, minutes_a_day }
 
 pub const max_regulators = 20
@@ -79,6 +79,18 @@ pub fn Phone.supplies(self) -> List<Supply> {
   for index in 0..@regulators.size { supplies.push(:regulator(index)) }
 
   supplies
+}
+
+pub fn Phone.parts(self) -> List<Part> {
+  List<Part>.filled_by(@regulators.size, index => :regulator(index))
+    + List<Part>.filled_by(@components.size, index => :component(index))
+}
+
+pub fn Phone.supply_of(self, part: Part) -> Supply {
+  match part {
+    :component(index) => @components[index].supply
+    :regulator(index) => @regulators[index].supply
+  }
 }
 
 pub fn Phone.voltage_of(self, supply: Supply) -> Millivolts {
