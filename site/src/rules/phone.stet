@@ -75,10 +75,12 @@ pub fn Design.ids(self) -> List<Id> {
 }
 
 pub fn Phone.supplies(self) -> List<Supply> {
-  var supplies: List<Supply> = [:battery]
-  for index in 0..@regulators.size { supplies.push(:regulator(index)) }
+  claim result.size == @regulators.size + 1
+    and every rank, supply in result { supply.rank() == rank }
 
-  supplies
+  List<Supply>.filled_by(@regulators.size + 1, rank => {
+    if rank == 0 { :battery } else { :regulator(rank - 1) }
+  })
 }
 
 pub fn Phone.parts(self) -> List<Part> {
@@ -134,4 +136,22 @@ pub proof fn feeds_through(phone: Phone, index: Size, supply: Supply) {
   if supply is :regulator(below) and below != index {
     feeds_through(phone, index, phone.regulators[below].supply)
   }
+}
+
+fn Phone.rewire(edit self, part: Part, to: Supply) {
+  require match part {
+    :component(index) => index < @components.size and to.is_before(@regulators.size)
+    :regulator(index) => index < @regulators.size and to.is_before(index)
+  }
+
+  match part {
+    :component(index) => @components[index].supply = to
+    :regulator(index) => @regulators[index].supply = to
+  }
+}
+
+pub fn Phone.rewired(self, part: Part, to: Supply) -> Phone {
+  var phone = self
+  phone.rewire(part, to)
+  phone
 }

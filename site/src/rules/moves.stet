@@ -1,0 +1,117 @@
+// Moving a part to another supply: whether that's allowed, and what it would gain.
+import ./day { Day }
+import ./flow { Flow }
+import ./limits { accepts, rated_power }
+import ./order
+import ./parts { Id, Name, Part, Supply }
+import ./phone { Phone }
+import ./units { Microamps }
+
+// A supply that a move would take over its limit, at its worst.
+pub data Overload { name: Text, activity: Size, microamps: F64, limit: Microamps }
+
+pub type Obstacle = already_there | feeds_itself | wrong_voltage | overload(Overload)
+
+// A regulator whose sleep a move changes, and the activities in which it does.
+pub data SleepChange { id: Id, name: Name, can_sleep_in: List<Size>, must_wake_in: List<Size> }
+
+// `gain` is in minutes of battery life, and is negative for a loss.
+pub data Outcome { after: Day, gain: Int, sleep_changes: List<SleepChange> }
+
+pub type Verdict = allowed(Outcome) | refused(Obstacle)
+
+pub fn try_move(day: Day, part: Part, to: Supply) -> Verdict {
+  if day.phone.supply_of(part) == to { return :refused(:already_there) }
+  :regulator(index) = part else return judge(day, part, to)
+  if day.phone.feeds(:regulator(index), to) { return :refused(:feeds_itself) }
+
+  // A regulator has to come after its new supply, so its branch goes to the end of the list first.
+  positions = order.with_branch_last(day.phone, index)
+  arranged = Day(order.keep_regulators(day.phone, positions))
+  judge(arranged, :regulator(order.new_position(positions, index)), order.new_supply(positions, to))
+}
+
+// The new supply has to be within its limit in every activity. So does any other, unless it was
+// over its limit already and the move doesn't add to that, since one overload mustn't block every
+// repair.
+pub spec fn keeps_limit(before: Day, after: Day, supply: Supply, to: Supply) -> Bool {
+  every activity, flow in after.flows {
+    power = flow.delivered_by(supply)
+    power <= before.phone.limit_of(supply) * before.phone.voltage_of(supply)
+      or (supply != to and power <= before.flows[activity].delivered_by(supply))
+  }
+}
+
+pub fn judge(day: Day, part: Part, to: Supply) -> Verdict {
+  claim if result is :allowed(outcome) {
+    outcome.after.phone == day.phone.rewired(part, to)
+      and accepts(day.phone, part, to)
+      and keeps_limit(day, outcome.after, to, to)
+      and every supply in day.phone.supplies() { keeps_limit(day, outcome.after, supply, to) }
+  }
+
+  if not accepts(day.phone, part, to) { return :refused(:wrong_voltage) }
+  after = Day(day.phone.rewired(part, to))
+
+  // If several supplies would be overloaded, the new one is the one to name.
+  if new_overload(day, after, to, to) is some(overload) { return :refused(:overload(overload)) }
+  for supply in day.phone.supplies() {
+    if new_overload(day, after, supply, to) is some(overload) {
+      return :refused(:overload(overload))
+    }
+  }
+
+  gain = if day.life() is some(before) and after.life() is some(now) { now - before } else { 0 }
+  changes = sleep_changes(day, after)
+  :allowed(Outcome { after, gain, sleep_changes: changes })
+}
+
+fn new_overload(before: Day, after: Day, supply: Supply, to: Supply) -> Overload? {
+  claim (result is none) == keeps_limit(before, after, supply, to)
+
+  phone = before.phone
+  var worst: Size? = none, highest = rated_power(phone, supply)
+  for activity, flow in after.flows {
+    invariant if worst is none { highest == rated_power(phone, supply) }
+    invariant (worst is none) == every done in 0..activity {
+      drawn = after.flows[done].delivered_by(supply)
+      drawn <= rated_power(phone, supply)
+        or (supply != to and drawn <= before.flows[done].delivered_by(supply))
+    }
+
+    power = flow.delivered_by(supply)
+    is_no_worse = supply != to and power <= before.flows[activity].delivered_by(supply)
+    if power > highest and not is_no_worse { (worst, highest) = (activity, power) }
+  }
+
+  Overload {
+    name: phone.name_of(supply),
+    activity: try worst,
+    microamps: F64(highest) / F64(phone.voltage_of(supply)),
+    limit: phone.limit_of(supply),
+  }
+}
+
+fn sleep_changes(before: Day, after: Day) -> List<SleepChange> {
+  var changes = List<SleepChange>()
+  for index, regulator in before.phone.regulators {
+    can_sleep_in = only_asleep_in(after.flows, before.flows, index)
+    must_wake_in = only_asleep_in(before.flows, after.flows, index)
+    if can_sleep_in.is_empty() and must_wake_in.is_empty() { continue }
+    changes.push(SleepChange { id: regulator.id, name: regulator.name, can_sleep_in, must_wake_in })
+  }
+
+  changes
+}
+
+// The activities in which a regulator is asleep in `these` flows and awake in `those`.
+fn only_asleep_in(these: [Flow], those: [Flow], regulator: Size) -> List<Size> {
+  var activities = List<Size>()
+  for activity, flow in these {
+    if flow.is_asleep(regulator) and not those[activity].is_asleep(regulator) {
+      activities.push(activity)
+    }
+  }
+
+  activities
+}

@@ -1,0 +1,98 @@
+import ./limits { problems_in }
+import ./samples {
+  Sketch, boost, buck, camera, checked, chip, linear, photos, pick_supply, radio, sensor,
+  small_design, small_phone, standby,
+}
+
+fn verdict_on(part: Part, to: Supply, change: fn(edit phone.Design)) -> Verdict {
+  var design = small_design()
+  change(edit design)
+  try_move(Day(checked(design)), part, to)
+}
+
+fn outcome_of(part: Part, to: Supply) -> Outcome {
+  :allowed(outcome) = try_move(Day(small_phone()), part, to) else panic("the move was refused")
+  outcome
+}
+
+// Each part's id, and its supply's name.
+fn wiring(phone: Phone) -> List<(Int, Text)> {
+  pairs = phone.regulators.map(it => (Int(it.id), phone.name_of(it.supply)))
+    + phone.components.map(it => (Int(it.id), phone.name_of(it.supply)))
+  pairs.sorted()
+}
+
+test "moving the sensor lets two regulators sleep on standby" {
+  // Standby falls to 6.36 mW and photos to 1,655.36 mW, which is 1,801.64 mWh a day.
+  outcome = outcome_of(:component(sensor), :regulator(buck))
+  expect outcome.gain == 3197 - 2992
+  expect outcome.sleep_changes == [
+    SleepChange { id: 1, name: "Boost", can_sleep_in: [standby], must_wake_in: [] },
+    SleepChange { id: 2, name: "Linear", can_sleep_in: [standby], must_wake_in: [] },
+  ]
+}
+
+test "moving it back wakes them, and loses the same minutes" {
+  moved = outcome_of(:component(sensor), :regulator(buck)).after
+  :allowed(back) = try_move(moved, :component(sensor), :regulator(linear)) else panic("refused")
+  expect back.gain == -205
+  expect back.sleep_changes.map(change => change.must_wake_in) == [[standby], [standby]]
+}
+
+test "a move outside a component's voltage range is refused" {
+  expect try_move(Day(small_phone()), :component(sensor), :battery) == :refused(:wrong_voltage)
+  expect try_move(Day(small_phone()), :component(radio), :regulator(buck))
+    == :refused(:wrong_voltage)
+}
+
+test "a move may fill a supply to its limit, but not past it" {
+  (part, to) = (Part.component(camera), Supply.regulator(buck))
+  expect verdict_on(part, to, it => it.regulators[buck].limit = 299_960) is :allowed(_)
+  expect verdict_on(part, to, it => it.regulators[buck].limit = 299_959)
+    == :refused(:overload(Overload {
+      name: "Buck",
+      activity: photos,
+      microamps: 299_960.0,
+      limit: 299_959,
+    }))
+}
+
+test "a move is refused if it overloads a supply further up" {
+  verdict =
+    verdict_on(:component(chip), :regulator(linear), it => it.regulators[boost].limit = 300_000)
+  expect verdict is :refused(:overload(Overload { name: "Boost", .. }))
+}
+
+test "an overload elsewhere doesn't block a move that's no worse for it" {
+  (part, to) = (Part.component(sensor), Supply.regulator(buck))
+  expect verdict_on(part, to, it => it.regulators[boost].limit = 1000) is :allowed(_)
+  expect verdict_on(part, to, it => it.regulators[buck].limit = 1000) is :refused(:overload(_))
+}
+
+test "a regulator can't be moved below itself" {
+  day = Day(small_phone())
+  expect try_move(day, :regulator(boost), :regulator(linear)) == :refused(:feeds_itself)
+  expect try_move(day, :regulator(boost), :regulator(boost)) == :refused(:feeds_itself)
+  expect try_move(day, :regulator(boost), :battery) == :refused(:already_there)
+}
+
+test "a regulator takes its branch along, even to a supply that's later in the list" {
+  :allowed(outcome) = verdict_on(:regulator(boost), :regulator(buck), it => {
+    it.regulators[buck].limit = 1_000_000
+  }) else panic("refused")
+
+  expect wiring(outcome.after.phone) == [
+    (1, "Buck"), (2, "Boost"), (3, "Battery"), (4, "Linear"), (5, "Linear"), (6, "Buck"),
+    (7, "Battery"),
+  ]
+}
+
+test "a move rewires one part, and makes no new problem" (sketch: Sketch, which: u8, pick: u8) {
+  day = Day(sketch.phone())
+  parts = day.phone.parts()
+  part = parts.get(Int(which) % max(parts.size, 1)) else return
+  :allowed(outcome) = try_move(day, part, pick_supply(pick, day.phone.regulators.size)) else return
+  (before, after) = (wiring(day.phone), wiring(outcome.after.phone))
+  expect after.size == before.size and after.count(pair => not before.has(pair)) <= 1
+  expect problems_in(outcome.after).size <= problems_in(day).size
+}
