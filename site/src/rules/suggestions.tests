@@ -1,0 +1,27 @@
+import ./moves { try_move }
+import ./samples { Sketch, buck, camera, checked, sensor, small_design, small_phone }
+
+fn moves_for(phone: Phone) -> List<(Size, Supply)> {
+  suggest(Day(phone)).map(it => (it.component, it.to))
+}
+
+test "the camera would gain most on the buck, but isn't suggested until the buck can carry it" {
+  expect moves_for(small_phone()) == [(sensor, :regulator(buck))]
+
+  var design = small_design()
+  design.regulators[buck].limit = 300_000
+  expect moves_for(checked(design)) == [(camera, :regulator(buck)), (sensor, :regulator(buck))]
+}
+
+test "no allowed move gains more than its component's suggestion" (sketch: Sketch) {
+  day = Day(sketch.phone())
+  found = suggest(day)
+  for component in 0..day.phone.components.size {
+    suggested = found.first_where(it => it.component == component)?.outcome.gain else 0
+    for to in day.phone.supplies() {
+      if try_move(day, :component(component), to) is :allowed(outcome) {
+        expect outcome.gain <= suggested
+      }
+    }
+  }
+}
