@@ -1,7 +1,7 @@
 // The figures that the page shows for one activity, or as averages over the whole day.
 import ./bill { Bill, bill_for }
 import ./flow { Flow }
-import ./parts { Supply }
+import ./parts { Part, Supply }
 import ./phone { Phone }
 import ./units { Minutes, NanowattMinutes }
 
@@ -58,6 +58,14 @@ pub fn Ledger.delivered_by(self, supply: Supply) -> F64 {
   match supply {
     :battery => @battery_power()
     :regulator(index) => @regulators[index].used
+  }
+}
+
+// The power in the wire that leads to a part.
+pub fn Ledger.drawn_by(self, part: Part) -> F64 {
+  match part {
+    :component(index) => @charges[index].spending.used
+    :regulator(index) => @regulators[index].total()
   }
 }
 

@@ -88,6 +88,27 @@ pub fn Phone.parts(self) -> List<Part> {
     + List<Part>.filled_by(@components.size, index => :component(index))
 }
 
+// What's wired straight to a supply, with the regulators first.
+pub fn Phone.parts_on(self, supply: Supply) -> List<Part> {
+  @parts().filter(part => @supply_of(part) == supply)
+}
+
+pub fn Phone.find(self, id: Id) -> Part? { @parts().first_where(part => @id_of(part) == id) }
+
+pub fn Phone.id_of(self, part: Part) -> Id {
+  match part {
+    :component(index) => @components[index].id
+    :regulator(index) => @regulators[index].id
+  }
+}
+
+pub fn Phone.part_name(self, part: Part) -> Text {
+  match part {
+    :component(index) => @components[index].name
+    :regulator(index) => @regulators[index].name
+  }
+}
+
 pub fn Phone.supply_of(self, part: Part) -> Supply {
   match part {
     :component(index) => @components[index].supply
