@@ -1,0 +1,100 @@
+// The power tree. Its boxes are HTML, over an SVG of the wires.
+import icons { Icon }
+import ../bar { SpendingBar, percent_of }
+import ../figures
+import ../workbench
+import ./layout { Place, Spot, lay_out }
+
+live plan = lay_out(workbench.phone)
+live highest_cost = workbench.ledger.charges.map(it => it.spending.total()).max() else 0.0
+
+pub view Diagram() {
+  <div class="scroller" id="diagram">
+    <div class="tree" style.--width="{@plan.width}px" style.--height="{@plan.height}px">
+      <Wires/>
+      <Box spot={@plan.battery} depth={0}><BatteryNode/></Box>
+      for place in @plan.places {
+        <Box spot={place.spot} depth={place.depth}>
+          match place.part {
+            :regulator(index) => <RegulatorNode index={index}/>
+            :component(index) => <ComponentNode index={index}/>
+          }
+        </Box>
+      }
+    </div>
+  </div>
+}
+
+view Wires() {
+  <svg viewBox="0 0 {@plan.width} {@plan.height}" preserveAspectRatio="none" aria-hidden="true">
+    for wire in @plan.wires(workbench.phone, workbench.ledger) {
+      <g class="wire" class.live={wire.is_live}>
+        <path d={wire.path} stroke-width={wire.thickness}/>
+        if wire.is_live { <path class="current" d={wire.path}/> }
+      </g>
+    }
+  </svg>
+}
+
+view Box(spot: Spot, depth: Int, children: view()) {
+  <div
+    class="box"
+    style.--x="{percent_of(spot.x, @plan.width)}%"
+    style.--y="{spot.y}px"
+    style.--share="{percent_of(spot.width, @plan.width)}%"
+    style.--depth="{depth}"
+  >
+    children()
+  </div>
+}
+
+view BatteryNode() {
+  live left =
+    max(0.0, 100.0 - percent_of(F64(workbench.day.energy()), F64(workbench.day.stored_energy())))
+
+  battery = workbench.phone.battery
+
+  <div class="node battery" style.--charge="{@left}%">
+    <b>"Battery"</b>
+    <small>"{battery.capacity.with_commas()} mAh"</small>
+    <small>{figures.voltage(battery.voltage)}</small>
+    <span class="left">
+      <strong>{figures.percent(@left / 100.0)}</strong> <small>"left after 24 h"</small>
+    </span>
+  </div>
+}
+
+view RegulatorNode(index: Size) {
+  regulator = workbench.phone.regulators.get(index) else return
+  spending = workbench.ledger.regulators[index]
+  is_asleep = workbench.ledger.is_asleep(index)
+
+  <div class="node regulator" class.asleep={is_asleep}>
+    <b>{regulator.name}</b>
+    <span class="volts">{figures.voltage(regulator.voltage)}</span>
+    if is_asleep {
+      <small class="state"><Icon name={icons.moon}/>"Asleep"</small>
+    } else {
+      <small class="state">"Loses {figures.power(spending.lost())}"</small>
+      <SpendingBar spending={spending} scale={spending.total()}/>
+    }
+  </div>
+}
+
+view ComponentNode(index: Size) {
+  component = workbench.phone.components.get(index) else return
+  spending = workbench.ledger.charges[index].spending
+  is_off = spending.used == 0.0
+
+  <div class="node component" class.off={is_off}>
+    <b>{component.name}</b>
+    if not is_off {
+      <SpendingBar spending={spending} scale={@highest_cost}/>
+      markup = spending.total() / spending.used
+      <span class="markup" class.high={markup >= 3.0}>{figures.multiple(markup)}</span>
+    }
+    <span class="cost">
+      if is_off { "off" } else { {figures.power(spending.total())} }
+    </span>
+  </div>
+}

@@ -1,0 +1,69 @@
+// The figures above the diagram: the battery's life, its balance, and the day's activities.
+import widgets/tabs
+import ./bar { SpendingBar, percent_of }
+import ./figures
+import ./rules/parts { Id }
+import ./workbench
+
+pub view Summary() {
+  <div class="summary">
+    <Life/>
+    <Balance/>
+  </div>
+}
+
+view Life() {
+  <section class="life" aria-label="Battery life">
+    <h2>"Battery life on a typical day"</h2>
+    <p><strong id="life">{figures.life(workbench.day.life())}</strong></p>
+  </section>
+}
+
+view Balance() {
+  live spending = workbench.ledger.battery()
+
+  <section class="balance" aria-label="Power balance">
+    <dl id="balance">
+      <Term class="whole" label="From the battery {workbench.during}" power={workbench.ledger.battery_power()}/>
+      <Term class="used" label="Loads" power={@spending.used}/>
+      <Term class="conversion" label="Conversion loss" power={@spending.conversion}/>
+      <Term class="idle" label="Idle draw" power={@spending.idle}/>
+    </dl>
+    <SpendingBar spending={@spending} scale={@spending.total()}/>
+  </section>
+}
+
+view Term(label: Str, power: F64, ...div) {
+  <div ...><dt>{label}</dt><dd>{figures.power(power)}</dd></div>
+}
+
+pub view ActivityTabs() {
+  live choices = workbench.phone.activities.map(it => some(it.id)) + [none]
+  live shown: Id? = if workbench.period == :whole_day { none } else { workbench.shown_activity }
+
+  <tabs.Tabs
+    id="activities"
+    class="activities"
+    aria-label="Activity to show"
+    items={@choices}
+    selected={@shown}
+    on.select={workbench.show_activity(value)}
+  >
+    view label(id) { <ActivityLabel id={id}/> }
+  </tabs.Tabs>
+}
+
+view ActivityLabel(id: Id?) {
+  day = workbench.day
+  <span class="activity">
+    if day.phone.activities.find_where(it => it.id == id) is some(index) {
+      activity = day.phone.activities[index]
+      share = percent_of(F64(day.energy_in(index)), F64(day.energy()))
+      <b>{activity.name}</b>
+      <small>"{figures.duration(activity.minutes)} · {figures.percent(share / 100.0)} of energy"</small>
+    } else {
+      <b>"Whole day"</b>
+      <small>"24 h · on average"</small>
+    }
+  </span>
+}
