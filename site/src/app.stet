@@ -1,16 +1,42 @@
 // Phone Power Tree: what each component of a phone costs its battery, and what rewiring would gain.
 import icons { Icon }
+import widgets/shortcuts
 import widgets/tabs
+import widgets/tooltips
 import ./diagram/diagram { Diagram }
 import ./summary { ActivityTabs, Summary }
+import ./toolbar { Toolbar }
+import ./workbench
+
+type Shortcut = undo | redo
+
+const commands = [
+  shortcuts.Command { id: Shortcut.undo, label: "Undo", keys: "mod+z" },
+  shortcuts.Command { id: Shortcut.redo, label: "Redo", keys: "mod+shift+z" },
+]
+
+fn run(shortcut: Shortcut) {
+  match shortcut {
+    :undo => workbench.undo_change()
+    :redo => workbench.redo_change()
+  }
+}
 
 view Page() {
-  <div class="app">
+  var listener = shortcuts.Listener()
+
+  <div class="app" on.keydown={if @listener.press(event, commands) is some(id) { run(id) }}>
     <header class="masthead">
       <h1><Icon name={icons.battery_charging}/>"Phone Power Tree"</h1>
+      <Toolbar/>
     </header>
     <main>
       <div class="bench">
+        if workbench.is_unreadable {
+          <p class="alert warning" role="alert">
+            "The phone that was saved in this browser couldn't be read, so this is the example."
+          </p>
+        }
         <Summary/>
         <section class="sheet" aria-label="Power tree">
           <ActivityTabs/>
@@ -18,5 +44,6 @@ view Page() {
         </section>
       </div>
     </main>
+    <tooltips.Tooltips/>
   </div>
 }

@@ -26,6 +26,9 @@ h2, dt {
   white-space: nowrap;
 }
 
+.baseline { display: grid; justify-items: start; font-size: 0.8rem; color: var(--muted-foreground) }
+.baseline button { font-size: inherit; min-height: 0; height: auto }
+
 .balance { flex: 1 1 30rem; min-width: 0; padding-bottom: 6px }
 
 dl {

@@ -2,6 +2,7 @@
 import widgets/tabs
 import ./bar { SpendingBar, percent_of }
 import ./figures
+import ./gain { Gain }
 import ./rules/parts { Id }
 import ./workbench
 
@@ -15,7 +16,17 @@ pub view Summary() {
 view Life() {
   <section class="life" aria-label="Battery life">
     <h2>"Battery life on a typical day"</h2>
-    <p><strong id="life">{figures.life(workbench.day.life())}</strong></p>
+    <p>
+      <strong id="life">{figures.life(workbench.day.life())}</strong>
+      if workbench.day.life() is some(life) and workbench.project.baseline != life {
+        <span class="baseline">
+          if workbench.project.baseline is some(baseline) {
+            <span id="since-baseline"><Gain minutes={life - baseline}/>" on {figures.duration(baseline)}"</span>
+          }
+          <button class="link" on.click={workbench.set_baseline()}>"Compare from here"</button>
+        </span>
+      }
+    </p>
   </section>
 }
 

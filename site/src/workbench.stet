@@ -1,10 +1,21 @@
 // The phone that's being worked on, and what's worked out from it.
+import extra/undo
+import storage
 import ./example
+import ./project { Project }
 import ./rules/day { Day }
 import ./rules/ledger { Period, ledger_for }
 import ./rules/parts { Id }
+import ./rules/phone { Phone }
 
-pub var phone = example.phone()
+live store = storage.slot("project", Project(example.phone()), on.outside_change: @history.clear())
+var history = undo.History<Project>.new(max_steps: 200)
+
+pub live project = @store.value
+pub live phone = @project.phone
+pub live is_unreadable = @store.is_unreadable
+pub live can_undo = @history.can_undo()
+pub live can_redo = @history.can_redo()
 
 // The activity that's on show, or none for the whole day.
 pub var shown_activity: Id? = @phone.activities[0].id
@@ -23,3 +34,24 @@ pub live during = match @period {
 }
 
 pub fn show_activity(id: Id?) { @shown_activity = id }
+
+// Every change to the project comes through here, and is one step to undo.
+pub fn open(next: Project) {
+  if next == @project { return }
+  @history.record(@project)
+  @store.set(next)
+}
+
+pub fn set_phone(next: Phone) { open(Project { ..@project, phone: next }) }
+
+pub fn set_baseline() { open(Project(@phone)) }
+
+pub fn undo_change() {
+  var restored = copy @project
+  if @history.undo(edit restored) { @store.set(restored) }
+}
+
+pub fn redo_change() {
+  var restored = copy @project
+  if @history.redo(edit restored) { @store.set(restored) }
+}

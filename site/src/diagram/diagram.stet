@@ -39,6 +39,7 @@ view Wires() {
 view Box(spot: Spot, depth: Int, children: view()) {
   <div
     class="box"
+    data-depth={depth}
     style.--x="{percent_of(spot.x, @plan.width)}%"
     style.--y="{spot.y}px"
     style.--share="{percent_of(spot.width, @plan.width)}%"

@@ -46,6 +46,14 @@ pub fn Phone.design(self) -> Design {
   }
 }
 
+// A phone is saved as its design, which is checked again as it's read.
+pub Phone is StandIn {
+  rejection = "must be wired as one tree, with activities that fill a day"
+
+  fn stand_in(self) -> Design { @design() }
+  fn from_stand_in(take design: Design) -> Phone? { Phone.of(design) }
+}
+
 fn Design.is_a_tree(self) -> Bool {
   for index, regulator in @regulators {
     if not regulator.supply.is_before(index) { return false }

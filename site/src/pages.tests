@@ -1,0 +1,31 @@
+// Helpers for the page tests. Most use the small phone, whose figures can be worked out by hand.
+import json
+import test_tabs { BrowserTab, css, open_tab }
+import ./project { Project }
+import ./rules/phone { Design }
+import ./rules/samples { checked, small_design }
+
+pub fn open_project(project: Project) -> BrowserTab {
+  tab = open_tab("/")
+  tab.store(:local, "project", json.encode(project))
+  tab.reload()
+  tab
+}
+
+pub fn open_design(design: Design) -> BrowserTab { open_project(Project(checked(design))) }
+
+pub fn open_small_phone() -> BrowserTab { open_design(small_design()) }
+
+pub fn show_activity(tab: BrowserTab, name: Str) { tab.click(css("[role=tab] b", text: name)) }
+
+pub fn life(tab: BrowserTab) -> Text { tab.texts(css("#life"))[0] }
+
+// The diagram's boxes from top to bottom, each with a dot for every level below the battery.
+pub fn outline(tab: BrowserTab) -> Text {
+  names = tab.texts(css(".box b"))
+  lines = List.filled_by(names.size, index => {
+    depth = tab.attribute(css(".box:nth-of-type({index + 1})"), "data-depth")?.to_int() else 0
+    "{".".repeat(depth)}{names[index]}"
+  })
+  lines.join(" ")
+}

@@ -1,0 +1,1 @@
+.toolbar { --gap: 2px }
