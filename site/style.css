@@ -34,6 +34,11 @@ html, body { background: var(--sidebar) }
 
 .sheet { border: 1px solid var(--border); border-radius: 12px; background: var(--card); overflow: hidden }
 .sheet [role=tabpanel] { margin: 0; padding: 0 }
+.sheet > .hint { margin: 0; padding: 8px 18px; border-top: 1px solid var(--border) }
+.hint { font-size: 0.8rem; color: var(--muted-foreground) }
+
+/* The panel on the right has the buttons that cause most toasts, so they keep out of its way. */
+.toasts { --toasts-inset: auto auto 1rem 1rem; width: min(46rem, 100vw - 2rem) }
 
 @media (max-width: 1240px) {
   .app > main { grid-template-columns: minmax(0, 1fr) }

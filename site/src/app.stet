@@ -2,6 +2,7 @@
 import icons { Icon }
 import widgets/shortcuts
 import widgets/tabs
+import widgets/toasts
 import widgets/tooltips
 import ./diagram/diagram { Diagram }
 import ./summary { ActivityTabs, Summary }
@@ -41,9 +42,13 @@ view Page() {
         <section class="sheet" aria-label="Power tree">
           <ActivityTabs/>
           <tabs.Panel id="activities"><Diagram/></tabs.Panel>
+          <p class="hint">
+            "Drag a part onto another supply to rewire it. Each bar is what a component costs the battery, and × is that cost over its own load."
+          </p>
         </section>
       </div>
     </main>
+    <toasts.ToastList/>
     <tooltips.Tooltips/>
   </div>
 }

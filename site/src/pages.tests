@@ -29,3 +29,7 @@ pub fn outline(tab: BrowserTab) -> Text {
   })
   lines.join(" ")
 }
+
+pub fn node(name: Str) -> Text { css(".node b", text: name) }
+
+pub fn toasts(tab: BrowserTab) -> List<Text> { tab.texts(css(".toast")) }

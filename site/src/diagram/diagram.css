@@ -112,6 +112,13 @@
 .markup.high { padding: 1px 4px; border-radius: 4px; font-weight: 650; color: var(--destructive); background: var(--destructive-soft) }
 .cost { grid-column: 4; justify-self: end; white-space: nowrap }
 
+.movable .node { cursor: grab; user-select: none; -webkit-touch-callout: none }
+.trying .box:not(.held) .component, .box:has(> :global(.offer.barred)) .node { opacity: 0.4 }
+.held .node { outline: 2px dashed var(--ring); outline-offset: 1px }
+.box:has(> :global(.offer.aimed)) .node { opacity: 1; outline: 3px solid var(--ring) }
+.box:has(> :global(.offer.aimed.barred)) .node { outline-color: var(--destructive) }
+.box:has(> :global(.offer.sleeper)) .node { opacity: 1; outline: 2px solid var(--night-ink); background: var(--night) }
+
 /* A phone has no room for the wires, so there the tree is an outline. */
 @media (max-width: 700px) {
   .scroller { padding: 12px 10px; background: none }

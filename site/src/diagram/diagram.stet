@@ -1,27 +1,47 @@
 // The power tree. Its boxes are HTML, over an SVG of the wires.
+import browser
 import icons { Icon }
 import ../bar { SpendingBar, percent_of }
 import ../figures
+import ../rewiring
+import ../rules/phone { Node }
 import ../workbench
+import ./drag { Ghost, Offer }
 import ./layout { Place, Spot, lay_out }
 
 live plan = lay_out(workbench.phone)
 live highest_cost = workbench.ledger.charges.map(it => it.spending.total()).max() else 0.0
 
 pub view Diagram() {
-  <div class="scroller" id="diagram">
+  <div
+    class="scroller"
+    id="diagram"
+    class.trying={rewiring.tried is not none}
+    on.mount={drag.set_scroller(element)}
+    on.touchmove={if drag.gesture.is_lifted { event.prevent_default() }}
+  >
     <div class="tree" style.--width="{@plan.width}px" style.--height="{@plan.height}px">
       <Wires/>
-      <Box spot={@plan.battery} depth={0}><BatteryNode/></Box>
+      <Box spot={@plan.battery} depth={0}><BatteryNode/><Offer supply={:battery}/></Box>
       for place in @plan.places {
-        <Box spot={place.spot} depth={place.depth}>
+        <Box
+          spot={place.spot}
+          depth={place.depth}
+          class="movable"
+          class.held={rewiring.tried == place.part}
+          on.pointerdown={drag.begin(:part(place.id), event)}
+        >
           match place.part {
-            :regulator(index) => <RegulatorNode index={index}/>
+            :regulator(index) => {
+              <RegulatorNode index={index}/>
+              <Offer supply={:regulator(index)}/>
+            }
             :component(index) => <ComponentNode index={index}/>
           }
         </Box>
       }
     </div>
+    <Ghost/>
   </div>
 }
 
@@ -36,7 +56,7 @@ view Wires() {
   </svg>
 }
 
-view Box(spot: Spot, depth: Int, children: view()) {
+view Box(spot: Spot, depth: Int, children: view(), ...div) {
   <div
     class="box"
     data-depth={depth}
@@ -44,6 +64,7 @@ view Box(spot: Spot, depth: Int, children: view()) {
     style.--y="{spot.y}px"
     style.--share="{percent_of(spot.width, @plan.width)}%"
     style.--depth="{depth}"
+    ...
   >
     children()
   </div>
@@ -55,7 +76,7 @@ view BatteryNode() {
 
   battery = workbench.phone.battery
 
-  <div class="node battery" style.--charge="{@left}%">
+  <div class="node battery" id="supply-0" style.--charge="{@left}%">
     <b>"Battery"</b>
     <small>"{battery.capacity.with_commas()} mAh"</small>
     <small>{figures.voltage(battery.voltage)}</small>
@@ -70,7 +91,7 @@ view RegulatorNode(index: Size) {
   spending = workbench.ledger.regulators[index]
   is_asleep = workbench.ledger.is_asleep(index)
 
-  <div class="node regulator" class.asleep={is_asleep}>
+  <div class="node regulator" id="supply-{index + 1}" class.asleep={is_asleep}>
     <b>{regulator.name}</b>
     <span class="volts">{figures.voltage(regulator.voltage)}</span>
     if is_asleep {

@@ -101,7 +101,21 @@ pub fn Phone.parts_on(self, supply: Supply) -> List<Part> {
   @parts().filter(part => @supply_of(part) == supply)
 }
 
-pub fn Phone.find(self, id: Id) -> Part? { @parts().first_where(part => @id_of(part) == id) }
+// A box in the diagram, named in a way that outlasts changes to the phone.
+pub type Node = battery | part(Id)
+
+pub fn Phone.part_at(self, node: Node) -> Part? {
+  @parts().first_where(part => node == :part(@id_of(part)))
+}
+
+pub fn Phone.supply_at(self, node: Node) -> Supply? {
+  @supplies().first_where(supply => node == @node_of(supply))
+}
+
+pub fn Phone.node_of(self, supply: Supply) -> Node {
+  :regulator(index) = supply else return :battery
+  :part(@regulators[index].id)
+}
 
 pub fn Phone.id_of(self, part: Part) -> Id {
   match part {

@@ -1,0 +1,121 @@
+// Dragging a part to another supply, and what the diagram shows meanwhile.
+import browser { HTMLElement }
+import icons { Icon }
+import page
+import extra/sortable/dragging
+import ../gain { Gain }
+import ../outcome { Consequences }
+import ../rewiring
+import ../rules/parts { Supply }
+import ../rules/phone { Node }
+import ../sentences
+import ../workbench
+
+// A drop counts this many pixels outside a supply's box.
+const reach = 4.0
+
+var scroller: HTMLElement? = none
+
+// The card keeps to the components' column, where it hides none of the supplies.
+var card_left = 0.0
+
+pub live gesture = dragging.drag<Node>(
+  on.lift: rewiring.hold(value),
+  on.follow: aim(),
+  on.drop: rewiring.drop(),
+  on.cancel: rewiring.let_go(),
+)
+
+pub fn set_scroller(element: HTMLElement) { @scroller = element }
+
+pub fn begin(node: Node, event: PointerEvent) { @gesture.begin(node, event.handle) }
+
+fn aim() {
+  pointer = @gesture.pointer
+  @card_left = max(pointer.x + 40.0, page.rect(".node.component")?.x else 0.0)
+  spot = page.Rect {
+    x: pointer.x - reach,
+    y: pointer.y - reach,
+    width: 2.0 * reach,
+    height: 2.0 * reach,
+  }
+
+  rewiring.aim_at(workbench.phone.supplies().first_where(supply => {
+    page.rect("#supply-{supply.rank()}")?.overlaps(spot) else false
+  }))
+}
+
+// A tree can be taller than the window, and scrolling changes what's under a pointer that's still.
+task scroll_while_dragging {
+  run while @gesture.is_lifted
+
+  var last_frame = await Window.next_frame()
+  loop {
+    now = await Window.next_frame()
+    if @scroller is some(element) { @gesture.scroll_near_edges(element, now - last_frame) }
+    last_frame = now
+    aim()
+  }
+}
+
+task cancel_at_escape {
+  run while @gesture.is_lifted
+
+  await Window.wait_for_key("Escape")
+  rewiring.let_go()
+  @gesture.stop()
+}
+
+// The tag on a supply that says what the tried part would gain there.
+pub view Offer(supply: Supply) {
+  verdict = rewiring.verdicts.get(supply.rank()) else return
+
+  if supply is :regulator(index) and rewiring.tried == :regulator(index) { return }
+
+  if would_sleep(supply) {
+    <span class="offer sleeper"><Icon name={icons.moon}/>"Can sleep"</span>
+  } else {
+    is_barred = verdict is :refused(obstacle) and obstacle != :already_there
+    <span class="offer" class.aimed={rewiring.target == supply} class.barred={is_barred}>
+      match verdict {
+        :allowed(outcome) => <Gain minutes={outcome.gain}/>
+        :refused(reason) => "{sentences.short_refusal(reason)}"
+      }
+    </span>
+  }
+}
+
+fn would_sleep(supply: Supply) -> Bool {
+  some(:allowed(outcome)) = rewiring.verdict else return false
+  node = workbench.phone.node_of(supply)
+  outcome.sleep_changes.any(
+    change => node == :part(change.id) and not change.can_sleep_in.is_empty()
+  )
+}
+
+// The part's name follows the pointer, and a card beside it says what a drop would do.
+pub view Ghost() {
+  part = rewiring.tried else return
+
+  if not @gesture.is_lifted { return }
+
+  (phone, pointer) = (workbench.phone, @gesture.pointer)
+
+  <div class="chip-in-hand" style.left="{pointer.x}px" style.top="{pointer.y}px">
+    {phone.part_name(part)}
+  </div>
+  <div class="ghost-card" role="status" style.--x="{@card_left}px" style.--y="{pointer.y}px">
+    if rewiring.target is some(to) and rewiring.verdict is some(verdict) {
+      <header>
+        <b>"{phone.part_name(part)} → {phone.name_of(to)}"</b>
+        if verdict is :allowed(outcome) { <Gain minutes={outcome.gain}/> }
+      </header>
+      match verdict {
+        :allowed(allowed) => <Consequences outcome={allowed}/>
+        :refused(obstacle) => <p>{sentences.refusal(phone, part, to, obstacle)}</p>
+      }
+    } else {
+      <p>"Drop it on a supply of {sentences.needed_voltage(phone, part)}."</p>
+    }
+  </div>
+}

@@ -1,0 +1,85 @@
+import test_tabs { BrowserTab, css, open_tab, wait }
+import ../pages { life, node, open_small_phone, outline, toasts }
+
+with test_tabs
+
+const as_built = "Battery .Boost ..Linear ...Sensor ...Camera .Buck ..Chip .Radio"
+
+fn hold_over(tab: BrowserTab, part: Str, supply: Str) {
+  tab.point_at(node(part), 5.0, 5.0)
+  tab.pointer_down()
+  tab.point_at(node(part), 20.0, 5.0)
+  tab.point_at(node(supply), 5.0, 5.0)
+}
+
+test "a drag shows the minutes gained and what can sleep, and the drop does just that" {
+  tab = open_small_phone()
+  hold_over(tab, "Sensor", "Buck")
+  expect tab.texts(css(".offer")) == ["Wrong voltage", "Can sleep", "Can sleep", "+3 h 25 min"]
+  expect tab.texts(css(".ghost-card .gain")) == ["+3 h 25 min"]
+  expect tab.texts(css(".ghost-card .consequences span"))
+    == ["Boost can now sleep in Standby.", "Linear can now sleep in Standby."]
+  expect life(tab) == "49 h 52 min"
+
+  tab.pointer_up()
+  expect life(tab) == "53 h 17 min"
+  expect outline(tab) == "Battery .Boost ..Linear ...Camera .Buck ..Sensor ..Chip .Radio"
+  expect tab.texts(css(".asleep b")) == ["Boost", "Linear"]
+  expect tab.texts(css("#since-baseline")) == ["+3 h 25 min on 49 h 52 min"]
+  expect toasts(tab)[0]
+    .starts_with("Sensor is now on Buck: +3 h 25 min. Boost can now sleep in Standby.")
+  expect tab.count(css(".offer, .ghost-card")) == 0
+
+  tab.click("Undo")
+  expect outline(tab) == as_built
+}
+
+test "a drop at the wrong voltage or over a limit is refused, with the reason" {
+  tab = open_small_phone()
+  tab.drag(node("Sensor"), node("Boost"))
+  expect tab.is_visible("Not moved. Sensor needs 1.8 to 3.6 V, and Boost gives 5 V.")
+  tab.drag(node("Camera"), node("Buck"))
+  expect tab.is_visible("Not moved. Buck would carry 300 mA in Photos, over its limit of 150 mA.")
+  tab.drag(node("Boost"), node("Linear"))
+  expect tab.is_visible("Not moved. Boost can't get its power from something that it feeds.")
+  expect outline(tab) == as_built and tab.is_disabled("Undo")
+}
+
+test "a regulator can be dragged, and takes its components along" {
+  tab = open_small_phone()
+  tab.drag(node("Linear"), node("Battery"))
+  expect outline(tab) == "Battery .Boost .Buck ..Chip .Linear ..Sensor ..Camera .Radio"
+}
+
+test "Escape, or a drop on nothing, leaves the wiring as it was" {
+  tab = open_small_phone()
+  hold_over(tab, "Sensor", "Buck")
+  tab.press("escape")
+  tab.pointer_up()
+  hold_over(tab, "Sensor", "Buck")
+  tab.point_at(css("#life"), 5.0, 5.0)
+  tab.pointer_up()
+  expect outline(tab) == as_built and tab.count(css(".offer, .ghost-card, .toast")) == 0
+}
+
+test "if Undo reorders the regulators during a drag, the part that's held is still the one moved" {
+  tab = open_small_phone()
+  tab.drag(node("Linear"), node("Battery"))
+  wait(1s)
+  hold_over(tab, "Buck", "Battery")
+  tab.press("ctrl+z")
+  wait(1s)
+  tab.point_at(node("Boost"), 5.0, 5.0)
+  tab.pointer_up()
+  expect outline(tab) == "Battery .Boost ..Linear ...Sensor ...Camera ..Buck ...Chip .Radio"
+}
+
+test "a second tab follows a move, and the first can't undo over the second's" {
+  first = open_small_phone()
+  second = open_tab("/")
+  first.drag(node("Sensor"), node("Buck"))
+  expect life(second) == "53 h 17 min" and first.is_enabled("Undo")
+  second.drag(node("Linear"), node("Battery"))
+  expect outline(first) == "Battery .Boost .Buck ..Sensor ..Chip .Linear ..Camera .Radio"
+  expect first.is_disabled("Undo")
+}
