@@ -37,6 +37,13 @@ html, body { background: var(--sidebar) }
 .sheet > .hint { margin: 0; padding: 8px 18px; border-top: 1px solid var(--border) }
 .hint { font-size: 0.8rem; color: var(--muted-foreground) }
 
+.panel section { display: grid; grid-template-columns: minmax(0, 1fr); align-content: start; gap: 10px; padding: 14px 16px }
+.panel section + section { border-top: 1px solid var(--border) }
+.panel :is(h2, h3, p, ul, ol, dl) { margin: 0 }
+.panel :is(ul, ol) { padding: 0; list-style: none }
+.panel h2 { font-size: 1.1rem; line-height: 1.3; overflow-wrap: anywhere }
+.panel h3 { font-size: 0.75rem; font-weight: 650; letter-spacing: 0.05em; text-transform: uppercase; color: var(--muted-foreground) }
+
 /* The panel on the right has the buttons that cause most toasts, so they keep out of its way. */
 .toasts { --toasts-inset: auto auto 1rem 1rem; width: min(46rem, 100vw - 2rem) }
 

@@ -5,6 +5,7 @@ import widgets/tabs
 import widgets/toasts
 import widgets/tooltips
 import ./diagram/diagram { Diagram }
+import ./panel/panel { Panel }
 import ./summary { ActivityTabs, Summary }
 import ./toolbar { Toolbar }
 import ./workbench
@@ -47,6 +48,7 @@ view Page() {
           </p>
         </section>
       </div>
+      <Panel/>
     </main>
     <toasts.ToastList/>
     <tooltips.Tooltips/>

@@ -101,6 +101,11 @@ pub fn Phone.parts_on(self, supply: Supply) -> List<Part> {
   @parts().filter(part => @supply_of(part) == supply)
 }
 
+// The components that are awake somewhere below a supply.
+pub fn Phone.awake_below(self, source: Supply, activity: Size) -> List<Component> {
+  @components.filter(it => it.draws[activity].is_awake and @feeds(source, it.supply))
+}
+
 // A box in the diagram, named in a way that outlasts changes to the phone.
 pub type Node = battery | part(Id)
 
@@ -168,6 +173,17 @@ pub fn Phone.feeds(self, source: Supply, supply: Supply) -> Bool {
   if supply == source { return true }
   :regulator(index) = supply else return false
   @feeds(source, (@regulators.get(index) else return false).supply)
+}
+
+// The regulators between a supply and the battery, starting with the supply itself.
+pub fn Phone.path_up(self, supply: Supply) -> List<Size> {
+  var path = List<Size>(), next = supply
+  while next is :regulator(index) {
+    path.push(index)
+    next = @regulators[index].supply
+  }
+
+  path
 }
 
 // Whatever a regulator feeds, its own supply feeds too.

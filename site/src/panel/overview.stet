@@ -1,0 +1,69 @@
+// What the panel shows while nothing is selected: the dearest component, and the best moves.
+import ../figures
+import ../gain { Gain }
+import ../outcome { Consequences }
+import ../rewiring
+import ../rules/suggestions { Suggestion, suggest }
+import ../workbench
+import ./receipt { Receipt }
+
+pub view Overview() {
+  <Finding/>
+  <Suggestions/>
+}
+
+view Finding() {
+  <section id="finding">
+    <h3>"Highest markup {workbench.during}"</h3>
+    if workbench.ledger.most_marked_up() is some(index) {
+      spending = workbench.ledger.charges[index].spending
+      <h2>
+        "{workbench.phone.components[index].name} uses {figures.power(spending.used)}, "
+        "and costs the battery {figures.power(spending.total())}."
+      </h2>
+      <Receipt index={index}/>
+    } else {
+      <p class="hint">"Nothing is lost, since no component is paying for a regulator."</p>
+    }
+  </section>
+}
+
+view Suggestions() {
+  live found = suggest(workbench.day)
+
+  <section id="suggestions" tabindex="-1">
+    <h3>"Suggested moves"</h3>
+    <ul>
+      for suggestion in @found key workbench.phone.components[suggestion.component].id {
+        <SuggestedMove suggestion={suggestion}/>
+      }
+    </ul>
+    if @found.is_empty() {
+      <p class="hint">
+        "No single component's move gains a minute within the voltage and current limits."
+      </p>
+    } else if @found.size > 1 {
+      <p class="hint">
+        "Each gain is for that move alone, and is worked out again after every change."
+      </p>
+    }
+  </section>
+}
+
+view SuggestedMove(suggestion: Suggestion) {
+  component = workbench.phone.components.get(suggestion.component) else return
+  supply = suggestion.outcome.after.phone.name_of(suggestion.to)
+
+  <li>
+    <b>"{component.name} → {supply}"</b>
+    <Gain minutes={suggestion.outcome.gain}/>
+    <Consequences outcome={suggestion.outcome}/>
+    <button
+      class="small"
+      aria-label="Move {component.name} to {supply}"
+      on.click={rewiring.move(:component(suggestion.component), suggestion.to)}
+    >
+      "Move"
+    </button>
+  </li>
+}

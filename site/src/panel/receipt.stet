@@ -1,0 +1,41 @@
+// Why a component costs what it does, from its own load up to the battery.
+import ../bar { SpendingBar }
+import ../figures
+import ../rules/ledger { Spending }
+import ../workbench
+
+pub view Receipt(index: Size) {
+  phone = workbench.phone
+  component = phone.components.get(index) else return
+  charge = workbench.ledger.charges[index]
+  cost = charge.spending.total()
+
+  <ol class="receipt">
+    <Line label="Its own load" spending={Spending { used: charge.spending.used }} scale={cost}>
+      microamps = charge.spending.used / F64(phone.voltage_of(component.supply))
+      "{figures.current(microamps)} at {figures.voltage(phone.voltage_of(component.supply))}"
+    </Line>
+    for regulator in phone.path_up(component.supply) {
+      toll = charge.tolls[regulator]
+      <Line label={phone.regulators[regulator].name} spending={toll} scale={cost}>
+        "{figures.power(toll.conversion)} conversion + {figures.power(toll.idle)} idle"
+        if is_alone_below(regulator) { <em>"Nothing else keeps it awake."</em> }
+      </Line>
+    }
+    <li class="total"><b>"Cost to the battery"</b><b class="amount">{figures.power(cost)}</b></li>
+  </ol>
+}
+
+fn is_alone_below(regulator: Size) -> Bool {
+  :activity(activity) = workbench.period else return false
+  workbench.phone.awake_below(:regulator(regulator), activity).size == 1
+}
+
+view Line(label: Str, spending: Spending, scale: F64, children: view()) {
+  <li>
+    <span class="label">{label}</span>
+    <span class="amount">{figures.power(spending.total())}</span>
+    <SpendingBar class="across" spending={spending} scale={scale}/>
+    <small>children()</small>
+  </li>
+}
