@@ -44,11 +44,15 @@ html, body { background: var(--sidebar) }
 .panel h2 { font-size: 1.1rem; line-height: 1.3; overflow-wrap: anywhere }
 .panel h3 { font-size: 0.75rem; font-weight: 650; letter-spacing: 0.05em; text-transform: uppercase; color: var(--muted-foreground) }
 
+.field-row { display: grid; grid-auto-flow: column; grid-auto-columns: minmax(0, 1fr); gap: 8px }
+.supplies { width: 24rem; max-width: calc(100vw - 1rem) }
+
 /* The panel on the right has the buttons that cause most toasts, so they keep out of its way. */
 .toasts { --toasts-inset: auto auto 1rem 1rem; width: min(46rem, 100vw - 2rem) }
 
 @media (max-width: 1240px) {
   .app > main { grid-template-columns: minmax(0, 1fr) }
+  .app:has(.inspecting) { padding-bottom: 62dvh }
 }
 
 @media (max-width: 700px) {

@@ -33,3 +33,11 @@ pub fn outline(tab: BrowserTab) -> Text {
 pub fn node(name: Str) -> Text { css(".node b", text: name) }
 
 pub fn toasts(tab: BrowserTab) -> List<Text> { tab.texts(css(".toast")) }
+
+pub fn enter(tab: BrowserTab, field: Str, text: Str) {
+  tab.type(field, text)
+  tab.press("enter")
+}
+
+// This goes by the keyboard, since a press that may become a drag needs Chromium, which is slower.
+pub fn select(tab: BrowserTab, name: Str) { tab.press_in(css(".node", showing: name), "enter") }

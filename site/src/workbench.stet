@@ -1,12 +1,14 @@
 // The phone that's being worked on, and what's worked out from it.
 import extra/undo
 import storage
+import widgets/toasts
 import ./example
 import ./project { Project }
 import ./rules/day { Day }
+import ./rules/edits
 import ./rules/ledger { Period, ledger_for }
-import ./rules/parts { Id }
-import ./rules/phone { Phone }
+import ./rules/parts { Id, Part, Supply }
+import ./rules/phone { Design, Node, Phone }
 
 live store = storage.slot("project", Project(example.phone()), on.outside_change: @history.clear())
 var history = undo.History<Project>.new(max_steps: 200)
@@ -19,6 +21,12 @@ pub live can_redo = @history.can_redo()
 
 // The activity that's on show, or none for the whole day.
 pub var shown_activity: Id? = @phone.activities[0].id
+
+// The box that was last chosen. It isn't `selected` while it's missing from the phone.
+var chosen: Node? = none
+
+pub live selected_part: Part? = if @chosen is some(node) { @phone.part_at(node) } else { none }
+pub live selected: Node? = if @chosen == :battery or @selected_part is not none { @chosen } else { none }
 
 pub live day = Day(@phone)
 pub live period: Period = match @phone.activities.find_where(it => it.id == @shown_activity) {
@@ -35,6 +43,8 @@ pub live during = match @period {
 
 pub fn show_activity(id: Id?) { @shown_activity = id }
 
+pub fn select(node: Node?) { @chosen = node }
+
 // Every change to the project comes through here, and is one step to undo.
 pub fn open(next: Project) {
   if next == @project { return }
@@ -43,6 +53,19 @@ pub fn open(next: Project) {
 }
 
 pub fn set_phone(next: Phone) { open(Project { ..@project, phone: next }) }
+
+pub fn change(make_change: fn(edit Design)) { set_phone(edits.changed(@phone, make_change)) }
+
+pub fn remove(part: Part) {
+  name = @phone.part_name(part)
+  if not edits.can_remove(@phone, part) {
+    toasts.show("{name} still feeds something. Move or remove that first.", kind: :warning)
+    return
+  }
+
+  set_phone(edits.without_part(@phone, part))
+  toasts.show("Removed {name}. Undo brings it back.")
+}
 
 pub fn set_baseline() { open(Project(@phone)) }
 

@@ -24,6 +24,8 @@
 
 .wire.live path { stroke: var(--wire); stroke-dasharray: none }
 
+.wire.traced path:first-child { stroke: var(--used) }
+
 .wire.live .current {
   stroke: var(--spark);
   stroke-width: 2.5;
@@ -55,6 +57,8 @@
   text-align: start;
 }
 
+.node:hover { border-color: var(--ring) }
+.node[aria-pressed=true] { border-color: var(--ring); box-shadow: 0 0 0 2px var(--ring) !important }
 .node b { font-weight: 600; overflow: hidden; text-overflow: ellipsis; white-space: nowrap }
 .node small { font-size: 0.74rem; color: var(--muted-foreground); white-space: nowrap }
 
@@ -144,5 +148,7 @@
 }
 
 @media (prefers-reduced-motion: reduce) {
-  .wire.live .current { display: none }
+  .wire.traced path:first-child { stroke: var(--used) }
+
+.wire.live .current { display: none }
 }

@@ -5,6 +5,8 @@ import ../bar { SpendingBar, percent_of }
 import ../figures
 import ../rewiring
 import ../rules/phone { Node }
+import ../rules/parts { Part }
+import ../rules/phone { Node }
 import ../workbench
 import ./drag { Ghost, Offer }
 import ./layout { Place, Spot, lay_out }
@@ -45,10 +47,17 @@ pub view Diagram() {
   </div>
 }
 
+// Whether the wire to `part` is on the way from the battery to the selected part.
+fn is_traced(part: Part) -> Bool {
+  selected = workbench.selected_part else return false
+  :regulator(index) = part else return part == selected
+  part == selected or workbench.phone.feeds(:regulator(index), workbench.phone.supply_of(selected))
+}
+
 view Wires() {
   <svg viewBox="0 0 {@plan.width} {@plan.height}" preserveAspectRatio="none" aria-hidden="true">
     for wire in @plan.wires(workbench.phone, workbench.ledger) {
-      <g class="wire" class.live={wire.is_live}>
+      <g class="wire" class.live={wire.is_live} class.traced={is_traced(wire.part)}>
         <path d={wire.path} stroke-width={wire.thickness}/>
         if wire.is_live { <path class="current" d={wire.path}/> }
       </g>
@@ -68,6 +77,18 @@ view Box(spot: Spot, depth: Int, children: view(), ...div) {
   >
     children()
   </div>
+}
+
+view NodeButton(node: Node, children: view(), ...button) {
+  is_selected = workbench.selected == node
+  <button
+    class="plain node"
+    aria-pressed={is_selected}
+    on.click={workbench.select(if is_selected { none } else { node })}
+    ...
+  >
+    children()
+  </button>
 }
 
 view BatteryNode() {
@@ -108,7 +129,7 @@ view ComponentNode(index: Size) {
   spending = workbench.ledger.charges[index].spending
   is_off = spending.used == 0.0
 
-  <div class="node component" class.off={is_off}>
+  <NodeButton node={:part(component.id)} class="component" class.off={is_off}>
     <b>{component.name}</b>
     if not is_off {
       <SpendingBar spending={spending} scale={@highest_cost}/>
@@ -118,5 +139,5 @@ view ComponentNode(index: Size) {
     <span class="cost">
       if is_off { "off" } else { {figures.power(spending.total())} }
     </span>
-  </div>
+  </NodeButton>
 }

@@ -1,8 +1,20 @@
-// The panel beside the diagram.
+// The panel beside the diagram, which is about whatever is selected.
+import ../workbench
+import ./component { ComponentPanel }
 import ./overview { Overview }
 
 pub view Panel() {
-  <aside class="panel sheet" id="panel" aria-label="Details">
-    <Overview/>
+  <aside
+    class="panel sheet"
+    class.inspecting={workbench.selected is not none}
+    id="panel"
+    aria-label="Details"
+    tabindex="-1"
+    key={workbench.selected}
+  >
+    match workbench.selected_part {
+      some(:component(index)) => <ComponentPanel index={index}/>
+      else => <Overview/>
+    }
   </aside>
 }

@@ -1,0 +1,70 @@
+// Fields that change the phone when they're left, and turn down what it couldn't hold.
+import unicode
+import widgets/toasts
+import ./figures
+import ./rules/curve { full_efficiency, lowest_efficiency }
+import ./rules/parts { Name, largest_capacity, longest_name }
+import ./rules/units { highest_current, highest_voltage, lowest_voltage, minutes_a_day }
+
+// What a field holds. A value is a whole number of 10^-places of the unit.
+pub table Quantity | unit: Str | places: Int | low: Int | high: Int {
+  voltage    | "V"   | 3 | lowest_voltage    | highest_voltage
+  current    | "mA"  | 3 | 1                 | highest_current
+  idle       | "µA"  | 0 | 0                 | highest_current
+  capacity   | "mAh" | 0 | 1                 | largest_capacity
+  efficiency | "%"   | 2 | lowest_efficiency | full_efficiency
+  minutes    | "min" | 0 | 0                 | minutes_a_day
+}
+
+pub fn turn_down(reason: Str) { toasts.show("Not changed. {reason}", kind: :warning, duration: 8s) }
+
+fn advice(quantity: Quantity) -> Text {
+  (low, high) = (
+    figures.decimal(quantity.low, quantity.places), figures.decimal(quantity.high, quantity.places),
+  )
+  if quantity.places == 0 { return "a whole number from {low} to {high} {quantity.unit}" }
+  "a number from {low} to {high} {quantity.unit}, with at most {quantity.places} digits after a point"
+}
+
+// `name` is the field's label for screen readers and messages.
+pub view NumberInput(name: Str, quantity: Quantity, amount: Int, on.change: Int) {
+  fn enter(text: Str) {
+    number = figures.read_decimal(text, quantity.places)
+    if number is some(entered) and quantity.low <= entered <= quantity.high {
+      on.change(entered)
+    } else {
+      turn_down("{name} has to be {advice(quantity)}.")
+    }
+  }
+
+  <span class="input number-input">
+    <input
+      aria-label={name}
+      inputmode="decimal"
+      autocomplete="off"
+      value={figures.decimal(amount, quantity.places)}
+      on.change={enter(value)}
+    />
+    <span>{quantity.unit}</span>
+  </span>
+}
+
+pub view NumberField(name: Str, quantity: Quantity, amount: Int, on.change: Int) {
+  <label>
+    {name}
+    <NumberInput name={name} quantity={quantity} amount={amount} on.change={on.change(value)}/>
+  </label>
+}
+
+pub view NameInput(name: Str, on.rename: Name, ...input) {
+  fn enter(text: Str) {
+    trimmed = unicode.trim(text)
+    if Name.of(trimmed) is some(entered) {
+      on.rename(entered)
+    } else {
+      turn_down(if trimmed.is_empty() { "A name can't be blank." } else { "That name is too long." })
+    }
+  }
+
+  <input class="name-input" autocomplete="off" value={name} on.change={enter(value)} .../>
+}

@@ -1,0 +1,2 @@
+.draws { display: grid; grid-template-columns: minmax(0, 1fr) 11rem; align-items: center; gap: 4px 8px }
+.draws > span { overflow-wrap: anywhere }
