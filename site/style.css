@@ -45,6 +45,7 @@ html, body { background: var(--sidebar) }
 .panel h3 { font-size: 0.75rem; font-weight: 650; letter-spacing: 0.05em; text-transform: uppercase; color: var(--muted-foreground) }
 
 .field-row { display: grid; grid-auto-flow: column; grid-auto-columns: minmax(0, 1fr); gap: 8px }
+.facts { display: grid; grid-template-columns: minmax(0, 1fr); gap: 3px }
 .supplies { width: 24rem; max-width: calc(100vw - 1rem) }
 
 /* The panel on the right has the buttons that cause most toasts, so they keep out of its way. */

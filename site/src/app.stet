@@ -44,7 +44,7 @@ view Page() {
           <ActivityTabs/>
           <tabs.Panel id="activities"><Diagram/></tabs.Panel>
           <p class="hint">
-            "Drag a part onto another supply to rewire it. Each bar is what a component costs the battery, and × is that cost over its own load."
+            "Drag a part onto another supply to rewire it, or click it to edit. Each bar is what a component costs the battery, and × is that cost over its own load."
           </p>
         </section>
       </div>

@@ -3,6 +3,12 @@ import ./workbench
 
 pub view Toolbar() {
   <div class="toolbar row end">
+    <button class="ghost" aria-label="Add a regulator" on.click={workbench.add_regulator(:battery)}>
+      <Icon name={icons.plus}/>"Regulator"
+    </button>
+    <button class="ghost" aria-label="Add a component" on.click={workbench.add_component(:battery)}>
+      <Icon name={icons.plus}/>"Component"
+    </button>
     <button class="ghost icon" aria-label="Undo" data-tip="Undo" disabled={not workbench.can_undo} on.click={workbench.undo_change()}>
       <Icon name={icons.undo_2}/>
     </button>

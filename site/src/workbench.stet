@@ -8,7 +8,7 @@ import ./rules/day { Day }
 import ./rules/edits
 import ./rules/ledger { Period, ledger_for }
 import ./rules/parts { Id, Part, Supply }
-import ./rules/phone { Design, Node, Phone }
+import ./rules/phone { Design, Node, Phone, max_components, max_regulators }
 
 live store = storage.slot("project", Project(example.phone()), on.outside_change: @history.clear())
 var history = undo.History<Project>.new(max_steps: 200)
@@ -55,6 +55,27 @@ pub fn open(next: Project) {
 pub fn set_phone(next: Phone) { open(Project { ..@project, phone: next }) }
 
 pub fn change(make_change: fn(edit Design)) { set_phone(edits.changed(@phone, make_change)) }
+
+pub fn add_component(supply: Supply) {
+  if @phone.components.size == max_components { return say_full(max_components, "components") }
+  add(edits.with_component(@phone, supply))
+}
+
+pub fn add_regulator(supply: Supply) {
+  if @phone.regulators.size == max_regulators { return say_full(max_regulators, "regulators") }
+  add(edits.with_regulator(@phone, supply))
+}
+
+// Selects the part that `next` adds, ready to be named.
+fn add(next: Phone) {
+  select(:part(edits.free_id(@phone)))
+  set_phone(next)
+  Window.focus("part-name")
+}
+
+fn say_full(limit: Int, things: Str) {
+  toasts.show("A phone can have at most {limit} {things}.", kind: :warning)
+}
 
 pub fn remove(part: Part) {
   name = @phone.part_name(part)

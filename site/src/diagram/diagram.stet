@@ -97,14 +97,14 @@ view BatteryNode() {
 
   battery = workbench.phone.battery
 
-  <div class="node battery" id="supply-0" style.--charge="{@left}%">
+  <NodeButton node={:battery} class="battery" id="supply-0" style.--charge="{@left}%">
     <b>"Battery"</b>
     <small>"{battery.capacity.with_commas()} mAh"</small>
     <small>{figures.voltage(battery.voltage)}</small>
     <span class="left">
       <strong>{figures.percent(@left / 100.0)}</strong> <small>"left after 24 h"</small>
     </span>
-  </div>
+  </NodeButton>
 }
 
 view RegulatorNode(index: Size) {
@@ -112,7 +112,7 @@ view RegulatorNode(index: Size) {
   spending = workbench.ledger.regulators[index]
   is_asleep = workbench.ledger.is_asleep(index)
 
-  <div class="node regulator" id="supply-{index + 1}" class.asleep={is_asleep}>
+  <NodeButton node={:part(regulator.id)} class="regulator" id="supply-{index + 1}" class.asleep={is_asleep}>
     <b>{regulator.name}</b>
     <span class="volts">{figures.voltage(regulator.voltage)}</span>
     if is_asleep {
@@ -121,7 +121,7 @@ view RegulatorNode(index: Size) {
       <small class="state">"Loses {figures.power(spending.lost())}"</small>
       <SpendingBar spending={spending} scale={spending.total()}/>
     }
-  </div>
+  </NodeButton>
 }
 
 view ComponentNode(index: Size) {

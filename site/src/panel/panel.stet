@@ -1,7 +1,9 @@
 // The panel beside the diagram, which is about whatever is selected.
 import ../workbench
+import ./battery { BatteryPanel }
 import ./component { ComponentPanel }
 import ./overview { Overview }
+import ./regulator { RegulatorPanel }
 
 pub view Panel() {
   <aside
@@ -14,7 +16,8 @@ pub view Panel() {
   >
     match workbench.selected_part {
       some(:component(index)) => <ComponentPanel index={index}/>
-      else => <Overview/>
+      some(:regulator(index)) => <RegulatorPanel index={index}/>
+      none => if workbench.selected == :battery { <BatteryPanel/> } else { <Overview/> }
     }
   </aside>
 }

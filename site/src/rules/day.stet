@@ -41,3 +41,12 @@ fn Day.minutes_at(self, energy_a_day: NanowattMinutes) -> Int? {
   if energy_a_day == 0 { return none }
   @stored_energy() * minutes_a_day / energy_a_day
 }
+
+pub fn Day.minutes_asleep(self, regulator: Size) -> Int {
+  var minutes = 0
+  for activity, flow in @flows {
+    if flow.is_asleep(regulator) { minutes += @phone.activities[activity].minutes }
+  }
+
+  minutes
+}
