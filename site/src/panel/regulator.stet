@@ -3,6 +3,7 @@ import ../fields { NumberField }
 import ../figures
 import ../rules/parts { Kind, Regulator }
 import ../workbench
+import ./efficiency { Efficiency }
 import ./header { PartHeader }
 import ./source { AddHere, Fact, Headroom }
 import ./supply { SupplyPicker }
@@ -13,6 +14,7 @@ pub view RegulatorPanel(index: Size) {
   <PartHeader part={:regulator(index)}/>
   <Losses index={index}/>
   <Ratings index={index}/>
+  <Efficiency index={index}/>
   <AddHere supply={:regulator(index)}/>
 }
 

@@ -38,3 +38,32 @@ pub fn Curve.at(self, microamps: F64) -> Efficiency {
   exact = F64(left.efficiency) + along * F64(right.efficiency - left.efficiency)
   exact.round().to_int_clamped(lowest_efficiency, full_efficiency)
 }
+
+// Returns none if another point already has that current.
+pub fn Curve.with_point(self, index: Size, point: Point) -> Curve? {
+  var points = @points
+  points[index] = point
+  if has_distinct_currents(points) { Curve { points } } else { none }
+}
+
+// There are more of these than a curve has points, so one is always free.
+const round_currents = [
+  10, 100, 1000, 10_000, 100_000, 1_000_000, 3_000_000, 300_000, 30_000, 3000, 300, 30, 1,
+]
+
+// The new point is on the curve, so it makes no difference until it's edited.
+pub fn Curve.with_new_point(self) -> Curve {
+  require @points.size < max_points
+
+  free = round_currents.first_where(current => @points.all(point => point.current != current))
+  current = free else panic("a round current is free")
+  Curve { points: @points + [Point { current, efficiency: @at(F64(current)) }] }
+}
+
+pub fn Curve.without_point(self, index: Size) -> Curve {
+  require @points.size > 1
+
+  var points = @points
+  points.remove(index)
+  Curve { points }
+}

@@ -25,3 +25,15 @@ test "a curve stays between its lowest and highest points" (curve: Curve, microa
   expect curve.points.any(point => point.efficiency <= efficiency)
   expect curve.points.any(point => point.efficiency >= efficiency)
 }
+
+test "two points can't have the same current" {
+  expect unsorted.with_point(0, Point { current: 10, efficiency: 5000 }) is none
+  expect unsorted.with_point(1, Point { current: 10, efficiency: 5000 })?.at(10.0) == 5000
+}
+
+test "a curve can be filled with new points, which leave it as it was" {
+  var curve = unsorted
+  while curve.points.size < max_points { curve = curve.with_new_point() }
+
+  expect [100.0, 10_000.0, 2_000_000.0].map(current => curve.at(current)) == [4000, 7500, 9000]
+}

@@ -1,0 +1,167 @@
+// A regulator's efficiency, as a chart whose points can be dragged and as a list of fields.
+import icons { Icon }
+import ../fields { NumberInput, turn_down }
+import ../figures
+import ../rules/curve { Curve, Point, full_efficiency, max_points }
+import ../rules/parts { Regulator }
+import ../workbench
+import ./plot
+
+const current_ticks = [(1.0, "1 µA"), (100.0, "100 µA"), (1e4, "10 mA"), (1e6, "1 A")]
+
+fn set_curve(index: Size, curve: Curve) {
+  workbench.change(design => design.regulators[index].curve = curve)
+}
+
+fn set_point(index: Size, position: Size, point: Point) {
+  curve = workbench.phone.regulators[index].curve.with_point(position, point)
+  set_curve(index, curve else return turn_down("The curve already has a point at that current."))
+}
+
+pub view Efficiency(index: Size) {
+  <section>
+    <h3>"Efficiency"</h3>
+    <Chart index={index}/>
+    <p class="key hint">
+      <span class="conversion">"Conversion"</span>
+      <span class="overall">"With idle draw"</span>
+      if not workbench.ledger.is_asleep(index) and workbench.period is :activity(activity) {
+        <span class="now">{workbench.phone.activities[activity].name}</span>
+      }
+    </p>
+    if workbench.phone.regulators[index].kind == :linear {
+      <p class="hint">
+        "A linear regulator has no curve to enter. It burns the voltage that it drops."
+      </p>
+    } else {
+      <Points index={index}/>
+    }
+  </section>
+}
+
+view Chart(index: Size) {
+  // The point that's being dragged. The phone only changes when it's let go, as one step to undo.
+  var held: (Size, Point)? = none
+
+  live saved = workbench.phone.regulators[index]
+  live regulator = Regulator { ..@saved, curve: dragged(@saved.curve, @held) else @saved.curve }
+
+  fn follow(event: PointerEvent) {
+    (position, point) = copy (@held else return)
+    efficiency = plot.efficiency_at(event.y * plot.height / event.height)
+    @held = (position, Point { ..point, efficiency })
+  }
+
+  fn let_go() {
+    curve = dragged(@saved.curve, @held)
+    @held = none
+    set_curve(index, curve else return)
+  }
+
+  input = workbench.phone.voltage_of(@saved.supply)
+
+  <svg
+    id="chart"
+    viewBox="0 0 {plot.width} {plot.height}"
+    role="img"
+    aria-label="Efficiency against output current"
+    on.pointermove={follow(event)}
+    on.pointerup={let_go()}
+    on.pointercancel={@held = none}
+  >
+    <Axes/>
+    <polyline class="overall" points={plot.line(@regulator, input, true)}/>
+    <polyline class="conversion" points={plot.line(@regulator, input, false)}/>
+    if @held is none { <WorkingPoint index={index}/> }
+    if @saved.kind != :linear {
+      for position, point in @regulator.curve.points key position {
+        <circle
+          class="handle"
+          cx={plot.x_of(F64(point.current))}
+          cy={plot.y_of(F64(point.efficiency) / F64(full_efficiency))}
+          r="5"
+          on.pointerdown={if event.button == 0 { @held = (position, point) }}
+          on.pointermove={}
+        />
+      }
+    }
+    if @held is some((_, point)) {
+      <text class="end" x={plot.right} y={plot.bottom - 6.0}>
+        "{figures.decimal(point.efficiency, 2)}% at {figures.rating(point.current)}"
+      </text>
+    }
+  </svg>
+}
+
+// Undo or another tab may have taken the point away since it was picked up.
+fn dragged(curve: Curve, held: (Size, Point)?) -> Curve? {
+  (position, point) = try held
+  if curve.points.get(position)?.current != point.current { return none }
+  curve.with_point(position, point)
+}
+
+view Axes() {
+  for percent in [0, 25, 50, 75, 100] {
+    y = plot.y_of(F64(percent) / 100.0)
+    <line x1={plot.left} x2={plot.right} y1={y} y2={y}/>
+    <text class="end" x={plot.left - 6.0} y={y + 3.5}>"{percent}%"</text>
+  }
+  for (microamps, label) in current_ticks key label {
+    <line x1={plot.x_of(microamps)} x2={plot.x_of(microamps)} y1={plot.top} y2={plot.bottom}/>
+    <text x={plot.x_of(microamps)} y={plot.bottom + 15.0}>{label}</text>
+  }
+}
+
+// Where the regulator is working in the activity on show.
+view WorkingPoint(index: Size) {
+  if workbench.period == :whole_day or workbench.ledger.is_asleep(index) { return }
+
+  spending = workbench.ledger.regulators[index]
+  microamps = spending.used / F64(workbench.phone.regulators[index].voltage)
+
+  <circle
+    class="now"
+    cx={plot.x_of(microamps)}
+    cy={plot.y_of(spending.used / spending.total())}
+    r="4.5"
+  />
+}
+
+view Points(index: Size) {
+  curve = workbench.phone.regulators[index].curve
+
+  <ol class="points">
+    for position, point in curve.points key position {
+      name = "Point {position + 1}"
+      <li>
+        <NumberInput
+          name="{name}'s current"
+          quantity={:current}
+          amount={point.current}
+          on.change={set_point(index, position, Point { ..point, current: value })}
+        />
+        <NumberInput
+          name="{name}'s efficiency"
+          quantity={:efficiency}
+          amount={point.efficiency}
+          on.change={set_point(index, position, Point { ..point, efficiency: value })}
+        />
+        <button
+          class="ghost icon"
+          aria-label="Remove point {position + 1}"
+          disabled={curve.points.size == 1}
+          on.click={set_curve(index, curve.without_point(position))}
+        >
+          <Icon name={icons.x}/>
+        </button>
+      </li>
+    }
+  </ol>
+  <button
+    class="small"
+    disabled={curve.points.size == max_points}
+    on.click={set_curve(index, curve.with_new_point())}
+  >
+    "Add a point"
+  </button>
+}

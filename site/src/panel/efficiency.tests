@@ -1,0 +1,60 @@
+import test_tabs { BrowserTab, css }
+import ../pages { enter, open_small_phone, select, show_activity }
+
+with test_tabs
+
+fn open_buck() -> BrowserTab {
+  tab = open_small_phone()
+  select(tab, "Buck")
+  tab
+}
+
+fn conversion_loss(tab: BrowserTab) -> Text { tab.texts(css(".facts dd"))[1] }
+
+test "the chart's lines and its working point are where the figures put them" {
+  // 1 mA is three of seven decades across. The buck converts at 50% there, and is 2 in 4.2 overall.
+  tab = open_buck()
+  expect tab.attribute(css("polyline.conversion"), "points")?.contains(" 157.4,79 ") == true
+  expect tab.attribute(css("polyline.overall"), "points")?.contains(" 157.4,82.3 ") == true
+  expect ["cx", "cy"].map(name => tab.attribute(css("circle.now"), name) else "")
+    == ["157.4", "82.3"]
+}
+
+test "a point that's entered changes the loss at its own current" {
+  tab = open_buck()
+  tab.click("Add a point")
+  enter(tab, "Point 2's current", "100")
+  enter(tab, "Point 2's efficiency", "80")
+  expect conversion_loss(tab) == "2.00 mW"
+  show_activity(tab, "Photos")
+  expect conversion_loss(tab) == "50.0 mW"
+}
+
+test "a curve keeps at least one point, and only one at each current" {
+  tab = open_buck()
+  expect tab.is_disabled("Remove point 1")
+  tab.click("Add a point")
+  enter(tab, "Point 2's current", "1")
+  expect tab.is_visible("Not changed. The curve already has a point at that current.")
+  tab.click("Remove point 1")
+  expect tab.value("Point 1's current") == "0.01"
+}
+
+test "dragging a point is one step to undo, and stops at 100%" {
+  tab = open_buck()
+  tab.point_at(css(".handle"), 5.0, 5.0)
+  tab.pointer_down()
+  tab.point_at(css("#chart"), 150.0, 40.0)
+  tab.point_at(css("#chart"), 150.0, 1.0)
+  expect conversion_loss(tab) == "2.00 mW"
+  tab.pointer_up()
+  expect tab.value("Point 1's efficiency") == "100" and conversion_loss(tab) == "0 W"
+  tab.click("Undo")
+  expect tab.value("Point 1's efficiency") == "50" and tab.is_disabled("Undo")
+}
+
+test "a linear regulator has a chart, but no points" {
+  tab = open_small_phone()
+  select(tab, "Linear")
+  expect tab.count(css("polyline")) == 2 and tab.count(css(".handle, .points")) == 0
+}
