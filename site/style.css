@@ -34,7 +34,7 @@ html, body { background: var(--sidebar) }
 
 .sheet { border: 1px solid var(--border); border-radius: 12px; background: var(--card); overflow: hidden }
 .sheet [role=tabpanel] { margin: 0; padding: 0 }
-.sheet > .hint { margin: 0; padding: 8px 18px; border-top: 1px solid var(--border) }
+.sheet > .hint { margin: 0; padding: 8px 12px; border-top: 1px solid var(--border) }
 .hint { font-size: 0.8rem; color: var(--muted-foreground) }
 
 .panel section { display: grid; grid-template-columns: minmax(0, 1fr); align-content: start; gap: 10px; padding: 14px 16px }
@@ -51,7 +51,12 @@ html, body { background: var(--sidebar) }
 /* The panel on the right has the buttons that cause most toasts, so they keep out of its way. */
 .toasts { --toasts-inset: auto auto 1rem 1rem; width: min(46rem, 100vw - 2rem) }
 
-@media (max-width: 1240px) {
+@media (max-width: 1420px) {
+  .app { padding-inline: 12px }
+  .app > main { grid-template-columns: minmax(0, 1fr) 330px; gap: 12px }
+}
+
+@media (max-width: 1260px) {
   .app > main { grid-template-columns: minmax(0, 1fr) }
   .app:has(.inspecting) { padding-bottom: 62dvh }
 }

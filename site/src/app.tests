@@ -36,7 +36,7 @@ test "a bar is split into load, conversion and idle, on the scale of the dearest
 test "each activity has its own figures, and the whole day has their average" {
   tab = open_small_phone()
   expect tab.texts(css("[role=tab] small"))
-    == ["23 h · 14% of energy", "1 h · 86% of energy", "24 h · on average"]
+    == ["23 h", "14% of energy", "1 h", "86% of energy", "24 h", "on average"]
   show_activity(tab, "Photos")
   expect tab.texts(css("#balance dd")) == ["1.66 W", "700 mW", "950 mW", "5.20 mW"]
   expect tab.texts(css(".component .cost")) == ["251 µW", "1.25 W", "400 mW", "off"]
@@ -69,4 +69,14 @@ test "a saved phone with a loop in its wiring isn't loaded" {
   tab.store(:local, "project", saved.replace(`"supply":"battery"`, `"supply":{"regulator":1}`))
   tab.reload()
   expect life(tab) == "36 h 28 min" and tab.has_text(role(:alert), "couldn't be read")
+}
+
+test "the example fits a small laptop and a phone" {
+  tab = open_tab("/")
+  tab.resize(1280, 720)
+  expect not tab.overflows_horizontally(css("#diagram"))
+  expect not tab.overflows_horizontally(css("[role=tablist]"))
+  tab.resize(360, 740)
+  expect not tab.overflows_horizontally(css("html"))
+  expect not tab.overflows_horizontally(css("#diagram"))
 }

@@ -1,5 +1,4 @@
 import ./fields { NumberInput }
-import ./rules/parts { Draw }
 import ./workbench
 
 // Whether a component is awake in an activity, and the current that it draws if so.
@@ -24,7 +23,12 @@ pub view DrawInput(component: Size, activity: Size) {
       on.change={set_awake(checked)}
     />
     if draw.is_awake {
-      <NumberInput name="{owner.name}'s current in {during}" quantity={:current} amount={draw.current} on.change={set_current(value)}/>
+      <NumberInput
+        name="{owner.name}'s current in {during}"
+        quantity={:current}
+        amount={draw.current}
+        on.change={set_current(value)}
+      />
     } else {
       <span class="off">"off"</span>
     }

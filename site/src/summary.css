@@ -69,9 +69,14 @@ dl > div + div dt::before {
 
 .activities { gap: 0; padding: 0; overflow-x: auto }
 .activities :global([role=tab]) { flex: 1 0 auto; height: auto; padding: 8px 12px; margin: 0; justify-content: start }
-.activity { display: grid; text-align: start; line-height: 1.3; white-space: nowrap }
+.activity { display: grid; gap: 0 6px; grid-template-columns: auto auto; align-items: baseline; text-align: start; line-height: 1.3; white-space: nowrap }
 .activity b { font-weight: 600 }
 .activity small { font-size: 0.72rem; font-weight: 400; color: var(--muted-foreground) }
+.activity small:last-child { grid-column: 1 / -1 }
+
+@media (max-width: 1420px) {
+  .activities :global([role=tab]) { padding-inline: 8px }
+}
 
 @media (max-width: 640px) {
   dl > .whole { flex-basis: 100% }

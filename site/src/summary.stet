@@ -71,10 +71,12 @@ view ActivityLabel(id: Id?) {
       activity = day.phone.activities[index]
       share = percent_of(F64(day.energy_in(index)), F64(day.energy()))
       <b>{activity.name}</b>
-      <small>"{figures.duration(activity.minutes)} · {figures.percent(share / 100.0)} of energy"</small>
+      <small>"{figures.duration(activity.minutes)}"</small>
+      <small>"{figures.percent(share / 100.0)} of energy"</small>
     } else {
       <b>"Whole day"</b>
-      <small>"24 h · on average"</small>
+      <small>"24 h"</small>
+      <small>"on average"</small>
     }
   </span>
 }

@@ -1,13 +1,13 @@
 .scroller {
   overflow-x: auto;
-  padding: 14px 18px;
+  padding: 14px 12px;
   background: radial-gradient(var(--border) 1px, transparent 1px) 0 0 / 18px 18px;
 }
 
 .tree {
   position: relative;
   height: var(--height);
-  min-width: calc(var(--width) * 0.95);
+  min-width: calc(var(--width) * 0.94);
   font-size: 0.82rem;
   line-height: 1.25;
 }
@@ -25,6 +25,7 @@
 .wire.live path { stroke: var(--wire); stroke-dasharray: none }
 
 .wire.traced path:first-child { stroke: var(--used) }
+.wire.live.traced .current { stroke: var(--card) }
 
 .wire.live .current {
   stroke: var(--spark);
@@ -49,7 +50,7 @@
   display: grid;
   align-items: center;
   width: 100%;
-  padding: 0 10px;
+  padding: 0 8px;
   border: 1px solid var(--edge);
   border-radius: 8px;
   background: var(--card);
@@ -68,6 +69,7 @@
   align-content: start;
   justify-items: center;
   grid-template-rows: auto auto auto 1fr;
+  gap: 1px;
   padding: 12px 0 10px;
   border: 2px solid var(--used);
   border-radius: 14px;
@@ -104,7 +106,7 @@
 
 .component {
   height: 29px;
-  grid-template-columns: 112px minmax(0, 1fr) 42px 60px;
+  grid-template-columns: 116px minmax(0, 1fr) 42px 60px;
   gap: 6px;
   --bar-height: 10px;
   --bar-track: transparent;

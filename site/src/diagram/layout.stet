@@ -4,11 +4,11 @@ import ../rules/ledger { Ledger }
 import ../rules/parts { Id, Part, Supply }
 import ../rules/phone { Phone }
 
-const battery_width = 104.0
-const regulator_width = 168.0
-const component_width = 340.0
-const first_gap = 84.0
-const gap = 40.0
+const battery_width = 96.0
+const regulator_width = 172.0
+const component_width = 334.0
+const first_gap = 72.0
+const gap = 32.0
 const component_row = 35.0
 const regulator_row = 52.0
 const branch_padding = 2.0

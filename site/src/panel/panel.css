@@ -1,7 +1,7 @@
 .panel { position: sticky; top: 10px; max-height: calc(100dvh - 66px); overflow-y: auto; outline: none }
 
 /* With no room at the side, a selected part's panel comes up from the bottom of the window. */
-@media (max-width: 1240px) {
+@media (max-width: 1260px) {
   .panel { position: static; max-height: none }
 
   .panel.inspecting {

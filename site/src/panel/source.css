@@ -5,5 +5,5 @@
 .over .hint { color: var(--destructive) }
 
 .fact { display: flex; justify-content: space-between; gap: 12px }
-.fact dt { font-size: 1rem; font-weight: 400; color: var(--muted-foreground); overflow-wrap: anywhere }
+.fact dt { font-size: var(--font-size); font-weight: 400; color: var(--muted-foreground); overflow-wrap: anywhere }
 .fact dd { margin: 0; font-weight: 550; white-space: nowrap }
