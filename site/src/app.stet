@@ -6,6 +6,7 @@ import widgets/toasts
 import widgets/tooltips
 import ./diagram/diagram { Diagram }
 import ./panel/panel { Panel }
+import ./problems { Problems }
 import ./summary { ActivityTabs, Summary }
 import ./toolbar { Toolbar }
 import ./workbench
@@ -40,6 +41,7 @@ view Page() {
           </p>
         }
         <Summary/>
+        <Problems/>
         <section class="sheet" aria-label="Power tree">
           <ActivityTabs/>
           <tabs.Panel id="activities"><Diagram/></tabs.Panel>

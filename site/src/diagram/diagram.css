@@ -118,6 +118,8 @@
 .markup.high { padding: 1px 4px; border-radius: 4px; font-weight: 650; color: var(--destructive); background: var(--destructive-soft) }
 .cost { grid-column: 4; justify-self: end; white-space: nowrap }
 
+.box > .node.faulty { border: 2px solid var(--destructive); background: var(--destructive-soft) }
+
 .movable .node { cursor: grab; user-select: none; -webkit-touch-callout: none }
 .trying .box:not(.held) .component, .box:has(> :global(.offer.barred)) .node { opacity: 0.4 }
 .held .node { outline: 2px dashed var(--ring); outline-offset: 1px }

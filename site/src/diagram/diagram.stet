@@ -3,6 +3,7 @@ import browser
 import icons { Icon }
 import ../bar { SpendingBar, percent_of }
 import ../figures
+import ../problems { has_problem }
 import ../rewiring
 import ../rules/phone { Node }
 import ../rules/parts { Part }
@@ -83,6 +84,7 @@ view NodeButton(node: Node, children: view(), ...button) {
   is_selected = workbench.selected == node
   <button
     class="plain node"
+    class.faulty={has_problem(node)}
     aria-pressed={is_selected}
     on.click={workbench.select(if is_selected { none } else { node })}
     ...

@@ -1,0 +1,40 @@
+// The limits that the phone breaks as it stands.
+import ./rules/limits { Problem }
+import ./rules/phone { Node, Phone }
+import ./sentences
+import ./workbench
+
+live problems = limits.problems_in(workbench.day)
+
+pub fn has_problem(node: Node) -> Bool { @problems.any(it => node_of(workbench.phone, it) == node) }
+
+fn node_of(phone: Phone, problem: Problem) -> Node {
+  match problem {
+    :wrong_voltage(part) => :part(phone.id_of(part))
+    :overload(peak) => phone.node_of(peak.supply)
+  }
+}
+
+fn describe(phone: Phone, problem: Problem) -> Text {
+  match problem {
+    :wrong_voltage(part) => sentences.mismatch(phone, part, phone.supply_of(part))
+    :overload(peak) => {
+      (name, activity) = (phone.name_of(peak.supply), phone.activities[peak.activity].name)
+      microamps = F64(peak.power) / F64(phone.voltage_of(peak.supply))
+      sentences.overload(name, activity, microamps, phone.limit_of(peak.supply), "carries")
+    }
+  }
+}
+
+pub view Problems() {
+  if @problems.is_empty() { return }
+
+  <div class="problems" id="problems" role="alert">
+    <b>"This phone wouldn't work as it's wired, so its figures are only a guide."</b>
+    for index, problem in @problems key index {
+      <button class="link" on.click={workbench.select(node_of(workbench.phone, problem))}>
+        {describe(workbench.phone, problem)}
+      </button>
+    }
+  </div>
+}

@@ -1,0 +1,23 @@
+import test_tabs { css }
+import ./pages { enter, open_small_phone, select }
+
+with test_tabs
+
+test "a figure that breaks a limit is kept, and flagged until it's put right" {
+  tab = open_small_phone()
+  expect tab.count(css("#problems")) == 0
+  select(tab, "Buck")
+  enter(tab, "Output", "3.3")
+  enter(tab, "Current limit", "80")
+  expect tab.texts(css("#problems button")) == [
+    "Buck carries 100 mA in Photos, over its limit of 80 mA.",
+    "Chip needs 1.8 to 2.5 V, and Buck gives 3.3 V.",
+  ]
+  expect tab.texts(css(".faulty b")) == ["Buck", "Chip"]
+
+  // Moving the chip mends both, and fills the linear regulator to exactly its limit.
+  tab.click("Chip needs 1.8 to 2.5 V, and Buck gives 3.3 V.")
+  tab.click(css("#supply"))
+  tab.click(css(".choice b", text: "Linear · 2.5 V"))
+  expect tab.count(css("#problems, .faulty")) == 0
+}
