@@ -34,6 +34,9 @@ html, body { background: var(--sidebar) }
 
 .sheet { border: 1px solid var(--border); border-radius: 12px; background: var(--card); overflow: hidden }
 .sheet [role=tabpanel] { margin: 0; padding: 0 }
+.bench .sheet > header { padding: 14px 12px 10px }
+.bench .sheet > header :is(h2, p) { margin: 0 }
+.bench .sheet > header h2 { font-size: 1.1rem }
 .sheet > .hint { margin: 0; padding: 8px 12px; border-top: 1px solid var(--border) }
 .hint { font-size: 0.8rem; color: var(--muted-foreground) }
 

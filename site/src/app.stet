@@ -8,6 +8,7 @@ import ./diagram/diagram { Diagram }
 import ./panel/panel { Panel }
 import ./problems { Problems }
 import ./summary { ActivityTabs, Summary }
+import ./tables/charges { Charges }
 import ./toolbar { Toolbar }
 import ./workbench
 
@@ -51,6 +52,9 @@ view Page() {
         </section>
       </div>
       <Panel/>
+      <div class="bench">
+        <Charges/>
+      </div>
     </main>
     <toasts.ToastList/>
     <tooltips.Tooltips/>

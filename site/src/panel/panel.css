@@ -1,8 +1,8 @@
-.panel { position: sticky; top: 10px; max-height: calc(100dvh - 66px); overflow-y: auto; outline: none }
+.panel { grid-row: span 2; position: sticky; top: 10px; max-height: calc(100dvh - 66px); overflow-y: auto; outline: none }
 
 /* With no room at the side, a selected part's panel comes up from the bottom of the window. */
 @media (max-width: 1260px) {
-  .panel { position: static; max-height: none }
+  .panel { grid-row: auto; position: static; max-height: none }
 
   .panel.inspecting {
     position: fixed;
