@@ -37,6 +37,9 @@ html, body { background: var(--sidebar) }
 .bench .sheet > header { padding: 14px 12px 10px }
 .bench .sheet > header :is(h2, p) { margin: 0 }
 .bench .sheet > header h2 { font-size: 1.1rem }
+.sheet .data-table { --row-background: var(--card) }
+.sheet :is(td, th):first-child { padding-left: 12px }
+.sheet :is(td, th):last-child { padding-right: 12px }
 .sheet > .hint { margin: 0; padding: 8px 12px; border-top: 1px solid var(--border) }
 .hint { font-size: 0.8rem; color: var(--muted-foreground) }
 

@@ -9,6 +9,7 @@ import ./panel/panel { Panel }
 import ./problems { Problems }
 import ./summary { ActivityTabs, Summary }
 import ./tables/charges { Charges }
+import ./tables/schedule { Schedule }
 import ./toolbar { Toolbar }
 import ./workbench
 
@@ -47,13 +48,15 @@ view Page() {
           <ActivityTabs/>
           <tabs.Panel id="activities"><Diagram/></tabs.Panel>
           <p class="hint">
-            "Drag a part onto another supply to rewire it, or click it to edit. Each bar is what a component costs the battery, and × is that cost over its own load."
+            "Drag a part onto another supply to rewire it, or click it to edit. Each bar is what a component costs the battery, and × is that cost over its own load. "
+            <a href="#schedule">"Edit the day"</a>
           </p>
         </section>
       </div>
       <Panel/>
       <div class="bench">
         <Charges/>
+        <Schedule/>
       </div>
     </main>
     <toasts.ToastList/>

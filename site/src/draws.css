@@ -1,2 +1,2 @@
 .draw { display: grid; grid-template-columns: auto minmax(0, 1fr); align-items: center; gap: 8px; min-height: 32px }
-.off { padding-right: 10px; text-align: end; color: var(--muted-foreground) }
+.off { padding-left: 4px; color: var(--muted-foreground) }

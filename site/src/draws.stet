@@ -1,4 +1,4 @@
-import ./fields { NumberInput }
+import ./inputs { NumberInput }
 import ./workbench
 
 // Whether a component is awake in an activity, and the current that it draws if so.

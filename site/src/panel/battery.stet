@@ -1,4 +1,4 @@
-import ../fields { NumberField }
+import ../inputs { NumberField }
 import ../figures
 import ../workbench
 import ./header { Header }

@@ -1,6 +1,6 @@
 // A selected component: what it costs, where it's wired, and when it's awake.
 import ../draws { DrawInput }
-import ../fields { NumberField }
+import ../inputs { NumberField }
 import ../rules/units { Millivolts, VoltageRange }
 import ../workbench
 import ./header { PartHeader }

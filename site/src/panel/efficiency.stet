@@ -1,6 +1,6 @@
 // A regulator's efficiency, as a chart whose points can be dragged and as a list of fields.
 import icons { Icon }
-import ../fields { NumberInput, turn_down }
+import ../inputs { NumberInput, turn_down }
 import ../figures
 import ../rules/curve { Curve, Point, full_efficiency, max_points }
 import ../rules/parts { Regulator }

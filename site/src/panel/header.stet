@@ -1,5 +1,5 @@
 import icons { Icon }
-import ../fields { NameInput }
+import ../inputs { NameInput }
 import ../rules/edits
 import ../rules/parts { Name, Part }
 import ../workbench

@@ -1,5 +1,5 @@
 // A selected regulator: what it loses, what keeps it awake, and its ratings.
-import ../fields { NumberField }
+import ../inputs { NumberField }
 import ../figures
 import ../rules/parts { Kind, Regulator }
 import ../workbench
