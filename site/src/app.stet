@@ -1,5 +1,6 @@
 // Phone Power Tree: what each component of a phone costs its battery, and what rewiring would gain.
 import icons { Icon }
+import widgets/dialog
 import widgets/shortcuts
 import widgets/tabs
 import widgets/toasts
@@ -59,6 +60,7 @@ view Page() {
         <Schedule/>
       </div>
     </main>
+    <dialog.ConfirmDialog/>
     <toasts.ToastList/>
     <tooltips.Tooltips/>
   </div>

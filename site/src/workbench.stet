@@ -46,13 +46,19 @@ pub fn show_activity(id: Id?) { @shown_activity = id }
 pub fn select(node: Node?) { @chosen = node }
 
 // Every change to the project comes through here, and is one step to undo.
-pub fn open(next: Project) {
+fn set_project(next: Project) {
   if next == @project { return }
   @history.record(@project)
   @store.set(next)
 }
 
-pub fn set_phone(next: Phone) { open(Project { ..@project, phone: next }) }
+// Another project's ids mean other things, so nothing stays selected.
+pub fn open(next: Project) {
+  set_project(next)
+  (@chosen, @shown_activity) = (none, next.phone.activities[0].id)
+}
+
+pub fn set_phone(next: Phone) { set_project(Project { ..@project, phone: next }) }
 
 pub fn change(make_change: fn(edit Design)) { set_phone(edits.changed(@phone, make_change)) }
 
@@ -88,7 +94,7 @@ pub fn remove(part: Part) {
   toasts.show("Removed {name}. Undo brings it back.")
 }
 
-pub fn set_baseline() { open(Project(@phone)) }
+pub fn set_baseline() { set_project(Project(@phone)) }
 
 pub fn undo_change() {
   var restored = copy @project

@@ -120,6 +120,8 @@
 
 .box > .node.faulty { border: 2px solid var(--destructive); background: var(--destructive-soft) }
 
+.invitation { position: absolute; top: 50%; left: 18%; margin: 0; translate: 0 -50%; font-size: 1rem; color: var(--muted-foreground) }
+
 .movable .node { cursor: grab; user-select: none; -webkit-touch-callout: none }
 .trying .box:not(.held) .component, .box:has(> :global(.offer.barred)) .node { opacity: 0.4 }
 .held .node { outline: 2px dashed var(--ring); outline-offset: 1px }
@@ -132,6 +134,7 @@
   .scroller { padding: 12px 10px; background: none }
   .tree { height: auto; min-width: 0 }
   .tree > svg { display: none }
+  .invitation { position: static; translate: none; padding-top: 12px }
 
   .box {
     position: relative;

@@ -1,0 +1,42 @@
+// Taking a project out of the browser, and putting another in its place.
+import browser
+import json
+import widgets/dialog
+import widgets/toasts
+import ./project { Project }
+import ./rules/phone { Phone }
+import ./workbench
+
+// The largest phone's file is under a tenth of this.
+const largest_file = 1_000_000
+
+pub fn download() {
+  text = json.pretty(json.encode(workbench.project))
+  Files.download(File([text], "phone-power-tree.json"))
+}
+
+pub action open_file(file: File) {
+  queue if running
+
+  if Files.size(file) > largest_file { return refuse("It's too large to be a phone.") }
+  text = await Files.read_text(file) else return refuse("It isn't text.")
+  project = json.decode<Project>(text) catch problem {
+    return refuse("It isn't a phone from this page: {problem}")
+  }
+
+  workbench.open(project)
+  toasts.show("Opened {Files.name(file)}. Undo brings back the phone that was here.")
+}
+
+fn refuse(reason: Str) {
+  toasts.show("That file wasn't opened. {reason}", kind: :error, duration: 10s)
+}
+
+pub action start_over(question: Text, phone: Phone) {
+  skip if running
+
+  detail = "It replaces the phone that's here. Undo brings that back, until the page is reloaded."
+  if await dialog.confirm(question, detail: detail, accept: "Replace") {
+    workbench.open(Project(phone))
+  }
+}

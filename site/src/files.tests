@@ -1,0 +1,77 @@
+import test_tabs { BrowserTab, css, open_tab }
+import ./pages { enter, life, open_small_phone, outline, select, toasts }
+
+with test_tabs
+
+fn choose(tab: BrowserTab, item: Str) {
+  tab.click("More")
+  tab.click(item)
+}
+
+fn open_text(tab: BrowserTab, text: Str) {
+  tab.add_file("phone.json", "application/json", text.bytes)
+  tab.type(css("input[type=file]"), "phone.json")
+}
+
+test "a downloaded phone opens in another browser, where it can be undone" {
+  first = open_small_phone()
+  first.click("Move Sensor to Buck")
+  choose(first, "Download this phone")
+
+  second = open_tab("/", browser: "other")
+  open_text(second, first.downloads()[0].text())
+  expect outline(second) == outline(first)
+  expect second.texts(css("#since-baseline")) == ["+3 h 25 min on 49 h 52 min"]
+  second.click("Undo")
+  expect life(second) == "36 h 28 min"
+}
+
+test "a file that isn't a sound phone is refused, and changes nothing" {
+  tab = open_small_phone()
+  saved = tab.stored(:local, "project") else panic("nothing was saved")
+  open_text(tab, saved.replace(`{"regulator":2}`, `{"regulator":7}`))
+  expect toasts(tab)[0].contains("must be wired as one tree")
+  open_text(tab, saved.replace(`"efficiency":5000`, `"efficiency":15000`))
+  open_text(tab, "Dear battery life group")
+  expect life(tab) == "49 h 52 min" and tab.is_disabled("Undo")
+}
+
+test "a phone can be built from a bare battery, once that's confirmed" {
+  tab = open_tab("/")
+  choose(tab, "Start from a bare battery")
+  tab.click("Cancel")
+  expect life(tab) == "36 h 28 min"
+  choose(tab, "Start from a bare battery")
+  tab.click("Replace")
+  expect life(tab) == "Endless" and tab.has_text(css("#diagram"), "Nothing is wired")
+
+  tab.click("Add a regulator")
+  tab.click("Add a component here")
+  tab.click(css("#panel [type=checkbox]"))
+  enter(tab, css("#panel .draw .input input"), "10")
+
+  // 18 mW at 85% is 21.18 mW, and 30 µA of idle adds 0.12. The battery holds 15,400 mWh.
+  expect tab.texts(css("#balance dd")) == ["21.3 mW", "18.0 mW", "3.18 mW", "116 µW"]
+  expect life(tab) == "30 d 3 h"
+
+  choose(tab, "Go back to the example")
+  tab.click("Replace")
+  expect life(tab) == "36 h 28 min"
+}
+
+test "if the browser can't save, the work goes on and can still be undone" {
+  tab = open_small_phone()
+  tab.set_storage_full(true)
+  tab.click("Move Sensor to Buck")
+  expect life(tab) == "53 h 17 min"
+  tab.click("Undo")
+  expect life(tab) == "49 h 52 min"
+}
+
+test "the explanation opens and closes" {
+  tab = open_tab("/")
+  choose(tab, "How it's worked out")
+  expect tab.is_visible("How the figures are worked out")
+  tab.click("Got it")
+  expect not tab.is_visible("How the figures are worked out")
+}
