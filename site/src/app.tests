@@ -2,7 +2,7 @@ import test_tabs { css, open_tab, role }
 import ./pages { life, open_design, open_project, open_small_phone, outline, show_activity }
 import ./project { Project }
 import ./rules/phone { Design }
-import ./rules/samples { small_design, small_phone }
+import ./rules/samples { largest_design, small_design, small_phone }
 
 with test_tabs
 
@@ -79,4 +79,19 @@ test "the example fits a small laptop and a phone" {
   tab.resize(360, 740)
   expect not tab.overflows_horizontally(css("html"))
   expect not tab.overflows_horizontally(css("#diagram"))
+}
+
+test "the largest phone is shown in full, and can be rewired" {
+  tab = open_design(largest_design())
+  expect tab.count(css(".node")) == 69 and tab.count(css("#schedule .draw")) == 480
+  expect tab.is_disabled("Add an activity")
+  before = life(tab)
+  tab.click(css("#suggestions li:first-child button"))
+  expect life(tab) != before
+}
+
+test "nothing that's pressed or typed at random makes the page panic" {
+  set_time_limit(120s)
+  tab = open_small_phone()
+  tab.run_random_steps(120)
 }

@@ -7,6 +7,9 @@ import ./rules/samples { checked, small_design }
 
 pub fn open_project(project: Project) -> BrowserTab {
   tab = open_tab("/")
+
+  // With the wires still, Chromium has much less to draw.
+  tab.set_reduced_motion(true)
   tab.store(:local, "project", json.encode(project))
   tab.reload()
   tab

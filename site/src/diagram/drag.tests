@@ -83,3 +83,18 @@ test "a second tab follows a move, and the first can't undo over the second's" {
   expect outline(first) == "Battery .Boost .Buck ..Sensor ..Chip .Linear ..Camera .Radio"
   expect first.is_disabled("Undo")
 }
+
+test "on a phone, a finger lifts a part by resting on it, and a touch that's canceled moves nothing" {
+  tab = open_small_phone()
+  tab.resize(390, 900)
+  for is_canceled in [true, false] {
+    expect outline(tab) == as_built
+    tab.finger_down(node("Sensor"), 5.0, 5.0)
+    wait(1s)
+    tab.finger_move(node("Buck"), 5.0, 5.0)
+    expect tab.texts(css(".ghost-card .gain")) == ["+3 h 25 min"]
+    if is_canceled { tab.cancel_touch() } else { tab.finger_up() }
+  }
+
+  expect life(tab) == "53 h 17 min"
+}

@@ -1,6 +1,8 @@
 import ./day { Day }
+import ./parts
 import ./samples {
-  Sketch, boost, camera, checked, photos, sensor, small_design, small_phone, standby,
+  Sketch, boost, camera, checked, largest_design, photos, sensor, small_design, small_phone,
+  standby,
 }
 
 test "one activity's ledger has that activity's power" {
@@ -29,4 +31,23 @@ test "over a day, the charges add up to the battery's power" (sketch: Sketch) {
   ledger = ledger_for(sketch.phone(), :whole_day)
   charged = ledger.charges.sum(it => it.spending.total())
   expect (charged - ledger.battery_power()).abs() <= ledger.battery_power() * 1e-12
+}
+
+test "the longest chain of the worst regulators, under the heaviest loads, doesn't overflow" {
+  var design = largest_design()
+  design.battery = parts.Battery { capacity: 50_000, voltage: 12_000, limit: 1 }
+  for index, edit regulator in design.regulators {
+    if index > 0 { regulator.supply = :regulator(index - 1) }
+    (regulator.voltage, regulator.idle) = (12_000, 10_000_000)
+    regulator.curve.points[0].efficiency = 1000
+  }
+
+  for edit component in design.components {
+    component.supply = :regulator(design.regulators.size - 1)
+    component.draws.fill(parts.Draw { is_awake: true, current: 10_000_000 })
+  }
+
+  // 48 loads of 120 W, and 20 regulators that each lose 1,080 W and idle at 120 W.
+  expect ledger_for(checked(design), :whole_day).battery_power() == 29_760e9
+  expect Day(checked(design)).life() == 1
 }

@@ -1,7 +1,7 @@
 // Phones for the tests of the other modules.
 import ./curve { Curve, Point }
 import ./parts { Activity, Battery, Component, Draw, Kind, Regulator, Supply }
-import ./phone { Design, Phone }
+import ./phone { Design, Phone, max_activities, max_components, max_regulators }
 import ./units { Microamps, Millivolts, VoltageRange }
 
 // These are positions in the lists of `small_design`.
@@ -95,4 +95,22 @@ pub fn Sketch.phone(self) -> Phone {
 pub fn pick_supply(pick: u8, regulator_count: Size) -> Supply {
   index = Int(pick) % (regulator_count + 1)
   if index == regulator_count { :battery } else { :regulator(index) }
+}
+
+// As many parts as a phone can have, each of which could go on any supply.
+pub fn largest_design() -> Design {
+  activities = List.filled_by(max_activities, index => {
+    Activity { id: 300 + index, name: "Activity {index}", minutes: 1440 / max_activities }
+  })
+  Design {
+    battery: Battery { capacity: 5000, voltage: 4000, limit: 10_000_000 },
+    regulators: List.filled_by(max_regulators, index => {
+      regulator(100 + index, "Buck {index}", :battery, :buck, 3900 - 100 * index, limit: 10_000_000, idle: 50, percent: 90)
+    }),
+    components: List.filled_by(max_components, index => {
+      currents = List.filled_by(max_activities, activity => (index + activity) % 4 * 3000)
+      component(200 + index, "Part {index}", :regulator(index % max_regulators), (1000, 5000), currents)
+    }),
+    activities,
+  }
 }
