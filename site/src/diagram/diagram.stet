@@ -84,12 +84,20 @@ view Box(spot: Spot, depth: Int, children: view(), ...div) {
 }
 
 view NodeButton(node: Node, children: view(), ...button) {
-  is_selected = workbench.selected == node
+  fn press(event: PointerEvent) {
+    if workbench.selected == node { return workbench.select(none) }
+    workbench.select(node)
+
+    // By the keyboard, the rest of the diagram would be between this button and its panel.
+    if event.click_count == 0 { Window.focus("panel") }
+  }
+
   <button
+    id={workbench.button_id(node)}
     class="plain node"
     class.faulty={has_problem(node)}
-    aria-pressed={is_selected}
-    on.click={workbench.select(if is_selected { none } else { node })}
+    aria-pressed={workbench.selected == node}
+    on.click={press(event)}
     ...
   >
     children()
@@ -102,7 +110,7 @@ view BatteryNode() {
 
   battery = workbench.phone.battery
 
-  <NodeButton node={:battery} class="battery" id="supply-0" style.--charge="{@left}%">
+  <NodeButton node={:battery} class="battery" style.--charge="{@left}%">
     <b>"Battery"</b>
     <small>"{battery.capacity.with_commas()} mAh"</small>
     <small>{figures.voltage(battery.voltage)}</small>
@@ -117,7 +125,7 @@ view RegulatorNode(index: Size) {
   spending = workbench.ledger.regulators[index]
   is_asleep = workbench.ledger.is_asleep(index)
 
-  <NodeButton node={:part(regulator.id)} class="regulator" id="supply-{index + 1}" class.asleep={is_asleep}>
+  <NodeButton node={:part(regulator.id)} class="regulator" class.asleep={is_asleep}>
     <b>{regulator.name}</b>
     <span class="volts">{figures.voltage(regulator.voltage)}</span>
     if is_asleep {

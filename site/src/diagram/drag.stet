@@ -41,7 +41,7 @@ fn aim() {
   }
 
   rewiring.aim_at(workbench.phone.supplies().first_where(supply => {
-    page.rect("#supply-{supply.rank()}")?.overlaps(spot) else false
+    page.rect("#{workbench.button_id(workbench.phone.node_of(supply))}")?.overlaps(spot) else false
   }))
 }
 

@@ -3,6 +3,10 @@ import ../pages { enter, life, node, open_small_phone, outline, select, show_act
 
 with test_tabs
 
+// The day's table has the same fields, so these are picked out of the panel.
+const standby_current = css(`#panel [aria-label="Sensor's current in Standby"]`)
+const standby_switch = css(`#panel [aria-label="Sensor is awake in Standby"]`)
+
 test "selecting a component shows its receipt, and traces its wires to the battery" {
   tab = open_small_phone()
   tab.click(node("Chip"))
@@ -31,22 +35,22 @@ test "a component can be moved from its list of supplies, which has the best fir
 test "turning the sensor off on standby lets its regulators sleep, and it remembers its current" {
   tab = open_small_phone()
   select(tab, "Sensor")
-  enter(tab, "Sensor's current in Standby", "0.4")
+  enter(tab, standby_current, "0.4")
   expect tab.texts(css(".receipt .amount")) == ["1.00 mW", "2.00 mW", "4.75 mW", "7.75 mW"]
-  tab.click("Sensor is awake in Standby")
+  tab.click(standby_switch)
   expect tab.texts(css(".asleep b")) == ["Boost", "Linear"]
   show_activity(tab, "Photos")
   expect tab.count(css(".asleep")) == 0
-  tab.click("Sensor is awake in Standby")
-  expect tab.value("Sensor's current in Standby") == "0.4"
+  tab.click(standby_switch)
+  expect tab.value(standby_current) == "0.4"
 }
 
 test "an entry that isn't a possible figure or name is turned down" {
   tab = open_small_phone()
   select(tab, "Sensor")
   for text in ["", "0", "-1", "lots", "10000.001", "0.0001", "1,5"] {
-    enter(tab, "Sensor's current in Standby", text)
-    expect tab.value("Sensor's current in Standby") == "0.04"
+    enter(tab, standby_current, text)
+    expect tab.value(standby_current) == "0.04"
   }
 
   expect toasts(tab)[0].contains("has to be a number from 0.001 to 10000 mA")
@@ -80,4 +84,13 @@ test "removing a component closes its panel, and Undo brings it back" {
   expect tab.texts(css("#balance dd"))[0] == "9.70 mW" and tab.is_visible("Suggested moves")
   tab.click("Undo")
   expect life(tab) == "49 h 52 min"
+}
+
+test "the keyboard goes from a box to its panel, and back again" {
+  tab = open_small_phone()
+  select(tab, "Chip")
+  tab.press("tab")
+  expect tab.is_focused("Name")
+  tab.press_in("Close", "enter")
+  expect tab.is_focused(css(".node", showing: "Chip"))
 }

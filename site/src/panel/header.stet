@@ -32,7 +32,7 @@ pub view PartHeader(part: Part) {
 pub view Header(children: view()) {
   <header>
     children()
-    <button class="ghost icon" aria-label="Close" data-tip="Back to the suggestions" on.click={workbench.select(none)}>
+    <button class="ghost icon" aria-label="Close" data-tip="Back to the suggestions" on.click={workbench.close_panel()}>
       <Icon name={icons.x}/>
     </button>
   </header>
