@@ -57,6 +57,9 @@ html, body { background: var(--sidebar) }
 /* The panel on the right has the buttons that cause most toasts, so they keep out of its way. */
 .toasts { --toasts-inset: auto auto 1rem 1rem; width: min(46rem, 100vw - 2rem) }
 
+/* One from the last move could be hiding the supply that the next is aimed at. */
+:root:has(.trying) .toasts { opacity: 0; pointer-events: none }
+
 @media (max-width: 1420px) {
   .app { padding-inline: 12px }
   .app > main { grid-template-columns: minmax(0, 1fr) 330px; gap: 12px }

@@ -5,7 +5,9 @@ pub view About(on.close) {
     <div class="stack">
       <h2 id="about-title">"How the figures are worked out"</h2>
       <ol>
-        <li><b>"Loads. "</b>"A component that's awake draws its current at its supply's voltage."</li>
+        <li>
+          <b>"Loads. "</b>"A component that's awake draws its current at its supply's voltage."
+        </li>
         <li>
           <b>"Conversion. "</b>
           "A buck or a boost loses what its curve says at the current that it delivers. A linear regulator burns the voltage that it drops."

@@ -7,20 +7,23 @@ import ./rules/parts { Name, largest_capacity, longest_name }
 import ./rules/units { highest_current, highest_voltage, lowest_voltage, minutes_a_day }
 
 // What a field holds. A value is a whole number of 10^-places of the unit.
-pub table Quantity | unit: Str | places: Int | low: Int | high: Int {
-  voltage    | "V"   | 3 | lowest_voltage    | highest_voltage
-  current    | "mA"  | 3 | 1                 | highest_current
-  idle       | "µA"  | 0 | 0                 | highest_current
-  capacity   | "mAh" | 0 | 1                 | largest_capacity
-  efficiency | "%"   | 2 | lowest_efficiency | full_efficiency
-  minutes    | "min" | 0 | 0                 | minutes_a_day
+pub table Quantity | unit: Str | places: Int | low: Int          | high: Int {
+  voltage          | "V"       | 3           | lowest_voltage    | highest_voltage
+  current          | "mA"      | 3           | 1                 | highest_current
+  idle             | "µA"      | 0           | 0                 | highest_current
+  capacity         | "mAh"     | 0           | 1                 | largest_capacity
+  efficiency       | "%"       | 2           | lowest_efficiency | full_efficiency
+  minutes          | "min"     | 0           | 0                 | minutes_a_day
 }
 
-pub fn turn_down(reason: Str) { toasts.show("Not changed. {reason}", kind: :warning, duration: 8s) }
+pub fn turn_down(reason: Str) {
+  toasts.show("Not changed. {reason}", kind: :warning, duration: 8s)
+}
 
 fn advice(quantity: Quantity) -> Text {
   (low, high) = (
-    figures.decimal(quantity.low, quantity.places), figures.decimal(quantity.high, quantity.places),
+    figures.decimal(quantity.low, quantity.places),
+    figures.decimal(quantity.high, quantity.places),
   )
   if quantity.places == 0 { return "a whole number from {low} to {high} {quantity.unit}" }
   "a number from {low} to {high} {quantity.unit}, with at most {quantity.places} digits after a point"
@@ -62,7 +65,9 @@ pub view NameInput(name: Str, on.rename: Name, ...input) {
     if Name.of(trimmed) is some(entered) {
       on.rename(entered)
     } else {
-      turn_down(if trimmed.is_empty() { "A name can't be blank." } else { "That name is too long." })
+      turn_down(
+        if trimmed.is_empty() { "A name can't be blank." } else { "That name is too long." }
+      )
     }
   }
 

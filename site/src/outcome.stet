@@ -4,6 +4,7 @@ import ./sentences
 // The regulators that a move lets sleep, and those that it wakes.
 pub view Consequences(outcome: Outcome) {
   notes = sentences.sleep_notes(outcome.after.phone, outcome.sleep_changes)
+
   <span class="consequences">
     for index, note in notes key index { <span>"{note} "</span> }
     if notes.is_empty() { <span>"No regulator's sleep changes."</span> }

@@ -7,9 +7,6 @@ import ./rules/samples { checked, small_design }
 
 pub fn open_project(project: Project) -> BrowserTab {
   tab = open_tab("/")
-
-  // With the wires still, Chromium has much less to draw.
-  tab.set_reduced_motion(true)
   tab.store(:local, "project", json.encode(project))
   tab.reload()
   tab
@@ -30,6 +27,7 @@ pub fn outline(tab: BrowserTab) -> Text {
     depth = tab.attribute(css(".box:nth-of-type({index + 1})"), "data-depth")?.to_int() else 0
     "{".".repeat(depth)}{names[index]}"
   })
+
   lines.join(" ")
 }
 

@@ -30,7 +30,15 @@ pub fn mismatch(phone: Phone, part: Part, supply: Supply) -> Text {
 }
 
 pub fn overload(name: Str, activity: Str, microamps: F64, limit: Int, verb: Str) -> Text {
-  "{name} {verb} {figures.current(microamps)} in {activity}, over its limit of {figures.rating(limit)}."
+  // Three figures could make a current that's just over its limit look as if it weren't.
+  is_close = microamps < F64(limit) * 1.01
+  current = if is_close {
+    figures.rating(microamps.ceil().to_int_clamped())
+  } else {
+    figures.current(microamps)
+  }
+
+  "{name} {verb} {current} in {activity}, over its limit of {figures.rating(limit)}."
 }
 
 pub fn refusal(phone: Phone, part: Part, to: Supply, obstacle: Obstacle) -> Text {

@@ -21,7 +21,9 @@ view Life() {
       if workbench.day.life() is some(life) and workbench.project.baseline != life {
         <span class="baseline">
           if workbench.project.baseline is some(baseline) {
-            <span id="since-baseline"><Gain minutes={life - baseline}/>" on {figures.duration(baseline)}"</span>
+            <span id="since-baseline">
+              <Gain minutes={life - baseline}/>" on {figures.duration(baseline)}"
+            </span>
           }
           <button class="link" on.click={workbench.set_baseline()}>"Compare from here"</button>
         </span>
@@ -35,7 +37,11 @@ view Balance() {
 
   <section class="balance" aria-label="Power balance">
     <dl id="balance">
-      <Term class="whole" label="From the battery {workbench.during}" power={workbench.ledger.battery_power()}/>
+      <Term
+        class="whole"
+        label="From the battery {workbench.during}"
+        power={workbench.ledger.battery_power()}
+      />
       <Term class="used" label="Loads" power={@spending.used}/>
       <Term class="conversion" label="Conversion loss" power={@spending.conversion}/>
       <Term class="idle" label="Idle draw" power={@spending.idle}/>
@@ -66,6 +72,7 @@ pub view ActivityTabs() {
 
 view ActivityLabel(id: Id?) {
   day = workbench.day
+
   <span class="activity">
     if day.phone.activities.find_where(it => it.id == id) is some(index) {
       activity = day.phone.activities[index]

@@ -1,6 +1,6 @@
 // The phone that's being worked on, and what's worked out from it.
-import extra/undo
 import storage
+import extra/undo
 import widgets/toasts
 import ./example
 import ./project { Project }
@@ -26,13 +26,20 @@ pub var shown_activity: Id? = @phone.activities[0].id
 var chosen: Node? = none
 
 pub live selected_part: Part? = if @chosen is some(node) { @phone.part_at(node) } else { none }
-pub live selected: Node? = if @chosen == :battery or @selected_part is not none { @chosen } else { none }
+
+pub live selected: Node? = if @chosen == :battery or @selected_part is not none {
+  @chosen
+} else {
+  none
+}
 
 pub live day = Day(@phone)
+
 pub live period: Period = match @phone.activities.find_where(it => it.id == @shown_activity) {
   some(index) => :activity(index)
   none => :whole_day
 }
+
 pub live ledger = ledger_for(@phone, @period)
 
 // Finishes a sentence about the figures on show.

@@ -146,7 +146,8 @@
       0 0 / calc(var(--depth) * 12px) 100% no-repeat;
   }
 
-  .component { height: 36px; grid-template-columns: 108px minmax(0, 1fr) 40px 58px }
+  .component { height: 36px; grid-template-columns: minmax(0, 1fr) 64px 40px 58px }
+  .regulator:not(.asleep) { background: var(--selected) }
   .battery { display: flex; gap: 10px; height: 44px; padding: 0 10px; border-radius: 10px }
   .battery { background: linear-gradient(to right, var(--wire) var(--charge), var(--card) var(--charge)) }
   .battery::before { display: none }

@@ -44,7 +44,9 @@ pub view Diagram() {
         </Box>
       }
       if @plan.places.is_empty() {
-        <p class="invitation">"Nothing is wired to the battery yet. Add a regulator or a component to begin."</p>
+        <p class="invitation">
+          "Nothing is wired to the battery yet. Add a regulator or a component to begin."
+        </p>
       }
     </div>
     <Ghost/>

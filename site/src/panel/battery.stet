@@ -11,9 +11,24 @@ pub view BatteryPanel() {
   <section>
     <h3>"Ratings"</h3>
     <div class="field-row">
-      <NumberField name="Capacity" quantity={:capacity} amount={battery.capacity} on.change={workbench.change(it => it.battery.capacity = value)}/>
-      <NumberField name="Voltage" quantity={:voltage} amount={battery.voltage} on.change={workbench.change(it => it.battery.voltage = value)}/>
-      <NumberField name="Current limit" quantity={:current} amount={battery.limit} on.change={workbench.change(it => it.battery.limit = value)}/>
+      <NumberField
+        name="Capacity"
+        quantity={:capacity}
+        amount={battery.capacity}
+        on.change={workbench.change(it => it.battery.capacity = value)}
+      />
+      <NumberField
+        name="Voltage"
+        quantity={:voltage}
+        amount={battery.voltage}
+        on.change={workbench.change(it => it.battery.voltage = value)}
+      />
+      <NumberField
+        name="Current limit"
+        quantity={:current}
+        amount={battery.limit}
+        on.change={workbench.change(it => it.battery.limit = value)}
+      />
     </div>
     <Headroom supply={:battery}/>
   </section>

@@ -16,7 +16,12 @@ pub view PartHeader(part: Part) {
   can_remove = edits.can_remove(workbench.phone, part)
 
   <Header>
-    <NameInput id="part-name" aria-label="Name" name={workbench.phone.part_name(part)} on.rename={rename(part, value)}/>
+    <NameInput
+      id="part-name"
+      aria-label="Name"
+      name={workbench.phone.part_name(part)}
+      on.rename={rename(part, value)}
+    />
     <button
       class="ghost icon"
       aria-label="Remove"
@@ -32,7 +37,12 @@ pub view PartHeader(part: Part) {
 pub view Header(children: view()) {
   <header>
     children()
-    <button class="ghost icon" aria-label="Close" data-tip="Back to the suggestions" on.click={workbench.close_panel()}>
+    <button
+      class="ghost icon"
+      aria-label="Close"
+      data-tip="Back to the suggestions"
+      on.click={workbench.close_panel()}
+    >
       <Icon name={icons.x}/>
     </button>
   </header>

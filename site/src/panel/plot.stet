@@ -33,6 +33,7 @@ pub fn line(regulator: Regulator, input: Millivolts, counts_idle: Bool) -> Text 
   evenly = List.filled_by(decades * samples_a_decade + 1, step => {
     (10.0).pow(F64(step) / F64(samples_a_decade))
   })
+
   var currents = evenly + regulator.curve.points.map(point => F64(point.current))
   currents.sort_with((a, b) => a < b)
 
@@ -42,5 +43,6 @@ pub fn line(regulator: Regulator, input: Millivolts, counts_idle: Bool) -> Text 
     drawn = output + if counts_idle { loss.total() } else { loss.conversion }
     "{x_of(microamps)},{y_of(F64(output) / F64(drawn))}"
   })
+
   corners.join(" ")
 }

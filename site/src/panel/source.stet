@@ -14,7 +14,9 @@ pub view Headroom(supply: Supply) {
   microamps = F64(peak.power) / F64(phone.voltage_of(supply))
 
   <div class="headroom" class.over={peak.power > rated}>
-    <span class="gauge"><span style.width="{min(percent_of(F64(peak.power), F64(rated)), 100.0)}%"></span></span>
+    <span class="gauge">
+      <span style.width="{min(percent_of(F64(peak.power), F64(rated)), 100.0)}%"></span>
+    </span>
     <p class="hint" id="headroom">
       if peak.power == 0 {
         "Nothing draws from it in any activity."

@@ -33,9 +33,13 @@ fn ranking(verdict: Verdict) -> (Int, Int) {
 view Choices(part: Part) {
   live verdicts = rewiring.verdicts_for(part)
 
-  for supply in workbench.phone.supplies().sorted_by(it => ranking(@verdicts[it.rank()])) key supply.rank() {
+  for supply in workbench.phone.supplies().sorted_by(it => ranking(@verdicts[it.rank()]))
+      key supply.rank() {
     verdict = @verdicts[supply.rank()]
-    <menus.Option selected={verdict == :refused(:already_there)} on.click={rewiring.move(part, supply)}>
+    <menus.Option
+      selected={verdict == :refused(:already_there)}
+      on.click={rewiring.move(part, supply)}
+    >
       <span class="choice" class.barred={ranking(verdict).0 > 0}>
         <b>{describe(supply)}</b>
         match verdict {

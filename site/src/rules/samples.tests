@@ -102,14 +102,30 @@ pub fn largest_design() -> Design {
   activities = List.filled_by(max_activities, index => {
     Activity { id: 300 + index, name: "Activity {index}", minutes: 1440 / max_activities }
   })
+
   Design {
     battery: Battery { capacity: 5000, voltage: 4000, limit: 10_000_000 },
     regulators: List.filled_by(max_regulators, index => {
-      regulator(100 + index, "Buck {index}", :battery, :buck, 3900 - 100 * index, limit: 10_000_000, idle: 50, percent: 90)
+      regulator(
+        100 + index,
+        "Buck {index}",
+        :battery,
+        :buck,
+        3900 - 100 * index,
+        limit: 10_000_000,
+        idle: 50,
+        percent: 90,
+      )
     }),
     components: List.filled_by(max_components, index => {
       currents = List.filled_by(max_activities, activity => (index + activity) % 4 * 3000)
-      component(200 + index, "Part {index}", :regulator(index % max_regulators), (1000, 5000), currents)
+      component(
+        200 + index,
+        "Part {index}",
+        :regulator(index % max_regulators),
+        (1000, 5000),
+        currents,
+      )
     }),
     activities,
   }
