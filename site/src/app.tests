@@ -85,6 +85,9 @@ test "the largest phone is shown in full, and can be rewired" {
   tab = open_design(largest_design())
   expect tab.count(css(".node")) == 69 and tab.count(css("#schedule .draw")) == 480
   expect tab.is_disabled("Add an activity")
+
+  // Only the two components that are already on the lowest voltage have nothing to gain.
+  expect tab.count(css("#suggestions li")) == 6 and tab.is_visible("These are the best 6 of 46.")
   before = life(tab)
   tab.click(css("#suggestions li:first-child button"))
   expect life(tab) != before

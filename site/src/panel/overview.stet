@@ -7,6 +7,8 @@ import ../rules/suggestions { Suggestion, suggest }
 import ../workbench
 import ./receipt { Receipt }
 
+const most_shown = 6
+
 pub view Overview() {
   <Finding/>
   <Suggestions/>
@@ -34,10 +36,13 @@ view Suggestions() {
   <section id="suggestions" tabindex="-1">
     <h3>"Suggested moves"</h3>
     <ul>
-      for suggestion in @found key workbench.phone.components[suggestion.component].id {
+      for suggestion in @found.first_items(most_shown) key workbench.phone.components[suggestion.component].id {
         <SuggestedMove suggestion={suggestion}/>
       }
     </ul>
+    if @found.size > most_shown {
+      <p class="hint">"These are the best {most_shown} of {@found.size}."</p>
+    }
     if @found.is_empty() {
       <p class="hint">
         "No single component's move gains a minute within the voltage and current limits."
