@@ -36,7 +36,8 @@ view Suggestions() {
   <section id="suggestions" tabindex="-1">
     <h3>"Suggested moves"</h3>
     <ul>
-      for suggestion in @found.first_items(most_shown) key workbench.phone.components[suggestion.component].id {
+      for suggestion in @found.first_items(most_shown)
+          key workbench.phone.components[suggestion.component].id {
         <SuggestedMove suggestion={suggestion}/>
       }
     </ul>

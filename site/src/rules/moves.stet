@@ -50,6 +50,13 @@ pub fn judge(day: Day, part: Part, to: Supply) -> Verdict {
       and every supply in day.phone.supplies() { keeps_limit(day, outcome.after, supply, to) }
   }
 
+  // Nothing else is refused.
+  spec moved = Day(day.phone.rewired(part, to))
+  claim if result is :refused(_) and accepts(day.phone, part, to) {
+    not keeps_limit(day, moved, to, to)
+      or any supply in day.phone.supplies() { not keeps_limit(day, moved, supply, to) }
+  }
+
   if not accepts(day.phone, part, to) { return :refused(:wrong_voltage) }
   after = Day(day.phone.rewired(part, to))
 

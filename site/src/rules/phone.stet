@@ -210,6 +210,14 @@ fn Phone.rewire(edit self, part: Part, to: Supply) {
 }
 
 pub fn Phone.rewired(self, part: Part, to: Supply) -> Phone {
+  // Moving a component changes its one supply, and nothing else.
+  claim if part is :component(index) {
+    result.design() == Design {
+      ..@design(),
+      components: @components.with_item_at(index, Component { ..@components[index], supply: to }),
+    }
+  }
+
   var phone = self
   phone.rewire(part, to)
   phone
