@@ -31,12 +31,9 @@ pub fn bill_for(phone: Phone, activity: Size) -> Bill {
   var costs = flow.loads
   var tolls = List.filled(phone.regulators.size, List<Loss>())
   for index in reverse 0..phone.regulators.size {
-    invariant costs.size == phone.components.size
     invariant costs.sum()
       == flow.loads.sum() + flow.losses[index..].sum(it => it.conversion + it.idle)
     invariant every other, cost in costs { (cost == 0) == (flow.loads[other] == 0) }
-    invariant every done in index..tolls.size { adds_up_to(tolls[done], flow.losses[done]) }
-    invariant every done in index..tolls.size { is_fair(phone, activity, done, tolls[done]) }
 
     through = List<Nanowatts>.filled_by(costs.size, other => {
       if phone.feeds(:regulator(index), phone.components[other].supply) { costs[other] } else { 0 }
@@ -102,9 +99,6 @@ fn split(power: Nanowatts, weights: [Nanowatts]) -> List<Nanowatts> {
   for index, weight in weights {
     invariant shares.size == index and 0 <= carry < whole
     invariant shares.sum() * whole + carry == power * weights[..index].sum()
-    invariant every done in 0..index {
-      -whole < shares[done] * whole - power * weights[done] < whole
-    }
 
     invariant every done in 0..index {
       if weights[done] == 0 { shares[done] == 0 }

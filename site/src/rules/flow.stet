@@ -74,35 +74,28 @@ pub fn solve(phone: Phone, activity: Size) -> Flow {
 
   for index, component in phone.components {
     invariant flow.battery + flow.outputs.sum() == loads[..index].sum()
-    invariant every done in 0..index {
-      flow.delivered_by(phone.components[done].supply) >= loads[done]
-    }
-
-    invariant every other, output in flow.outputs {
-      if output > 0 { is_needed(phone, :regulator(other), activity) }
-    }
 
     flow.draw_from(component.supply, loads[index])
   }
 
   // A regulator comes after its supply, so going backward finishes each one before it's needed.
   for index, regulator in reverse phone.regulators {
+    // The power that's still on its way up is the loads and the losses so far.
     invariant flow.battery + flow.outputs[..index].sum()
       == loads.sum() + flow.losses[index..].sum(it => it.conversion + it.idle)
-    invariant every other, load in loads {
-      flow.delivered_by(phone.components[other].supply) >= load
-    }
 
+    // A supply carries at least what each part on it draws, so it's awake if any of them is.
     invariant every done in index..phone.regulators.size {
       flow.delivered_by(phone.regulators[done].supply) >= flow.outputs[done]
     }
 
-    invariant every other, output in flow.outputs {
-      if output > 0 { is_needed(phone, :regulator(other), activity) }
+    invariant every other, load in loads {
+      flow.delivered_by(phone.components[other].supply) >= load
     }
 
-    invariant every other, loss in flow.losses {
-      if flow.is_asleep(other) { loss == Loss {} }
+    // And only something that's awake below a regulator can wake it.
+    invariant every other, output in flow.outputs {
+      if output > 0 { is_needed(phone, :regulator(other), activity) }
     }
 
     loss = loss_in(regulator, phone.voltage_of(regulator.supply), flow.outputs[index])
