@@ -1,5 +1,5 @@
 import test_tabs { css, open_tab, role }
-import ./pages { life, open_design, open_project, open_small_phone, outline, show_activity }
+import ./pages { bar, life, open_design, open_project, open_small_phone, outline, show_activity }
 import ./project { Project }
 import ./rules/phone { Design }
 import ./rules/samples { largest_design, small_design, small_phone }
@@ -24,13 +24,26 @@ test "the diagram shows the wiring, and what everything costs on standby" {
   expect tab.count(css(".wire")) == 7 and tab.count(css(".wire.live")) == 6
 }
 
-test "a bar is split into load, conversion and idle, on the scale of the dearest component" {
+test "a bar is split into load, conversion and idle, on the scale of what it's compared with" {
   tab = open_small_phone()
-  widths = ["used", "conversion", "idle"].map(part => {
-    tab.attribute(css(".box:nth-of-type(7) .bar .{part}"), "style") else ""
+
+  // The chip is beside the dearest component, the boost beside its own input, and the sensor's toll
+  // for the boost beside the sensor's cost.
+  expect bar(tab, ".box:nth-of-type(7)") == ["36.36%", "36.36%", "3.64%"]
+  expect bar(tab, ".box:nth-of-type(2)") == ["21.82%", "5.45%", "72.73%"]
+  expect bar(tab, ".receipt li:nth-child(3)") == ["0%", "5.45%", "72.73%"]
+  expect bar(tab, ".balance") == ["35.04%", "20.51%", "44.44%"]
+  expect tab.attribute(css(".node.battery"), "style") == "--charge: 51.89%;"
+}
+
+test "the wires from the battery are as thick as their power" {
+  // They carry 5.5, 4.2 and 2 of its 11.7 mW.
+  tab = open_small_phone()
+  widths = [1, 2, 3].map(nth => {
+    tab.attribute(css(".wire:nth-child({nth}) path:first-child"), "stroke-width") else ""
   })
 
-  expect widths == ["width: 36.36%;", "width: 36.36%;", "width: 3.64%;"]
+  expect widths == ["13.8", "12.3", "8.9"]
 }
 
 test "each activity has its own figures, and the whole day has their average" {

@@ -42,3 +42,11 @@ pub fn enter(tab: BrowserTab, field: Str, text: Str) {
 
 // This goes by the keyboard, since a press that may become a drag needs Chromium, which is slower.
 pub fn select(tab: BrowserTab, name: Str) { tab.press_in(css(".node", showing: name), "enter") }
+
+pub fn width(tab: BrowserTab, selector: Str) -> Text {
+  (tab.attribute(css(selector), "style") else "").replace("width: ", "").replace(";", "")
+}
+
+pub fn bar(tab: BrowserTab, within: Str) -> List<Text> {
+  ["used", "conversion", "idle"].map(part => width(tab, "{within} .bar .{part}"))
+}

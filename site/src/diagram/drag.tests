@@ -28,7 +28,14 @@ test "a drag shows the minutes gained and what can sleep, and the drop does just
   expect tab.texts(css("#since-baseline")) == ["+3 h 25 min on 49 h 52 min"]
   expect toasts(tab)[0]
     .starts_with("Sensor is now on Buck: +3 h 25 min. Boost can now sleep in Standby.")
-  expect tab.count(css(".offer, .ghost-card")) == 0
+  expect tab.count(css(".offer, .ghost-card")) == 0 and tab.is_visible("Suggested moves")
+
+  hold_over(tab, "Sensor", "Linear")
+  expect tab.texts(css(".ghost-card .gain")) == ["−3 h 25 min"]
+  expect tab.texts(css(".ghost-card .consequences span"))
+    == ["Boost has to wake in Standby.", "Linear has to wake in Standby."]
+  tab.press("escape")
+  tab.pointer_up()
 
   tab.click("Undo")
   expect outline(tab) == as_built

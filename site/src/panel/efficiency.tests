@@ -18,6 +18,7 @@ test "the chart's lines and its working point are where the figures put them" {
   expect tab.attribute(css("polyline.overall"), "points")?.contains(" 157.4,82.3 ") == true
   expect ["cx", "cy"].map(name => tab.attribute(css("circle.now"), name) else "")
     == ["157.4", "82.3"]
+  expect ["cx", "cy"].map(name => tab.attribute(css(".handle"), name) else "") == ["157.4", "79"]
 }
 
 test "a point that's entered changes the loss at its own current" {

@@ -1,6 +1,6 @@
 import test_tabs { css }
 import ../pages {
-  enter, life, open_design, open_small_phone, outline, select, show_activity, toasts,
+  enter, life, open_design, open_small_phone, outline, select, show_activity, toasts, width,
 }
 import ../rules/edits
 import ../rules/phone { max_regulators }
@@ -14,6 +14,7 @@ test "a regulator says what it loses, what keeps it awake, and how near its limi
   expect tab.texts(css(".facts dd")) == ["1.20 mW", "300 µW", "4.00 mW", "22%"]
   expect tab.is_visible("It's kept awake by Sensor.")
   expect tab.is_visible("It peaks at 200 mA in Photos, which is 40% of its limit.")
+  expect width(tab, ".gauge span") == "40.04%"
   show_activity(tab, "Photos")
   expect tab.is_visible("It's kept awake by Sensor and Camera.")
 }
