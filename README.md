@@ -29,7 +29,7 @@ that return, so it doesn't rule out an overflow. A test tries the heaviest phone
 |-|-|-|
 | Battery power equals the loads plus the losses. | It does to the nanowatt in each activity, and so does the energy over a day. | flow.stet, ledger.stet |
 | A regulator sleeps only when everything below it is off. | It sleeps then and only then, and loses nothing while it does. | flow.stet |
-| Each component has exactly one supply. | Every phone is one tree from the battery, including one that's read from a file. Moving a component changes its supply and nothing else. | phone.stet |
+| Each component has exactly one supply. | Every phone is one tree from the battery. That's checked on every edit and every file, and the check is proved to be enough. Moving a component changes its supply and nothing else. | phone.stet |
 | No move is suggested outside the component's voltage range or the supply's current limit. | After a suggested move, the voltage is in range, and the new supply is within its limit in every activity. | suggestions.stet |
 | A move overloads nothing else. | An allowed move takes no supply over its limit, or further over it. | moves.stet |
 | Components are charged for just what the battery gives. | In each activity their costs add up to the battery's power, and the shares of each regulator's loss add up to that loss. Nothing pays while it's off, or for a regulator that doesn't feed it. | bill.stet |
