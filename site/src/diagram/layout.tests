@@ -1,5 +1,6 @@
 import ../rules/ledger { ledger_for }
-import ../rules/samples { Sketch, small_phone, standby }
+import ../rules/samples { small_phone, standby }
+import ../rules/sketches { Sketch }
 
 test "each part follows its supply" {
   phone = small_phone()

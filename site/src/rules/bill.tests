@@ -1,6 +1,7 @@
 import ./samples {
-  Sketch, boost, camera, checked, chip, linear, photos, sensor, small_design, small_phone, standby,
+  boost, camera, checked, chip, linear, photos, sensor, small_design, small_phone, standby,
 }
+import ./sketches { Sketch }
 
 test "the only thing awake under a regulator pays for all of it" {
   bill = bill_for(small_phone(), standby)
@@ -28,8 +29,11 @@ test "a component's share upstream counts what it loses downstream" {
 test "a split loses nothing to rounding" { expect split(10, [1, 0, 1, 1]) == [3, 0, 3, 4] }
 
 test "a component costs its load and its tolls" (sketch: Sketch) {
-  bill = bill_for(sketch.phone(), standby)
-  for index, cost in bill.costs {
-    expect cost == bill.flow.loads[index] + bill.tolls.sum(tolls => tolls[index].total())
+  phone = sketch.phone()
+  for activity in 0..phone.activities.size {
+    bill = bill_for(phone, activity)
+    for index, cost in bill.costs {
+      expect cost == bill.flow.loads[index] + bill.tolls.sum(tolls => tolls[index].total())
+    }
   }
 }

@@ -1,7 +1,8 @@
 import ./day { Day }
 import ./limits { problems_in }
 import ./moves { try_move }
-import ./samples { boost, buck, camera, photos, pick_supply, sensor, small_phone }
+import ./samples { boost, buck, camera, photos, sensor, small_phone }
+import ./sketches { pick_supply }
 
 test "a regulator can go only once it feeds nothing, and the others keep what they feed" {
   var phone = small_phone()

@@ -1,6 +1,5 @@
-import ./samples {
-  Sketch, boost, buck, checked, linear, sensor, small_design, small_phone, standby,
-}
+import ./samples { boost, buck, checked, linear, sensor, small_design, small_phone, standby }
+import ./sketches { Sketch }
 
 test "on standby, a 0.1 mW sensor makes the battery supply two regulators" {
   flow = solve(small_phone(), standby)
@@ -45,8 +44,10 @@ fn demand_on(phone: Phone, supply: Supply, activity: Size) -> Int {
 
 test "each supply delivers what's wired to it" (sketch: Sketch) {
   phone = sketch.phone()
-  flow = solve(phone, standby)
-  for supply in phone.supplies() {
-    expect flow.delivered_by(supply) == demand_on(phone, supply, standby)
+  for activity in 0..phone.activities.size {
+    flow = solve(phone, activity)
+    for supply in phone.supplies() {
+      expect flow.delivered_by(supply) == demand_on(phone, supply, activity)
+    }
   }
 }

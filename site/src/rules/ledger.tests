@@ -1,9 +1,9 @@
 import ./day { Day }
 import ./parts
 import ./samples {
-  Sketch, boost, camera, checked, largest_design, photos, sensor, small_design, small_phone,
-  standby,
+  boost, camera, checked, largest_design, photos, sensor, small_design, small_phone, standby,
 }
+import ./sketches { Sketch }
 
 test "one activity's ledger has that activity's power" {
   ledger = ledger_for(small_phone(), :activity(standby))

@@ -1,8 +1,9 @@
 import ./limits { problems_in }
 import ./samples {
-  Sketch, boost, buck, camera, checked, chip, linear, photos, pick_supply, radio, sensor,
-  small_design, small_phone, standby,
+  boost, buck, camera, checked, chip, linear, photos, radio, sensor, small_design, small_phone,
+  standby,
 }
+import ./sketches { Sketch, pick_supply }
 
 fn verdict_on(part: Part, to: Supply, change: fn(edit phone.Design)) -> Verdict {
   var design = small_design()

@@ -65,38 +65,6 @@ fn component(id: Int, name: Str, supply: Supply, range: (Int, Int), currents: [I
   Component { id, name, supply, range: VoltageRange { low: range.0, high: range.1 }, draws }
 }
 
-// The generator seldom hits on a sound phone, so it makes these, and `phone()` wires them up.
-pub data Sketch {
-  battery: Battery,
-  regulators: List<(u8, Regulator)>,
-  components: List<(u8, VoltageRange, Draw, Draw)>,
-}
-
-pub fn Sketch.phone(self) -> Phone {
-  var design = Design { ..small_design(), battery: @battery, regulators: [], components: [] }
-  for index, (pick, drawn) in @regulators.first_items(8) {
-    design.regulators.push(Regulator { ..drawn, id: 100 + index, supply: pick_supply(pick, index) })
-  }
-
-  for index, (pick, range, first, second) in @components.first_items(10) {
-    supply = pick_supply(pick, design.regulators.size)
-    design.components.push(Component {
-      id: 200 + index,
-      name: "Part {index}",
-      supply,
-      range,
-      draws: [first, second],
-    })
-  }
-
-  checked(design)
-}
-
-pub fn pick_supply(pick: u8, regulator_count: Size) -> Supply {
-  index = Int(pick) % (regulator_count + 1)
-  if index == regulator_count { :battery } else { :regulator(index) }
-}
-
 // As many parts as a phone can have, each of which could go on any supply.
 pub fn largest_design() -> Design {
   activities = List.filled_by(max_activities, index => {

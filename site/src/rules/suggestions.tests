@@ -1,5 +1,6 @@
 import ./moves { try_move }
-import ./samples { Sketch, buck, camera, checked, sensor, small_design, small_phone }
+import ./samples { buck, camera, checked, sensor, small_design, small_phone }
+import ./sketches { Sketch }
 
 fn moves_for(phone: Phone) -> List<(Size, Supply)> {
   suggest(Day(phone)).map(it => (it.component, it.to))
