@@ -1,8 +1,9 @@
 import ./day { Day }
 import ./limits { problems_in }
+import ./model
 import ./moves { try_move }
 import ./samples { boost, buck, camera, photos, sensor, small_phone }
-import ./sketches { pick_supply }
+import ./sketches { Sketch, pick_supply }
 
 test "a regulator can go only once it feeds nothing, and the others keep what they feed" {
   var phone = small_phone()
@@ -50,5 +51,25 @@ test "no run of additions, removals and moves makes a problem" (steps: List<Step
     }
 
     expect problems_in(Day(phone)) == []
+  }
+}
+
+test "a regulator that's removed takes nothing else with it" (sketch: Sketch) {
+  phone = sketch.phone()
+  before = phone.design()
+  for index, regulator in before.regulators {
+    is_used = before.regulators.any(it => it.supply == :regulator(index))
+      or before.components.any(it => it.supply == :regulator(index))
+    expect can_remove(phone, :regulator(index)) == not is_used
+    if is_used { continue }
+
+    var after = without_part(phone, :regulator(index)).design()
+    supply = after.regulators.find_where(it => phone.node_of(regulator.supply) == :part(it.id))
+    after.regulators.push(Regulator {
+      ..regulator,
+      supply: if supply is some(found) { :regulator(found) } else { :battery },
+    })
+
+    expect model.in_id_order(after) == before
   }
 }

@@ -1,3 +1,4 @@
+import ./model
 import ./samples { boost, buck, checked, linear, sensor, small_design, small_phone, standby }
 import ./sketches { Sketch }
 
@@ -23,31 +24,16 @@ test "a whole chain sleeps once the last thing below it is off" {
   expect flow.battery == 6_200_000
 }
 
-// This asks each supply what hangs from it, where `solve` pushes each load up to its supply.
-fn demand_on(phone: Phone, supply: Supply, activity: Size) -> Int {
-  var total = 0
-  for component in phone.components {
-    draw = component.draws[activity]
-    if component.supply == supply and draw.is_awake {
-      total += draw.current * phone.voltage_of(supply)
-    }
-  }
-
-  for index, regulator in phone.regulators {
-    if regulator.supply != supply { continue }
-    output = demand_on(phone, :regulator(index), activity)
-    total += output + loss_in(regulator, phone.voltage_of(supply), output).total()
-  }
-
-  total
-}
-
-test "each supply delivers what's wired to it" (sketch: Sketch) {
+test "each supply delivers what's wired to it, and has the model's loss" (sketch: Sketch) {
   phone = sketch.phone()
+  design = phone.design()
   for activity in 0..phone.activities.size {
     flow = solve(phone, activity)
-    for supply in phone.supplies() {
-      expect flow.delivered_by(supply) == demand_on(phone, supply, activity)
+    expect flow.battery == model.demand(design, :battery, activity)
+    for index, output in flow.outputs {
+      expect output == model.demand(design, :regulator(index), activity)
+      expect flow.losses[index].conversion == model.conversion(design, index, output)
+      expect flow.losses[index].idle == model.idle(design, index, activity)
     }
   }
 }

@@ -1,4 +1,6 @@
+import ./model
 import ./samples { boost, buck, checked, chip, linear, photos, small_design }
+import ./sketches { Sketch }
 
 fn problems_after(change: fn(edit phone.Design)) -> List<Problem> {
   var design = small_design()
@@ -33,4 +35,24 @@ test "a buck steps down, a boost steps up, and a linear regulator needs room to 
   expect [2599, 2600].map(input => can_run_from(regulators[linear], input)) == [false, true]
   expect problems_after(it => it.regulators[boost].kind = :buck)
     == [:wrong_voltage(:regulator(boost))]
+}
+
+test "just the model's problems are flagged" (sketch: Sketch) {
+  phone = sketch.phone()
+  (design, problems) = (phone.design(), problems_in(Day(phone)))
+  for part in phone.parts() {
+    expect problems.has(:wrong_voltage(part)) == not model.has_its_voltage(design, part)
+  }
+
+  for supply in model.supplies(design) {
+    demands = List.filled_by(design.activities.size, index => model.demand(design, supply, index))
+    power = demands.max() else panic("a day isn't empty")
+    activity = demands.find(power) else panic("it came from there")
+    flagged = problems.filter(it => it is :overload(peak) and peak.supply == supply)
+    if model.is_overloaded(design, supply, activity) {
+      expect flagged == [:overload(Peak { supply, activity, power })]
+    } else {
+      expect flagged == []
+    }
+  }
 }

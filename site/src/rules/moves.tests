@@ -1,4 +1,5 @@
 import ./limits { problems_in }
+import ./model
 import ./samples {
   boost, buck, camera, checked, chip, linear, photos, radio, sensor, small_design, small_phone,
   standby,
@@ -96,4 +97,35 @@ test "a move rewires one part, and makes no new problem" (sketch: Sketch, which:
   (before, after) = (wiring(day.phone), wiring(outcome.after.phone))
   expect after.size == before.size and after.count(pair => not before.has(pair)) <= 1
   expect problems_in(outcome.after).size <= problems_in(day).size
+}
+
+fn expected_sleep_changes(before: phone.Design, after: phone.Design) -> List<SleepChange> {
+  activities = List<Size>.filled_by(before.activities.size, index => index)
+  changes = List.filled_by(before.regulators.size, index => {
+    changed =
+      activities.filter(it => model.sleeps(before, index, it) != model.sleeps(after, index, it))
+    SleepChange {
+      id: before.regulators[index].id,
+      name: before.regulators[index].name,
+      can_sleep_in: changed.filter(it => model.sleeps(after, index, it)),
+      must_wake_in: changed.filter(it => model.sleeps(before, index, it)),
+    }
+  })
+
+  changes.filter(it => it.can_sleep_in.size + it.must_wake_in.size > 0)
+}
+
+test "a part's verdict on each supply is the model's, in every detail" (sketch: Sketch, which: u8) {
+  day = Day(sketch.phone())
+  (before, parts) = (day.phone.design(), day.phone.parts())
+  part = parts.get(Int(which) % max(parts.size, 1)) else return
+  for to in model.supplies(before) {
+    verdict = try_move(day, part, to)
+    expected = model.moved(before, part, to)
+    expect (verdict is :allowed(_)) == (expected is not none)
+    (:allowed(outcome), some(after)) = (verdict, expected) else continue
+    expect model.in_id_order(outcome.after.phone.design()) == after
+    expect outcome.gain == (model.life(after) else 0) - (model.life(before) else 0)
+    expect outcome.sleep_changes.sorted_by(it => it.id) == expected_sleep_changes(before, after)
+  }
 }

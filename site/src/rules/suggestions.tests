@@ -1,3 +1,4 @@
+import ./model
 import ./moves { try_move }
 import ./samples { buck, camera, checked, sensor, small_design, small_phone }
 import ./sketches { Sketch }
@@ -25,4 +26,22 @@ test "no allowed move gains more than its component's suggestion" (sketch: Sketc
       }
     }
   }
+}
+
+test "the suggestions are the model's best moves, with the largest gain first" (sketch: Sketch) {
+  phone = sketch.phone()
+  design = phone.design()
+  life = model.life(design) else 0
+  var expected = List<(Size, Supply, Int)>()
+  for component in 0..design.components.size {
+    gains = model.supplies(design).filter_map(to => {
+      after = try model.moved(design, :component(component), to)
+      (component, to, (model.life(after) else 0) - life)
+    })
+
+    if gains.max_by(it => it.2) is some(best) and best.2 > 0 { expected.push(best) }
+  }
+
+  expect suggest(Day(phone)).map(it => (it.component, it.to, it.outcome.gain))
+    == expected.sorted_by(it => -it.2)
 }

@@ -1,0 +1,157 @@
+// A slow, plain model of a phone, written from README.md. It calls none of the code that it checks,
+// so keep it that way. Its regulators may be in any order, so a move just changes one supply.
+import ./parts { Part, Regulator, Supply }
+import ./phone { Design }
+
+pub fn supplies(design: Design) -> List<Supply> {
+  var all: List<Supply> = [:battery]
+  for index in 0..design.regulators.size { all.push(:regulator(index)) }
+
+  all
+}
+
+fn millivolts(design: Design, supply: Supply) -> Int {
+  :regulator(index) = supply else return design.battery.voltage
+  design.regulators[index].voltage
+}
+
+pub fn is_below(design: Design, supply: Supply, source: Supply) -> Bool {
+  if supply == source { return true }
+  :regulator(index) = supply else return false
+  is_below(design, design.regulators[index].supply, source)
+}
+
+pub fn sleeps(design: Design, regulator: Size, activity: Size) -> Bool {
+  not design.components.any(it => {
+    it.draws[activity].is_awake and is_below(design, it.supply, :regulator(regulator))
+  })
+}
+
+pub fn load(design: Design, component: Size, activity: Size) -> Int {
+  draw = design.components[component].draws[activity]
+  if not draw.is_awake { return 0 }
+  draw.current * millivolts(design, design.components[component].supply)
+}
+
+// This asks a supply what hangs from it, where `solve` pushes each load up to its supply.
+pub fn demand(design: Design, supply: Supply, activity: Size) -> Int {
+  var total = 0
+  for index, component in design.components {
+    if component.supply == supply { total += load(design, index, activity) }
+  }
+
+  for index, regulator in design.regulators {
+    if regulator.supply != supply { continue }
+    output = demand(design, :regulator(index), activity)
+    total += output + conversion(design, index, output) + idle(design, index, activity)
+  }
+
+  total
+}
+
+pub fn idle(design: Design, index: Size, activity: Size) -> Int {
+  if sleeps(design, index, activity) { return 0 }
+  design.regulators[index].idle * millivolts(design, design.regulators[index].supply)
+}
+
+pub fn conversion(design: Design, index: Size, output: Int) -> Int {
+  regulator = design.regulators[index]
+  power = min(output, 10_000_000 * regulator.voltage)
+  drawn = if regulator.kind == :linear {
+    power * millivolts(design, regulator.supply) / regulator.voltage
+  } else {
+    power * 10_000 / efficiency(regulator, F64(power) / F64(regulator.voltage))
+  }
+
+  max(drawn - power, 0)
+}
+
+fn efficiency(regulator: Regulator, microamps: F64) -> Int {
+  points = regulator.curve.points.sorted_by(point => point.current)
+  next = points.find_where(point => F64(point.current) > microamps)
+    else return points[points.size - 1].efficiency
+  if next == 0 { return points[0].efficiency }
+
+  (left, right) = (points[next - 1], points[next])
+  along = (microamps / F64(left.current)).ln() / (F64(right.current) / F64(left.current)).ln()
+  exact = F64(left.efficiency) + along * F64(right.efficiency - left.efficiency)
+  exact.round().to_int_clamped()
+}
+
+pub fn life(design: Design) -> Int? {
+  var nanowatt_minutes = 0
+  for index, activity in design.activities {
+    nanowatt_minutes += demand(design, :battery, index) * activity.minutes
+  }
+
+  if nanowatt_minutes == 0 { return none }
+  nanowatt_hours = design.battery.capacity * 1000 * design.battery.voltage
+  nanowatt_hours * 60 * 24 * 60 / nanowatt_minutes
+}
+
+pub fn is_overloaded(design: Design, supply: Supply, activity: Size) -> Bool {
+  limit = if supply is :regulator(index) {
+    design.regulators[index].limit
+  } else {
+    design.battery.limit
+  }
+
+  demand(design, supply, activity) > limit * millivolts(design, supply)
+}
+
+pub fn has_its_voltage(design: Design, part: Part) -> Bool {
+  match part {
+    :component(index) => {
+      component = design.components[index]
+      component.range.low <= millivolts(design, component.supply) <= component.range.high
+    }
+    :regulator(index) => {
+      regulator = design.regulators[index]
+      drop = millivolts(design, regulator.supply) - regulator.voltage
+      match regulator.kind {
+        :buck => drop > 0
+        :boost => drop < 0
+        :linear => drop >= 100
+      }
+    }
+  }
+}
+
+// The design after a move, or none if the move should be refused.
+pub fn moved(before: Design, part: Part, to: Supply) -> Design? {
+  var after = before
+  match part {
+    :component(index) => after.components[index].supply = to
+    :regulator(index) => {
+      if is_below(before, to, :regulator(index)) { return none }
+      after.regulators[index].supply = to
+    }
+  }
+
+  if after == before or not has_its_voltage(after, part) { return none }
+  for supply in supplies(before) {
+    for activity in 0..before.activities.size {
+      if not is_overloaded(after, supply, activity) { continue }
+      if supply == to or demand(after, supply, activity) > demand(before, supply, activity) {
+        return none
+      }
+    }
+  }
+
+  after
+}
+
+// The design with its regulators in the order of their ids, so that two can be compared.
+pub fn in_id_order(design: Design) -> Design {
+  sorted = design.regulators.sorted_by(it => it.id)
+  var tidy = Design { ..design, regulators: sorted }
+  for edit part in tidy.regulators { part.supply = found_in(sorted, design, part.supply) }
+  for edit part in tidy.components { part.supply = found_in(sorted, design, part.supply) }
+
+  tidy
+}
+
+fn found_in(regulators: [Regulator], design: Design, supply: Supply) -> Supply {
+  :regulator(index) = supply else return :battery
+  :regulator(regulators.find_where(it => it.id == design.regulators[index].id) else panic("gone"))
+}
