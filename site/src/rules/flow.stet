@@ -46,6 +46,26 @@ pub spec fn is_needed(phone: Phone, source: Supply, activity: Size) -> Bool {
   }
 }
 
+// What the first `count` components draw straight from `supply`.
+spec fn loads_on(phone: Phone, loads: [Nanowatts], supply: Supply, count: Int) -> Int {
+  require count <= phone.components.size == loads.size
+
+  range_list(0, count).sum(index => {
+    if phone.components[index].supply == supply { loads[index] } else { 0 }
+  })
+}
+
+// What the regulators from `first` onward draw straight from `supply`.
+spec fn inputs_on(phone: Phone, flow: Flow, supply: Supply, first: Int) -> Int {
+  require first >= 0 and flow.outputs.size == flow.losses.size == phone.regulators.size
+  decreases phone.regulators.size - first
+
+  if first >= phone.regulators.size { return 0 }
+  input = flow.outputs[first] + flow.losses[first].conversion + flow.losses[first].idle
+  rest = inputs_on(phone, flow, supply, first + 1)
+  if phone.regulators[first].supply == supply { input + rest } else { rest }
+}
+
 pub fn solve(phone: Phone, activity: Size) -> Flow {
   require activity < phone.activities.size
   claim result.loads.size == phone.components.size
@@ -54,6 +74,20 @@ pub fn solve(phone: Phone, activity: Size) -> Flow {
 
   // Battery power always equals the loads plus the losses.
   claim result.battery == result.loads.sum() + result.losses.sum(it => it.conversion + it.idle)
+
+  // Each supply delivers just what's wired to it, and each loss is the one for that output.
+  claim every supply: Supply {
+    if supply.is_before(phone.regulators.size) {
+      result.delivered_by(supply)
+        == loads_on(phone, result.loads, supply, phone.components.size)
+          + inputs_on(phone, result, supply, 0)
+    }
+  }
+
+  claim every index, regulator in phone.regulators {
+    result.losses[index]
+      == loss_in(regulator, phone.voltage_of(regulator.supply), result.outputs[index])
+  }
 
   // A regulator sleeps exactly when everything below it is off, and then it costs nothing.
   claim every index in 0..phone.regulators.size {
@@ -74,6 +108,11 @@ pub fn solve(phone: Phone, activity: Size) -> Flow {
 
   for index, component in phone.components {
     invariant flow.battery + flow.outputs.sum() == loads[..index].sum()
+    invariant every supply: Supply {
+      if supply.is_before(phone.regulators.size) {
+        flow.delivered_by(supply) == loads_on(phone, loads, supply, index)
+      }
+    }
 
     flow.draw_from(component.supply, loads[index])
   }
@@ -83,6 +122,22 @@ pub fn solve(phone: Phone, activity: Size) -> Flow {
     // The power that's still on its way up is the loads and the losses so far.
     invariant flow.battery + flow.outputs[..index].sum()
       == loads.sum() + flow.losses[index..].sum(it => it.conversion + it.idle)
+
+    invariant every supply: Supply {
+      if supply.is_before(phone.regulators.size) {
+        flow.delivered_by(supply)
+          == loads_on(phone, loads, supply, phone.components.size)
+            + inputs_on(phone, flow, supply, index)
+      }
+    }
+
+    invariant every done in index..phone.regulators.size {
+      flow.losses[done] == loss_in(
+        phone.regulators[done],
+        phone.voltage_of(phone.regulators[done].supply),
+        flow.outputs[done],
+      )
+    }
 
     // A supply carries at least what each part on it draws, so it's awake if any of them is.
     invariant every done in index..phone.regulators.size {
@@ -98,6 +153,7 @@ pub fn solve(phone: Phone, activity: Size) -> Flow {
       if output > 0 { is_needed(phone, :regulator(other), activity) }
     }
 
+    spec before = flow
     loss = loss_in(regulator, phone.voltage_of(regulator.supply), flow.outputs[index])
     flow.losses[index] = loss
     prove every component in phone.components {
@@ -109,6 +165,11 @@ pub fn solve(phone: Phone, activity: Size) -> Flow {
     }
 
     flow.draw_from(regulator.supply, flow.outputs[index] + loss.total())
+    prove every supply: Supply {
+      inputs_on(phone, flow, supply, index + 1) == inputs_on(phone, before, supply, index + 1)
+    } by {
+      same_inputs(phone, before, flow, supply, index + 1)
+    }
   }
 
   prove every index in 0..phone.regulators.size {
@@ -138,4 +199,18 @@ proof fn carries_all_below(phone: Phone, flow: Flow, source: Size, supply: Suppl
   if supply is :regulator(below) and below != source {
     carries_all_below(phone, flow, source, phone.regulators[below].supply)
   }
+}
+
+// The regulators that are finished draw the same, whatever happens to those before them.
+proof fn same_inputs(phone: Phone, before: Flow, after: Flow, supply: Supply, first: Int) {
+  require first >= 0 and before.outputs.size == before.losses.size == phone.regulators.size
+  require after.outputs.size == after.losses.size == phone.regulators.size
+  require every index in first..phone.regulators.size {
+    after.outputs[index] == before.outputs[index] and after.losses[index] == before.losses[index]
+  }
+
+  claim inputs_on(phone, after, supply, first) == inputs_on(phone, before, supply, first)
+  decreases phone.regulators.size - first
+
+  if first < phone.regulators.size { same_inputs(phone, before, after, supply, first + 1) }
 }

@@ -13,6 +13,17 @@ pub fn loss_in(regulator: Regulator, input_voltage: Millivolts, output: Nanowatt
   claim if output == 0 { result == Loss {} }
   claim if output > 0 { result.idle == input_voltage * regulator.idle }
 
+  // Up to 10 A, a linear regulator draws the current that it delivers, and any other draws its
+  // output over its efficiency. Both are rounded down to a nanowatt.
+  spec drawn = output + result.conversion
+  claim if 0 < output <= regulator.voltage * highest_current {
+    if regulator.kind == :linear {
+      drawn == output * max(input_voltage, regulator.voltage) / regulator.voltage
+    } else {
+      drawn == output * full_efficiency / regulator.curve.at(F64(output) / F64(regulator.voltage))
+    }
+  }
+
   if output == 0 { return Loss {} }
   Loss {
     conversion: conversion_loss(regulator, input_voltage, output),
