@@ -13,7 +13,7 @@ import ./drag { Ghost, Offer }
 import ./layout { Place, Spot, lay_out }
 
 live plan = lay_out(workbench.phone)
-live highest_cost = workbench.ledger.charges.map(it => it.spending.total()).max() else 0.0
+live highest_cost = workbench.ledger.highest_cost()
 
 pub view Diagram() {
   <div
@@ -124,7 +124,7 @@ view BatteryNode() {
 
 view RegulatorNode(index: Size) {
   regulator = workbench.phone.regulators.get(index) else return
-  spending = workbench.ledger.regulators[index]
+  spending = workbench.ledger.regulator(index)
   is_asleep = workbench.ledger.is_asleep(index)
 
   <NodeButton node={:part(regulator.id)} class="regulator" class.asleep={is_asleep}>
@@ -141,8 +141,8 @@ view RegulatorNode(index: Size) {
 
 view ComponentNode(index: Size) {
   component = workbench.phone.components.get(index) else return
-  spending = workbench.ledger.charges[index].spending
-  is_off = spending.used == 0.0
+  spending = workbench.ledger.charge(index)
+  is_off = workbench.ledger.is_off(index)
 
   <NodeButton node={:part(component.id)} class="component" class.off={is_off}>
     <b>{component.name}</b>

@@ -18,7 +18,7 @@ pub view ComponentPanel(index: Size) {
   <PartHeader part={:component(index)}/>
   <section>
     <h3>"Cost {workbench.during}"</h3>
-    if workbench.ledger.charges[index].spending.used == 0.0 {
+    if workbench.ledger.is_off(index) {
       <p class="hint">"It's off, so it costs nothing and keeps no regulator awake."</p>
     } else {
       <Receipt index={index}/>

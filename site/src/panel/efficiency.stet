@@ -116,7 +116,7 @@ view Axes() {
 view WorkingPoint(index: Size) {
   if workbench.period == :whole_day or workbench.ledger.is_asleep(index) { return }
 
-  spending = workbench.ledger.regulators[index]
+  spending = workbench.ledger.regulator(index)
   microamps = spending.used / F64(workbench.phone.regulators[index].voltage)
 
   <circle

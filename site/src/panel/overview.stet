@@ -18,7 +18,7 @@ view Finding() {
   <section id="finding">
     <h3>"Highest markup {workbench.during}"</h3>
     if workbench.ledger.most_marked_up() is some(index) {
-      spending = workbench.ledger.charges[index].spending
+      spending = workbench.ledger.charge(index)
       <h2>
         "{workbench.phone.components[index].name} uses {figures.power(spending.used)}, "
         "and costs the battery {figures.power(spending.total())}."

@@ -7,16 +7,16 @@ import ../workbench
 pub view Receipt(index: Size) {
   phone = workbench.phone
   component = phone.components.get(index) else return
-  charge = workbench.ledger.charges[index]
-  cost = charge.spending.total()
+  charge = workbench.ledger.charge(index)
+  cost = charge.total()
 
   <ol class="receipt">
-    <Line label="Its own load" spending={Spending { used: charge.spending.used }} scale={cost}>
-      microamps = charge.spending.used / F64(phone.voltage_of(component.supply))
+    <Line label="Its own load" spending={Spending { used: charge.used }} scale={cost}>
+      microamps = charge.used / F64(phone.voltage_of(component.supply))
       "{figures.current(microamps)} at {figures.voltage(phone.voltage_of(component.supply))}"
     </Line>
     for regulator in phone.path_up(component.supply) {
-      toll = charge.tolls[regulator]
+      toll = workbench.ledger.toll(regulator, index)
       <Line label={phone.regulators[regulator].name} spending={toll} scale={cost}>
         "{figures.power(toll.conversion)} conversion + {figures.power(toll.idle)} idle"
         if is_alone_below(regulator) { <em>"Nothing else keeps it awake."</em> }

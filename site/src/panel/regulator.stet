@@ -19,7 +19,7 @@ pub view RegulatorPanel(index: Size) {
 }
 
 view Losses(index: Size) {
-  spending = workbench.ledger.regulators[index]
+  spending = workbench.ledger.regulator(index)
 
   <section>
     <h3>"Power {workbench.during}"</h3>

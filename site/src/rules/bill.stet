@@ -1,16 +1,23 @@
 // Charges each regulator's loss in one activity to the components below it.
-import ./flow { Flow, solve }
+import ./flow { Flow, shows_sleep, solve }
 import ./loss { Loss }
 import ./phone { Phone }
 import ./units { Nanowatts }
 
-pub data Bill {
-  flow: Flow,
+pub type Bill {
+  pub readonly flow: Flow,
   // `tolls[r][c]` is component c's share of regulator r's loss.
-  tolls: List<List<Loss>>,
+  pub readonly tolls: List<List<Loss>>,
   // What each component costs the battery, which is its load and all of its tolls.
-  costs: List<Nanowatts>,
+  pub readonly costs: List<Nanowatts>,
 }
+  claim @flow.battery == @flow.loads.sum() + @flow.losses.sum(it => it.conversion + it.idle)
+  claim @flow.loads.size == @costs.size and @flow.outputs.size == @flow.losses.size == @tolls.size
+  // Between them, the components are charged for just what the battery gives.
+  claim @costs.sum() == @flow.battery
+  claim every index, tolls in @tolls {
+    tolls.size == @costs.size and adds_up_to(tolls, @flow.losses[index])
+  }
 
 // A regulator's loss is shared in proportion to the power that each component takes through it.
 // That includes the component's tolls further down, since the regulator has to supply those too.
@@ -19,9 +26,7 @@ pub fn bill_for(phone: Phone, activity: Size) -> Bill {
   claim result.flow == solve(phone, activity)
   claim result.costs.size == phone.components.size and result.tolls.size == phone.regulators.size
 
-  // Between them, the components are charged for just what the battery gives.
-  claim result.costs.sum() == result.flow.battery
-  claim every index, tolls in result.tolls { adds_up_to(tolls, result.flow.losses[index]) }
+  claim shows_sleep(phone, activity, result.flow)
 
   // Nothing is charged while it's off, or for a regulator that doesn't feed it.
   claim every index, tolls in result.tolls { is_fair(phone, activity, index, tolls) }
@@ -46,7 +51,7 @@ pub fn bill_for(phone: Phone, activity: Size) -> Bill {
   Bill { flow, tolls, costs }
 }
 
-spec fn adds_up_to(tolls: [Loss], loss: Loss) -> Bool {
+pub spec fn adds_up_to(tolls: [Loss], loss: Loss) -> Bool {
   tolls.sum(toll => toll.conversion) == loss.conversion
     and tolls.sum(toll => toll.idle) == loss.idle
 }

@@ -46,6 +46,18 @@ pub spec fn is_needed(phone: Phone, source: Supply, activity: Size) -> Bool {
   }
 }
 
+// Whether `flow` has power in just the components that are on, and the regulators that they need.
+pub spec fn shows_sleep(phone: Phone, activity: Size, flow: Flow) -> Bool {
+  flow.loads.size == phone.components.size
+    and flow.outputs.size == phone.regulators.size
+    and every index, load in flow.loads {
+      (load > 0) == phone.components[index].draws[activity].is_awake
+    }
+    and every index, output in flow.outputs {
+      (output > 0) == is_needed(phone, :regulator(index), activity)
+    }
+}
+
 // What the first `count` components draw straight from `supply`.
 spec fn loads_on(phone: Phone, loads: [Nanowatts], supply: Supply, count: Int) -> Int {
   require count <= phone.components.size == loads.size

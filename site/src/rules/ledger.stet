@@ -1,9 +1,10 @@
 // The figures that the page shows for one activity, or as averages over the whole day.
-import ./bill { Bill, bill_for }
-import ./flow { Flow }
-import ./parts { Part, Supply }
+import ./bill { Bill, adds_up_to, bill_for }
+import ./flow { Flow, is_needed }
+import ./loss { Loss }
+import ./parts { Part }
 import ./phone { Phone }
-import ./units { Minutes, NanowattMinutes }
+import ./units { Minutes, NanowattMinutes, Nanowatts }
 
 pub type Period = whole_day | activity(Size)
 
@@ -27,108 +28,270 @@ fn Balance.add(edit self, flow: Flow, minutes: Minutes) {
   @idle += flow.losses.sum(loss => loss.idle) * minutes
 }
 
-// Average power in nanowatts, split by where it goes.
+// Energy, split by where it goes.
+pub data Energy { used: NanowattMinutes, conversion: NanowattMinutes, idle: NanowattMinutes }
+
+// Average power in nanowatts, split in the same way.
 pub data Spending { used: F64 = 0.0, conversion: F64 = 0.0, idle: F64 = 0.0 }
 
 pub fn Spending.lost(self) -> F64 { @conversion + @idle }
 pub fn Spending.total(self) -> F64 { @used + @lost() }
 
-// `tolls` has the component's share of each regulator's loss.
-pub data Charge { spending: Spending, tolls: List<Spending> }
-
-pub data Ledger {
-  balance: Balance,
-  charges: List<Charge>,
+// A ledger is kept in whole numbers, so that its sums are exact, and is averaged as it's read.
+pub type Ledger {
+  pub readonly balance: Balance,
+  pub readonly charges: List<Energy>,
+  // `tolls[r][c]` is component c's share of regulator r's loss, over all of the minutes.
+  tolls: List<List<Loss>>,
   // For a regulator, `used` is what it delivers.
-  regulators: List<Spending>,
+  regulators: List<Energy>,
 }
+  claim @balance.minutes > 0
+  claim @tolls.size == @regulators.size and every tolls in @tolls { tolls.size == @charges.size }
+  // Between them, the components are charged for just what the battery gives, column by column.
+  claim @charges.sum(it => it.used + it.conversion + it.idle) == @balance.battery
+  claim @charges.sum(it => it.used) == @balance.loads
+  claim @charges.sum(it => it.conversion) == @balance.conversion
+  claim @charges.sum(it => it.idle) == @balance.idle
+  // A component's tolls add up to the losses that it's charged.
+  claim every index, charge in @charges {
+    charge.conversion == @tolls.sum(tolls => tolls[index].conversion)
+      and charge.idle == @tolls.sum(tolls => tolls[index].idle)
+  }
+  // A regulator's tolls add up to its loss.
+  claim every index, regulator in @regulators {
+    adds_up_to(@tolls[index], Loss { conversion: regulator.conversion, idle: regulator.idle })
+  }
 
 pub fn Ledger.battery(self) -> Spending {
-  minutes = F64(@balance.minutes)
-  Spending {
-    used: F64(@balance.loads) / minutes,
-    conversion: F64(@balance.conversion) / minutes,
-    idle: F64(@balance.idle) / minutes,
-  }
+  @average(Energy { used: @balance.loads, conversion: @balance.conversion, idle: @balance.idle })
 }
 
 pub fn Ledger.battery_power(self) -> F64 { F64(@balance.battery) / F64(@balance.minutes) }
 
-pub fn Ledger.delivered_by(self, supply: Supply) -> F64 {
-  match supply {
-    :battery => @battery_power()
-    :regulator(index) => @regulators[index].used
+// What a component costs the battery.
+pub fn Ledger.charge(self, component: Size) -> Spending { @average(@charges[component]) }
+
+pub fn Ledger.toll(self, regulator: Size, component: Size) -> Spending {
+  toll = @tolls[regulator][component]
+  @average(Energy { used: 0, conversion: toll.conversion, idle: toll.idle })
+}
+
+pub fn Ledger.regulator(self, index: Size) -> Spending { @average(@regulators[index]) }
+
+fn Ledger.average(self, energy: Energy) -> Spending {
+  minutes = F64(@balance.minutes)
+  Spending {
+    used: F64(energy.used) / minutes,
+    conversion: F64(energy.conversion) / minutes,
+    idle: F64(energy.idle) / minutes,
   }
 }
 
 // The power in the wire that leads to a part.
 pub fn Ledger.drawn_by(self, part: Part) -> F64 {
   match part {
-    :component(index) => @charges[index].spending.used
-    :regulator(index) => @regulators[index].total()
+    :component(index) => @charge(index).used
+    :regulator(index) => @regulator(index).total()
   }
 }
 
-pub fn Ledger.is_asleep(self, regulator: Size) -> Bool { @regulators[regulator].used == 0.0 }
+pub fn Ledger.is_asleep(self, regulator: Size) -> Bool { @regulators[regulator].used == 0 }
 
-// An activity's bill, and the minutes that it counts for.
-data Stretch { bill: Bill, minutes: Minutes }
+pub fn Ledger.is_off(self, component: Size) -> Bool { @charges[component].used == 0 }
+
+// The minutes that an activity counts for. On its own, it has its power whether or not the day has
+// any time for it.
+spec fn weight(phone: Phone, period: Period, activity: Int) -> Int {
+  require 0 <= activity < phone.activities.size
+
+  match period {
+    :whole_day => phone.activities[activity].minutes
+    :activity(chosen) => if chosen == activity { 1 } else { 0 }
+  }
+}
 
 pub fn ledger_for(phone: Phone, period: Period) -> Ledger {
-  var balance = Balance {}, stretches = List<Stretch>()
-  for index, activity in phone.activities {
-    if period is :activity(chosen) and chosen != index { continue }
+  require if period is :activity(chosen) { chosen < phone.activities.size }
+  claim result.charges.size == phone.components.size
+  claim result.regulators.size == phone.regulators.size
 
-    // An activity on its own has its power whether or not the day has any time for it.
-    minutes = if period == :whole_day { activity.minutes } else { 1 }
-    bill = bill_for(phone, index)
-    balance.add(bill.flow, minutes)
-    stretches.push(Stretch { bill, minutes })
+  // A regulator is called asleep just when everything below it is off for the whole period, and a
+  // component is called off just when it is.
+  claim every index in 0..phone.regulators.size {
+    result.is_asleep(index) == every activity in 0..phone.activities.size {
+      weight(phone, period, activity) == 0 or not is_needed(phone, :regulator(index), activity)
+    }
   }
 
-  Ledger {
-    balance,
-    charges: List.filled_by(phone.components.size, index => charge(phone, stretches, index)),
-    regulators: List.filled_by(phone.regulators.size, index => Spending {
-      used: average(stretches, bill => bill.flow.outputs[index]),
-      conversion: average(stretches, bill => bill.flow.losses[index].conversion),
-      idle: average(stretches, bill => bill.flow.losses[index].idle),
-    }),
+  claim every index, component in phone.components {
+    result.is_off(index) == every activity in 0..phone.activities.size {
+      weight(phone, period, activity) == 0 or not component.draws[activity].is_awake
+    }
+  }
+
+  var totals = Totals(phone)
+  for index, activity in phone.activities {
+    invariant totals.loads.size == phone.components.size
+      and totals.tolls.size == phone.regulators.size
+    invariant totals.balance.minutes == match period {
+      :whole_day => phone.activities[..index].sum(it => it.minutes)
+      :activity(chosen) => if chosen < index { 1 } else { 0 }
+    }
+
+    invariant every regulator, output in totals.outputs {
+      (output == 0) == every done in 0..index {
+        weight(phone, period, done) == 0 or not is_needed(phone, :regulator(regulator), done)
+      }
+    }
+
+    invariant every component, load in totals.loads {
+      (load == 0) == every done in 0..index {
+        weight(phone, period, done) == 0 or not phone.components[component].draws[done].is_awake
+      }
+    }
+
+    if period is :activity(chosen) and chosen != index { continue }
+    totals.add(bill_for(phone, index), if period == :whole_day { activity.minutes } else { 1 })
+  }
+
+  totals.ledger()
+}
+
+// Some activities' bills, each multiplied by its minutes and then added up.
+type Totals {
+  balance: Balance,
+  loads: List<NanowattMinutes>,
+  outputs: List<NanowattMinutes>,
+  losses: List<Loss>,
+  tolls: List<List<Loss>>,
+}
+  claim @outputs.size == @losses.size == @tolls.size
+  claim @loads.sum() == @balance.loads
+  claim adds_up_to(@losses, Loss { conversion: @balance.conversion, idle: @balance.idle })
+  claim every index, tolls in @tolls {
+    tolls.size == @loads.size and adds_up_to(tolls, @losses[index])
+  }
+
+fn Totals.new(phone: Phone) -> Totals {
+  (regulators, components) = (phone.regulators.size, phone.components.size)
+  Totals {
+    balance: Balance {},
+    loads: List.filled(components, 0),
+    outputs: List.filled(regulators, 0),
+    losses: List.filled(regulators, Loss {}),
+    tolls: List.filled(regulators, List.filled(components, Loss {})),
   }
 }
 
-fn charge(phone: Phone, stretches: [Stretch], component: Size) -> Charge {
-  tolls = List.filled_by(phone.regulators.size, index => Spending {
-    conversion: average(stretches, bill => bill.tolls[index][component].conversion),
-    idle: average(stretches, bill => bill.tolls[index][component].idle),
+fn Totals.add(edit self, bill: Bill, minutes: Minutes) {
+  proved require bill.costs.size == @loads.size and bill.tolls.size == @tolls.size
+  claim @loads.size == old @loads.size and @tolls.size == old @tolls.size
+  claim @balance.minutes == old @balance.minutes + minutes
+  claim @balance.battery == old @balance.battery + bill.flow.battery * minutes
+  claim every index, load in @loads {
+    load == (old @loads)[index] + bill.flow.loads[index] * minutes
+  }
+
+  claim every index, output in @outputs {
+    output == (old @outputs)[index] + bill.flow.outputs[index] * minutes
+  }
+
+  @balance.add(bill.flow, minutes)
+  add_powers(edit @loads, bill.flow.loads, minutes)
+  add_powers(edit @outputs, bill.flow.outputs, minutes)
+  add_losses(edit @losses, bill.flow.losses, minutes)
+  for index, tolls in bill.tolls { add_losses(edit @tolls[index], tolls, minutes) }
+}
+
+fn add_powers(edit totals: List<NanowattMinutes>, powers: [Nanowatts], minutes: Minutes) {
+  require totals.size == powers.size
+  claim totals.size == powers.size and totals.sum() == (old totals).sum() + powers.sum() * minutes
+  claim every index, power in powers { totals[index] == (old totals)[index] + power * minutes }
+
+  for index, power in powers { totals[index] += power * minutes }
+}
+
+fn add_losses(edit totals: List<Loss>, losses: [Loss], minutes: Minutes) {
+  require totals.size == losses.size
+  claim totals.size == losses.size
+  claim totals.sum(it => it.conversion)
+    == (old totals).sum(it => it.conversion) + losses.sum(it => it.conversion) * minutes
+  claim totals.sum(it => it.idle)
+    == (old totals).sum(it => it.idle) + losses.sum(it => it.idle) * minutes
+  claim every index, loss in losses {
+    totals[index].conversion == (old totals)[index].conversion + loss.conversion * minutes
+      and totals[index].idle == (old totals)[index].idle + loss.idle * minutes
+  }
+
+  for index, loss in losses {
+    totals[index].conversion += loss.conversion * minutes
+    totals[index].idle += loss.idle * minutes
+  }
+}
+
+fn Totals.ledger(self) -> Ledger {
+  proved require @balance.minutes > 0
+
+  charges = List.filled_by(@loads.size, index => Energy {
+    used: @loads[index],
+    conversion: @tolls.sum(tolls => tolls[index].conversion),
+    idle: @tolls.sum(tolls => tolls[index].idle),
   })
 
-  spending = Spending {
-    used: average(stretches, bill => bill.flow.loads[component]),
-    conversion: tolls.sum(toll => toll.conversion),
-    idle: tolls.sum(toll => toll.idle),
-  }
+  regulators = List.filled_by(@outputs.size, index => Energy {
+    used: @outputs[index],
+    conversion: @losses[index].conversion,
+    idle: @losses[index].idle,
+  })
 
-  Charge { spending, tolls }
-}
-
-fn average(stretches: [Stretch], power: fn(Bill) -> Int) -> F64 {
-  energy = stretches.sum(stretch => power(stretch.bill) * stretch.minutes)
-  F64(energy) / F64(stretches.sum(stretch => Int(stretch.minutes)))
+  proof columns_add_up(@tolls, @losses, charges, it => it.conversion, it => it.conversion)
+  proof columns_add_up(@tolls, @losses, charges, it => it.idle, it => it.idle)
+  prove charges.sum(it => it.used) == @balance.loads
+  Ledger { balance: @balance, charges, tolls: @tolls, regulators }
 }
 
 // The component whose losses are the most times its own load. It's none if nothing is lost.
 pub fn Ledger.most_marked_up(self) -> Size? {
-  markup = @charges.map(it => if it.spending.used > 0.0 {
-    it.spending.lost() / it.spending.used
-  } else {
-    0.0
-  })
-
   var worst: Size? = none, highest = 0.0
-  for index, ratio in markup {
+  for index in 0..@charges.size {
+    if @is_off(index) { continue }
+    charge = @charge(index)
+    ratio = charge.lost() / charge.used
     if ratio > highest { (worst, highest) = (index, ratio) }
   }
 
   worst
+}
+
+// The most that any one component costs the battery.
+pub fn Ledger.highest_cost(self) -> F64 { @charges.map(it => @average(it).total()).max() else 0.0 }
+
+// The tolls come to the same whether they're added up by component or by regulator.
+proof fn columns_add_up(
+  tolls: [List<Loss>],
+  losses: [Loss],
+  charges: [Energy],
+  lost: fn(Loss) -> Int,
+  charged: fn(Energy) -> Int,
+) {
+  require tolls.size == losses.size
+  require every index, row in tolls {
+    row.size == charges.size and row.sum(lost) == lost(losses[index])
+  }
+
+  require every index, charge in charges { charged(charge) == tolls.sum(row => lost(row[index])) }
+  claim charges.sum(charged) == losses.sum(lost)
+
+  columns = range_list(0, charges.size)
+  sum_by_rows_or_columns(
+    tolls,
+    columns,
+    (row, index) => lost(row.get(index) else Loss {}),
+    row => row.sum(lost),
+    index => tolls.sum(row => lost(row.get(index) else Loss {})),
+  )
+  prove charges.sum(charged)
+    == columns.sum(index => tolls.sum(row => lost(row.get(index) else Loss {})))
+  prove tolls.sum(row => row.sum(lost)) == losses.sum(lost)
 }

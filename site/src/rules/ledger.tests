@@ -1,21 +1,23 @@
 import ./day { Day }
+import ./model
 import ./parts
 import ./samples {
-  boost, camera, checked, largest_design, photos, sensor, small_design, small_phone, standby,
+  boost, camera, checked, largest_design, linear, photos, sensor, small_design, small_phone,
+  standby,
 }
 import ./sketches { Sketch }
 
 test "one activity's ledger has that activity's power" {
   ledger = ledger_for(small_phone(), :activity(standby))
   expect ledger.battery() == Spending { used: 4.1e6, conversion: 2.4e6, idle: 5.2e6 }
-  expect ledger.charges[sensor].spending == Spending { used: 1e5, conversion: 4e5, idle: 5e6 }
-  expect ledger.regulators[boost] == Spending { used: 1.2e6, conversion: 3e5, idle: 4e6 }
+  expect ledger.charge(sensor) == Spending { used: 1e5, conversion: 4e5, idle: 5e6 }
+  expect ledger.regulator(boost) == Spending { used: 1.2e6, conversion: 3e5, idle: 4e6 }
   expect ledger.most_marked_up() == sensor
 }
 
 test "the whole day's ledger weighs each activity by its minutes" {
   ledger = ledger_for(small_phone(), :whole_day)
-  expect ledger.charges[camera].spending.used.is_near(499.9e6 / 24.0, 0.001)
+  expect ledger.charge(camera).used.is_near(499.9e6 / 24.0, 0.001)
   expect ledger.balance.battery == Day(small_phone()).energy()
 }
 
@@ -29,8 +31,78 @@ test "an activity that gets no minutes still has a ledger, and adds nothing to t
 
 test "over a day, the charges add up to the battery's power" (sketch: Sketch) {
   ledger = ledger_for(sketch.phone(), :whole_day)
-  charged = ledger.charges.sum(it => it.spending.total())
+  charged = List.filled_by(ledger.charges.size, index => ledger.charge(index).total()).sum()
   expect (charged - ledger.battery_power()).abs() <= ledger.battery_power() * 1e-12
+}
+
+fn periods_of(phone: Phone) -> List<Period> {
+  List<Period>.filled_by(phone.activities.size, index => :activity(index)) + [:whole_day]
+}
+
+fn mean(phone: Phone, period: Period, power: fn(Size) -> Int) -> F64 {
+  if period is :activity(index) { return F64(power(index)) }
+  energies = List.filled_by(phone.activities.size, it => power(it) * phone.activities[it].minutes)
+  F64(energies.sum()) / 1440.0
+}
+
+test "in every period, the battery's and the regulators' figures are the model's" (sketch: Sketch) {
+  phone = sketch.phone()
+  design = phone.design()
+  for period in periods_of(phone) {
+    ledger = ledger_for(phone, period)
+    expect ledger.battery_power() == mean(phone, period, it => model.demand(design, :battery, it))
+    expect ledger.battery().total().is_near(ledger.battery_power(), ledger.battery_power() * 1e-12)
+    for index in 0..phone.regulators.size {
+      outputs =
+        List.filled_by(phone.activities.size, it => model.demand(design, :regulator(index), it))
+      expect ledger.regulator(index) == Spending {
+        used: mean(phone, period, it => outputs[it]),
+        conversion: mean(phone, period, it => model.conversion(design, index, outputs[it])),
+        idle: mean(phone, period, it => model.idle(design, index, it)),
+      }
+
+      awake = mean(phone, period, it => if model.sleeps(design, index, it) { 0 } else { 1 })
+      expect ledger.is_asleep(index) == (awake == 0.0)
+    }
+  }
+}
+
+test "in every period, a receipt has the bills' tolls, and comes to its charge" (sketch: Sketch) {
+  phone = sketch.phone()
+  design = phone.design()
+  bills = List.filled_by(phone.activities.size, activity => bill_for(phone, activity))
+  for period in periods_of(phone) {
+    ledger = ledger_for(phone, period)
+    for index, component in phone.components {
+      charge = ledger.charge(index)
+      expect charge.used == mean(phone, period, it => model.load(design, index, it))
+      path = phone.path_up(component.supply)
+      for regulator in path {
+        expect ledger.toll(regulator, index) == Spending {
+          conversion: mean(phone, period, it => bills[it].tolls[regulator][index].conversion),
+          idle: mean(phone, period, it => bills[it].tolls[regulator][index].idle),
+        }
+      }
+
+      listed = charge.used + path.sum(regulator => ledger.toll(regulator, index).total())
+      expect listed.is_near(charge.total(), charge.total() * 1e-12)
+    }
+  }
+}
+
+test "the faintest load, for one minute of the day, keeps its regulators awake" {
+  var design = small_design()
+  (design.activities[standby].minutes, design.activities[photos].minutes) = (1439, 1)
+  design.regulators[linear].voltage = 300
+  design.components[camera].draws[photos].current = 1
+  for edit draw in design.components[sensor].draws { draw.is_awake = false }
+
+  for period in [Period.whole_day, :activity(photos)] {
+    ledger = ledger_for(checked(design), period)
+    expect not (ledger.is_off(camera) or ledger.is_asleep(linear) or ledger.is_asleep(boost))
+  }
+
+  expect ledger_for(checked(design), :activity(standby)).is_asleep(linear)
 }
 
 test "the longest chain of the worst regulators, under the heaviest loads, doesn't overflow" {

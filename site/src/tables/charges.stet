@@ -35,8 +35,8 @@ const columns = [
 fn rows() -> List<Row> {
   var found = List<Row>()
   for index, component in workbench.phone.components {
-    spending = workbench.ledger.charges[index].spending
-    if spending.used == 0.0 { continue }
+    if workbench.ledger.is_off(index) { continue }
+    spending = workbench.ledger.charge(index)
     found.push(Row {
       id: component.id,
       name: component.name,
