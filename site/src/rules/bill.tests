@@ -1,3 +1,4 @@
+import ./model
 import ./samples {
   boost, camera, checked, chip, linear, photos, sensor, small_design, small_phone, standby,
 }
@@ -34,6 +35,28 @@ test "a component costs its load and its tolls" (sketch: Sketch) {
     bill = bill_for(phone, activity)
     for index, cost in bill.costs {
       expect cost == bill.flow.loads[index] + bill.tolls.sum(tolls => tolls[index].total())
+    }
+  }
+}
+
+fn is_share_of(toll: Int, loss: Int, taken: Int, output: Int) -> Bool {
+  (i128(toll) * output - i128(loss) * taken).abs() < output
+}
+
+test "each toll is within a nanowatt of its share by the power that's taken" (sketch: Sketch) {
+  phone = sketch.phone()
+  design = phone.design()
+  for activity in 0..phone.activities.size {
+    bill = bill_for(phone, activity)
+    for index, component in phone.components {
+      var taken = model.load(design, index, activity), supply = component.supply
+      while supply is :regulator(regulator) and taken > 0 {
+        (toll, loss) = (bill.tolls[regulator][index], bill.flow.losses[regulator])
+        expect is_share_of(toll.conversion, loss.conversion, taken, bill.flow.outputs[regulator])
+        expect is_share_of(toll.idle, loss.idle, taken, bill.flow.outputs[regulator])
+        taken += toll.conversion + toll.idle
+        supply = design.regulators[regulator].supply
+      }
     }
   }
 }

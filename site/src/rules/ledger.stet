@@ -1,10 +1,11 @@
 // The figures that the page shows for one activity, or as averages over the whole day.
 import ./bill { Bill, adds_up_to, bill_for }
+import ./day { Day }
 import ./flow { Flow, is_needed }
 import ./loss { Loss }
 import ./parts { Part }
 import ./phone { Phone }
-import ./units { Minutes, NanowattMinutes, Nanowatts }
+import ./units { Minutes, NanowattMinutes, Nanowatts, minutes_a_day }
 
 pub type Period = whole_day | activity(Size)
 
@@ -63,21 +64,59 @@ pub type Ledger {
     adds_up_to(@tolls[index], Loss { conversion: regulator.conversion, idle: regulator.idle })
   }
 
+// Whether `power` is `energy` over `minutes`, to twelve digits.
+spec fn is_mean(power: F64, energy: F64, minutes: Int) -> Bool {
+  (power * F64(minutes) - energy).abs() <= 1e-12 * (energy + 1.0)
+}
+
+spec fn Ledger.averages(self, spending: Spending, energy: Energy) -> Bool {
+  (used, conversion, idle) = (F64(energy.used), F64(energy.conversion), F64(energy.idle))
+  is_mean(spending.used, used, @balance.minutes)
+    and is_mean(spending.conversion, conversion, @balance.minutes)
+    and is_mean(spending.idle, idle, @balance.minutes)
+    and is_mean(spending.lost(), conversion + idle, @balance.minutes)
+    and is_mean(spending.total(), used + conversion + idle, @balance.minutes)
+}
+
 pub fn Ledger.battery(self) -> Spending {
+  claim @averages(result, Energy {
+    used: @balance.loads,
+    conversion: @balance.conversion,
+    idle: @balance.idle,
+  })
+
   @average(Energy { used: @balance.loads, conversion: @balance.conversion, idle: @balance.idle })
 }
 
-pub fn Ledger.battery_power(self) -> F64 { F64(@balance.battery) / F64(@balance.minutes) }
+pub fn Ledger.battery_power(self) -> F64 {
+  claim is_mean(result, F64(@balance.battery), @balance.minutes)
+
+  F64(@balance.battery) / F64(@balance.minutes)
+}
 
 // What a component costs the battery.
-pub fn Ledger.charge(self, component: Size) -> Spending { @average(@charges[component]) }
+pub fn Ledger.charge(self, component: Size) -> Spending {
+  require component < @charges.size
+  claim @averages(result, @charges[component])
+
+  @average(@charges[component])
+}
 
 pub fn Ledger.toll(self, regulator: Size, component: Size) -> Spending {
+  require regulator < @tolls.size and component < @charges.size
+  spec paid = @tolls[regulator][component]
+  claim @averages(result, Energy { used: 0, conversion: paid.conversion, idle: paid.idle })
+
   toll = @tolls[regulator][component]
   @average(Energy { used: 0, conversion: toll.conversion, idle: toll.idle })
 }
 
-pub fn Ledger.regulator(self, index: Size) -> Spending { @average(@regulators[index]) }
+pub fn Ledger.regulator(self, index: Size) -> Spending {
+  require index < @regulators.size
+  claim @averages(result, @regulators[index])
+
+  @average(@regulators[index])
+}
 
 fn Ledger.average(self, energy: Energy) -> Spending {
   minutes = F64(@balance.minutes)
@@ -111,10 +150,41 @@ spec fn weight(phone: Phone, period: Period, activity: Int) -> Int {
   }
 }
 
+// The energy that `power` comes to in the first `count` activities of a period.
+spec fn energy_of(day: Day, period: Period, count: Int, power: fn(Flow) -> Int) -> Int {
+  require count <= day.flows.size
+
+  range_list(0, count).sum(it => power(day.flows[it]) * weight(day.phone, period, it))
+}
+
 pub fn ledger_for(phone: Phone, period: Period) -> Ledger {
   require if period is :activity(chosen) { chosen < phone.activities.size }
   claim result.charges.size == phone.components.size
   claim result.regulators.size == phone.regulators.size
+
+  // The energy is that of the period's activities, each for its minutes.
+  spec day = Day(phone)
+  claim result.balance.minutes == if period == :whole_day { minutes_a_day } else { 1 }
+  claim result.balance.battery == energy_of(day, period, day.flows.size, flow => flow.battery)
+  claim every index, charge in result.charges {
+    charge.used == energy_of(day, period, day.flows.size, flow => flow.loads[index])
+  }
+
+  claim every index, regulator in result.regulators {
+    regulator.used == energy_of(day, period, day.flows.size, flow => flow.outputs[index])
+      and regulator.conversion
+        == energy_of(day, period, day.flows.size, flow => flow.losses[index].conversion)
+      and regulator.idle == energy_of(day, period, day.flows.size, flow => flow.losses[index].idle)
+  }
+
+  // Nobody pays while they're off, or for a regulator that isn't on their receipt.
+  claim every regulator, tolls in result.tolls {
+    every index, toll in tolls {
+      toll == Loss {}
+        or (not result.is_off(index)
+          and phone.feeds(:regulator(regulator), phone.components[index].supply))
+    }
+  }
 
   // A regulator is called asleep just when everything below it is off for the whole period, and a
   // component is called off just when it is.
@@ -137,6 +207,26 @@ pub fn ledger_for(phone: Phone, period: Period) -> Ledger {
     invariant totals.balance.minutes == match period {
       :whole_day => phone.activities[..index].sum(it => it.minutes)
       :activity(chosen) => if chosen < index { 1 } else { 0 }
+    }
+
+    invariant totals.balance.battery == energy_of(day, period, index, flow => flow.battery)
+    invariant every component, load in totals.loads {
+      load == energy_of(day, period, index, flow => flow.loads[component])
+    }
+
+    invariant every regulator, loss in totals.losses {
+      totals.outputs[regulator] == energy_of(day, period, index, flow => flow.outputs[regulator])
+        and loss.conversion
+          == energy_of(day, period, index, flow => flow.losses[regulator].conversion)
+        and loss.idle == energy_of(day, period, index, flow => flow.losses[regulator].idle)
+    }
+
+    invariant every regulator, tolls in totals.tolls {
+      every component, toll in tolls {
+        toll == Loss {}
+          or (totals.loads[component] > 0
+            and phone.feeds(:regulator(regulator), phone.components[component].supply))
+      }
     }
 
     invariant every regulator, output in totals.outputs {
@@ -195,6 +285,20 @@ fn Totals.add(edit self, bill: Bill, minutes: Minutes) {
 
   claim every index, output in @outputs {
     output == (old @outputs)[index] + bill.flow.outputs[index] * minutes
+  }
+
+  claim every index, loss in @losses {
+    loss.conversion
+        == (old @losses)[index].conversion + bill.flow.losses[index].conversion * minutes
+      and loss.idle == (old @losses)[index].idle + bill.flow.losses[index].idle * minutes
+  }
+
+  claim every regulator, tolls in @tolls {
+    every index, toll in tolls {
+      if minutes == 0 or bill.tolls[regulator][index] == Loss {} {
+        toll == (old @tolls)[regulator][index]
+      }
+    }
   }
 
   @balance.add(bill.flow, minutes)

@@ -177,8 +177,22 @@ pub fn Phone.feeds(self, source: Supply, supply: Supply) -> Bool {
 
 // The regulators between a supply and the battery, starting with the supply itself.
 pub fn Phone.path_up(self, supply: Supply) -> List<Size> {
+  require supply.is_before(@regulators.size)
+  claim every index in 0..@regulators.size {
+    result.has(index) == @feeds(:regulator(index), supply)
+  }
+
+  claim every at in 1..result.size { result[at] < result[at - 1] }
+
   var path = List<Size>(), next = supply
   while next is :regulator(index) {
+    invariant next.is_before(@regulators.size)
+    invariant every other in 0..@regulators.size {
+      @feeds(:regulator(other), supply) == (path.has(other) or @feeds(:regulator(other), next))
+    }
+
+    invariant every done in path { next.is_before(done) }
+
     path.push(index)
     next = @regulators[index].supply
   }
