@@ -1,33 +1,14 @@
 // The figures that the page shows for one activity, or as averages over the whole day.
-import ./bill { Bill, adds_up_to, bill_for }
+import ./bill { adds_up_to, bill_for }
 import ./day { Day }
 import ./flow { Flow, is_needed }
 import ./loss { Loss }
 import ./parts { Part }
 import ./phone { Phone }
-import ./units { Minutes, NanowattMinutes, Nanowatts, minutes_a_day }
+import ./totals { Balance, Totals }
+import ./units { NanowattMinutes, minutes_a_day }
 
 pub type Period = whole_day | activity(Size)
-
-// Where the battery's energy goes over some minutes.
-pub type Balance {
-  pub readonly minutes: Int = 0,
-  pub readonly battery: NanowattMinutes = 0,
-  pub readonly loads: NanowattMinutes = 0,
-  pub readonly conversion: NanowattMinutes = 0,
-  pub readonly idle: NanowattMinutes = 0,
-}
-  claim @battery == @loads + @conversion + @idle
-
-fn Balance.add(edit self, flow: Flow, minutes: Minutes) {
-  proved require flow.battery == flow.loads.sum() + flow.losses.sum(it => it.conversion + it.idle)
-
-  @minutes += minutes
-  @battery += flow.battery * minutes
-  @loads += flow.loads.sum() * minutes
-  @conversion += flow.losses.sum(loss => loss.conversion) * minutes
-  @idle += flow.losses.sum(loss => loss.idle) * minutes
-}
 
 // Energy, split by where it goes.
 pub data Energy { used: NanowattMinutes, conversion: NanowattMinutes, idle: NanowattMinutes }
@@ -245,114 +226,34 @@ pub fn ledger_for(phone: Phone, period: Period) -> Ledger {
     totals.add(bill_for(phone, index), if period == :whole_day { activity.minutes } else { 1 })
   }
 
-  totals.ledger()
+  ledger_from(totals)
 }
 
-// Some activities' bills, each multiplied by its minutes and then added up.
-type Totals {
-  balance: Balance,
-  loads: List<NanowattMinutes>,
-  outputs: List<NanowattMinutes>,
-  losses: List<Loss>,
-  tolls: List<List<Loss>>,
-}
-  claim @outputs.size == @losses.size == @tolls.size
-  claim @loads.sum() == @balance.loads
-  claim adds_up_to(@losses, Loss { conversion: @balance.conversion, idle: @balance.idle })
-  claim every index, tolls in @tolls {
-    tolls.size == @loads.size and adds_up_to(tolls, @losses[index])
-  }
+fn ledger_from(totals: Totals) -> Ledger {
+  proved require totals.balance.minutes > 0
 
-fn Totals.new(phone: Phone) -> Totals {
-  (regulators, components) = (phone.regulators.size, phone.components.size)
-  Totals {
-    balance: Balance {},
-    loads: List.filled(components, 0),
-    outputs: List.filled(regulators, 0),
-    losses: List.filled(regulators, Loss {}),
-    tolls: List.filled(regulators, List.filled(components, Loss {})),
-  }
-}
-
-fn Totals.add(edit self, bill: Bill, minutes: Minutes) {
-  proved require bill.costs.size == @loads.size and bill.tolls.size == @tolls.size
-  claim @loads.size == old @loads.size and @tolls.size == old @tolls.size
-  claim @balance.minutes == old @balance.minutes + minutes
-  claim @balance.battery == old @balance.battery + bill.flow.battery * minutes
-  claim every index, load in @loads {
-    load == (old @loads)[index] + bill.flow.loads[index] * minutes
-  }
-
-  claim every index, output in @outputs {
-    output == (old @outputs)[index] + bill.flow.outputs[index] * minutes
-  }
-
-  claim every index, loss in @losses {
-    loss.conversion
-        == (old @losses)[index].conversion + bill.flow.losses[index].conversion * minutes
-      and loss.idle == (old @losses)[index].idle + bill.flow.losses[index].idle * minutes
-  }
-
-  claim every regulator, tolls in @tolls {
-    every index, toll in tolls {
-      if minutes == 0 or bill.tolls[regulator][index] == Loss {} {
-        toll == (old @tolls)[regulator][index]
-      }
-    }
-  }
-
-  @balance.add(bill.flow, minutes)
-  add_powers(edit @loads, bill.flow.loads, minutes)
-  add_powers(edit @outputs, bill.flow.outputs, minutes)
-  add_losses(edit @losses, bill.flow.losses, minutes)
-  for index, tolls in bill.tolls { add_losses(edit @tolls[index], tolls, minutes) }
-}
-
-fn add_powers(edit totals: List<NanowattMinutes>, powers: [Nanowatts], minutes: Minutes) {
-  require totals.size == powers.size
-  claim totals.size == powers.size and totals.sum() == (old totals).sum() + powers.sum() * minutes
-  claim every index, power in powers { totals[index] == (old totals)[index] + power * minutes }
-
-  for index, power in powers { totals[index] += power * minutes }
-}
-
-fn add_losses(edit totals: List<Loss>, losses: [Loss], minutes: Minutes) {
-  require totals.size == losses.size
-  claim totals.size == losses.size
-  claim totals.sum(it => it.conversion)
-    == (old totals).sum(it => it.conversion) + losses.sum(it => it.conversion) * minutes
-  claim totals.sum(it => it.idle)
-    == (old totals).sum(it => it.idle) + losses.sum(it => it.idle) * minutes
-  claim every index, loss in losses {
-    totals[index].conversion == (old totals)[index].conversion + loss.conversion * minutes
-      and totals[index].idle == (old totals)[index].idle + loss.idle * minutes
-  }
-
-  for index, loss in losses {
-    totals[index].conversion += loss.conversion * minutes
-    totals[index].idle += loss.idle * minutes
-  }
-}
-
-fn Totals.ledger(self) -> Ledger {
-  proved require @balance.minutes > 0
-
-  charges = List.filled_by(@loads.size, index => Energy {
-    used: @loads[index],
-    conversion: @tolls.sum(tolls => tolls[index].conversion),
-    idle: @tolls.sum(tolls => tolls[index].idle),
+  charges = List.filled_by(totals.loads.size, index => Energy {
+    used: totals.loads[index],
+    conversion: totals.tolls.sum(tolls => tolls[index].conversion),
+    idle: totals.tolls.sum(tolls => tolls[index].idle),
   })
 
-  regulators = List.filled_by(@outputs.size, index => Energy {
-    used: @outputs[index],
-    conversion: @losses[index].conversion,
-    idle: @losses[index].idle,
+  regulators = List.filled_by(totals.outputs.size, index => Energy {
+    used: totals.outputs[index],
+    conversion: totals.losses[index].conversion,
+    idle: totals.losses[index].idle,
   })
 
-  proof columns_add_up(@tolls, @losses, charges, it => it.conversion, it => it.conversion)
-  proof columns_add_up(@tolls, @losses, charges, it => it.idle, it => it.idle)
-  prove charges.sum(it => it.used) == @balance.loads
-  Ledger { balance: @balance, charges, tolls: @tolls, regulators }
+  proof columns_add_up(
+    totals.tolls,
+    totals.losses,
+    charges,
+    it => it.conversion,
+    it => it.conversion,
+  )
+  proof columns_add_up(totals.tolls, totals.losses, charges, it => it.idle, it => it.idle)
+  prove charges.sum(it => it.used) == totals.balance.loads
+  Ledger { balance: totals.balance, charges, tolls: totals.tolls, regulators }
 }
 
 // The component whose losses are the most times its own load. It's none if nothing is lost.
