@@ -26,10 +26,33 @@ pub type Phone {
   claim every index, regulator in @regulators { regulator.supply.is_before(index) }
   claim every component in @components { component.draws.size == @activities.size }
   claim @activities.sum(activity => activity.minutes) == minutes_a_day
+  // A drag and a selection find their part by its id, so no two parts may share one.
+  claim are_told_apart(@regulators, @components)
+
+spec fn are_told_apart(regulators: [Regulator], components: [Component]) -> Bool {
+  regulators.all_distinct(it => it.id)
+    and components.all_distinct(it => it.id)
+    and every regulator in regulators {
+      every component in components { regulator.id != component.id }
+    }
+}
 
 // Returns none if the design isn't a tree, or doesn't fill a day.
 pub fn Phone.of(take design: Design) -> Phone? {
   claim if result is some(phone) { phone.design() == design }
+
+  // A design isn't refused without a reason.
+  claim (result is not none)
+    == ((every index, regulator in design.regulators { regulator.supply.is_before(index) })
+      and (every component in design.components {
+        component.supply.is_before(design.regulators.size)
+          and component.draws.size == design.activities.size
+      })
+      and design.activities.sum(activity => activity.minutes) == minutes_a_day
+      and design.regulators.size <= max_regulators
+      and design.components.size <= max_components
+      and design.activities.size <= max_activities
+      and design.ids().all_distinct(id => id))
 
   if not (design.is_a_tree() and design.fills_a_day()) { return none }
   if not (design.fits_the_page() and design.has_distinct_ids()) { return none }
@@ -74,6 +97,9 @@ fn Design.fits_the_page(self) -> Bool {
 }
 
 fn Design.has_distinct_ids(self) -> Bool {
+  claim result == @ids().all_distinct(id => id)
+  claim if result { are_told_apart(@regulators, @components) }
+
   ids = @ids()
   Set.of(ids).size == ids.size
 }
@@ -229,6 +255,14 @@ pub fn Phone.rewired(self, part: Part, to: Supply) -> Phone {
     result.design() == Design {
       ..@design(),
       components: @components.with_item_at(index, Component { ..@components[index], supply: to }),
+    }
+  }
+
+  // So does moving a regulator.
+  claim if part is :regulator(index) {
+    result.design() == Design {
+      ..@design(),
+      regulators: @regulators.with_item_at(index, Regulator { ..@regulators[index], supply: to }),
     }
   }
 

@@ -1,4 +1,4 @@
-import ./samples { boost, buck, linear, sensor, small_design, small_phone }
+import ./samples { boost, buck, largest_design, linear, sensor, small_design, small_phone }
 
 fn is_refused(damage: fn(edit Design)) -> Bool {
   var design = small_design()
@@ -14,6 +14,17 @@ test "a design is refused unless it's one tree that fills a day" {
   expect is_refused(it => it.components[sensor].draws.truncate(1))
   expect is_refused(it => it.activities[0].minutes -= 1)
   expect is_refused(it => it.components[sensor].id = it.regulators[buck].id)
+}
+
+test "a design is refused if it has one part or activity too many" {
+  full = largest_design()
+  expect Phone.of(full) is not none
+  regulators = full.regulators + [Regulator { ..full.regulators[0], id: 1 }]
+  expect Phone.of(Design { ..full, regulators }) is none
+  components = full.components + [Component { ..full.components[0], id: 1 }]
+  expect Phone.of(Design { ..full, components }) is none
+  activities = full.activities + [Activity { id: 1, name: "Extra", minutes: 0 }]
+  expect Phone.of(Design { ..full, components: [], activities }) is none
 }
 
 test "a supply feeds itself and whatever is below it" {

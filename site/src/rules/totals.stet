@@ -52,7 +52,7 @@ pub fn Totals.new(phone: Phone) -> Totals {
 }
 
 pub fn Totals.add(edit self, bill: Bill, minutes: Minutes) {
-  proved require bill.costs.size == @loads.size and bill.tolls.size == @tolls.size
+  require bill.costs.size == @loads.size and bill.tolls.size == @tolls.size
   claim @loads.size == old @loads.size and @tolls.size == old @tolls.size
   claim @balance.minutes == old @balance.minutes + minutes
   claim @balance.battery == old @balance.battery + bill.flow.battery * minutes
