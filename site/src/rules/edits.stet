@@ -88,8 +88,19 @@ pub fn can_remove(phone: Phone, part: Part) -> Bool {
   phone.parts_on(:regulator(index)).is_empty()
 }
 
+spec fn all_but(gone: Size, count: Size) -> List<Size> {
+  List<Size>.filled_by(max(count - 1, 0), index => if index < gone { index } else { index + 1 })
+}
+
 pub fn without_part(phone: Phone, part: Part) -> Phone {
   require can_remove(phone, part)
+
+  // Only that part goes. The rest keep their figures, their order and their supplies.
+  claim match part {
+    :component(index) => result.design()
+      == Design { ..phone.design(), components: phone.components.without(index) }
+    :regulator(index) => order.is_rearranged(phone, result, all_but(index, phone.regulators.size))
+  }
 
   match part {
     :component(index) => changed(phone, design => { design.components.remove(index) })

@@ -3,8 +3,8 @@ import ./day { Day }
 import ./flow { Flow }
 import ./limits { accepts, rated_power }
 import ./order
-import ./parts { Id, Name, Part, Supply }
-import ./phone { Phone }
+import ./parts { Component, Id, Name, Part, Regulator, Supply }
+import ./phone { Phone, is_rewired }
 import ./units { Microamps }
 
 // A supply that a move would take over its limit, at its worst.
@@ -20,7 +20,44 @@ pub data Outcome { after: Day, gain: Int, sleep_changes: List<SleepChange> }
 
 pub type Verdict = allowed(Outcome) | refused(Obstacle)
 
+// Whether `after` is `before` with `part` on `to`, and nothing else changed. A move may reorder the
+// regulators, so this goes by their ids, as the diagram does.
+pub spec fn is_just_that_move(before: Phone, after: Phone, part: Part, to: Supply) -> Bool {
+  after.battery == before.battery
+    and after.activities == before.activities
+    and after.components.size == before.components.size
+    and after.regulators.size == before.regulators.size
+    and (every index, was in before.components {
+      now = after.components[index]
+      supply = if part == :component(index) { to } else { was.supply }
+      now == Component { ..was, supply: now.supply }
+        and is_same_supply(before, supply, after, now.supply)
+    })
+    and every index, was in before.regulators {
+      supply = if part == :regulator(index) { to } else { was.supply }
+      any now in after.regulators {
+        now == Regulator { ..was, supply: now.supply }
+          and is_same_supply(before, supply, after, now.supply)
+      }
+    }
+}
+
+spec fn is_same_supply(before: Phone, was: Supply, after: Phone, now: Supply) -> Bool {
+  match (was, now) {
+    (:battery, :battery) => true
+    (:regulator(one), :regulator(other)) => one < before.regulators.size
+      and other < after.regulators.size
+      and before.regulators[one].id == after.regulators[other].id
+    else => false
+  }
+}
+
+// This is what a drop, a supply's list and a suggestion's button all call.
 pub fn try_move(day: Day, part: Part, to: Supply) -> Verdict {
+  claim if result is :allowed(outcome) {
+    is_just_that_move(day.phone, outcome.after.phone, part, to)
+  }
+
   if day.phone.supply_of(part) == to { return :refused(:already_there) }
   :regulator(index) = part else return judge(day, part, to)
   if day.phone.feeds(:regulator(index), to) { return :refused(:feeds_itself) }
@@ -28,7 +65,33 @@ pub fn try_move(day: Day, part: Part, to: Supply) -> Verdict {
   // A regulator has to come after its new supply, so its branch goes to the end of the list first.
   positions = order.with_branch_last(day.phone, index)
   arranged = Day(order.keep_regulators(day.phone, positions))
-  judge(arranged, :regulator(order.new_position(positions, index)), order.new_supply(positions, to))
+  (moved, supply) = (order.new_position(positions, index), order.new_supply(positions, to))
+  verdict = judge(arranged, :regulator(moved), supply)
+  prove if verdict is :allowed(outcome) {
+    is_just_that_move(day.phone, outcome.after.phone, part, to)
+  } by {
+    if verdict is :allowed(outcome) {
+      only_one_moves(day.phone, arranged.phone, outcome.after.phone, positions, moved, to, supply)
+    }
+  }
+
+  verdict
+}
+
+proof fn only_one_moves(
+  before: Phone,
+  arranged: Phone,
+  after: Phone,
+  positions: [Size],
+  moved: Size,
+  to: Supply,
+  supply: Supply,
+) {
+  require order.is_an_order(positions, before.regulators.size)
+    and order.is_rearranged(before, arranged, positions)
+  require moved < positions.size and order.follows(positions, to, supply)
+  require is_rewired(arranged, after, :regulator(moved), supply)
+  claim is_just_that_move(before, after, :regulator(positions[moved]), to)
 }
 
 // The new supply has to be within its limit in every activity. So does any other, unless it was
@@ -45,6 +108,7 @@ pub spec fn keeps_limit(before: Day, after: Day, supply: Supply, to: Supply) -> 
 pub fn judge(day: Day, part: Part, to: Supply) -> Verdict {
   claim if result is :allowed(outcome) {
     outcome.after.phone == day.phone.rewired(part, to)
+      and is_rewired(day.phone, outcome.after.phone, part, to)
       and accepts(day.phone, part, to)
       and keeps_limit(day, outcome.after, to, to)
       and every supply in day.phone.supplies() { keeps_limit(day, outcome.after, supply, to) }

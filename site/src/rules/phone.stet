@@ -249,22 +249,26 @@ fn Phone.rewire(edit self, part: Part, to: Supply) {
   }
 }
 
-pub fn Phone.rewired(self, part: Part, to: Supply) -> Phone {
-  // Moving a component changes its one supply, and nothing else.
-  claim if part is :component(index) {
-    result.design() == Design {
-      ..@design(),
-      components: @components.with_item_at(index, Component { ..@components[index], supply: to }),
-    }
+// Whether `part` is on `to`, and nothing else has changed.
+pub spec fn is_rewired(before: Phone, after: Phone, part: Part, to: Supply) -> Bool {
+  after.battery == before.battery and after.activities == before.activities and match part {
+    :component(index) => index < before.components.size
+      and after.regulators == before.regulators
+      and after.components == before.components.with_item_at(index, Component {
+        ..before.components[index],
+        supply: to,
+      })
+    :regulator(index) => index < before.regulators.size
+      and after.components == before.components
+      and after.regulators == before.regulators.with_item_at(index, Regulator {
+        ..before.regulators[index],
+        supply: to,
+      })
   }
+}
 
-  // So does moving a regulator.
-  claim if part is :regulator(index) {
-    result.design() == Design {
-      ..@design(),
-      regulators: @regulators.with_item_at(index, Regulator { ..@regulators[index], supply: to }),
-    }
-  }
+pub fn Phone.rewired(self, part: Part, to: Supply) -> Phone {
+  claim is_rewired(self, result, part, to)
 
   var phone = self
   phone.rewire(part, to)
