@@ -1,5 +1,5 @@
 // A phone's typical day, and how long its battery lasts on such days.
-import ./flow { Flow, solve }
+import ./flow { Flow, is_solution, solve }
 import ./phone { Phone }
 import ./units { NanowattMinutes, minutes_a_day }
 
@@ -7,6 +7,7 @@ import ./units { NanowattMinutes, minutes_a_day }
 pub type Day { pub readonly phone: Phone, pub readonly flows: List<Flow> }
   claim @flows.size == @phone.activities.size
   claim every activity, flow in @flows { flow == solve(@phone, activity) }
+  claim every activity, flow in @flows { is_solution(@phone, activity, flow) }
 
 pub fn Day.new(take phone: Phone) -> Day {
   claim result.phone == phone

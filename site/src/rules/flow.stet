@@ -59,7 +59,7 @@ pub spec fn shows_sleep(phone: Phone, activity: Size, flow: Flow) -> Bool {
 }
 
 // What the first `count` components draw straight from `supply`.
-spec fn loads_on(phone: Phone, loads: [Nanowatts], supply: Supply, count: Int) -> Int {
+pub spec fn loads_on(phone: Phone, loads: [Nanowatts], supply: Supply, count: Int) -> Int {
   require count <= phone.components.size == loads.size
 
   range_list(0, count).sum(index => {
@@ -68,38 +68,45 @@ spec fn loads_on(phone: Phone, loads: [Nanowatts], supply: Supply, count: Int) -
 }
 
 // What the regulators from `first` onward draw straight from `supply`.
-spec fn inputs_on(phone: Phone, flow: Flow, supply: Supply, first: Int) -> Int {
+pub spec fn inputs_on(phone: Phone, flow: Flow, supply: Supply, first: Int) -> Int {
   require first >= 0 and flow.outputs.size == flow.losses.size == phone.regulators.size
   decreases phone.regulators.size - first
 
   if first >= phone.regulators.size { return 0 }
-  input = flow.outputs[first] + flow.losses[first].conversion + flow.losses[first].idle
-  rest = inputs_on(phone, flow, supply, first + 1)
-  if phone.regulators[first].supply == supply { input + rest } else { rest }
+  input_on(phone, flow, supply, first) + inputs_on(phone, flow, supply, first + 1)
+}
+
+pub spec fn input_on(phone: Phone, flow: Flow, supply: Supply, index: Int) -> Int {
+  if phone.regulators.get(index)?.supply != supply { return 0 }
+  loss = flow.losses.get(index) else Loss {}
+  (flow.outputs.get(index) else 0) + loss.conversion + loss.idle
+}
+
+// Each supply delivers just what's wired to it, and each loss is the one for that output.
+pub spec fn is_solution(phone: Phone, activity: Size, flow: Flow) -> Bool {
+  activity < phone.activities.size
+    and flow.loads.size == phone.components.size
+    and flow.outputs.size == flow.losses.size == phone.regulators.size
+    and (every index, load in flow.loads { load == load_of(phone, index, activity) })
+    and (every supply: Supply {
+      if supply.is_before(phone.regulators.size) {
+        flow.delivered_by(supply)
+          == loads_on(phone, flow.loads, supply, phone.components.size)
+            + inputs_on(phone, flow, supply, 0)
+      }
+    })
+    and every index, regulator in phone.regulators {
+      flow.losses[index]
+        == loss_in(regulator, phone.voltage_of(regulator.supply), flow.outputs[index])
+    }
 }
 
 pub fn solve(phone: Phone, activity: Size) -> Flow {
   require activity < phone.activities.size
-  claim result.loads.size == phone.components.size
-  claim result.outputs.size == result.losses.size == phone.regulators.size
-  claim every index, load in result.loads { load == load_of(phone, index, activity) }
+  claim is_solution(phone, activity, result)
 
   // Battery power always equals the loads plus the losses.
   claim result.battery == result.loads.sum() + result.losses.sum(it => it.conversion + it.idle)
-
-  // Each supply delivers just what's wired to it, and each loss is the one for that output.
-  claim every supply: Supply {
-    if supply.is_before(phone.regulators.size) {
-      result.delivered_by(supply)
-        == loads_on(phone, result.loads, supply, phone.components.size)
-          + inputs_on(phone, result, supply, 0)
-    }
-  }
-
-  claim every index, regulator in phone.regulators {
-    result.losses[index]
-      == loss_in(regulator, phone.voltage_of(regulator.supply), result.outputs[index])
-  }
 
   // A regulator sleeps exactly when everything below it is off, and then it costs nothing.
   claim every index in 0..phone.regulators.size {

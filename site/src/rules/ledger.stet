@@ -195,11 +195,16 @@ pub fn ledger_for(phone: Phone, period: Period) -> Ledger {
       load == energy_of(day, period, index, flow => flow.loads[component])
     }
 
+    invariant every regulator, output in totals.outputs {
+      output == energy_of(day, period, index, flow => flow.outputs[regulator])
+    }
+
     invariant every regulator, loss in totals.losses {
-      totals.outputs[regulator] == energy_of(day, period, index, flow => flow.outputs[regulator])
-        and loss.conversion
-          == energy_of(day, period, index, flow => flow.losses[regulator].conversion)
-        and loss.idle == energy_of(day, period, index, flow => flow.losses[regulator].idle)
+      loss.conversion == energy_of(day, period, index, flow => flow.losses[regulator].conversion)
+    }
+
+    invariant every regulator, loss in totals.losses {
+      loss.idle == energy_of(day, period, index, flow => flow.losses[regulator].idle)
     }
 
     invariant every regulator, tolls in totals.tolls {
@@ -223,7 +228,9 @@ pub fn ledger_for(phone: Phone, period: Period) -> Ledger {
     }
 
     if period is :activity(chosen) and chosen != index { continue }
-    totals.add(bill_for(phone, index), if period == :whole_day { activity.minutes } else { 1 })
+    bill = bill_for(phone, index)
+    prove identical(bill.flow, day.flows[index])
+    totals.add(bill, if period == :whole_day { activity.minutes } else { 1 })
   }
 
   ledger_from(totals)

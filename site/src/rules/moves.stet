@@ -5,6 +5,7 @@ import ./limits { accepts, rated_power }
 import ./order
 import ./parts { Component, Id, Name, Part, Regulator, Supply }
 import ./phone { Phone, is_rewired }
+import ./reordering
 import ./units { Microamps }
 
 // A supply that a move would take over its limit, at its worst.
@@ -52,10 +53,29 @@ spec fn is_same_supply(before: Phone, was: Supply, after: Phone, now: Supply) ->
   }
 }
 
+// The same as `keeps_limit`, for every supply, wherever the move has put it in the list.
+pub spec fn keeps_every_limit(before: Day, after: Day, to: Supply) -> Bool {
+  every was: Supply {
+    every now: Supply {
+      if is_same_supply(before.phone, was, after.phone, now) {
+        every activity, flow in after.flows {
+          power = flow.delivered_by(now)
+          power <= before.phone.limit_of(was) * before.phone.voltage_of(was)
+            or (was != to and power <= before.flows[activity].delivered_by(was))
+        }
+      }
+    }
+  }
+}
+
 // This is what a drop, a supply's list and a suggestion's button all call.
 pub fn try_move(day: Day, part: Part, to: Supply) -> Verdict {
   claim if result is :allowed(outcome) {
     is_just_that_move(day.phone, outcome.after.phone, part, to)
+  }
+
+  claim if result is :allowed(outcome) {
+    accepts(day.phone, part, to) and keeps_every_limit(day, outcome.after, to)
   }
 
   if day.phone.supply_of(part) == to { return :refused(:already_there) }
@@ -66,6 +86,7 @@ pub fn try_move(day: Day, part: Part, to: Supply) -> Verdict {
   positions = order.with_branch_last(day.phone, index)
   arranged = Day(order.keep_regulators(day.phone, positions))
   (moved, supply) = (order.new_position(positions, index), order.new_supply(positions, to))
+  proof reordering.keeps_the_day(day, arranged, positions)
   verdict = judge(arranged, :regulator(moved), supply)
   prove if verdict is :allowed(outcome) {
     is_just_that_move(day.phone, outcome.after.phone, part, to)
@@ -105,13 +126,19 @@ pub spec fn keeps_limit(before: Day, after: Day, supply: Supply, to: Supply) -> 
   }
 }
 
+spec fn keeps_limits(before: Day, after: Day, to: Supply) -> Bool {
+  every supply: Supply {
+    if supply.is_before(before.phone.regulators.size) { keeps_limit(before, after, supply, to) }
+  }
+}
+
 pub fn judge(day: Day, part: Part, to: Supply) -> Verdict {
   claim if result is :allowed(outcome) {
     outcome.after.phone == day.phone.rewired(part, to)
       and is_rewired(day.phone, outcome.after.phone, part, to)
       and accepts(day.phone, part, to)
       and keeps_limit(day, outcome.after, to, to)
-      and every supply in day.phone.supplies() { keeps_limit(day, outcome.after, supply, to) }
+      and keeps_limits(day, outcome.after, to)
   }
 
   // Nothing else is refused.

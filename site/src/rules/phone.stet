@@ -111,10 +111,17 @@ pub fn Design.ids(self) -> List<Id> {
 pub fn Phone.supplies(self) -> List<Supply> {
   claim result.size == @regulators.size + 1
     and every rank, supply in result { supply.rank() == rank }
+  claim every supply: Supply { result.has(supply) == supply.is_before(@regulators.size) }
 
-  List<Supply>.filled_by(@regulators.size + 1, rank => {
+  all = List<Supply>.filled_by(@regulators.size + 1, rank => {
     if rank == 0 { :battery } else { :regulator(rank - 1) }
   })
+
+  prove every supply: Supply {
+    if supply.is_before(@regulators.size) { all[supply.rank()] == supply }
+  }
+
+  all
 }
 
 pub fn Phone.parts(self) -> List<Part> {
