@@ -20,7 +20,20 @@ pub fn Day.energy_in(self, activity: Size) -> NanowattMinutes {
   @flows[activity].battery * @phone.activities[activity].minutes
 }
 
+// What the battery gives in a day, in nanowatt-minutes.
+pub spec fn daily_energy(day: Day) -> Int {
+  range_list(0, day.flows.size).sum(it => day.flows[it].battery * day.phone.activities[it].minutes)
+}
+
+// The days that the battery's nanowatt-minutes last, in minutes. It's 0 if the phone draws nothing.
+pub spec fn minutes_of_life(day: Day) -> Int {
+  nanowatt_hours = day.phone.battery.capacity * 1000 * day.phone.battery.voltage
+  if daily_energy(day) <= 0 { 0 } else { nanowatt_hours * 60 * 24 * 60 / daily_energy(day) }
+}
+
 pub fn Day.energy(self) -> NanowattMinutes {
+  claim result == daily_energy(self)
+
   List.filled_by(@flows.size, activity => @energy_in(activity)).sum()
 }
 
@@ -31,7 +44,12 @@ pub fn Day.stored_energy(self) -> NanowattMinutes {
 
 // The whole minutes that a full battery lasts at the day's average power. It's none if the phone
 // draws nothing.
-pub fn Day.life(self) -> Int? { @minutes_at(@energy()) }
+pub fn Day.life(self) -> Int? {
+  claim (result is none) == (daily_energy(self) == 0)
+  claim if result is some(minutes) { minutes == minutes_of_life(self) }
+
+  @minutes_at(@energy())
+}
 
 // The same for a phone that's left in one activity.
 pub fn Day.life_in(self, activity: Size) -> Int? {

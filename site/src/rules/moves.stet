@@ -3,9 +3,12 @@ import ./day { Day }
 import ./flow { Flow }
 import ./limits { accepts, rated_power }
 import ./order
-import ./parts { Component, Id, Name, Part, Regulator, Supply }
+import ./parts { Id, Name, Part, Supply }
 import ./phone { Phone, is_rewired }
-import ./reordering
+import ./promises {
+  gain_between, is_just_that_move, keeps_every_limit, survive_reordering, tells_of,
+  tells_of_all_sleep,
+}
 import ./units { Microamps }
 
 // A supply that a move would take over its limit, at its worst.
@@ -21,53 +24,6 @@ pub data Outcome { after: Day, gain: Int, sleep_changes: List<SleepChange> }
 
 pub type Verdict = allowed(Outcome) | refused(Obstacle)
 
-// Whether `after` is `before` with `part` on `to`, and nothing else changed. A move may reorder the
-// regulators, so this goes by their ids, as the diagram does.
-pub spec fn is_just_that_move(before: Phone, after: Phone, part: Part, to: Supply) -> Bool {
-  after.battery == before.battery
-    and after.activities == before.activities
-    and after.components.size == before.components.size
-    and after.regulators.size == before.regulators.size
-    and (every index, was in before.components {
-      now = after.components[index]
-      supply = if part == :component(index) { to } else { was.supply }
-      now == Component { ..was, supply: now.supply }
-        and is_same_supply(before, supply, after, now.supply)
-    })
-    and every index, was in before.regulators {
-      supply = if part == :regulator(index) { to } else { was.supply }
-      any now in after.regulators {
-        now == Regulator { ..was, supply: now.supply }
-          and is_same_supply(before, supply, after, now.supply)
-      }
-    }
-}
-
-spec fn is_same_supply(before: Phone, was: Supply, after: Phone, now: Supply) -> Bool {
-  match (was, now) {
-    (:battery, :battery) => true
-    (:regulator(one), :regulator(other)) => one < before.regulators.size
-      and other < after.regulators.size
-      and before.regulators[one].id == after.regulators[other].id
-    else => false
-  }
-}
-
-// The same as `keeps_limit`, for every supply, wherever the move has put it in the list.
-pub spec fn keeps_every_limit(before: Day, after: Day, to: Supply) -> Bool {
-  every was: Supply {
-    every now: Supply {
-      if is_same_supply(before.phone, was, after.phone, now) {
-        every activity, flow in after.flows {
-          power = flow.delivered_by(now)
-          power <= before.phone.limit_of(was) * before.phone.voltage_of(was)
-            or (was != to and power <= before.flows[activity].delivered_by(was))
-        }
-      }
-    }
-  }
-}
-
 // This is what a drop, a supply's list and a suggestion's button all call.
 pub fn try_move(day: Day, part: Part, to: Supply) -> Verdict {
   claim if result is :allowed(outcome) {
@@ -78,6 +34,20 @@ pub fn try_move(day: Day, part: Part, to: Supply) -> Verdict {
     accepts(day.phone, part, to) and keeps_every_limit(day, outcome.after, to)
   }
 
+  // The minutes and the sleep that it promises are those of the phone that it leaves.
+  claim if result is :allowed(outcome) { outcome.gain == gain_between(day, outcome.after) }
+  claim if result is :allowed(outcome) { tells_of_all_sleep(day, outcome) }
+
+  // A move is only refused for a reason that's true. `judge` has the claim about an overload.
+  claim if result is :refused(obstacle) {
+    match obstacle {
+      :already_there => day.phone.supply_of(part) == to
+      :feeds_itself => part is :regulator(index) and day.phone.feeds(:regulator(index), to)
+      :wrong_voltage => not accepts(day.phone, part, to)
+      :overload(_) => part is :regulator(_) or identical(result, judge(day, part, to))
+    }
+  }
+
   if day.phone.supply_of(part) == to { return :refused(:already_there) }
   :regulator(index) = part else return judge(day, part, to)
   if day.phone.feeds(:regulator(index), to) { return :refused(:feeds_itself) }
@@ -86,33 +56,12 @@ pub fn try_move(day: Day, part: Part, to: Supply) -> Verdict {
   positions = order.with_branch_last(day.phone, index)
   arranged = Day(order.keep_regulators(day.phone, positions))
   (moved, supply) = (order.new_position(positions, index), order.new_supply(positions, to))
-  proof reordering.keeps_the_day(day, arranged, positions)
   verdict = judge(arranged, :regulator(moved), supply)
-  prove if verdict is :allowed(outcome) {
-    is_just_that_move(day.phone, outcome.after.phone, part, to)
-  } by {
-    if verdict is :allowed(outcome) {
-      only_one_moves(day.phone, arranged.phone, outcome.after.phone, positions, moved, to, supply)
-    }
+  proof if verdict is :allowed(outcome) {
+    survive_reordering(day, arranged, positions, moved, to, supply, outcome)
   }
 
   verdict
-}
-
-proof fn only_one_moves(
-  before: Phone,
-  arranged: Phone,
-  after: Phone,
-  positions: [Size],
-  moved: Size,
-  to: Supply,
-  supply: Supply,
-) {
-  require order.is_an_order(positions, before.regulators.size)
-    and order.is_rearranged(before, arranged, positions)
-  require moved < positions.size and order.follows(positions, to, supply)
-  require is_rewired(arranged, after, :regulator(moved), supply)
-  claim is_just_that_move(before, after, :regulator(positions[moved]), to)
 }
 
 // The new supply has to be within its limit in every activity. So does any other, unless it was
@@ -126,7 +75,7 @@ pub spec fn keeps_limit(before: Day, after: Day, supply: Supply, to: Supply) -> 
   }
 }
 
-spec fn keeps_limits(before: Day, after: Day, to: Supply) -> Bool {
+pub spec fn keeps_limits(before: Day, after: Day, to: Supply) -> Bool {
   every supply: Supply {
     if supply.is_before(before.phone.regulators.size) { keeps_limit(before, after, supply, to) }
   }
@@ -141,7 +90,18 @@ pub fn judge(day: Day, part: Part, to: Supply) -> Verdict {
       and keeps_limits(day, outcome.after, to)
   }
 
+  claim if result is :allowed(outcome) {
+    outcome.gain == gain_between(day, outcome.after)
+      and every index, regulator in day.phone.regulators {
+        tells_of(outcome.sleep_changes, regulator.id, day, index, outcome.after, index)
+      }
+  }
+
   // Nothing else is refused.
+  claim if result is :refused(obstacle) {
+    if accepts(day.phone, part, to) { obstacle is :overload(_) } else { obstacle == :wrong_voltage }
+  }
+
   spec moved = Day(day.phone.rewired(part, to))
   claim if result is :refused(_) and accepts(day.phone, part, to) {
     not keeps_limit(day, moved, to, to)
@@ -191,8 +151,22 @@ fn new_overload(before: Day, after: Day, supply: Supply, to: Supply) -> Overload
 }
 
 fn sleep_changes(before: Day, after: Day) -> List<SleepChange> {
+  require before.flows.size == after.flows.size
+    and before.phone.regulators.size == after.phone.regulators.size
+  claim every index, regulator in before.phone.regulators {
+    tells_of(result, regulator.id, before, index, after, index)
+  }
+
   var changes = List<SleepChange>()
   for index, regulator in before.phone.regulators {
+    invariant every change in changes {
+      any done in 0..index { change.id == before.phone.regulators[done].id }
+    }
+
+    invariant every done in 0..index {
+      tells_of(changes, before.phone.regulators[done].id, before, done, after, done)
+    }
+
     can_sleep_in = only_asleep_in(after.flows, before.flows, index)
     must_wake_in = only_asleep_in(before.flows, after.flows, index)
     if can_sleep_in.is_empty() and must_wake_in.is_empty() { continue }
@@ -204,6 +178,15 @@ fn sleep_changes(before: Day, after: Day) -> List<SleepChange> {
 
 // The activities in which a regulator is asleep in `these` flows and awake in `those`.
 fn only_asleep_in(these: [Flow], those: [Flow], regulator: Size) -> List<Size> {
+  proved require these.size == those.size and every activity, flow in these {
+    regulator < flow.outputs.size == those[activity].outputs.size
+  }
+
+  claim every activity, flow in these {
+    result.has(activity)
+      == (flow.outputs[regulator] == 0 and those[activity].outputs[regulator] != 0)
+  }
+
   var activities = List<Size>()
   for activity, flow in these {
     if flow.is_asleep(regulator) and not those[activity].is_asleep(regulator) {

@@ -1,5 +1,5 @@
 // A proof that the order of a phone's regulators makes no difference to its power.
-import ./day { Day }
+import ./day { Day, daily_energy }
 import ./flow { Flow, input_on, inputs_on, is_solution, loads_on }
 import ./order { follows, is_an_order, is_rearranged }
 import ./parts { Supply }
@@ -22,6 +22,8 @@ pub proof fn keeps_the_day(before: Day, after: Day, positions: [Size]) {
       now,
     })
   }
+
+  claim daily_energy(after) == daily_energy(before)
 }
 
 // One activity of a phone, before and after its regulators are put in the order of `positions`.
