@@ -31,6 +31,10 @@ pub fn rated_power(phone: Phone, supply: Supply) -> Nanowatts {
 pub data Peak { supply: Supply, activity: Size, power: Nanowatts }
 
 pub fn peak_of(day: Day, supply: Supply) -> Peak {
+  claim result.supply == supply and result.activity < day.flows.size
+  claim result.power == day.flows[result.activity].delivered_by(supply)
+  claim every flow in day.flows { flow.delivered_by(supply) <= result.power }
+
   activity =
     day.flows.find_max_by(flow => flow.delivered_by(supply)) else panic("a day isn't empty")
   Peak { supply, activity, power: day.flows[activity].delivered_by(supply) }
@@ -40,15 +44,48 @@ pub fn peak_of(day: Day, supply: Supply) -> Peak {
 // figures often have to change together, but a move can't.
 pub type Problem = wrong_voltage(Part) | overload(Peak)
 
+spec fn is_real(day: Day, problem: Problem) -> Bool {
+  match problem {
+    :wrong_voltage(part) => not accepts(day.phone, part, day.phone.supply_of(part))
+    :overload(peak) => peak.activity < day.flows.size
+      and peak.power == day.flows[peak.activity].delivered_by(peak.supply)
+      and peak.power > day.phone.limit_of(peak.supply) * day.phone.voltage_of(peak.supply)
+  }
+}
+
+spec fn is_within_limit_or_flagged(day: Day, supply: Supply, problems: [Problem]) -> Bool {
+  (every flow in day.flows {
+    flow.delivered_by(supply) <= day.phone.limit_of(supply) * day.phone.voltage_of(supply)
+  }) or any problem in problems { problem is :overload(peak) and peak.supply == supply }
+}
+
 pub fn problems_in(day: Day) -> List<Problem> {
+  claim every problem in result { is_real(day, problem) }
+
+  // None is missed.
+  claim every supply in day.phone.supplies() { is_within_limit_or_flagged(day, supply, result) }
+  claim every part in day.phone.parts() {
+    accepts(day.phone, part, day.phone.supply_of(part)) or result.has(:wrong_voltage(part))
+  }
+
   phone = day.phone
+  (supplies, parts) = (phone.supplies(), phone.parts())
   var problems = List<Problem>()
-  for supply in phone.supplies() {
+  for rank, supply in supplies {
+    invariant every problem in problems { is_real(day, problem) }
+    invariant every done in supplies[..rank] { is_within_limit_or_flagged(day, done, problems) }
+
     peak = peak_of(day, supply)
     if peak.power > rated_power(phone, supply) { problems.push(:overload(peak)) }
   }
 
-  for part in phone.parts() {
+  for at, part in parts {
+    invariant every problem in problems { is_real(day, problem) }
+    invariant every supply in supplies { is_within_limit_or_flagged(day, supply, problems) }
+    invariant every done in parts[..at] {
+      accepts(phone, done, phone.supply_of(done)) or problems.has(:wrong_voltage(done))
+    }
+
     if not accepts(phone, part, phone.supply_of(part)) { problems.push(:wrong_voltage(part)) }
   }
 

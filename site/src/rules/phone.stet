@@ -125,6 +125,10 @@ pub fn Phone.supplies(self) -> List<Supply> {
 }
 
 pub fn Phone.parts(self) -> List<Part> {
+  claim result.size == @regulators.size + @components.size
+  claim every index in 0..@regulators.size { result[index] == :regulator(index) }
+  claim every index in 0..@components.size { result[@regulators.size + index] == :component(index) }
+
   List<Part>.filled_by(@regulators.size, index => :regulator(index))
     + List<Part>.filled_by(@components.size, index => :component(index))
 }
