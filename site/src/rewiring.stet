@@ -37,6 +37,10 @@ pub fn drop() {
 
 // Makes the move if it's allowed, and says what came of it.
 pub fn move(part: Part, to: Supply) {
+  claim before workbench.set_phone(next) {
+    last try_move(part: part, to: to) returned :allowed(outcome) and next == outcome.after.phone
+  }
+
   phone = copy workbench.phone
   match try_move(workbench.day, part, to) {
     :refused(:already_there) => {}

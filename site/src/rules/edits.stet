@@ -1,6 +1,7 @@
 // Adding to a phone, and taking things out of it. Each edit makes a new phone through `Phone.of`,
 // so none can leave it unsound.
 import ./curve { Curve, Point }
+import ./limits { can_run_from }
 import ./order
 import ./parts { Activity, Battery, Component, Draw, Id, Part, Regulator, Supply }
 import ./phone { Design, Phone }
@@ -51,6 +52,12 @@ fn free_name(stem: Str, taken: [Text]) -> Text {
 
 // A new component suits its supply, and is off, so adding it breaks no limit.
 pub fn with_component(phone: Phone, supply: Supply) -> Phone {
+  claim result.components.last() is some(added)
+    and result.design() == Design { ..phone.design(), components: phone.components + [added] }
+    and added.supply == supply
+    and added.range.has(phone.voltage_of(supply))
+    and every draw in added.draws { not draw.is_awake }
+
   voltage = phone.voltage_of(supply)
   component = Component {
     id: free_id(phone),
@@ -67,6 +74,11 @@ pub fn with_component(phone: Phone, supply: Supply) -> Phone {
 }
 
 pub fn with_regulator(phone: Phone, supply: Supply) -> Phone {
+  claim result.regulators.last() is some(added)
+    and result.design() == Design { ..phone.design(), regulators: phone.regulators + [added] }
+    and added.supply == supply
+    and can_run_from(added, phone.voltage_of(supply))
+
   steps_down = phone.voltage_of(supply) > 1800
   regulator = Regulator {
     id: free_id(phone),

@@ -2,6 +2,7 @@ import ./day { Day }
 import ./limits { problems_in }
 import ./model
 import ./moves { try_move }
+import ./phone { max_activities }
 import ./samples { boost, buck, camera, photos, sensor, small_phone }
 import ./sketches { Sketch, pick_supply }
 
@@ -72,4 +73,22 @@ test "a regulator that's removed takes nothing else with it" (sketch: Sketch) {
 
     expect model.in_id_order(after) == before
   }
+}
+
+test "adding or removing an activity leaves every other draw as it was" (sketch: Sketch) {
+  phone = sketch.phone()
+  for activity in 1..phone.activities.size {
+    var expected = phone.design()
+    expected.activities[0].minutes += expected.activities.remove(activity).minutes
+    for edit component in expected.components {
+      component.draws = component.draws[..activity] + component.draws[activity + 1..]
+    }
+
+    expect without_activity(phone, activity).design() == expected
+  }
+
+  if phone.activities.size == max_activities { return }
+  longer = with_activity(phone)
+  expect longer.components.all(it => it.draws[phone.activities.size] == it.draws[0])
+  expect without_activity(longer, phone.activities.size) == phone
 }
