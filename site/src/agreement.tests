@@ -1,0 +1,127 @@
+// Reads the page back on grown phones, and compares it with the plain model. No claim reaches a
+// view, and the small phone has too few parts, and none that's faint, to show every slip in one.
+import json
+import test_tabs { BrowserTab, css }
+import ./figures
+import ./pages { life, open_design, select, show_activity }
+import ./project { Project }
+import ./rules/bill { bill_for }
+import ./rules/model
+import ./rules/phone { Design }
+import ./rules/samples { checked }
+import ./rules/sketches { Sketch }
+
+with test_tabs
+
+fn full_design(seed: Int) -> Design { Sketch.full(u32(seed)).phone().design() }
+
+fn saved_design(tab: BrowserTab) -> Design {
+  text = tab.stored(:local, "project") else panic("nothing was saved")
+  (json.decode<Project>(text) catch _ { panic("it doesn't read back") }).phone.design()
+}
+
+fn power(nanowatts: Int) -> Text { figures.power(F64(nanowatts)) }
+
+// A box's name and its figure, for each box of a kind.
+fn boxes(tab: BrowserTab, kind: Str, figure: Str) -> List<(Text, Text)> {
+  (names, shown) = (tab.texts(css(".node.{kind} b")), tab.texts(css(".node.{kind} {figure}")))
+  List.filled_by(names.size, index => (names[index], shown[index])).sorted()
+}
+
+test "in each activity, the diagram has the model's sleep and losses, and the bill's costs" {
+  set_time_limit(120s)
+  design = full_design(each(0, 1))
+  tab = open_design(design)
+  expect life(tab) == figures.life(model.life(design))
+  for activity, shown in design.activities {
+    show_activity(tab, shown.name)
+    expect tab.texts(css("#balance dd"))[0] == power(model.demand(design, :battery, activity))
+
+    states = List.filled_by(design.regulators.size, index => {
+      output = model.demand(design, :regulator(index), activity)
+      lost = model.conversion(design, index, output) + model.idle(design, index, activity)
+      state = if model.sleeps(design, index, activity) { "Asleep" } else { "Loses {power(lost)}" }
+      (Text(design.regulators[index].name), state)
+    })
+
+    expect boxes(tab, "regulator", ".state") == states.sorted()
+    expect tab.count(css(".node.asleep")) == states.count(it => it.1 == "Asleep")
+
+    bill = bill_for(checked(design), activity)
+    costs = List.filled_by(design.components.size, index => {
+      component = design.components[index]
+      cost = if component.draws[activity].is_awake { power(bill.costs[index]) } else { "off" }
+      (Text(component.name), cost)
+    })
+
+    expect boxes(tab, "component", ".cost") == costs.sorted()
+    expect tab.texts(css("#charges td b")).sorted()
+      == costs.map(it => it.1).filter(cost => cost != "off").sorted()
+  }
+}
+
+test "a receipt has every regulator above its component, however long the chain" {
+  set_time_limit(120s)
+  var design = full_design(0)
+  for index, edit regulator in design.regulators {
+    regulator.supply = if index == 0 { :battery } else { :regulator(index - 1) }
+  }
+
+  design.components.truncate(3)
+  design.components[2].supply = :regulator(design.regulators.size - 1)
+  design.components[2].draws[0].is_awake = true
+  bill = bill_for(checked(design), 0)
+  tab = open_design(design)
+  select(tab, "Part 2")
+  tolls = bill.tolls.reversed().map(row => power(row[2].total()))
+  expect tab.texts(css(".receipt .amount"))
+    == [power(bill.flow.loads[2])].list() + tolls + [power(bill.costs[2])]
+}
+
+test "a regulator's move saves the model's phone, and gains the model's minutes" {
+  set_time_limit(120s)
+  before = full_design(2)
+
+  // A move to a later regulator is one that has to reorder them.
+  (index, to, after) = first_move_forward(before) else panic("this phone has no such move")
+  tab = open_design(before)
+  select(tab, before.regulators[index].name)
+  tab.click(css("#supply"))
+  supply = before.regulators[to]
+  tab.click(css(".choice b", text: "{supply.name} · {figures.voltage(supply.voltage)}"))
+  expect model.in_id_order(saved_design(tab)) == after
+  expect life(tab) == figures.life(model.life(after))
+  tab.click("Undo")
+  expect saved_design(tab) == before
+}
+
+fn first_move_forward(design: Design) -> (Size, Size, Design)? {
+  for index in 0..design.regulators.size {
+    for to in index + 1..design.regulators.size {
+      after = model.moved(design, :regulator(index), :regulator(to)) else continue
+      if model.life(after) != model.life(design) { return (index, to, after) }
+    }
+  }
+
+  none
+}
+
+test "each suggestion that's taken is one that the model allows, and gains what it says" {
+  set_time_limit(120s)
+  var design = full_design(3)
+  tab = open_design(design)
+  for _ in 0..4 {
+    (name, some(supply_name)) =
+      tab.texts(css("#suggestions b"))[0].cut_text(" → ") else panic("no arrow")
+    component = design.components.find_where(it => it.name == name) else panic("no such part")
+    phone = checked(design)
+    to = phone.supplies().first_where(it => phone.name_of(it) == supply_name)
+      else panic("no such supply")
+    after = model.moved(design, :component(component), to) else panic("the model refuses it")
+    gain = (model.life(after) else 0) - (model.life(design) else 0)
+    expect tab.texts(css("#suggestions .gain"))[0] == figures.gain(gain)
+    tab.press_in("Move {name} to {supply_name}", "enter")
+    expect saved_design(tab) == after
+    design = after
+  }
+}
