@@ -105,10 +105,6 @@ fn split(power: Nanowatts, weights: [Nanowatts]) -> List<Nanowatts> {
     invariant shares.size == index and 0 <= carry < whole
     invariant shares.sum() * whole + carry == power * weights[..index].sum()
 
-    invariant every done in 0..index {
-      if weights[done] == 0 { shares[done] == 0 }
-    }
-
     due = i128(power) * weight + carry
     shares.push(Int(due / whole))
     carry = due % whole

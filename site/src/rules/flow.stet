@@ -142,20 +142,13 @@ pub fn solve(phone: Phone, activity: Size) -> Flow {
     invariant flow.battery + flow.outputs[..index].sum()
       == loads.sum() + flow.losses[index..].sum(it => it.conversion + it.idle)
 
+    // Each supply has its components' loads, and the inputs of its regulators that are finished.
     invariant every supply: Supply {
       if supply.is_before(phone.regulators.size) {
         flow.delivered_by(supply)
           == loads_on(phone, loads, supply, phone.components.size)
             + inputs_on(phone, flow, supply, index)
       }
-    }
-
-    invariant every done in index..phone.regulators.size {
-      flow.losses[done] == loss_in(
-        phone.regulators[done],
-        phone.voltage_of(phone.regulators[done].supply),
-        flow.outputs[done],
-      )
     }
 
     // A supply carries at least what each part on it draws, so it's awake if any of them is.
@@ -172,7 +165,6 @@ pub fn solve(phone: Phone, activity: Size) -> Flow {
       if output > 0 { is_needed(phone, :regulator(other), activity) }
     }
 
-    spec before = flow
     loss = loss_in(regulator, phone.voltage_of(regulator.supply), flow.outputs[index])
     flow.losses[index] = loss
     prove every component in phone.components {
@@ -184,11 +176,6 @@ pub fn solve(phone: Phone, activity: Size) -> Flow {
     }
 
     flow.draw_from(regulator.supply, flow.outputs[index] + loss.total())
-    prove every supply: Supply {
-      inputs_on(phone, flow, supply, index + 1) == inputs_on(phone, before, supply, index + 1)
-    } by {
-      same_inputs(phone, before, flow, supply, index + 1)
-    }
   }
 
   prove every index in 0..phone.regulators.size {
@@ -218,18 +205,4 @@ proof fn carries_all_below(phone: Phone, flow: Flow, source: Size, supply: Suppl
   if supply is :regulator(below) and below != source {
     carries_all_below(phone, flow, source, phone.regulators[below].supply)
   }
-}
-
-// The regulators that are finished draw the same, whatever happens to those before them.
-proof fn same_inputs(phone: Phone, before: Flow, after: Flow, supply: Supply, first: Int) {
-  require first >= 0 and before.outputs.size == before.losses.size == phone.regulators.size
-  require after.outputs.size == after.losses.size == phone.regulators.size
-  require every index in first..phone.regulators.size {
-    after.outputs[index] == before.outputs[index] and after.losses[index] == before.losses[index]
-  }
-
-  claim inputs_on(phone, after, supply, first) == inputs_on(phone, before, supply, first)
-  decreases phone.regulators.size - first
-
-  if first < phone.regulators.size { same_inputs(phone, before, after, supply, first + 1) }
 }

@@ -238,6 +238,7 @@ pub fn ledger_for(phone: Phone, period: Period) -> Ledger {
 
 fn ledger_from(totals: Totals) -> Ledger {
   proved require totals.balance.minutes > 0
+  claim result.balance == totals.balance
 
   charges = List.filled_by(totals.loads.size, index => Energy {
     used: totals.loads[index],
@@ -303,7 +304,4 @@ proof fn columns_add_up(
     row => row.sum(lost),
     index => tolls.sum(row => lost(row.get(index) else Loss {})),
   )
-  prove charges.sum(charged)
-    == columns.sum(index => tolls.sum(row => lost(row.get(index) else Loss {})))
-  prove tolls.sum(row => row.sum(lost)) == losses.sum(lost)
 }

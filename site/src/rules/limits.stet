@@ -72,7 +72,6 @@ pub fn problems_in(day: Day) -> List<Problem> {
   (supplies, parts) = (phone.supplies(), phone.parts())
   var problems = List<Problem>()
   for rank, supply in supplies {
-    invariant every problem in problems { is_real(day, problem) }
     invariant every done in supplies[..rank] { is_within_limit_or_flagged(day, done, problems) }
 
     peak = peak_of(day, supply)
@@ -80,8 +79,6 @@ pub fn problems_in(day: Day) -> List<Problem> {
   }
 
   for at, part in parts {
-    invariant every problem in problems { is_real(day, problem) }
-    invariant every supply in supplies { is_within_limit_or_flagged(day, supply, problems) }
     invariant every done in parts[..at] {
       accepts(phone, done, phone.supply_of(done)) or problems.has(:wrong_voltage(done))
     }

@@ -113,15 +113,9 @@ pub fn Phone.supplies(self) -> List<Supply> {
     and every rank, supply in result { supply.rank() == rank }
   claim every supply: Supply { result.has(supply) == supply.is_before(@regulators.size) }
 
-  all = List<Supply>.filled_by(@regulators.size + 1, rank => {
+  List<Supply>.filled_by(@regulators.size + 1, rank => {
     if rank == 0 { :battery } else { :regulator(rank - 1) }
   })
-
-  prove every supply: Supply {
-    if supply.is_before(@regulators.size) { all[supply.rank()] == supply }
-  }
-
-  all
 }
 
 pub fn Phone.parts(self) -> List<Part> {
@@ -223,12 +217,9 @@ pub fn Phone.path_up(self, supply: Supply) -> List<Size> {
 
   var path = List<Size>(), next = supply
   while next is :regulator(index) {
-    invariant next.is_before(@regulators.size)
     invariant every other in 0..@regulators.size {
       @feeds(:regulator(other), supply) == (path.has(other) or @feeds(:regulator(other), next))
     }
-
-    invariant every done in path { next.is_before(done) }
 
     path.push(index)
     next = @regulators[index].supply

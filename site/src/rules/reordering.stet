@@ -86,6 +86,8 @@ proof fn same_demand(it: Reordering, was: Supply, now: Supply) {
 
   prove loads_on(it.after, it.now.loads, now, components)
     == loads_on(it.before, it.was.loads, was, components)
+
+  // The regulators' inputs are the same terms, added up in another order.
   inputs_as_sum(it.before, it.was, was, 0)
   inputs_as_sum(it.after, it.now, now, 0)
   sum_over_some(it.positions, regulators, index => input_on(it.before, it.was, was, index))
@@ -98,7 +100,6 @@ proof fn same_demand(it: Reordering, was: Supply, now: Supply) {
   prove every index in 0..regulators { it.positions.any(position => position == index) }
   prove it.positions.sum(index => input_on(it.before, it.was, was, index))
     == range_list(0, regulators).sum(index => input_on(it.before, it.was, was, index))
-  prove inputs_on(it.after, it.now, now, 0) == inputs_on(it.before, it.was, was, 0)
 }
 
 proof fn inputs_as_sum(phone: Phone, flow: Flow, supply: Supply, first: Int) {
@@ -107,11 +108,7 @@ proof fn inputs_as_sum(phone: Phone, flow: Flow, supply: Supply, first: Int) {
     == range_list(first, phone.regulators.size).sum(index => input_on(phone, flow, supply, index))
   decreases phone.regulators.size - first
 
-  if first < phone.regulators.size {
-    inputs_as_sum(phone, flow, supply, first + 1)
-    prove range_list(first, phone.regulators.size)
-      == [first] + range_list(first + 1, phone.regulators.size)
-  }
+  if first < phone.regulators.size { inputs_as_sum(phone, flow, supply, first + 1) }
 }
 
 // A sum over distinct positions doesn't depend on their order.
