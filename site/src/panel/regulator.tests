@@ -29,6 +29,18 @@ test "a sleeping regulator says how much of the day it sleeps" {
   expect tab.is_visible("It sleeps for 23 h of the day.")
 }
 
+test "a single microamp keeps a regulator awake, in its box and in its panel" {
+  var design = small_design()
+  design.components[sensor].draws[standby].current = 1
+  tab = open_design(design)
+  expect tab.count(css(".asleep")) == 0
+  select(tab, "Linear")
+  expect tab.texts(css("#wakefulness")) == ["It's kept awake by Sensor."]
+  expect tab.texts(css(".facts dd")) == ["2.50 µW", "2.50 µW", "1.00 mW", "<1%"]
+  select(tab, "Sensor")
+  expect tab.texts(css(".receipt .amount"))[0] == "2.50 µW"
+}
+
 test "each of a regulator's ratings changes the figures" {
   tab = open_small_phone()
   select(tab, "Buck")

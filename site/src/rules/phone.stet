@@ -134,6 +134,15 @@ pub fn Phone.parts_on(self, supply: Supply) -> List<Part> {
 
 // The components that are awake somewhere below a supply.
 pub fn Phone.awake_below(self, source: Supply, activity: Size) -> List<Component> {
+  require activity < @activities.size
+
+  // A regulator's panel calls it asleep if this is empty, so none may be missed.
+  claim every component in @components {
+    result.has(component) == (component.draws[activity].is_awake and @feeds(source, component.supply))
+  }
+
+  claim every component in result { @components.has(component) }
+
   @components.filter(it => it.draws[activity].is_awake and @feeds(source, it.supply))
 }
 
