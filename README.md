@@ -22,27 +22,45 @@ The page is written in Stet, whose pages are experimental. It has only been trie
 
 ## The rules, and how they're checked
 
-These are proved for every phone, of the calculations in site/src/rules. A proof covers the calls
-that return, so it doesn't rule out an overflow. A test tries the heaviest phone that can be entered.
+These are proved for every phone, of the calculations in site/src/rules that the page reads.
 
 | Rule | What's proved | Where |
 |-|-|-|
-| Battery power equals the loads plus the losses. | It does to the nanowatt in each activity, and so does the energy over a day. | flow.stet, ledger.stet |
-| A regulator sleeps only when everything below it is off. | It sleeps then and only then, and loses nothing while it does. | flow.stet |
-| Each component has exactly one supply. | Every phone is one tree from the battery. That's checked on every edit and every file, and the check is proved to be enough. Moving a component changes its supply and nothing else. | phone.stet |
-| No move is suggested outside the component's voltage range or the supply's current limit. | After a suggested move, the voltage is in range, and the new supply is within its limit in every activity. | suggestions.stet |
-| A move overloads nothing else. | An allowed move takes no supply over its limit, or further over it. | moves.stet |
-| Components are charged for just what the battery gives. | In each activity their costs add up to the battery's power, and the shares of each regulator's loss add up to that loss. Nothing pays while it's off, or for a regulator that doesn't feed it. | bill.stet |
+| Battery power equals the loads plus the losses. | It does to the nanowatt in each activity, and so does the energy over a day. Each supply delivers just what's wired to it, and each loss is the one for that regulator's output. Up to 10 A, that's the voltage that it drops, or what its efficiency wastes, plus its idle draw. | flow.stet, loss.stet, totals.stet |
+| A regulator sleeps only when everything below it is off. | It sleeps then and only then, and loses nothing while it does. The same goes for what the diagram calls asleep, in an activity or over the whole day, and for the panel's list of what keeps it awake. | flow.stet, ledger.stet, phone.stet |
+| Each component has exactly one supply. | Every phone is one tree from the battery, and each part has an id of its own. Moving a part changes its supply and nothing else, and adding or removing one leaves the rest as they were. | phone.stet, moves.stet, order.stet, edits.stet |
+| No move is suggested outside the component's voltage range or the supply's current limit. | After a suggested move, the voltage is in range, and the new supply is within its limit in every activity. Each is its component's best allowed move, none that gains a minute is missed, and the largest gain is first. | suggestions.stet |
+| A move does what it says, and overloads nothing. | An allowed move of a component or a regulator gives it a voltage that it accepts, and takes no supply over its limit, or further over it. The minutes gained, and the activities in which each regulator can sleep or must wake, are those of the phone that it leaves. A drop saves that phone and no other. A component's move is refused only if it's already there, or for its voltage or a limit. | moves.stet, promises.stet, reordering.stet, and ../rewiring.stet |
+| Components are charged for just what the battery gives. | In each activity and over the whole day, their charges add up to the battery's energy, and so does each column: loads, conversion and idle. A component's tolls add up to the losses that it's charged, and a regulator's to its loss. Nothing pays while it's off, or for a regulator that doesn't feed it. | bill.stet, ledger.stet |
+| The battery's life is its energy over the day's average power. | It is, rounded down to a minute. | day.stet |
+| A figure that breaks a limit is flagged. | Every overloaded supply and every part at the wrong voltage is listed, and nothing else. | limits.stet |
 
-These are only tested, against figures that were worked out by hand, or on generated phones:
+**Where the proofs stop.**
 
-- The size of a conversion loss, reading a curve, and that each supply carries what's wired to it.
-- The proportions in which a loss is shared, and the averages over a day.
-- The battery's life, the minutes that a move gains, and the regulators that it's said to let sleep.
-- That each suggestion is its component's best move, and that none is missed.
-- The voltages that a regulator can run from, and reordering the regulators when one is moved.
-- All that's drawn, typed, dragged or saved. Figures are shown to three digits, so a sum on the
-  screen may be out in its last.
+- They cover the calls that return, so they don't rule out an overflow or another panic. Tests try
+  the heaviest phone that can be entered, and moves and removals on phones of every size.
+- Sums are exact in nanowatt-minutes. The average powers that the page reads are proved right to
+  about twelve digits, and it shows three, so a sum on the screen may be out in its last.
+- The claims share a few definitions with the code, so a slip in one would change both. The main
+  ones are `feeds`, `load_of`, `voltage_of`, `limit_of`, `accepts` and `Curve.at`. Those are only
+  tested.
+- No claim says what a view draws. The one about a drop relies on Stet's experimental model of pages.
+
+**Checked at run time.** Every edit, file and saved phone goes through `Phone.of`. That's proved to
+let through only one tree that fills a day, and to accept any such design that's within the page's
+sizes and repeats no id. That an edit always makes such a design is only tested.
+
+**Only tested,** against figures that were worked out by hand, and most of them also on generated
+phones of up to the largest size, in every activity. rules/model.tests is a plain model to compare
+with, which shares no calculation with the code.
+
+- Reading a curve, the voltages that a part can run from, and a loss past 10 A.
+- The proportions in which a loss is shared, and that a day's toll is the average of the activities'.
+- That a regulator's move isn't refused for an overload that it wouldn't cause, and the figures in a
+  refusal.
+- The life on one activity alone, the minutes that a regulator sleeps, and the highest markup.
+- Adding, removing and timing activities.
+- All that's drawn, typed, dragged or saved. agreement.tests reads the page back on full phones.
 
 ## What the page decides
 
@@ -57,8 +75,10 @@ The brief leaves these open.
 - The battery holds its voltage until it's empty, and its life is its energy over the day's average
   power. The first activity takes whatever the others leave of 24 hours.
 - Current limits apply in every activity, even one that has no minutes, and to the battery too.
+  Such an activity adds nothing to the whole day, where what's on only then is shown as off or asleep.
 - A move that breaks a limit is refused. A typed figure that does is kept and flagged, since several
-  often have to change together.
+  often have to change together. A regulator that's flagged for its input voltage is still taken to
+  give its output, so a component may be moved to it, or suggested for it.
 - Only components' moves are suggested, one at a time, so a gain that needs two moves isn't found.
 - A phone has up to 20 regulators, 48 components and 10 activities, with voltages of 0.3 to 12 V and
   currents of 1 µA to 10 A. Past 10 A, which is over any limit, a conversion loss stops growing.
