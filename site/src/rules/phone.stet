@@ -138,7 +138,8 @@ pub fn Phone.awake_below(self, source: Supply, activity: Size) -> List<Component
 
   // A regulator's panel calls it asleep if this is empty, so none may be missed.
   claim every component in @components {
-    result.has(component) == (component.draws[activity].is_awake and @feeds(source, component.supply))
+    result.has(component)
+      == (component.draws[activity].is_awake and @feeds(source, component.supply))
   }
 
   claim every component in result { @components.has(component) }
