@@ -1,6 +1,6 @@
 import ./model
 import ./moves { try_move }
-import ./samples { buck, camera, checked, sensor, small_design, small_phone }
+import ./samples { boost, buck, camera, checked, chip, linear, sensor, small_design, small_phone }
 import ./sketches { Sketch }
 
 fn moves_for(phone: Phone) -> List<(Size, Supply)> {
@@ -13,6 +13,17 @@ test "the camera would gain most on the buck, but isn't suggested until the buck
   var design = small_design()
   design.regulators[buck].limit = 300_000
   expect moves_for(checked(design)) == [(camera, :regulator(buck)), (sensor, :regulator(buck))]
+}
+
+test "nothing is suggested for a linear regulator that would have to raise its voltage" {
+  // Its 2.5 V would come from 1 V with no loss at all, which beats any supply that works.
+  var design = small_design()
+  (design.regulators[boost].kind, design.regulators[boost].voltage) = (:buck, 1000)
+  design.regulators[boost].limit = 1_000_000
+  expect not moves_for(checked(design)).has((chip, :regulator(linear)))
+
+  design.regulators[boost].voltage = 2600
+  expect moves_for(checked(design)).has((chip, :regulator(linear)))
 }
 
 test "no allowed move gains more than its component's suggestion" (sketch: Sketch) {
