@@ -117,6 +117,18 @@ pub fn has_its_voltage(design: Design, part: Part) -> Bool {
   }
 }
 
+// Whether a part has its voltage, and so does each regulator on its way to the battery.
+fn would_run(design: Design, part: Part) -> Bool {
+  supply = match part {
+    :component(index) => design.components[index].supply
+    :regulator(index) => design.regulators[index].supply
+  }
+
+  if not has_its_voltage(design, part) { return false }
+  :regulator(above) = supply else return true
+  would_run(design, :regulator(above))
+}
+
 // The design after a move, or none if the move should be refused.
 pub fn moved(before: Design, part: Part, to: Supply) -> Design? {
   var after = before
@@ -128,7 +140,7 @@ pub fn moved(before: Design, part: Part, to: Supply) -> Design? {
     }
   }
 
-  if after == before or not has_its_voltage(after, part) { return none }
+  if after == before or not would_run(after, part) { return none }
   for supply in supplies(before) {
     for activity in 0..before.activities.size {
       if not is_overloaded(after, supply, activity) { continue }

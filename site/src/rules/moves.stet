@@ -6,8 +6,8 @@ import ./order
 import ./parts { Id, Name, Part, Supply }
 import ./phone { Phone, is_rewired }
 import ./promises {
-  gain_between, is_just_that_move, keeps_every_limit, survive_reordering, tells_of,
-  tells_of_all_sleep,
+  gain_between, gives_its_voltage, is_just_that_move, keeps_every_limit, survive_reordering,
+  tells_of, tells_of_all_sleep,
 }
 import ./units { Microamps }
 
@@ -33,6 +33,8 @@ pub fn try_move(day: Day, part: Part, to: Supply) -> Verdict {
   claim if result is :allowed(outcome) {
     accepts(day.phone, part, to) and keeps_every_limit(day, outcome.after, to)
   }
+
+  claim if result is :allowed(_) { gives_its_voltage(day.phone, to) }
 
   // The minutes and the sleep that it promises are those of the phone that it leaves.
   claim if result is :allowed(outcome) { outcome.gain == gain_between(day, outcome.after) }

@@ -1,5 +1,6 @@
 // What an allowed move promises, in terms of the phone before it and the phone after it.
 import ./day { Day, daily_energy, minutes_of_life }
+import ./limits { can_run_from }
 import ./moves { Outcome, SleepChange, keeps_limits }
 import ./order { follows, is_an_order, is_rearranged }
 import ./parts { Component, Id, Part, Regulator, Supply }
@@ -35,6 +36,16 @@ spec fn is_same_supply(before: Phone, was: Supply, after: Phone, now: Supply) ->
       and other < after.regulators.size
       and before.regulators[one].id == after.regulators[other].id
     else => false
+  }
+}
+
+// A supply only has the voltage that's entered for it if it can run, and so can every regulator
+// above it.
+pub spec fn gives_its_voltage(phone: Phone, supply: Supply) -> Bool {
+  every index, regulator in phone.regulators {
+    if phone.feeds(:regulator(index), supply) {
+      can_run_from(regulator, phone.voltage_of(regulator.supply))
+    }
   }
 }
 

@@ -4,7 +4,7 @@ import ./flow { solve }
 import ./moves { Outcome, judge }
 import ./parts { Supply }
 import ./phone { Phone }
-import ./promises { gain_between, is_just_that_move, keeps_every_limit }
+import ./promises { gain_between, gives_its_voltage, is_just_that_move, keeps_every_limit }
 
 pub data Suggestion { component: Size, to: Supply, outcome: Outcome }
 
@@ -17,6 +17,7 @@ spec fn is_safe(before: Phone, suggestion: Suggestion) -> Bool {
 
   after == before.rewired(:component(suggestion.component), suggestion.to)
     and component.supply == suggestion.to
+    and gives_its_voltage(before, suggestion.to)
     and component.range.low <= voltage <= component.range.high
     and every activity in 0..after.activities.size {
       solve(after, activity).delivered_by(component.supply)
