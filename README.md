@@ -29,8 +29,8 @@ These are proved for every phone, of the calculations in site/src/rules that the
 | Battery power equals the loads plus the losses. | It does to the nanowatt in each activity, and so does the energy over a day. Each supply delivers just what's wired to it, and each loss is the one for that regulator's output. Up to 10 A, that's the voltage that it drops, or what its efficiency wastes, plus its idle draw. | flow.stet, loss.stet, totals.stet |
 | A regulator sleeps only when everything below it is off. | It sleeps then and only then, and loses nothing while it does. The same goes for what the diagram calls asleep, in an activity or over the whole day, and for the panel's list of what keeps it awake. | flow.stet, ledger.stet, phone.stet |
 | Each component has exactly one supply. | Every phone is one tree from the battery, and each part has an id of its own. Moving a part changes its supply and nothing else, and adding or removing one leaves the rest as they were. | phone.stet, moves.stet, order.stet, edits.stet |
-| No move is suggested outside the component's voltage range or the supply's current limit. | After a suggested move, the voltage is in range, and the new supply is within its limit in every activity. Each is its component's best allowed move, none that gains a minute is missed, and the largest gain is first. | suggestions.stet |
-| A move does what it says, and overloads nothing. | An allowed move of a component or a regulator gives it a voltage that it accepts, and takes no supply over its limit, or further over it. The minutes gained, and the activities in which each regulator can sleep or must wake, are those of the phone that it leaves. A drop saves no phone but that one. A component's move is refused only if it's already there, or for its voltage or a limit. | moves.stet, promises.stet, reordering.stet, and ../rewiring.stet |
+| No move is suggested outside the component's voltage range or the supply's current limit. | After a suggested move, the voltage is in range, every regulator above the component can run from its input, and the new supply is within its limit in every activity. Each is its component's best allowed move, none that gains a minute is missed, and the largest gain is first. | suggestions.stet |
+| A move does what it says, and overloads nothing. | An allowed move of a component or a regulator gives it a voltage that it accepts, through regulators that can all run, and takes no supply over its limit, or further over it. The minutes gained, and the activities in which each regulator can sleep or must wake, are those of the phone that it leaves. A drop saves no phone but that one. A component's move is refused only if it's already there, or for its voltage, a regulator that can't run, or a limit. | moves.stet, promises.stet, reordering.stet, and ../rewiring.stet |
 | Components are charged for just what the battery gives. | In each activity and over the whole day, their charges add up to the battery's energy, and so does each column: loads, conversion and idle. A component's tolls add up to the losses that it's charged, and a regulator's to its loss. Nothing pays while it's off, or for a regulator that doesn't feed it. | bill.stet, ledger.stet |
 | The battery's life is its energy over the day's average power. | It is, rounded down to a minute. | day.stet |
 | A figure that breaks a limit is flagged. | Every overloaded supply and every part at the wrong voltage is listed, and nothing else. | limits.stet |
@@ -77,8 +77,8 @@ The brief leaves these open.
 - Current limits apply in every activity, even one that has no minutes, and to the battery too.
   Such an activity adds nothing to the whole day, where what's on only then is shown as off or asleep.
 - A move that breaks a limit is refused. A typed figure that does is kept and flagged, since several
-  often have to change together. A regulator that's flagged for its input voltage is still taken to
-  give its output, so a component may be moved to it, or suggested for it.
+  often have to change together. Nothing can be moved to a regulator that's flagged for its input
+  voltage, or below one. What's already there is worked out as if it still had its voltage.
 - Only components' moves are suggested, one at a time, so a gain that needs two moves isn't found.
 - A phone has up to 20 regulators, 48 components and 10 activities, with voltages of 0.3 to 12 V and
   currents of 1 µA to 10 A. Past 10 A, which is over any limit, a conversion loss stops growing.

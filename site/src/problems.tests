@@ -1,5 +1,5 @@
 import test_tabs { css }
-import ./pages { enter, open_small_phone, select }
+import ./pages { enter, open_small_phone, select, toasts }
 
 with test_tabs
 
@@ -20,4 +20,18 @@ test "a figure that breaks a limit is kept, and flagged until it's put right" {
   tab.click(css("#supply"))
   tab.click(css(".choice b", text: "Linear · 2.5 V"))
   expect tab.count(css("#problems, .faulty")) == 0
+}
+
+test "a supply below a regulator that can't run is refused, and says which one to put right" {
+  tab = open_small_phone()
+  select(tab, "Boost")
+  enter(tab, "Output", "3")
+  select(tab, "Chip")
+  tab.click(css("#supply"))
+  expect tab.texts(css(".choice small"))
+    == ["Wired here", "Wrong voltage", "Not working", "Not working"]
+  tab.click(css(".choice b", text: "Linear · 2.5 V"))
+  expect toasts(tab)[0].starts_with(
+    "Not moved. Linear isn't working. Boost needs less than 3 V, and Battery gives 4 V."
+  )
 }

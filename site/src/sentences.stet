@@ -45,6 +45,10 @@ pub fn refusal(phone: Phone, part: Part, to: Supply, obstacle: Obstacle) -> Text
   match obstacle {
     :already_there => "{phone.part_name(part)} is already on {phone.name_of(to)}."
     :feeds_itself => "{phone.part_name(part)} can't get its power from something that it feeds."
+    :stalled(index) => {
+      cause = mismatch(phone, :regulator(index), phone.regulators[index].supply)
+      "{phone.name_of(to)} isn't working. {cause}"
+    }
     :wrong_voltage => mismatch(phone, part, to)
     :overload(worst) => {
       activity = phone.activities[worst.activity].name
@@ -57,6 +61,7 @@ pub fn short_refusal(obstacle: Obstacle) -> Str {
   match obstacle {
     :already_there => "Wired here"
     :feeds_itself => "Would loop"
+    :stalled(_) => "Not working"
     :wrong_voltage => "Wrong voltage"
     :overload(_) => "Over a limit"
   }

@@ -22,6 +22,17 @@ pub fn accepts(phone: Phone, part: Part, supply: Supply) -> Bool {
   }
 }
 
+// A regulator that can't run from its input, and so leaves `supply` without its voltage. It may be
+// `supply` itself. If there are several, it's the one nearest the battery.
+pub fn stalled_above(phone: Phone, supply: Supply) -> Size? {
+  for index, regulator in phone.regulators {
+    is_stalled = not accepts(phone, :regulator(index), regulator.supply)
+    if is_stalled and phone.feeds(:regulator(index), supply) { return index }
+  }
+
+  none
+}
+
 // Limits are compared as power, since dividing by the voltage would round a current.
 pub fn rated_power(phone: Phone, supply: Supply) -> Nanowatts {
   phone.limit_of(supply) * phone.voltage_of(supply)

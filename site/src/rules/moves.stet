@@ -1,7 +1,7 @@
 // Moving a part to another supply: whether that's allowed, and what it would gain.
 import ./day { Day }
 import ./flow { Flow }
-import ./limits { accepts, rated_power }
+import ./limits { accepts, rated_power, stalled_above }
 import ./order
 import ./parts { Id, Name, Part, Supply }
 import ./phone { Phone, is_rewired }
@@ -14,7 +14,13 @@ import ./units { Microamps }
 // A supply that a move would take over its limit, at its worst.
 pub data Overload { name: Text, activity: Size, microamps: F64, limit: Microamps }
 
-pub type Obstacle = already_there | feeds_itself | wrong_voltage | overload(Overload)
+// `stalled` names a regulator that can't run, and that the new supply depends on.
+pub type Obstacle =
+  | already_there
+  | feeds_itself
+  | stalled(Size)
+  | wrong_voltage
+  | overload(Overload)
 
 // A regulator whose sleep a move changes, and the activities in which it does.
 pub data SleepChange { id: Id, name: Name, can_sleep_in: List<Size>, must_wake_in: List<Size> }
@@ -24,7 +30,7 @@ pub data Outcome { after: Day, gain: Int, sleep_changes: List<SleepChange> }
 
 pub type Verdict = allowed(Outcome) | refused(Obstacle)
 
-// This is what a drop, a supply's list and a suggestion's button all call.
+// This is what a drop, a supply's list and the suggestions all call.
 pub fn try_move(day: Day, part: Part, to: Supply) -> Verdict {
   claim if result is :allowed(outcome) {
     is_just_that_move(day.phone, outcome.after.phone, part, to)
@@ -45,14 +51,20 @@ pub fn try_move(day: Day, part: Part, to: Supply) -> Verdict {
     match obstacle {
       :already_there => day.phone.supply_of(part) == to
       :feeds_itself => part is :regulator(index) and day.phone.feeds(:regulator(index), to)
+      :stalled(index) => day.phone.feeds(:regulator(index), to)
+        and not accepts(day.phone, :regulator(index), day.phone.regulators[index].supply)
       :wrong_voltage => not accepts(day.phone, part, to)
       :overload(_) => part is :regulator(_) or identical(result, judge(day, part, to))
     }
   }
 
   if day.phone.supply_of(part) == to { return :refused(:already_there) }
+  if part is :regulator(root) and day.phone.feeds(:regulator(root), to) {
+    return :refused(:feeds_itself)
+  }
+
+  if stalled_above(day.phone, to) is some(stalled) { return :refused(:stalled(stalled)) }
   :regulator(index) = part else return judge(day, part, to)
-  if day.phone.feeds(:regulator(index), to) { return :refused(:feeds_itself) }
 
   // A regulator has to come after its new supply, so its branch goes to the end of the list first.
   positions = order.with_branch_last(day.phone, index)
@@ -83,7 +95,7 @@ pub spec fn keeps_limits(before: Day, after: Day, to: Supply) -> Bool {
   }
 }
 
-pub fn judge(day: Day, part: Part, to: Supply) -> Verdict {
+fn judge(day: Day, part: Part, to: Supply) -> Verdict {
   claim if result is :allowed(outcome) {
     outcome.after.phone == day.phone.rewired(part, to)
       and is_rewired(day.phone, outcome.after.phone, part, to)

@@ -71,6 +71,24 @@ test "an overload elsewhere doesn't block a move that's no worse for it" {
   expect verdict_on(part, to, it => it.regulators[buck].limit = 1000) is :refused(:overload(_))
 }
 
+test "nothing can be moved below a regulator that can't run, but it and its parts can leave" {
+  var design = small_design()
+  (design.regulators[boost].kind, design.regulators[buck].limit) = (:buck, 1_000_000)
+  day = Day(checked(design))
+  for part in [Part.component(chip), :regulator(buck)] {
+    expect try_move(day, part, :regulator(linear)) == :refused(:stalled(boost))
+  }
+
+  expect try_move(day, :component(radio), :regulator(boost)) == :refused(:stalled(boost))
+  expect try_move(day, :component(sensor), :regulator(buck)) is :allowed(_)
+  expect try_move(day, :regulator(linear), :battery) is :allowed(_)
+
+  design.regulators[boost].kind = :boost
+  design.regulators[linear].supply = :battery
+  design.regulators[linear].voltage = 4500
+  expect try_move(Day(checked(design)), :regulator(linear), :regulator(boost)) is :allowed(_)
+}
+
 test "a regulator can't be moved below itself" {
   day = Day(small_phone())
   expect try_move(day, :regulator(boost), :regulator(linear)) == :refused(:feeds_itself)

@@ -1,7 +1,7 @@
 // The moves that the page suggests.
 import ./day { Day }
 import ./flow { solve }
-import ./moves { Outcome, judge }
+import ./moves { Outcome, try_move }
 import ./parts { Supply }
 import ./phone { Phone }
 import ./promises { gain_between, gives_its_voltage, is_just_that_move, keeps_every_limit }
@@ -9,7 +9,7 @@ import ./promises { gain_between, gives_its_voltage, is_just_that_move, keeps_ev
 pub data Suggestion { component: Size, to: Supply, outcome: Outcome }
 
 // No move is suggested outside the component's voltage range or the supply's current limit. This is
-// worded from the phone that the move would leave, and not from the checks that `judge` makes.
+// worded from the phone that the move would leave, and not from the checks that `try_move` makes.
 spec fn is_safe(before: Phone, suggestion: Suggestion) -> Bool {
   after = suggestion.outcome.after.phone
   component = after.components[suggestion.component]
@@ -46,7 +46,7 @@ spec fn gains_at_most(day: Day, component: Size, minutes: Int) -> Bool {
 }
 
 spec fn gains_at_most_on(day: Day, component: Size, to: Supply, minutes: Int) -> Bool {
-  if judge(day, :component(component), to) returns :allowed(outcome) { outcome.gain <= minutes }
+  if try_move(day, :component(component), to) returns :allowed(outcome) { outcome.gain <= minutes }
 }
 
 // Each component's best move, if it has one that gains a minute or more. The largest gain is first.
@@ -95,7 +95,7 @@ fn best_move(day: Day, component: Size) -> Suggestion? {
       }
     }
 
-    :allowed(outcome) = judge(day, :component(component), to) else continue
+    :allowed(outcome) = try_move(day, :component(component), to) else continue
     if outcome.gain > (best?.outcome.gain else 0) { best = Suggestion { component, to, outcome } }
   }
 

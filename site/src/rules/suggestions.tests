@@ -1,5 +1,4 @@
 import ./model
-import ./moves { try_move }
 import ./samples { boost, buck, camera, checked, chip, linear, sensor, small_design, small_phone }
 import ./sketches { Sketch }
 
