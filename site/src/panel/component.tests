@@ -1,4 +1,4 @@
-import test_tabs { css }
+import test_tabs { css, open_tab }
 import ../pages { enter, life, node, open_small_phone, outline, select, show_activity, toasts }
 
 with test_tabs
@@ -30,6 +30,15 @@ test "a component can be moved from its list of supplies, which has the best fir
   tab.click(css("#supply"))
   tab.click(css(".choice b", text: "Buck · 2 V"))
   expect life(tab) == "53 h 17 min"
+}
+
+test "a regulator that's left with nothing is said to sleep all day, though it slept for some before" {
+  tab = open_tab("/")
+  tab.click(node("Display"))
+  enter(tab, "Highest voltage", "5")
+  tab.click(css("#supply"))
+  tab.click(css(".choice b", text: "Media boost · 5 V"))
+  expect toasts(tab)[0].contains("Display boost can now sleep all day.")
 }
 
 test "turning the sensor off on standby lets its regulators sleep, and it remembers its current" {
