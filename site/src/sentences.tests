@@ -1,11 +1,75 @@
+import random
 import ./example
-import ./rules/samples { boost, buck, linear, sensor, small_phone }
+import ./rules/day { Day }
+import ./rules/model
+import ./rules/moves { try_move }
+import ./rules/phone { Design }
+import ./rules/samples { boost, buck, checked, largest_design, linear, sensor, small_phone }
+import ./rules/sketches { pick_supply }
 
 test "activities are named in the shortest way" {
   phone = example.phone()
   expect during(phone, [0, 2]) == "in Standby and Browsing"
   expect during(phone, [0, 1, 2, 3, 4]) == "in everything but Photos"
   expect during(phone, [0, 1, 2, 3, 4, 5]) == "all day"
+}
+
+fn names_in(list: Str) -> List<Text> {
+  list.replace(" and ", ", ").split_text(", ").list().map(name => Text(name))
+}
+
+// Reads the note that begins with `start` as a person would. `was` and `now` say whether that's
+// true in each activity, before and after the move.
+fn expect_true_note(notes: [Text], start: Str, design: Design, was: [Bool], now: [Bool]) {
+  var changed = List<Text>(), exceptions = List<Text>()
+  for index, activity in design.activities {
+    if not now[index] { exceptions.push(activity.name) }
+    if now[index] and not was[index] { changed.push(activity.name) }
+  }
+
+  said = notes.filter_map(note => note.strip_prefix("{start} ")?.strip_suffix("."))
+  expect said.size == min(changed.size, 1)
+  when = said.first() else return
+  if when == "all day" {
+    expect exceptions == []
+  } else if when.strip_prefix("in everything but ") is some(list) {
+    expect names_in(list) == exceptions
+  } else {
+    expect when.strip_prefix("in ").map(list => names_in(list)) == changed
+  }
+}
+
+fn expect_true_notes(notes: [Text], before: Design, after: Design) {
+  count = before.activities.size
+  for index, regulator in before.regulators {
+    for (verb, is_asleep) in [("can now sleep", true), ("has to wake", false)] {
+      was = List.filled_by(count, it => model.sleeps(before, index, it) == is_asleep)
+      now = List.filled_by(count, it => model.sleeps(after, index, it) == is_asleep)
+      expect_true_note(notes, "{regulator.name} {verb}", before, was, now)
+    }
+  }
+}
+
+// Two components and few regulators, so that a move often changes the sleep of most of the day.
+test "all that's said of a move's sleep is true of the model's phone" (seed: u32) {
+  var rng = random.new(seed), before = largest_design()
+  before.regulators.truncate(3)
+  before.regulators[1].supply = :regulator(0)
+  before.components.truncate(2)
+  for edit component in before.components {
+    component.supply = pick_supply(u8(rng.below(256)), before.regulators.size)
+    odds = rng.float()
+    for edit draw in component.draws { draw.is_awake = rng.chance(odds) }
+  }
+
+  day = Day(checked(before))
+  for part in day.phone.parts() {
+    for to in model.supplies(before) {
+      :allowed(outcome) = try_move(day, part, to) else continue
+      after = model.moved(before, part, to) else panic("the model refuses it")
+      expect_true_notes(sleep_notes(outcome.after.phone, outcome.sleep_changes), before, after)
+    }
+  }
 }
 
 test "each kind of part says what voltage it needs" {
