@@ -3,7 +3,7 @@ import ./sentences
 
 // The regulators that a move lets sleep, and those that it wakes.
 pub view Consequences(outcome: Outcome) {
-  notes = sentences.sleep_notes(outcome.after.phone, outcome.sleep_changes)
+  notes = sentences.sleep_notes(outcome)
 
   <span class="consequences">
     for index, note in notes key index { <span>"{note} "</span> }

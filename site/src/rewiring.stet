@@ -51,7 +51,7 @@ pub fn move(part: Part, to: Supply) {
     :allowed(outcome) => {
       workbench.set_phone(outcome.after.phone)
       done = "{phone.part_name(part)} is now on {phone.name_of(to)}: {figures.gain(outcome.gain)}."
-      notes = sentences.sleep_notes(phone, outcome.sleep_changes)
+      notes = sentences.sleep_notes(outcome)
       kind = if outcome.gain > 0 { toasts.Kind.success } else { :info }
       toasts.show(([done].list() + notes).join(" "), kind: kind, duration: 10s)
     }

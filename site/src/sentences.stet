@@ -1,7 +1,7 @@
 // What the page says about moves and problems.
 import ./figures
 import ./rules/limits { dropout }
-import ./rules/moves { Obstacle, SleepChange }
+import ./rules/moves { Obstacle, Outcome }
 import ./rules/parts { Part, Supply }
 import ./rules/phone { Phone }
 
@@ -68,21 +68,35 @@ pub fn short_refusal(obstacle: Obstacle) -> Str {
 }
 
 // A sentence for each regulator that can now sleep, and then for each that has to wake.
-pub fn sleep_notes(phone: Phone, changes: [SleepChange]) -> List<Text> {
-  sleepers = changes.filter(change => not change.can_sleep_in.is_empty())
-  wakers = changes.filter(change => not change.must_wake_in.is_empty())
-  sleepers.map(it => "{it.name} can now sleep {during(phone, it.can_sleep_in)}.")
-    + wakers.map(it => "{it.name} has to wake {during(phone, it.must_wake_in)}.")
-}
+pub fn sleep_notes(outcome: Outcome) -> List<Text> {
+  phone = outcome.after.phone
+  var sleepers = List<Text>(), wakers = List<Text>()
+  for change in outcome.sleep_changes {
+    supply = phone.supply_at(:part(change.id)) else panic("a move keeps every regulator")
+    sleeps = outcome.after.flows.map(flow => flow.delivered_by(supply) == 0)
+    if not change.can_sleep_in.is_empty() {
+      sleepers.push("{change.name} can now sleep {during(phone, change.can_sleep_in, sleeps)}.")
+    }
 
-// Names some of the phone's activities, or the others if that's much shorter.
-pub fn during(phone: Phone, chosen: [Size]) -> Text {
-  var named = List<Text>(), others = List<Text>()
-  for index, activity in phone.activities {
-    if chosen.has(index) { named.push(activity.name) } else { others.push(activity.name) }
+    if not change.must_wake_in.is_empty() {
+      wakes = sleeps.map(it => not it)
+      wakers.push("{change.name} has to wake {during(phone, change.must_wake_in, wakes)}.")
+    }
   }
 
-  if others.is_empty() { return "all day" }
-  if named.size > 3 and others.size <= 2 { return "in everything but {figures.listed(others)}" }
-  "in {figures.listed(named)}"
+  sleepers + wakers
+}
+
+// Names the activities in which something has become true, or if that's much shorter, those in
+// which it still isn't. It may have been true in others already, so `is_true_in` has them all.
+fn during(phone: Phone, changed: [Size], is_true_in: [Bool]) -> Text {
+  var named = List<Text>(), exceptions = List<Text>()
+  for index, activity in phone.activities {
+    if changed.has(index) { named.push(activity.name) }
+    if not is_true_in[index] { exceptions.push(activity.name) }
+  }
+
+  is_long = named.size > 3 or named.size == phone.activities.size
+  if not is_long or exceptions.size > 2 { return "in {figures.listed(named)}" }
+  if exceptions.is_empty() { "all day" } else { "in everything but {figures.listed(exceptions)}" }
 }

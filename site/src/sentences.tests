@@ -9,9 +9,11 @@ import ./rules/sketches { pick_supply }
 
 test "activities are named in the shortest way" {
   phone = example.phone()
-  expect during(phone, [0, 2]) == "in Standby and Browsing"
-  expect during(phone, [0, 1, 2, 3, 4]) == "in everything but Photos"
-  expect during(phone, [0, 1, 2, 3, 4, 5]) == "all day"
+  (always, but_photos) = ([true; 6], [true, true, true, true, true, false])
+  expect during(phone, [0, 2], but_photos) == "in Standby and Browsing"
+  expect during(phone, [0, 1, 2, 3, 4], but_photos) == "in everything but Photos"
+  expect during(phone, [1, 2, 3, 4], but_photos) == "in everything but Photos"
+  expect during(phone, [0, 1, 2, 3, 4, 5], always) == "all day"
 }
 
 fn names_in(list: Str) -> List<Text> {
@@ -67,7 +69,7 @@ test "all that's said of a move's sleep is true of the model's phone" (seed: u32
     for to in model.supplies(before) {
       :allowed(outcome) = try_move(day, part, to) else continue
       after = model.moved(before, part, to) else panic("the model refuses it")
-      expect_true_notes(sleep_notes(outcome.after.phone, outcome.sleep_changes), before, after)
+      expect_true_notes(sleep_notes(outcome), before, after)
     }
   }
 }
