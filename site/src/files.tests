@@ -1,4 +1,5 @@
 import test_tabs { BrowserTab, css, open_tab }
+import ./example
 import ./pages { enter, life, open_small_phone, outline, select, toasts }
 
 with test_tabs
@@ -24,6 +25,16 @@ test "a downloaded phone opens in another browser, where it can be undone" {
   expect second.texts(css("#since-baseline")) == ["+3 h 25 min on 49 h 52 min"]
   second.click("Undo")
   expect life(second) == "36 h 28 min"
+}
+
+test "a file doesn't replace the saved phone until that's agreed to" {
+  tab = open_small_phone()
+  saved = tab.stored(:local, "project")
+  open_text(tab, json.encode(Project(example.phone())))
+  expect tab.stored(:local, "project") == saved
+  tab.click("Cancel")
+  tab.reload()
+  expect life(tab) == "49 h 52 min"
 }
 
 test "a file that isn't a sound phone is refused, and changes nothing" {
