@@ -14,6 +14,9 @@ import ./tables/schedule { Schedule }
 import ./toolbar { Toolbar }
 import ./workbench
 
+// Only one phone is saved, and Undo doesn't outlast a reload, so replacing it takes a yes.
+claim before workbench.open(_) { dialog.confirm returned true }
+
 type Shortcut = undo | redo
 
 const commands = [
