@@ -34,6 +34,7 @@ These are proved for every phone, of the calculations in site/src/rules that the
 | Components are charged for just what the battery gives. | In each activity and over the whole day, their charges add up to the battery's energy, and so does each column: loads, conversion and idle. A component's tolls add up to the losses that it's charged, and a regulator's to its loss. Nothing pays while it's off, or for a regulator that doesn't feed it. | bill.stet, ledger.stet |
 | The battery's life is its energy over the day's average power. | It is, rounded down to a minute. | day.stet |
 | A figure that breaks a limit is flagged. | Every overloaded supply and every part at the wrong voltage is listed, and nothing else. | limits.stet |
+| The page asks before it replaces your phone. | Opening a file or starting over only goes ahead after a yes. | ../app.stet |
 
 **Where the proofs stop.**
 
@@ -44,7 +45,8 @@ These are proved for every phone, of the calculations in site/src/rules that the
 - The claims share a few definitions with the code, so a slip in one would change both. The main
   ones are `feeds`, `load_of`, `voltage_of`, `limit_of`, `accepts` and `Curve.at`. Those are only
   tested.
-- No claim says what a view draws. The one about a drop relies on Stet's experimental model of pages.
+- No claim says what a view draws. Those about a drop and about asking rely on Stet's experimental
+  model of pages.
 
 **Checked at run time.** Every edit, file and saved phone goes through `Phone.of`. That's proved to
 let through only one tree that fills a day, and to accept any such design that's within the page's

@@ -24,8 +24,7 @@ pub action open_file(file: File) {
     return refuse("It isn't a phone from this page: {problem}")
   }
 
-  workbench.open(project)
-  toasts.show("Opened {Files.name(file)}. Undo brings back the phone that was here.")
+  await offer("Open {Files.name(file)}?", project)
 }
 
 fn refuse(reason: Str) {
@@ -35,8 +34,10 @@ fn refuse(reason: Str) {
 pub action start_over(question: Text, phone: Phone) {
   skip if running
 
+  await offer(question, Project(phone))
+}
+
+fn offer(question: Str, project: Project) {
   detail = "It replaces the phone that's here. Undo brings that back, until the page is reloaded."
-  if await dialog.confirm(question, detail: detail, accept: "Replace") {
-    workbench.open(Project(phone))
-  }
+  if await dialog.confirm(question, detail: detail, accept: "Replace") { workbench.open(project) }
 }

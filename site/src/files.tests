@@ -21,6 +21,7 @@ test "a downloaded phone opens in another browser, where it can be undone" {
 
   second = open_tab("/", browser: "other")
   open_text(second, first.downloads()[0].text())
+  second.click("Replace")
   expect outline(second) == outline(first)
   expect second.texts(css("#since-baseline")) == ["+3 h 25 min on 49 h 52 min"]
   second.click("Undo")
@@ -44,7 +45,7 @@ test "a file that isn't a sound phone is refused, and changes nothing" {
   expect toasts(tab)[0].contains("must be wired as one tree")
   open_text(tab, saved.replace(`"efficiency":5000`, `"efficiency":15000`))
   open_text(tab, "Dear battery life group")
-  expect life(tab) == "49 h 52 min" and tab.is_disabled("Undo")
+  expect life(tab) == "49 h 52 min" and tab.is_disabled("Undo") and not tab.is_visible("Replace")
 }
 
 test "a phone can be built from a bare battery, once that's confirmed" {
