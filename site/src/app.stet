@@ -31,6 +31,14 @@ fn run(shortcut: Shortcut) {
   }
 }
 
+// A field is saved when it loses the focus, which a reload or a closed tab doesn't take from it.
+task leave_field_with_page {
+  loop {
+    await Window.wait_for(["pagehide"])
+    Window.focus("panel")
+  }
+}
+
 view Page() {
   var listener = shortcuts.Listener()
 

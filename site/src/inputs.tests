@@ -13,7 +13,7 @@ test "a figure that's still in its field outlasts a reload" {
 
 // A box to select, a field that's then on the page, and something new to type in it.
 const entries = [
-  ("Sensor", "Name", "Gyro"),
+  ("Sensor", "Name", "Sensor hub"),
   ("Sensor", "Lowest voltage", "2"),
   ("Buck", "Idle current", "75"),
   ("Buck", "Point 1's efficiency", "62.5"),
