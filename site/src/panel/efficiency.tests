@@ -1,4 +1,4 @@
-import test_tabs { BrowserTab, css }
+import test_tabs { BrowserTab, css, open_tab }
 import ../pages { enter, open_small_phone, select, show_activity }
 
 with test_tabs
@@ -39,6 +39,13 @@ test "a curve keeps at least one point, and only one at each current" {
   expect tab.is_visible("Not changed. The curve already has a point at that current.")
   tab.click("Remove point 1")
   expect tab.value("Point 1's current") == "0.01"
+}
+
+test "a double click removes one point, and not the next one too" {
+  tab = open_tab("/")
+  select(tab, "Core buck")
+  tab.double_click("Remove point 2")
+  expect tab.count(css(".points li")) == 5 and tab.value("Point 2's current") == "1"
 }
 
 test "dragging a point is one step to undo, and stops at 100%" {
