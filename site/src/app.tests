@@ -1,5 +1,7 @@
 import test_tabs { css, open_tab, role }
-import ./pages { bar, life, open_design, open_project, open_small_phone, outline, show_activity }
+import ./pages {
+  bar, life, open_design, open_project, open_small_phone, outline, select, show_activity,
+}
 import ./project { Project }
 import ./rules/phone { Design }
 import ./rules/samples { largest_design, small_design, small_phone }
@@ -74,6 +76,21 @@ test "the life is compared with a baseline, which can be moved, undone and redon
   tab.click("Redo")
   tab.reload()
   expect life(tab) == "49 h 52 min" and tab.count(css("#since-baseline")) == 0
+}
+
+test "a double click on anything that removes or moves is one change" {
+  (box, button) = each(
+    ("Core buck", "Remove point 1"),
+    ("Core buck", "Remove Music"),
+    ("Clock", "Remove"),
+    ("", "Move Motion sensor to System buck"),
+  )
+
+  tab = open_tab("/")
+  if box != "" { select(tab, box) }
+  tab.double_click(button)
+  tab.press("ctrl+z")
+  expect tab.is_enabled("Redo") and tab.is_disabled("Undo")
 }
 
 test "a saved phone with a loop in its wiring isn't loaded" {
