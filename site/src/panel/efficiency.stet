@@ -146,11 +146,12 @@ view Points(index: Size) {
           amount={point.efficiency}
           on.change={set_point(index, position, Point { ..point, efficiency: value })}
         />
+        // The next point takes over this button, and a double click mustn't remove that too.
         <button
           class="ghost icon"
           aria-label="Remove point {position + 1}"
           disabled={curve.points.size == 1}
-          on.click={set_curve(index, curve.without_point(position))}
+          on.click={if event.click_count <= 1 { set_curve(index, curve.without_point(position)) }}
         >
           <Icon name={icons.x}/>
         </button>
