@@ -69,6 +69,23 @@ test "Escape, or a drop on nothing, leaves the wiring as it was" {
   expect outline(tab) == as_built and tab.count(css(".offer, .ghost-card, .toast")) == 0
 }
 
+// Points at the panel, where it's in front of a supply's box or would be if the diagram were wider.
+fn point_at_panel_over(tab: BrowserTab, supply: Str) {
+  (box, panel) = (tab.bounding_box(css(".node", showing: supply)), tab.bounding_box(css("#panel")))
+  expect box.overlaps(panel)
+  tab.point_at(css("#panel"), max(box.x - panel.x, 0.0) + 5.0, max(box.y - panel.y, 0.0) + 5.0)
+}
+
+test "a drop on the panel doesn't move a part to the supply that's behind it" {
+  tab = open_small_phone()
+  tab.resize(690, 800)
+  tab.click(node("Sensor"))
+  hold_over(tab, "Sensor", "Buck")
+  point_at_panel_over(tab, "Buck")
+  tab.pointer_up()
+  expect outline(tab) == as_built
+}
+
 test "if Undo reorders the regulators during a drag, the part that's held is still the one moved" {
   tab = open_small_phone()
   tab.drag(node("Linear"), node("Battery"))
