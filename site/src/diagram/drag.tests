@@ -1,5 +1,6 @@
 import test_tabs { BrowserTab, css, open_tab, wait }
-import ../pages { life, node, open_small_phone, outline, toasts }
+import ../pages { life, node, open_design, open_small_phone, outline, toasts }
+import ../rules/samples { largest_design }
 
 with test_tabs
 
@@ -69,21 +70,42 @@ test "Escape, or a drop on nothing, leaves the wiring as it was" {
   expect outline(tab) == as_built and tab.count(css(".offer, .ghost-card, .toast")) == 0
 }
 
-// Points at the panel, where it's in front of a supply's box or would be if the diagram were wider.
-fn point_at_panel_over(tab: BrowserTab, supply: Str) {
-  (box, panel) = (tab.bounding_box(css(".node", showing: supply)), tab.bounding_box(css("#panel")))
-  expect box.overlaps(panel)
-  tab.point_at(css("#panel"), max(box.x - panel.x, 0.0) + 5.0, max(box.y - panel.y, 0.0) + 5.0)
-}
-
 test "a drop on the panel doesn't move a part to the supply that's behind it" {
   tab = open_small_phone()
   tab.resize(690, 800)
   tab.click(node("Sensor"))
   hold_over(tab, "Sensor", "Buck")
-  point_at_panel_over(tab, "Buck")
+  (box, panel) = (tab.bounding_box(css(".node", showing: "Buck")), tab.bounding_box(css("#panel")))
+  expect box.overlaps(panel)
+  tab.point_at(css("#panel"), 5.0, box.y - panel.y + 5.0)
   tab.pointer_up()
   expect outline(tab) == as_built
+}
+
+test "only a supply that's on show can be aimed at, in each of the page's layouts" {
+  set_time_limit(120s)
+
+  // The chain is too long for any window, so it goes on behind the panel or past the diagram's
+  // edge.
+  var design = largest_design()
+  design.components.clear()
+  for index in 1..design.regulators.size { design.regulators[index].supply = :regulator(index - 1) }
+
+  tab = open_design(design)
+  tab.resize(each(1400, 1000, 690), 600)
+  tab.click(node("Buck 0"))
+  hold_over(tab, "Buck 1", "Buck 0")
+  expect tab.count(css(".offer.aimed")) == 1
+
+  (panel, row) = (tab.bounding_box(css("#panel")), tab.bounding_box(node("Buck 1")))
+  for step in 0..6 {
+    tab.point_at(
+      css("#panel"),
+      5.0 + 50.0 * F64(step),
+      max(row.y - panel.y, 0.0) + 20.0 * F64(step),
+    )
+    expect tab.count(css(".offer.aimed")) == 0
+  }
 }
 
 test "if Undo reorders the regulators during a drag, the part that's held is still the one moved" {
