@@ -33,6 +33,12 @@ pub fn begin(node: Node, event: PointerEvent) { @gesture.begin(node, event.handl
 fn aim() {
   pointer = @gesture.pointer
   @card_left = max(pointer.x + 40.0, page.rect(".node.component")?.x else 0.0)
+
+  // A supply keeps its box when it's behind the panel, or scrolled past the diagram's edge.
+  if browser.document.element_from_point(pointer.x, pointer.y)?.closest("#diagram") is none {
+    return rewiring.aim_at(none)
+  }
+
   spot = page.Rect {
     x: pointer.x - reach,
     y: pointer.y - reach,
