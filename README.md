@@ -11,7 +11,8 @@ above it, and shows what rewiring does to a day's battery life. It opens on an i
 - **Click any box** to enter its voltages, current limit, idle draw or efficiency curve.
 - **Edit the typical day** at the bottom: how long each activity lasts, and what's awake in it.
 
-The phone is saved in the browser, and can be downloaded or opened as a file. Ctrl+Z undoes a change.
+The phone is saved in the browser, and can be downloaded or opened as a file. What's typed is saved
+when its field or the page is left. Ctrl+Z undoes a change, except in a field, where it undoes typing.
 
 The page is written in Stet, whose pages are experimental. It has only been tried in Chromium.
 
@@ -20,6 +21,17 @@ The page is written in Stet, whose pages are experimental. It has only been trie
     stet prove
     stet release        # writes the site to site/dist
 
+## Questions for the owner
+
+- **Should the saved phone outlast a browser's crash?** A browser that's killed can lose the last
+  minute of edits. Stet's `:unsent` storage keeps them, but under another key, so saved phones would
+  have to be carried over, and a rollback would then show an older one.
+- **Should an activity of 0 minutes count in "Whole day"?** It doesn't, so a regulator that's needed
+  only then is shown as asleep, though its current limit still applies. It could be shown as awake
+  and losing nothing.
+- **Should a move onto a regulator that can't run be allowed by hand?** It's refused, as well as
+  never suggested. It could be made and flagged, as a typed figure is.
+
 ## The rules, and how they're checked
 
 These are proved for every phone, of the calculations in site/src/rules that the page reads.
@@ -27,7 +39,7 @@ These are proved for every phone, of the calculations in site/src/rules that the
 | Rule | What's proved | Where |
 |-|-|-|
 | Battery power equals the loads plus the losses. | It does to the nanowatt in each activity, and so does the energy over a day. Each supply delivers just what's wired to it, and each loss is the one for that regulator's output. Up to 10 A, that's the voltage that it drops, or what its efficiency wastes, plus its idle draw. | flow.stet, loss.stet, totals.stet |
-| A regulator sleeps only when everything below it is off. | It sleeps then and only then, and loses nothing while it does. The same goes for what the diagram calls asleep, in an activity or over the whole day, and for the panel's list of what keeps it awake. | flow.stet, ledger.stet, phone.stet |
+| A regulator sleeps only when everything below it is off. | It sleeps then and only then, and loses nothing while it does. The same goes for what the diagram calls asleep, in an activity or over those of the day that have any minutes, and for the panel's list of what keeps it awake. | flow.stet, ledger.stet, phone.stet |
 | Each component has exactly one supply. | Every phone is one tree from the battery, and each part has an id of its own. Moving a part changes its supply and nothing else, and adding or removing one leaves the rest as they were. | phone.stet, moves.stet, order.stet, edits.stet |
 | No move is suggested outside the component's voltage range or the supply's current limit. | After a suggested move, the voltage is in range, every regulator above the component can run from its input, and the new supply is within its limit in every activity. Each is its component's best allowed move, none that gains a minute is missed, and the largest gain is first. | suggestions.stet |
 | A move does what it says, and overloads nothing. | An allowed move of a component or a regulator gives it a voltage that it accepts, through regulators that can all run, and takes no supply over its limit, or further over it. The minutes gained, and the activities in which each regulator can sleep or must wake, are those of the phone that it leaves. A drop saves no phone but that one. A component's move is refused only if it's already there, or for its voltage, a regulator that can't run, or a limit. | moves.stet, promises.stet, reordering.stet, and ../rewiring.stet |
@@ -43,10 +55,13 @@ These are proved for every phone, of the calculations in site/src/rules that the
 - Sums are exact in nanowatt-minutes. The average powers that the page reads are proved right to
   about twelve digits, and it shows three, so a sum on the screen may be out in its last.
 - The claims share a few definitions with the code, so a slip in one would change both. The main
-  ones are `feeds`, `load_of`, `voltage_of`, `limit_of`, `accepts` and `Curve.at`. Those are only
-  tested.
-- No claim says what a view draws. Those about a drop and about asking rely on Stet's experimental
-  model of pages.
+  ones are `feeds`, `load_of`, `voltage_of`, `limit_of`, `accepts`, `can_run_from` and `Curve.at`.
+  Those are only tested.
+- No claim says what a view draws, or how a sentence is worded. The claim about sleep after a move
+  goes by a regulator's id, so the name that's shown for it is only tested.
+- The claim about a drop covers `rewiring.move`, and the one about asking covers `workbench.open`.
+  That the controls call those, with the right part, supply and phone, is only tested. Both claims
+  rely on Stet's experimental model of pages.
 
 **Checked at run time.** Every edit, file and saved phone goes through `Phone.of`. That's proved to
 let through only one tree that fills a day, and to accept any such design that's within the page's
@@ -82,8 +97,9 @@ The brief leaves these open.
   often have to change together. Nothing can be moved to a regulator that's flagged for its input
   voltage, or below one. What's already there is worked out as if it still had its voltage.
 - Only components' moves are suggested, one at a time, so a gain that needs two moves isn't found.
-- A phone has up to 20 regulators, 48 components and 10 activities, with voltages of 0.3 to 12 V and
-  currents of 1 µA to 10 A. Past 10 A, which is over any limit, a conversion loss stops growing.
+- A phone has up to 20 regulators, 48 components and 10 activities, with voltages of 0.3 to 12 V,
+  currents of 1 µA to 10 A, and efficiencies of 10 to 100%. Past 10 A, which is over any limit, a
+  conversion loss stops growing.
 
 ## The code
 
