@@ -13,6 +13,8 @@ above it, and shows what rewiring does to a day's battery life. It opens on an i
 
 The phone is saved in the browser, and can be downloaded or opened as a file. What's typed is saved
 when its field or the page is left. Ctrl+Z undoes a change, except in a field, where it undoes typing.
+A browser's crash can lose the last minute of edits, and of two tabs that are edited at the same
+moment, the later wins. **A download is the safe copy.**
 
 The page is written in Stet, whose pages are experimental. It has only been tried in Chromium.
 
@@ -20,17 +22,6 @@ The page is written in Stet, whose pages are experimental. It has only been trie
     stet test
     stet prove
     stet release        # writes the site to site/dist
-
-## Questions for the owner
-
-- **Should the saved phone outlast a browser's crash?** A browser that's killed can lose the last
-  minute of edits. Stet's `:unsent` storage keeps them, but under another key, so saved phones would
-  have to be carried over, and a rollback would then show an older one.
-- **Should an activity of 0 minutes count in "Whole day"?** It doesn't, so a regulator that's needed
-  only then is shown as asleep, though its current limit still applies. It could be shown as awake
-  and losing nothing.
-- **Should a move onto a regulator that can't run be allowed by hand?** It's refused, as well as
-  never suggested. It could be made and flagged, as a typed figure is.
 
 ## The rules, and how they're checked
 
@@ -92,10 +83,12 @@ The brief leaves these open.
 - The battery holds its voltage until it's empty, and its life is its energy over the day's average
   power. The first activity takes whatever the others leave of 24 hours.
 - Current limits apply in every activity, even one that has no minutes, and to the battery too.
-  Such an activity adds nothing to the whole day, where what's on only then is shown as off or asleep.
+- An activity of 0 minutes adds nothing to "Whole day", where what's on only then is shown as off or
+  asleep.
 - A move that breaks a limit is refused. A typed figure that does is kept and flagged, since several
-  often have to change together. Nothing can be moved to a regulator that's flagged for its input
-  voltage, or below one. What's already there is worked out as if it still had its voltage.
+  often have to change together.
+- A move onto or below a regulator that can't run from its input is refused, by hand too. What's
+  already there is worked out as if it still had its voltage.
 - Only components' moves are suggested, one at a time, so a gain that needs two moves isn't found.
 - A phone has up to 20 regulators, 48 components and 10 activities, with voltages of 0.3 to 12 V,
   currents of 1 µA to 10 A, and efficiencies of 10 to 100%. Past 10 A, which is over any limit, a

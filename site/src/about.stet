@@ -26,7 +26,10 @@ pub view About(on.close) {
         </li>
       </ol>
       <p class="muted">
-        "Figures are rounded as they're shown, so a sum may be out in its last digit. The phone is saved in this browser, and isn't sent anywhere."
+        "Figures are rounded as they're shown, so a sum may be out in its last digit."
+      </p>
+      <p class="muted">
+        "The phone is saved in this browser, and isn't sent anywhere. A browser's crash can lose the last minute of edits, and of two tabs edited at the same moment, the later wins. A download is the safe copy."
       </p>
       <div class="row"><button class="primary end" on.click={on.close()}>"Got it"</button></div>
     </div>
