@@ -1,6 +1,6 @@
 // Helpers for the page tests. Most use the small phone, whose figures can be worked out by hand.
 import json
-import test_tabs { BrowserTab, css, open_tab }
+import test_tabs { BoundingBox, BrowserTab, css, open_tab }
 import ./project { Project }
 import ./rules/phone { Design }
 import ./rules/samples { checked, small_design }
@@ -42,6 +42,16 @@ pub fn enter(tab: BrowserTab, field: Str, text: Str) {
 
 // This goes by the keyboard, since a press that may become a drag needs Chromium, which is slower.
 pub fn select(tab: BrowserTab, name: Str) { tab.press_in(css(".node", showing: name), "enter") }
+
+pub fn middle_of(box: BoundingBox) -> (F64, F64) {
+  (box.x + box.width / 2.0, box.y + box.height / 2.0)
+}
+
+// Puts the pointer at a place in the window, whatever is there.
+pub fn move_to(tab: BrowserTab, x: F64, y: F64) {
+  body = tab.bounding_box(css("body"))
+  tab.point_at(css("body"), x - body.x, y - body.y)
+}
 
 pub fn width(tab: BrowserTab, selector: Str) -> Text {
   (tab.attribute(css(selector), "style") else "").replace("width: ", "").replace(";", "")

@@ -1,5 +1,5 @@
 import test_tabs { BrowserTab, css, open_tab }
-import ../pages { enter, open_small_phone, select, show_activity }
+import ../pages { enter, life, middle_of, move_to, open_small_phone, select, show_activity }
 
 with test_tabs
 
@@ -59,6 +59,53 @@ test "dragging a point is one step to undo, and stops at 100%" {
   expect tab.value("Point 1's efficiency") == "100" and conversion_loss(tab) == "0 W"
   tab.click("Undo")
   expect tab.value("Point 1's efficiency") == "50" and tab.is_disabled("Undo")
+}
+
+fn open_core_buck() -> BrowserTab {
+  tab = open_tab("/")
+  tab.resize(1440, 1100)
+  select(tab, "Core buck")
+  tab
+}
+
+// The middle of a point, counting from 0.
+fn handle(tab: BrowserTab, position: Size) -> (F64, F64) {
+  middle_of(tab.bounding_boxes(css(".handle"))[position])
+}
+
+// How many pixels the 100% line is above the 0% line.
+fn full_height(tab: BrowserTab) -> F64 {
+  (top, bottom) = (css("#chart text", text: "100%"), css("#chart text", text: "0%"))
+  tab.bounding_box(bottom).y - tab.bounding_box(top).y
+}
+
+// Presses at `start`, goes to each of these offsets from there, and lets go.
+fn stroke(tab: BrowserTab, start: (F64, F64), offsets: [(F64, F64)]) {
+  move_to(tab, start.0, start.1)
+  tab.pointer_down()
+  for (right, down) in offsets { move_to(tab, start.0 + right, start.1 + down) }
+  tab.pointer_up()
+}
+
+test "a click on a point changes nothing, though the hand slips" {
+  tab = open_core_buck()
+  (x, y) = handle(tab, 5)
+  stroke(tab, (x, y - 4.0), [(1.0, 0.0)])
+  expect tab.value("Point 6's efficiency") == "87"
+  expect life(tab) == "36 h 28 min" and tab.is_disabled("Undo")
+
+  enter(tab, "Point 5's efficiency", "86.25")
+  stroke(tab, handle(tab, 4), [(0.0, 2.0)])
+  expect tab.value("Point 5's efficiency") == "86.25"
+}
+
+test "a point that's dragged by its edge moves as far as the pointer does" {
+  tab = open_core_buck()
+  (x, y) = handle(tab, 5)
+  stroke(tab, (x, y - 4.0), [(0.0, full_height(tab) / 10.0)])
+  expect tab.value("Point 6's efficiency") == "77" and life(tab) == "35 h 7 min"
+  tab.click("Undo")
+  expect tab.value("Point 6's efficiency") == "87" and tab.is_disabled("Undo")
 }
 
 test "a linear regulator has a chart, but no points" {
