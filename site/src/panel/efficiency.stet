@@ -39,17 +39,29 @@ pub view Efficiency(index: Size) {
   </section>
 }
 
+// A hand can slip this many pixels up or down without a press becoming a drag.
+const slack = 3.0
+
+// A press on a point. `rise` is how far up the chart it's been dragged, or none until it's a drag.
+data Hold { pointer: Int, pressed_y: F64, position: Size, current: Int, rise: F64? = none }
+
 view Chart(index: Size) {
-  // The point that's being dragged. The phone only changes when it's let go, as one step to undo.
-  var held: (Size, Point)? = none
+  // The phone only changes when the point is let go, as one step to undo.
+  var held: Hold? = none
 
   live saved = workbench.phone.regulators[index]
   live regulator = Regulator { ..@saved, curve: dragged(@saved.curve, @held) else @saved.curve }
 
+  fn take_hold(position: Size, current: Int, event: PointerEvent) {
+    if event.button != 0 { return }
+    @held = Hold { pointer: event.id, pressed_y: event.client_y, position, current }
+  }
+
   fn follow(event: PointerEvent) {
-    (position, point) = copy (@held else return)
-    efficiency = plot.efficiency_at(event.y * plot.height / event.height)
-    @held = (position, Point { ..point, efficiency })
+    hold = copy (@held else return)
+    pixels = hold.pressed_y - event.client_y
+    if hold.rise is none and pixels.abs() <= slack { return }
+    @held = Hold { ..hold, rise: pixels * plot.height / event.height }
   }
 
   fn let_go() {
@@ -65,8 +77,8 @@ view Chart(index: Size) {
     viewBox="0 0 {plot.width} {plot.height}"
     role="img"
     aria-label="Efficiency against output current"
-    on.pointermove={follow(event)}
-    on.pointerup={let_go()}
+    on.pointermove={if event.id == @held?.pointer { follow(event) }}
+    on.pointerup={if event.id == @held?.pointer { let_go() }}
     on.pointercancel={@held = none}
   >
     <Axes/>
@@ -80,12 +92,12 @@ view Chart(index: Size) {
           cx={plot.x_of(F64(point.current))}
           cy={plot.y_of(F64(point.efficiency) / F64(full_efficiency))}
           r="5"
-          on.pointerdown={if event.button == 0 { @held = (position, point) }}
+          on.pointerdown={take_hold(position, point.current, event)}
           on.pointermove={}
         />
       }
     }
-    if @held is some((_, point)) {
+    if @held is some(hold) and @regulator.curve.points.get(hold.position) is some(point) {
       <text class="end" x={plot.right} y={plot.bottom - 6.0}>
         "{figures.decimal(point.efficiency, 2)}% at {figures.rating(point.current)}"
       </text>
@@ -94,10 +106,12 @@ view Chart(index: Size) {
 }
 
 // Undo or another tab may have taken the point away since it was picked up.
-fn dragged(curve: Curve, held: (Size, Point)?) -> Curve? {
-  (position, point) = try held
-  if curve.points.get(position)?.current != point.current { return none }
-  curve.with_point(position, point)
+fn dragged(curve: Curve, held: Hold?) -> Curve? {
+  hold = try held
+  point = try curve.points.get(hold.position)
+  if point.current != hold.current { return none }
+  efficiency = plot.raised(point.efficiency, try hold.rise)
+  curve.with_point(hold.position, Point { ..point, efficiency })
 }
 
 view Axes() {

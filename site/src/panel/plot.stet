@@ -22,9 +22,9 @@ pub fn x_of(microamps: F64) -> F64 {
 
 pub fn y_of(efficiency: F64) -> F64 { (bottom - efficiency * (bottom - top)).round_to(1) }
 
-// The nearest whole percent that a curve can have.
-pub fn efficiency_at(y: F64) -> Efficiency {
-  percent = (100.0 * (bottom - y) / (bottom - top)).round()
+// What's `rise` further up the chart, to the nearest whole percent that a curve can have.
+pub fn raised(efficiency: Efficiency, rise: F64) -> Efficiency {
+  percent = (F64(efficiency) / 100.0 + 100.0 * rise / (bottom - top)).round()
   (percent * 100.0).to_int_clamped(lowest_efficiency, full_efficiency)
 }
 
