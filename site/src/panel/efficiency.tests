@@ -1,8 +1,6 @@
+import random
 import test_tabs { BrowserTab, css, open_tab }
-import ../pages {
-  enter, life, middle_of, move_to, open_design, open_small_phone, select, show_activity,
-}
-import ../rules/samples { buck, small_design }
+import ../pages { enter, life, middle_of, move_to, open_small_phone, select, show_activity }
 
 with test_tabs
 
@@ -111,43 +109,50 @@ test "a point that's dragged by its edge moves as far as the pointer does" {
   expect tab.value("Point 6's efficiency") == "87" and tab.is_disabled("Undo")
 }
 
-// Pixels from a point's middle, a hand's slip, and a move that may run off the chart.
-type Grip = Int where -3 <= it <= 3
-type Slip = Int where -4 <= it <= 4
-type Sweep = Int where -140 <= it <= 140
+// A whole number of pixels, up to `most` either way.
+fn draw_pixels(edit dice: random.Rng, most: Int) -> F64 { F64(dice.below(2 * most + 1) - most) }
 
-test "a point stays put until a press strays 3 pixels up or down, and then moves as the pointer does" (
-  own: curve.Efficiency,
-  grip: (Grip, Grip),
-  slips: [(Slip, Slip); 2],
-  sweep: Sweep?,
-  is_wide: Bool,
-) {
-  set_time_limit(120s)
-  var design = small_design()
-  design.regulators[buck].curve = Curve { points: [Point { current: 1000, efficiency: own }] }
-  tab = open_design(design)
-  tab.resize(if is_wide { 1600 } else { 1366 }, 1100)
-  select(tab, "Buck")
+test "a point stays put until a press strays over 3 pixels up or down, and then moves with it" {
+  set_time_limit(180s)
+  width = each(1366, 1600, 1000)
+  tab = open_buck()
+  tab.resize(width, 1600)
+  scale = full_height(tab)
 
-  var offsets = slips.map(((right, down)) => (10.0 * F64(right), F64(down)))
-  if sweep is some(down) { offsets.push((0.0, F64(down))) }
-  (x, y) = handle(tab, 0)
-  stroke(tab, (x.round() + F64(grip.0), y.round() + F64(grip.1)), offsets)
+  // The strokes are drawn here, and not as parameters, so that they can share a tab.
+  var dice = random.new(u64(width))
+  for _ in 0..25 {
+    own = 1000 + dice.below(9001)
+    before = figures.decimal(own, 2)
+    enter(tab, "Point 1's efficiency", before)
 
-  (before, after) = (figures.decimal(own, 2), tab.value("Point 1's efficiency"))
-  if offsets.all(offset => offset.1.abs() <= 3.0) {
-    expect after == before
-  } else {
-    percent = F64(own) / 100.0 - 100.0 * offsets[offsets.size - 1].1 / full_height(tab)
-    whole = after.to_int() else panic("{after} isn't a whole percent")
+    // The hand slips twice, and may then sweep off the chart.
+    var offsets = List<(F64, F64)>()
+    for _ in 0..2 {
+      offsets.push((draw_pixels(edit dice, 40), draw_pixels(edit dice, 4)))
+    }
 
-    // The browser measures the chart to a 64th of a pixel, so a near tie may round either way.
-    expect (F64(whole) - percent.clamp(10.0, 100.0)).abs() < 0.52
+    if dice.below(3) == 0 { offsets.push((0.0, draw_pixels(edit dice, 100))) }
+    (x, y) = handle(tab, 0)
+    grip = (x.round() + draw_pixels(edit dice, 3), y.round() + draw_pixels(edit dice, 3))
+    stroke(tab, grip, offsets)
+
+    after = tab.value("Point 1's efficiency")
+    if offsets.all(offset => offset.1.abs() <= 3.0) {
+      expect after == before
+    } else {
+      percent = F64(own) / 100.0 - 100.0 * offsets[offsets.size - 1].1 / scale
+      whole = after.to_int() else panic("{after} isn't a whole percent")
+
+      // The browser measures the chart to a 64th of a pixel, so a near tie may round either way.
+      expect (F64(whole) - percent.clamp(10.0, 100.0)).abs() < 0.52
+    }
+
+    if after != before { tab.click("Undo") }
+    expect tab.value("Point 1's efficiency") == before
+    tab.click("Undo")
+    expect tab.value("Point 1's efficiency") == "50" and tab.is_disabled("Undo")
   }
-
-  if after != before { tab.click("Undo") }
-  expect tab.value("Point 1's efficiency") == before and tab.is_disabled("Undo")
 }
 
 test "a second finger on the chart doesn't move the point that the first is resting on" {
