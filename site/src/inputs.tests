@@ -1,5 +1,5 @@
-import test_tabs { open_tab }
-import ./pages { life, open_small_phone, select }
+import test_tabs { BrowserTab, css, open_tab, wait }
+import ./pages { enter, life, node, open_small_phone, select }
 
 with test_tabs
 
@@ -44,4 +44,39 @@ test "an entry that would be turned down isn't saved by leaving either" {
   tab.type("Capacity", "50001")
   tab.reload()
   expect life(tab) == "49 h 52 min"
+}
+
+fn open_core_buck(browser: Str = "tab") -> BrowserTab {
+  tab = open_tab("/", browser: browser)
+  tab.resize(1440, 900)
+  select(tab, "Core buck")
+  tab
+}
+
+// A person's click lasts long enough for the page to be drawn again in the middle of it.
+fn slow_click(tab: BrowserTab, target: Str) {
+  tab.hover(target)
+  tab.pointer_down()
+  wait(100ms)
+  tab.pointer_up()
+}
+
+test "one click saves a figure that raises the problems, and selects the part that was pressed" {
+  tab = open_core_buck()
+  tab.type("Output", "1.5")
+  slow_click(tab, node("Wi-Fi"))
+  expect tab.value("Name") == "Wi-Fi" and life(tab) == "28 h 46 min"
+  expect tab.texts(css("#problems button")) == [
+    "Processor needs 0.75 to 0.95 V, and Core buck gives 1.5 V.",
+    "Graphics needs 0.75 to 0.95 V, and Core buck gives 1.5 V.",
+  ]
+}
+
+test "one click saves a figure that clears the problems, and shows the tab that was pressed" {
+  tab = open_core_buck()
+  enter(tab, "Output", "1.5")
+  tab.type("Output", "0.85")
+  slow_click(tab, css("[role=tab] b", text: "Whole day"))
+  expect tab.texts(css("[role=tab][aria-selected=true] b")) == ["Whole day"]
+  expect tab.count(css("#problems")) == 0 and life(tab) == "36 h 28 min"
 }
