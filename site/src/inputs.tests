@@ -1,5 +1,5 @@
 import test_tabs { BrowserTab, css, open_tab, wait }
-import ./pages { enter, life, node, open_small_phone, select }
+import ./pages { enter, life, middle_of, move_to, node, open_small_phone, outline, select }
 
 with test_tabs
 
@@ -79,4 +79,123 @@ test "one click saves a figure that clears the problems, and shows the tab that 
   slow_click(tab, css("[role=tab] b", text: "Whole day"))
   expect tab.texts(css("[role=tab][aria-selected=true] b")) == ["Whole day"]
   expect tab.count(css("#problems")) == 0 and life(tab) == "36 h 28 min"
+}
+
+// What saving each entry does to the page. They're all typed with Core buck selected.
+table Entry    | output: Str | limit: Str | field: Str                       | text: Str {
+  list_comes   | "0.85"      | "4000"     | "Output"                         | "1.5"
+  list_grows   | "1.5"       | "4000"     | "Current limit"                  | "100"
+  list_shrinks | "1.5"       | "100"      | "Current limit"                  | "4000"
+  list_goes    | "1.5"       | "4000"     | "Output"                         | "0.85"
+  rows_swap    | "0.85"      | "4000"     | "Processor's current in Standby" | "100"
+  curve_bends  | "0.85"      | "4000"     | "Point 6's efficiency"           | "50"
+  tab_widens   | "0.85"      | "4000"     | "Name of activity 1"             | "Asleep in a pocket"
+  toast_comes  | "0.85"      | "4000"     | "Output"                         | "lots"
+}
+
+fn type_entry(entry: Entry, browser: Str = "tab") -> BrowserTab {
+  tab = open_core_buck(browser: browser)
+  if entry.output != "0.85" { enter(tab, "Output", entry.output) }
+  if entry.limit != "4000" { enter(tab, "Current limit", entry.limit) }
+  tab.type(entry.field, entry.text)
+  tab
+}
+
+test "a click after typing does just what it would have done after Enter" {
+  set_time_limit(120s)
+  (entry, target) = each<(Entry, Text)>(
+    (:list_comes, "Camera is awake in Standby"),
+    (:list_comes, "Remove Music"),
+    (:list_comes, css("#supply")),
+    (:list_grows, css("#problems button", showing: "Graphics")),
+    (:list_grows, "Compare from here"),
+    (:list_grows, "Undo"),
+    (:list_shrinks, css("#problems button", showing: "Processor")),
+    (:list_shrinks, css("#problems button", showing: "Graphics")),
+    (:list_shrinks, node("Memory buck")),
+    (:list_goes, "Add an activity"),
+    (:list_goes, "Close"),
+    (:rows_swap, css("#charges button", text: "Processor")),
+    (:curve_bends, "Remove point 2"),
+    (:curve_bends, "Add a point"),
+    (:tab_widens, css("[role=tab] b", text: "Music")),
+    (:toast_comes, node("Modem")),
+  )
+
+  patient = type_entry(entry, browser: "other")
+  patient.press("enter")
+  if entry == :toast_comes { select(patient, "Modem") } else { patient.click(target) }
+
+  hasty = type_entry(entry)
+  slow_click(hasty, target)
+  expect hasty.stored(:local, "project") == patient.stored(:local, "project")
+  expect hasty.screen() == patient.screen()
+}
+
+test "a problem that's pressed leads to its part, though the figure then clears it" {
+  tab = type_entry(:list_goes)
+  slow_click(tab, css("#problems button", showing: "Graphics"))
+  expect tab.value("Name") == "Graphics" and tab.count(css("#problems")) == 0
+}
+
+test "a finger's tap after typing saves the figure, and acts on what it touched" {
+  (target, marked) = each(("Wi-Fi", "[aria-pressed=true] b"), ("Maps", "[aria-selected=true] b"))
+  tab = type_entry(:list_comes)
+  tab.tap(css("button b", text: target))
+  expect tab.texts(css(marked)) == [target] and life(tab) == "28 h 46 min"
+}
+
+test "a click on another field saves the first, and leaves the second ready for typing" {
+  tab = type_entry(:list_comes)
+  slow_click(tab, "Idle current")
+  expect life(tab) == "28 h 46 min" and tab.is_focused("Idle current")
+  expect tab.value("Output") == "1.5" and tab.value("Idle current") == "60"
+}
+
+test "a press that slides off its control saves the figure, and does nothing else" {
+  tab = type_entry(:list_comes)
+  tab.hover(css("[role=tab] b", text: "Music"))
+  tab.pointer_down()
+  expect tab.value("Output") == "1.5"
+  tab.point_at(css("#life"), 5.0, 5.0)
+  tab.pointer_up()
+  wait(100ms)
+  expect life(tab) == "28 h 46 min" and tab.texts(css("[aria-selected=true] b")) == ["Standby"]
+}
+
+test "a press that slips inside its box isn't a drop on a supply that slid under it" {
+  set_time_limit(120s)
+  tab = type_entry(each(Entry.list_comes, Entry.list_goes))
+  (wiring, box) = (outline(tab), css(".node", showing: each("GPS LDO", "Always-on LDO")))
+  (x, y) = middle_of(tab.bounding_box(box))
+  move_to(tab, x, y)
+  tab.pointer_down()
+  for slip in [8.0, 9.0] {
+    move_to(tab, x + slip, y)
+    wait(100ms)
+  }
+
+  tab.pointer_up()
+  expect outline(tab) == wiring and tab.count(css(".toast")) == 0
+}
+
+test "a drag after typing goes by the figure that was typed" {
+  tab = type_entry(:list_comes)
+  tab.point_at(node("Clock"), 5.0, 5.0)
+  tab.pointer_down()
+  tab.point_at(node("Clock"), 20.0, 5.0)
+  tab.point_at(node("Core buck"), 5.0, 5.0)
+
+  // The clock can run from 1.5 V, but not from 0.85 V.
+  expect tab.count(css(".ghost-card .gain")) == 1
+  tab.pointer_up()
+  expect outline(tab).starts_with("Battery .Core buck ..Processor ..Graphics ..Clock")
+}
+
+test "a figure is saved if the page goes in the middle of a press" {
+  tab = type_entry(:list_comes)
+  tab.hover(node("Wi-Fi"))
+  tab.pointer_down()
+  tab.reload()
+  expect life(tab) == "28 h 46 min"
 }

@@ -155,6 +155,19 @@ test "a point stays put until a press strays over 3 pixels up or down, and then 
   }
 }
 
+test "a point that's dragged straight after typing moves from the figure that was typed" {
+  tab = open_core_buck()
+  tab.type("Point 6's efficiency", "60")
+  stroke(tab, handle(tab, 5), [(0.0, full_height(tab) / 10.0)])
+  expect tab.value("Point 6's efficiency") == "50"
+  tab.click("Undo")
+  expect tab.value("Point 6's efficiency") == "60"
+
+  tab.type("Point 6's current", "3000")
+  stroke(tab, handle(tab, 5), [(0.0, full_height(tab) / 10.0)])
+  expect tab.value("Point 6's current") == "3000" and tab.value("Point 6's efficiency") == "50"
+}
+
 test "a second finger on the chart doesn't move the point that the first is resting on" {
   tab = open_buck()
   tab.finger_down(css("#chart"), 157.4, 79.0)
