@@ -6,7 +6,9 @@ import widgets/tabs
 import widgets/toasts
 import widgets/tooltips
 import ./diagram/diagram { Diagram }
+import ./diagram/drag { Steady }
 import ./panel/panel { Panel }
+import ./press
 import ./problems { Problems }
 import ./summary { ActivityTabs, Summary }
 import ./tables/charges { Charges }
@@ -35,6 +37,7 @@ fn run(shortcut: Shortcut) {
 task leave_field_with_page {
   loop {
     await Window.wait_for(["pagehide"])
+    press.end()
     Window.focus("panel")
   }
 }
@@ -42,7 +45,11 @@ task leave_field_with_page {
 view Page() {
   var listener = shortcuts.Listener()
 
-  <div class="app" on.keydown={if @listener.press(event, commands) is some(id) { run(id) }}>
+  <div
+    class="app"
+    on.mount={press.watch()}
+    on.keydown={if @listener.press(event, commands) is some(id) { run(id) }}
+  >
     <header class="masthead">
       <h1><Icon name={icons.battery_charging}/>"Phone Power Tree"</h1>
       <Toolbar/>
@@ -54,10 +61,9 @@ view Page() {
             "The phone that was saved in this browser couldn't be read, so this is the example."
           </p>
         }
-        <Summary/>
-        <Problems/>
+        <Steady id="figures"><Summary/><Problems/></Steady>
         <section class="sheet" aria-label="Power tree">
-          <ActivityTabs/>
+          <Steady id="tab-rows"><ActivityTabs/></Steady>
           <tabs.Panel id="activities"><Diagram/></tabs.Panel>
           <p class="hint">
             "Drag a part onto another supply to rewire it, or click it to edit. Each bar is what a component costs the battery, and × is that cost over its own load. "

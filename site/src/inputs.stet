@@ -2,6 +2,7 @@
 import unicode
 import widgets/toasts
 import ./figures
+import ./press
 import ./rules/curve { full_efficiency, lowest_efficiency }
 import ./rules/parts { Name, largest_capacity, longest_name }
 import ./rules/units { highest_current, highest_voltage, lowest_voltage, minutes_a_day }
@@ -29,6 +30,22 @@ fn advice(quantity: Quantity) -> Text {
   "a number from {low} to {high} {quantity.unit}, with at most {quantity.places} digits after a point"
 }
 
+// If a press takes the focus from this field, it keeps its text until that press is over.
+view TextInput(text: Str, on.enter: Text, ...input) {
+  var waiting: Text? = none
+
+  action enter(typed: Text) {
+    restart if running
+
+    @waiting = typed
+    await until not press.awaits_click
+    @waiting = none
+    on.enter(typed)
+  }
+
+  <input autocomplete="off" value={@waiting else text} on.change={enter(value)} .../>
+}
+
 // `name` is the field's label for screen readers and messages.
 pub view NumberInput(name: Str, quantity: Quantity, amount: Int, on.change: Int) {
   fn enter(text: Str) {
@@ -41,12 +58,11 @@ pub view NumberInput(name: Str, quantity: Quantity, amount: Int, on.change: Int)
   }
 
   <span class="input number-input">
-    <input
+    <TextInput
       aria-label={name}
       inputmode="decimal"
-      autocomplete="off"
-      value={figures.decimal(amount, quantity.places)}
-      on.change={enter(value)}
+      text={figures.decimal(amount, quantity.places)}
+      on.enter={enter(value)}
     />
     <span>{quantity.unit}</span>
   </span>
@@ -71,5 +87,5 @@ pub view NameInput(name: Str, on.rename: Name, ...input) {
     }
   }
 
-  <input class="name-input" autocomplete="off" value={name} on.change={enter(value)} .../>
+  <TextInput class="name-input" text={name} on.enter={enter(value)} .../>
 }

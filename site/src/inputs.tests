@@ -1,5 +1,5 @@
 import test_tabs { BrowserTab, css, open_tab, wait }
-import ./pages { enter, life, middle_of, move_to, node, open_small_phone, outline, select }
+import ./pages { enter, life, middle_of, move_to, node, open_small_phone, outline, select, toasts }
 
 with test_tabs
 
@@ -152,6 +152,13 @@ test "a click on another field saves the first, and leaves the second ready for 
   expect tab.value("Output") == "1.5" and tab.value("Idle current") == "60"
 }
 
+test "a press on a select saves the figure at once, since no release may follow" {
+  tab = type_entry(:list_comes)
+  tab.hover("Kind")
+  tab.pointer_down()
+  expect life(tab) == "28 h 46 min"
+}
+
 test "a press that slides off its control saves the figure, and does nothing else" {
   tab = type_entry(:list_comes)
   tab.hover(css("[role=tab] b", text: "Music"))
@@ -176,20 +183,24 @@ test "a press that slips inside its box isn't a drop on a supply that slid under
   }
 
   tab.pointer_up()
-  expect outline(tab) == wiring and tab.count(css(".toast")) == 0
+  expect outline(tab) == wiring
+  expect toasts(tab).all(it => it.contains("can't get its power from something that it feeds"))
 }
 
-test "a drag after typing goes by the figure that was typed" {
+test "a drag after typing goes by the figure that was typed, and finds its supply where it was" {
   tab = type_entry(:list_comes)
+  (x, y) = middle_of(tab.bounding_box(node("Core buck")))
   tab.point_at(node("Clock"), 5.0, 5.0)
   tab.pointer_down()
   tab.point_at(node("Clock"), 20.0, 5.0)
-  tab.point_at(node("Core buck"), 5.0, 5.0)
+  move_to(tab, x, y)
+  wait(100ms)
 
   // The clock can run from 1.5 V, but not from 0.85 V.
   expect tab.count(css(".ghost-card .gain")) == 1
   tab.pointer_up()
   expect outline(tab).starts_with("Battery .Core buck ..Processor ..Graphics ..Clock")
+  expect not tab.bounding_box(css("#problems")).overlaps(tab.bounding_box(css("[role=tablist]")))
 }
 
 test "a figure is saved if the page goes in the middle of a press" {

@@ -31,7 +31,8 @@ pub view Problems() {
 
   <div class="problems" id="problems" role="alert">
     <b>"This phone wouldn't work as it's wired, so its figures are only a guide."</b>
-    for index, problem in @problems key index {
+    // A button keeps its problem, since the click that presses it may also save a figure.
+    for problem in @problems key (node_of(workbench.phone, problem), problem is :overload(_)) {
       <button class="link" on.click={workbench.select(node_of(workbench.phone, problem))}>
         {describe(workbench.phone, problem)}
       </button>

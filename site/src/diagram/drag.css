@@ -1,3 +1,6 @@
+.steady { display: grid; grid-template-columns: minmax(0, 1fr); grid-auto-rows: max-content; gap: inherit }
+.steady.fixed { height: var(--kept); overflow: hidden }
+
 .offer {
   position: absolute;
   z-index: 1;

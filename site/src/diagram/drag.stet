@@ -5,6 +5,7 @@ import page
 import extra/sortable/dragging
 import ../gain { Gain }
 import ../outcome { Consequences }
+import ../press
 import ../rewiring
 import ../rules/parts { Supply }
 import ../rules/phone { Node }
@@ -33,11 +34,14 @@ pub fn begin(node: Node, event: PointerEvent) { @gesture.begin(node, event.handl
 fn aim() {
   pointer = @gesture.pointer
   @card_left = max(pointer.x + 40.0, page.rect(".node.component")?.x else 0.0)
+  under = browser.document.element_from_point(pointer.x, pointer.y)
+
+  // Once the pointer has left the part's own box, this is no click that slipped.
+  own_box = workbench.button_id(:part(workbench.phone.id_of(rewiring.tried else return)))
+  if under?.closest("#{own_box}") is none { press.end() }
 
   // A supply keeps its box when it's behind the panel, or scrolled past the diagram's edge.
-  if browser.document.element_from_point(pointer.x, pointer.y)?.closest("#diagram") is none {
-    return rewiring.aim_at(none)
-  }
+  if under?.closest("#diagram") is none { return rewiring.aim_at(none) }
 
   spot = page.Rect {
     x: pointer.x - reach,
@@ -70,6 +74,21 @@ task cancel_at_escape {
   await Window.wait_for_key("Escape")
   rewiring.let_go()
   @gesture.stop()
+}
+
+// What's above the diagram keeps its height during a drag, so that no supply slides from its place.
+pub view Steady(id: HtmlName, children: view()) {
+  var height = 0.0
+
+  task measure {
+    run while @gesture.is_pressed
+
+    @height = (page.rect("#{id}") else return).height
+  }
+
+  <div id={id} class="steady" class.fixed={@gesture.is_lifted} style.--kept="{@height}px">
+    children()
+  </div>
 }
 
 // The tag on a supply that says what the tried part would gain there.
