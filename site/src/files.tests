@@ -1,4 +1,4 @@
-import test_tabs { BrowserTab, css, open_tab }
+import test_tabs { BrowserTab, css, open_blank_tab, open_tab }
 import ./example
 import ./pages { enter, life, open_small_phone, outline, select, toasts }
 
@@ -87,4 +87,35 @@ test "the explanation opens and closes" {
   expect tab.has_text(css("dialog"), "A download is the safe copy.")
   tab.click("Got it")
   expect not tab.is_visible("How the figures are worked out")
+}
+
+// The example with a standby that leaves part of the day unfilled. The spaces and the last name
+// would show whether the text had been written out again.
+fn unreadable(standby: Int) -> Text {
+  text = json.encode(Project(example.phone())).replace("Photos", "Phötos 📷")
+  " {text.replace(`"minutes":1080`, "\"minutes\":  {standby}")}\r\n"
+}
+
+fn open_saved(text: Str) -> BrowserTab {
+  tab = open_blank_tab()
+  tab.store(:local, "project", text)
+  tab.visit("/")
+  tab
+}
+
+test "a saved phone that can't be read is on offer, through an edit and a reload, until it's discarded" {
+  tab = open_saved(unreadable(1079))
+  tab.click("Move Motion sensor to System buck")
+  tab.reload()
+  expect life(tab) == "37 h 34 min"
+  tab.click("Download it")
+  expect tab.downloads().map(it => it.text()) == [unreadable(1079)]
+
+  tab.click("Discard it")
+  tab.click("Cancel")
+  expect tab.is_visible("Download it")
+  tab.click("Discard it")
+  tab.click("Discard")
+  tab.reload()
+  expect not tab.is_visible("Download it") and life(tab) == "37 h 34 min"
 }
