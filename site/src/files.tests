@@ -91,9 +91,9 @@ test "the explanation opens and closes" {
 
 // The example with a standby that leaves part of the day unfilled. The spaces and the last name
 // would show whether the text had been written out again.
-fn unreadable(standby: Int) -> Text {
+fn unreadable() -> Text {
   text = json.encode(Project(example.phone())).replace("Photos", "Phötos 📷")
-  " {text.replace(`"minutes":1080`, "\"minutes\":  {standby}")}\r\n"
+  " {text.replace(`"minutes":1080`, `"minutes":  1079`)}\r\n"
 }
 
 fn open_saved(text: Str) -> BrowserTab {
@@ -104,12 +104,12 @@ fn open_saved(text: Str) -> BrowserTab {
 }
 
 test "a saved phone that can't be read is on offer, through an edit and a reload, until it's discarded" {
-  tab = open_saved(unreadable(1079))
+  tab = open_saved(unreadable())
   tab.click("Move Motion sensor to System buck")
   tab.reload()
   expect life(tab) == "37 h 34 min"
   tab.click("Download it")
-  expect tab.downloads().map(it => it.text()) == [unreadable(1079)]
+  expect tab.downloads().map(it => it.text()) == [unreadable()]
 
   tab.click("Discard it")
   tab.click("Cancel")
@@ -118,4 +118,54 @@ test "a saved phone that can't be read is on offer, through an edit and a reload
   tab.click("Discard")
   tab.reload()
   expect not tab.is_visible("Download it") and life(tab) == "37 h 34 min"
+}
+
+// `spoil` is another build's save, which this one can't read.
+type Happening = spoil | rename | reload | change_tabs | decline(u8) | discard(u8)
+
+test "each unreadable save is offered in every tab, exactly as it was, until a yes discards it" (
+  happenings: [Happening; 6],
+) {
+  set_time_limit(120s)
+  var tab = open_small_phone(), other = open_tab("/"), kept = List<Text>()
+  for step, happening in [Happening.spoil].list() + happenings.list() {
+    match happening {
+      :spoil => {
+        // That build may be saving over its own last save.
+        kept.retain(text => text != tab.stored(:local, "project"))
+        kept.push(" \{\"phöne\": {step}}\r\n")
+        tab.store(:local, "project", kept.last())
+      }
+      :rename => enter(tab, "Name of activity 1", "Step {step}")
+      :reload => tab.reload()
+      :change_tabs => (tab, other) = (other, tab)
+      :decline(pick) | :discard(pick) => if not kept.is_empty() {
+        (position, before) = (Int(pick) % kept.size, tab.value("Name of activity 1") + life(tab))
+        tab.press_in(css(".unread:nth-child({position + 1}) button", text: "Discard it"), "enter")
+        tab.press_in(if happening is :discard(_) { "Discard" } else { "Cancel" }, "enter")
+        if happening is :discard(_) { kept.remove(position) }
+        expect tab.value("Name of activity 1") + life(tab) == before
+      }
+    }
+
+    expect tab.count("Download it") == kept.size and other.count("Download it") == kept.size
+    earlier = tab.downloads().size
+    for nth in 1..=kept.size {
+      tab.press_in(css(".unread:nth-child({nth}) button", text: "Download it"), "enter")
+    }
+
+    offered = tab.downloads()[earlier..].map(it => it.text())
+    expect offered.sorted() == kept.sorted()
+    kept = offered
+  }
+}
+
+test "the warning only calls this the example until it's changed, even if that can't be saved" {
+  tab = open_saved(unreadable())
+  tab.set_storage_full(each(false, true))
+  expect tab.has_text(css(".alert.warning"), "this is the example")
+  tab.click("Move Motion sensor to System buck")
+  expect not tab.has_text(css(".alert.warning"), "example")
+  tab.click("Download it")
+  expect tab.downloads()[0].text() == unreadable()
 }
