@@ -14,10 +14,14 @@ import ./summary { ActivityTabs, Summary }
 import ./tables/charges { Charges }
 import ./tables/schedule { Schedule }
 import ./toolbar { Toolbar }
+import ./unread { Unread }
 import ./workbench
 
 // Only one phone is saved, and Undo doesn't outlast a reload, so replacing it takes a yes.
 claim before workbench.open(_) { dialog.confirm returned true }
+
+// Nothing brings back a phone that couldn't be read, so discarding one takes a yes too.
+claim before unread.discard(_) { dialog.confirm returned true }
 
 type Shortcut = undo | redo
 
@@ -56,12 +60,7 @@ view Page() {
     </header>
     <main>
       <div class="bench">
-        if workbench.is_unreadable {
-          <p class="alert warning" role="alert">
-            "The phone that was saved in this browser couldn't be read, so this is the example."
-          </p>
-        }
-        <Steady id="figures"><Summary/><Problems/></Steady>
+        <Steady id="figures"><Unread/><Summary/><Problems/></Steady>
         <section class="sheet" aria-label="Power tree">
           <Steady id="tab-rows"><ActivityTabs/></Steady>
           <tabs.Panel id="activities"><Diagram/></tabs.Panel>

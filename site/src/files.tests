@@ -1,3 +1,4 @@
+import random
 import test_tabs { BrowserTab, css, open_blank_tab, open_tab }
 import ./example
 import ./pages { enter, life, open_small_phone, outline, select, toasts }
@@ -121,14 +122,14 @@ test "a saved phone that can't be read is on offer, through an edit and a reload
 }
 
 // `spoil` is another build's save, which this one can't read.
-type Happening = spoil | rename | reload | change_tabs | decline(u8) | discard(u8)
+type Happening = spoil | rename | reload | change_tabs | decline | discard
 
-test "each unreadable save is offered in every tab, exactly as it was, until a yes discards it" (
-  happenings: [Happening; 6],
-) {
+test "each unreadable save is offered in every tab, exactly as it was, until a yes discards it" {
   set_time_limit(120s)
   var tab = open_small_phone(), other = open_tab("/"), kept = List<Text>()
-  for step, happening in [Happening.spoil].list() + happenings.list() {
+  var dice = random.new(u64(each(0..4)))
+  for step in 0..50 {
+    happening = Happening.all[dice.below(Happening.all.size)]
     match happening {
       :spoil => {
         // That build may be saving over its own last save.
@@ -139,11 +140,11 @@ test "each unreadable save is offered in every tab, exactly as it was, until a y
       :rename => enter(tab, "Name of activity 1", "Step {step}")
       :reload => tab.reload()
       :change_tabs => (tab, other) = (other, tab)
-      :decline(pick) | :discard(pick) => if not kept.is_empty() {
-        (position, before) = (Int(pick) % kept.size, tab.value("Name of activity 1") + life(tab))
+      :decline | :discard => if not kept.is_empty() {
+        (position, before) = (dice.below(kept.size), tab.value("Name of activity 1") + life(tab))
         tab.press_in(css(".unread:nth-child({position + 1}) button", text: "Discard it"), "enter")
-        tab.press_in(if happening is :discard(_) { "Discard" } else { "Cancel" }, "enter")
-        if happening is :discard(_) { kept.remove(position) }
+        tab.press_in(if happening == :discard { "Discard" } else { "Cancel" }, "enter")
+        if happening == :discard { kept.remove(position) }
         expect tab.value("Name of activity 1") + life(tab) == before
       }
     }
@@ -168,4 +169,26 @@ test "the warning only calls this the example until it's changed, even if that c
   expect not tab.has_text(css(".alert.warning"), "example")
   tab.click("Download it")
   expect tab.downloads()[0].text() == unreadable()
+}
+
+test "a yes discards the unreadable text, and not what another tab has saved since the question" {
+  first = open_saved(unreadable())
+  second = open_tab("/")
+  first.click("Discard it")
+  second.click("Move Motion sensor to System buck")
+  first.click("Discard")
+  first.reload()
+  expect life(first) == "37 h 34 min" and first.stored_keys(:local) == ["project"]
+}
+
+test "a second unreadable phone is offered beside the first, and discarding it before any edit lasts" {
+  tab = open_saved(unreadable())
+  tab.click("Move Motion sensor to System buck")
+  tab.store(:local, "project", "")
+  expect tab.count("Download it") == 2
+  tab.click(css(".unread:first-child button", text: "Discard it"))
+  tab.click("Discard")
+  tab.reload()
+  tab.click("Download it")
+  expect tab.downloads()[0].text() == unreadable() and life(tab) == "37 h 34 min"
 }

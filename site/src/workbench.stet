@@ -10,7 +10,9 @@ import ./rules/ledger { Period, ledger_for }
 import ./rules/parts { Id, Part, Supply }
 import ./rules/phone { Design, Node, Phone, max_components, max_regulators }
 
-live store = storage.slot("project", Project(example.phone()), on.outside_change: @history.clear())
+pub const saved_key = "project"
+
+live store = storage.slot(saved_key, Project(example.phone()), on.outside_change: @history.clear())
 var history = undo.History<Project>.new(max_steps: 200)
 
 pub live project = @store.value
@@ -69,6 +71,9 @@ fn set_project(next: Project) {
   @history.record(@project)
   @store.set(next)
 }
+
+// Puts the project back after its saved text was removed, which would leave the example on show.
+pub fn save_again(shown: Project) { @store.set(shown) }
 
 // Another project's ids mean other things, so nothing stays selected.
 pub fn open(next: Project) {
