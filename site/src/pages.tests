@@ -60,3 +60,16 @@ pub fn width(tab: BrowserTab, selector: Str) -> Text {
 pub fn bar(tab: BrowserTab, within: Str) -> List<Text> {
   ["used", "conversion", "idle"].map(part => width(tab, "{within} .bar .{part}"))
 }
+
+pub fn is_within(inner: BoundingBox, outer: BoundingBox) -> Bool {
+  outer.x <= inner.x
+    and inner.x + inner.width <= outer.x + outer.width
+    and outer.y <= inner.y
+    and inner.y + inner.height <= outer.y + outer.height
+}
+
+// Whether every match can be seen in the diagram's sheet, in a window of this height.
+pub fn is_in_view(tab: BrowserTab, target: Str, height: F64) -> Bool {
+  sheet = tab.bounding_box(css("[aria-label='Power tree']"))
+  tab.bounding_boxes(target).all(box => is_within(box, BoundingBox { ..sheet, y: 0.0, height }))
+}
