@@ -73,3 +73,18 @@ pub fn is_in_view(tab: BrowserTab, target: Str, height: F64) -> Bool {
   sheet = tab.bounding_box(css("[aria-label='Power tree']"))
   tab.bounding_boxes(target).all(box => is_within(box, BoundingBox { ..sheet, y: 0.0, height }))
 }
+
+// Names from the shortest to the longest, with and without places to break a line.
+pub const sample_names: List<Text> = [
+  "A",
+  "Always-on LDO",
+  "Proximity sensor",
+  "MAIN WWAN MODEM",
+  "Ambient light and color sensor",
+  "Ultrawideband transceiver",
+  "Rear wide-angle camera's optical image stabilization driver",
+  "W".repeat(60),
+]
+
+// The panel widens at 1421. A test's window has no scroll bar, so 1344 stands for those that do.
+pub const laptop_widths = [1344, 1366, 1421, 1920]

@@ -1,5 +1,7 @@
 import test_tabs { css, open_tab, wait }
-import ../pages { is_in_view, life, node }
+import ../pages { is_in_view, is_within, laptop_widths, life, sample_names, node, open_design }
+import ../rules/phone { Design }
+import ../rules/sketches { Sketch }
 
 with test_tabs
 
@@ -25,4 +27,41 @@ test "the costs stay in view on a laptop, with regulators three and four deep" {
 
   expect not tab.overflows_horizontally(css("#diagram, .node, .node b"))
   expect life(tab) == "36 h 35 min"
+}
+
+// A full phone whose regulators are in chains of this length.
+fn chained(depth: Int) -> Design {
+  var design = Sketch.full(u32(depth)).phone().design()
+  for index, edit regulator in design.regulators {
+    regulator.supply = if index % depth == 0 { :battery } else { :regulator(index - 1) }
+    regulator.name = sample_names[index % sample_names.size]
+  }
+
+  for index, edit component in design.components {
+    component.name = sample_names[index % sample_names.size]
+  }
+
+  design
+}
+
+test "up to four deep, every box fits across a laptop, apart from the rest, with all its words" {
+  set_time_limit(120s)
+  tab = open_design(chained(each(1..=4)))
+  for width in laptop_widths {
+    tab.resize(width, 768)
+    expect not tab.overflows_horizontally(css("html, #diagram, .node, .node b"))
+
+    diagram = tab.bounding_box(css("#diagram"))
+    boxes = tab.bounding_boxes(css(".node"))
+    for box in boxes {
+      expect is_within(box, diagram) and boxes.count(other => other.overlaps(box)) == 1
+    }
+
+    // A line of the page's small print is 14 pixels high, so none of these has been shrunk to fit.
+    words = tab.bounding_boxes(css(".node :is(b, .volts, .state, .markup, .cost)"))
+    for word in words {
+      expect boxes.any(box => is_within(word, box)) and word.height >= 13.0
+      expect words.count(other => other.overlaps(word)) == 1
+    }
+  }
 }
