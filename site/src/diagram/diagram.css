@@ -50,7 +50,7 @@
   display: grid;
   align-items: center;
   width: 100%;
-  padding: 0 8px;
+  padding: 1px 8px;
   border: 1px solid var(--edge);
   border-radius: 8px;
   background: var(--card);
@@ -60,7 +60,7 @@
 
 .node:hover { border-color: var(--ring) }
 .node[aria-pressed=true] { border-color: var(--ring); box-shadow: 0 0 0 2px var(--ring) !important }
-.node b { font-weight: 600; overflow: hidden; text-overflow: ellipsis; white-space: nowrap }
+.node b { font-weight: 600; line-height: 14px; overflow-wrap: anywhere; white-space: normal }
 .node small { font-size: 0.74rem; color: var(--muted-foreground); white-space: nowrap }
 
 .battery {
@@ -91,7 +91,8 @@
 .left strong { font-size: 1.2rem }
 
 .regulator {
-  height: 46px;
+  min-height: 46px;
+  padding-block: 2px;
   grid-template-columns: minmax(0, 1fr) 38px;
   align-content: center;
   gap: 2px 4px;
@@ -105,7 +106,7 @@
 .asleep .volts, .asleep .state { color: inherit }
 
 .component {
-  height: 29px;
+  min-height: 29px;
   grid-template-columns: 116px minmax(0, 1fr) 42px 60px;
   gap: 6px;
   --bar-height: 10px;
@@ -129,6 +130,15 @@
 .box:has(> :global(.offer.aimed.barred)) .node { outline-color: var(--destructive) }
 .box:has(> :global(.offer.sleeper)) .node { opacity: 1; outline: 2px solid var(--night-ink); background: var(--night) }
 
+@media not (max-width: 700px) {
+  .tight :is(.regulator, .component) { padding-inline: 6px; gap: 0 4px }
+  .tight .regulator { min-height: 54px; grid-template-areas: "name name" "volts ." "state state" }
+  .tight .regulator b { grid-area: name }
+  .tight .volts { grid-area: volts; justify-self: start }
+  .tight .state { grid-area: state }
+  .tight .component { grid-template-columns: 110px minmax(0, 1fr) 42px 60px }
+}
+
 /* A phone has no room for the wires, so there the tree is an outline. */
 @media (max-width: 700px) {
   .scroller { padding: 12px 10px; background: none }
@@ -146,7 +156,7 @@
       0 0 / calc(var(--depth) * 12px) 100% no-repeat;
   }
 
-  .component { height: 36px; grid-template-columns: minmax(0, 1fr) 64px 40px 58px }
+  .component { min-height: 36px; grid-template-columns: minmax(0, 1fr) 64px 40px 58px }
   .regulator:not(.asleep) { background: var(--selected) }
   .battery { display: flex; gap: 10px; height: 44px; padding: 0 10px; border-radius: 10px }
   .battery { background: linear-gradient(to right, var(--wire) var(--charge), var(--card) var(--charge)) }

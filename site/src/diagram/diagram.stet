@@ -23,7 +23,12 @@ pub view Diagram() {
     on.mount={drag.set_scroller(element)}
     on.touchmove={if drag.gesture.is_lifted { event.prevent_default() }}
   >
-    <div class="tree" style.--width="{@plan.width}px" style.--height="{@plan.height}px">
+    <div
+      class="tree"
+      class.tight={@plan.spacing == :tight}
+      style.--width="{@plan.width}px"
+      style.--height="{@plan.height}px"
+    >
       <Wires/>
       <Box spot={@plan.battery} depth={0}><BatteryNode/><Offer supply={:battery}/></Box>
       for place in @plan.places {

@@ -4,15 +4,21 @@ import ../rules/ledger { Ledger }
 import ../rules/parts { Id, Part, Supply }
 import ../rules/phone { Phone }
 
-const battery_width = 96.0
-const regulator_width = 172.0
-const component_width = 334.0
-const first_gap = 72.0
-const gap = 32.0
+// The boxes' widths, the gaps between them, and the height of a regulator's row. A laptop has room
+// for two levels of roomy regulators, or four of tight ones, whose names have a line to themselves.
+pub table Spacing | battery: F64 | first_gap: F64 | regulator: F64 | gap: F64 | component: F64
+    | row: F64 {
+  roomy | 96.0 | 72.0 | 172.0 | 32.0 | 334.0 | 52.0
+  tight | 92.0 | 40.0 | 122.0 | 20.0 | 300.0 | 64.0
+}
+
 const component_row = 35.0
-const regulator_row = 52.0
 const branch_padding = 2.0
 const least_height = 220.0
+
+// A name wraps, and each row has room for two lines. This many of the widest letters fit on one.
+const letters_a_line = 8
+const line_height = 14.0
 
 // `y` is the middle of the box. The page stretches the widths to fit, but not the heights.
 pub data Spot { x: F64, y: F64, width: F64 }
@@ -20,16 +26,18 @@ pub data Spot { x: F64, y: F64, width: F64 }
 pub data Place { key id: Id, part: Part, depth: Int, spot: Spot }
 
 // `places` is in reading order, so each regulator is followed by what it feeds.
-pub data Layout { width: F64, height: F64, battery: Spot, places: List<Place> }
+pub data Layout { spacing: Spacing, width: F64, height: F64, battery: Spot, places: List<Place> }
 
 pub fn lay_out(phone: Phone) -> Layout {
-  components_x = column_x(max(levels_below(phone, :battery), 1) + 1)
-  needed = height_below(phone, :battery)
+  levels = max(levels_below(phone, :battery), 1)
+  spacing = if levels <= 2 { Spacing.roomy } else { :tight }
+  needed = spacing.height_below(phone, :battery)
   height = max(needed, least_height)
   var layout = Layout {
-    width: components_x + component_width,
+    spacing,
+    width: spacing.column_x(levels + 1) + spacing.component,
     height,
-    battery: Spot { x: 0.0, y: height / 2.0, width: battery_width },
+    battery: Spot { x: 0.0, y: height / 2.0, width: spacing.battery },
     places: [],
   }
 
@@ -37,8 +45,8 @@ pub fn lay_out(phone: Phone) -> Layout {
   layout
 }
 
-fn column_x(depth: Int) -> F64 {
-  battery_width + first_gap + F64(depth - 1) * (regulator_width + gap)
+fn Spacing.column_x(self, depth: Int) -> F64 {
+  @battery + @first_gap + F64(depth - 1) * (@regulator + @gap)
 }
 
 fn levels_below(phone: Phone, supply: Supply) -> Int {
@@ -50,29 +58,31 @@ fn levels_below(phone: Phone, supply: Supply) -> Int {
   levels.max() else 0
 }
 
-fn height_below(phone: Phone, supply: Supply) -> F64 {
-  phone.parts_on(supply).sum(part => height_of(phone, part))
+fn Spacing.height_below(self, phone: Phone, supply: Supply) -> F64 {
+  phone.parts_on(supply).sum(part => @height_of(phone, part))
 }
 
-fn height_of(phone: Phone, part: Part) -> F64 {
-  :regulator(index) = part else return component_row
-  max(height_below(phone, :regulator(index)), regulator_row) + 2.0 * branch_padding
+fn Spacing.height_of(self, phone: Phone, part: Part) -> F64 {
+  lines = phone.part_name(part).char_count().ceil_div(letters_a_line)
+  extra = F64(max(lines - 2, 0)) * line_height
+  :regulator(index) = part else return component_row + extra
+  max(@height_below(phone, :regulator(index)), @row + extra) + 2.0 * branch_padding
 }
 
 fn Layout.place_below(edit self, phone: Phone, supply: Supply, depth: Int, start: F64) {
   var top = start
   for part in phone.parts_on(supply) {
-    height = height_of(phone, part)
+    height = @spacing.height_of(phone, part)
     y = top + height / 2.0
     spot = match part {
-      :component(_) => Spot { x: @width - component_width, y, width: component_width }
-      :regulator(_) => Spot { x: column_x(depth), y, width: regulator_width }
+      :component(_) => Spot { x: @width - @spacing.component, y, width: @spacing.component }
+      :regulator(_) => Spot { x: @spacing.column_x(depth), y, width: @spacing.regulator }
     }
 
     @places.push(Place { id: phone.id_of(part), part, depth, spot })
     if part is :regulator(index) {
       branch = Supply.regulator(index)
-      @place_below(phone, branch, depth + 1, y - height_below(phone, branch) / 2.0)
+      @place_below(phone, branch, depth + 1, y - @spacing.height_below(phone, branch) / 2.0)
     }
 
     top += height
@@ -94,7 +104,7 @@ pub fn Layout.wires(self, phone: Phone, ledger: Ledger) -> List<Wire> {
 // The wires leave their supply side by side, squeezed together if there are many.
 fn Layout.wires_from(self, phone: Phone, ledger: Ledger, supply: Supply) -> List<Wire> {
   fed = @places.filter(place => phone.supply_of(place.part) == supply)
-  (room, bend) = if supply == :battery { (110.0, first_gap) } else { (32.0, gap) }
+  (room, bend) = if supply == :battery { (110.0, @spacing.first_gap) } else { (32.0, @spacing.gap) }
   bundle = fed.sum(place => thickness_of(ledger, place.part) + 2.0)
   squeeze = min(1.0, room / bundle)
   from = @spot_of(supply)
