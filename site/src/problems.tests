@@ -1,5 +1,6 @@
 import test_tabs { css }
-import ./pages { enter, open_small_phone, select, toasts }
+import ./rules/samples { largest_design }
+import ./pages { enter, open_design, open_small_phone, select, toasts }
 
 with test_tabs
 
@@ -34,4 +35,16 @@ test "a supply below a regulator that can't run is refused, and says which one t
   expect toasts(tab)[0].starts_with(
     "Not moved. Linear isn't working. Boost needs less than 3 V, and Battery gives 4 V."
   )
+}
+
+test "a long list of problems scrolls, with each on lines of its own" {
+  var design = largest_design()
+  design.battery.voltage = 300
+  tab = open_design(design)
+  tab.resize(each(1366, 390), 768)
+  rows = tab.bounding_boxes(css("#problems button"))
+  expect rows.size >= 20
+  for row in rows {
+    expect row.height >= 14.0 and rows.count(other => other.overlaps(row)) == 1
+  }
 }
