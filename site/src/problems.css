@@ -1,5 +1,6 @@
 .problems {
   display: grid;
+  grid-auto-rows: max-content;
   justify-items: start;
   gap: 2px;
   max-height: 9rem;
