@@ -1,5 +1,6 @@
 import test_tabs { css, open_tab }
-import ./pages { enter, is_in_view }
+import ./pages { enter, is_in_view, laptop_widths, open_design, sample_names }
+import ./rules/samples { largest_design }
 
 with test_tabs
 
@@ -17,4 +18,18 @@ test "with ten activities, all eleven tabs are in view on a laptop" {
     == ["Calls", "Games", "Reading", "Hotspot", "Whole day"]
   expect is_in_view(tab, css("[role=tab]"), 768.0)
   expect not tab.overflows_horizontally(css("[role=tablist], [role=tab], [role=tab] b"))
+}
+
+test "every tab is in view with its whole name, however long the names are" {
+  set_time_limit(120s)
+  var design = largest_design()
+  names = each(sample_names[..3].list(), sample_names, sample_names[6..].list())
+  for index, edit activity in design.activities { activity.name = names[index % names.size] }
+
+  tab = open_design(design)
+  for width in laptop_widths {
+    tab.resize(width, 768)
+    expect tab.count(css("[role=tab]")) == 11 and is_in_view(tab, css("[role=tab]"), 768.0)
+    expect not tab.overflows_horizontally(css("[role=tablist], [role=tab], [role=tab] b"))
+  }
 }
