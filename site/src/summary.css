@@ -67,7 +67,7 @@ dl > div + div dt::before {
 .conversion { --key: var(--conversion) }
 .idle { --key: var(--idle) }
 
-.activities { gap: 0; padding: 0; overflow-x: auto }
+.activities { flex-wrap: wrap; gap: 0; padding: 0; overflow-x: auto }
 .activities :global([role=tab]) { flex: 1 0 auto; height: auto; padding: 8px 12px; margin: 0; justify-content: start }
 .activity { display: grid; gap: 0 6px; grid-template-columns: auto auto; align-items: baseline; text-align: start; line-height: 1.3; white-space: nowrap }
 .activity b { font-weight: 600 }
@@ -76,6 +76,11 @@ dl > div + div dt::before {
 
 @media (max-width: 1420px) {
   .activities :global([role=tab]) { padding-inline: 8px }
+}
+
+/* On a phone, rows of tabs would push the diagram off the screen, so there they scroll. */
+@media (max-width: 700px) {
+  .activities { flex-wrap: nowrap }
 }
 
 @media (max-width: 640px) {
