@@ -37,7 +37,7 @@ These are proved for every phone, of the calculations in site/src/rules that the
 | Components are charged for just what the battery gives. | In each activity and over the whole day, their charges add up to the battery's energy, and so does each column: loads, conversion and idle. A component's tolls add up to the losses that it's charged, and a regulator's to its loss. Nothing pays while it's off, or for a regulator that doesn't feed it. | bill.stet, ledger.stet |
 | The battery's life is its energy over the day's average power. | It is, rounded down to a minute. | day.stet |
 | A figure that breaks a limit is flagged. | Every overloaded supply and every part at the wrong voltage is listed, and nothing else. | limits.stet |
-| The page asks before it replaces your phone. | Opening a file or starting over only goes ahead after a yes. | ../app.stet |
+| The page asks before it replaces or discards a phone. | Opening a file, starting over, or discarding a saved phone that couldn't be read only goes ahead after a yes. | ../app.stet |
 
 **Where the proofs stop.**
 
@@ -50,9 +50,10 @@ These are proved for every phone, of the calculations in site/src/rules that the
   Those are only tested.
 - No claim says what a view draws, or how a sentence is worded. The claim about sleep after a move
   goes by a regulator's id, so the name that's shown for it is only tested.
-- The claim about a drop covers `rewiring.move`, and the one about asking covers `workbench.open`.
-  That the controls call those, with the right part, supply and phone, is only tested. Both claims
-  rely on Stet's experimental model of pages.
+- The claim about a drop covers `rewiring.move`, and those about asking cover `workbench.open` and
+  `unread.discard`. That the controls call those, with the right part, supply and phone, is only
+  tested, and so is that nothing else loses an unreadable phone. These claims rely on Stet's
+  experimental model of pages.
 
 **Checked at run time.** Every edit, file and saved phone goes through `Phone.of`. That's proved to
 let through only one tree that fills a day, and to accept any such design that's within the page's
@@ -94,10 +95,28 @@ The brief leaves these open.
   currents of 1 µA to 10 A, and efficiencies of 10 to 100%. Past 10 A, which is over any limit, a
   conversion loss stops growing.
 
+## Clicks, saves and room
+
+These are only tested.
+
+- **A press on a curve's point changes nothing** until the pointer has been more than 3 pixels above
+  or below where it was pressed. The point then moves from its own efficiency by as much as the
+  pointer has, to a whole percent from 10 to 100, as one step to undo.
+- **A click acts on what was pressed,** and never on something that slid under the pointer. After
+  typing, one click saves the figure as the button is let go, and then acts. A part's drag saves it
+  on leaving the part's box, and what's above the diagram keeps its height until the drop.
+- **A saved phone that can't be read stays on offer,** through edits and reloads, until it's
+  discarded. "Download it" gives exactly the text that was saved. If there are several, each has its
+  own warning, which only calls the phone on show the example until that's changed.
+- **In a window at least 1366 wide,** every tab is in view, and a tree that's up to four regulators
+  deep fits across with its names and costs whole. Tabs and long names wrap, and a tree that's over
+  two deep has narrower boxes with the same size of text. One that's over four deep may scroll.
+
 ## The code
 
 site/src/rules has the calculations, with no page in them. workbench.stet and rewiring.stet have the
-state, and diagram/, panel/ and tables/ have most of the views.
+state, and diagram/, panel/ and tables/ have most of the views. press.stet tells a field when to wait
+for a click, and unread.stet has the saved phones that couldn't be read.
 
 The page uses Stet's look, icons, data tables, tabs, menus, dialogs, toasts, tooltips, shortcuts,
 file button and undo, and extra/sortable's dragging. It leaves out these:
