@@ -90,10 +90,29 @@ The brief leaves these open.
   often have to change together.
 - A move onto or below a regulator that can't run from its input is refused, by hand too. What's
   already there is worked out as if it still had its voltage.
-- Only components' moves are suggested, one at a time, so a gain that needs two moves isn't found.
 - A phone has up to 20 regulators, 48 components and 10 activities, with voltages of 0.3 to 12 V,
   currents of 1 µA to 10 A, and efficiencies of 10 to 100%. Past 10 A, which is over any limit, a
   conversion loss stops growing.
+
+## Pins, input ranges and plans
+
+- **A pinned part stays on its supply.** It's never suggested or planned, and a move by hand is
+  refused. It can still be edited or removed, its regulator can still move, and parts can move onto
+  or off a pinned regulator.
+- **A regulator only runs within its input range,** ends included, and its kind's rule applies too.
+  A blank end is no limit. An older phone opens with no pins and no ranges.
+- **The suggestions** are each component's and each regulator's best single move, in one list.
+- **A plan** has up to the 1 to 8 moves that were asked for, and moves no part twice. It's built a
+  step at a time, each on the phone that the steps before it leave. Of the steps that fit and gain a
+  minute as shown, it takes the one that gains most per move, comparing lives before rounding.
+  **This can miss the best rewiring,** since it never looks past the next step.
+- **A step** is one allowed move, or a group: two or three components that are all that keep some
+  regulator awake in some activity, even one with no minutes. In the order that they were added,
+  each goes to the allowed supply that gives the longest life just then, other than that regulator
+  and those below it. Any of those moves may lose minutes, and if one can't be made, there's no step.
+- **"Apply plan"** is one step to undo, and removes no regulator. "Pin" beside a move plans again,
+  with the number of moves that's chosen then. Any other change to the phone puts the plan away for
+  good. Selecting a part, choosing another number and "Compare from here" don't change the phone.
 
 ## Clicks, saves and room
 
