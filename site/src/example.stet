@@ -3,7 +3,7 @@
 import ./rules/curve { Curve, Point }
 import ./rules/parts { Activity, Battery, Component, Draw, Id, Kind, Regulator, Supply }
 import ./rules/phone { Design, Phone }
-import ./rules/units { VoltageRange }
+import ./rules/units { InputRange, VoltageRange }
 
 // Percentages at 10 µA, 100 µA, 1 mA, 10 mA, 100 mA and 1 A.
 const thrifty = [52, 72, 83, 89, 92, 88]
@@ -86,7 +86,17 @@ fn regulator(
     Point { current: 10.pow(index + 1), efficiency: percents[index] * 100 }
   })
 
-  Regulator { id, name, supply, kind, voltage, limit: limit * 1000, idle, curve: Curve { points } }
+  Regulator {
+    id,
+    name,
+    supply,
+    kind,
+    voltage,
+    limit: limit * 1000,
+    idle,
+    curve: Curve { points },
+    input: InputRange { low: if kind == :linear { 1600 } else { 2500 }, high: 5500 },
+  }
 }
 
 fn component(id: Id, name: Str, supply: Supply, range: (Int, Int), currents: [F64]) -> Component {

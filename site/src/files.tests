@@ -1,7 +1,8 @@
 import random
 import test_tabs { BrowserTab, css, open_blank_tab, open_tab }
 import ./example
-import ./pages { enter, life, open_small_phone, outline, select, toasts }
+import ./pages { choose_supply, enter, life, open_small_phone, outline, select, toasts }
+import ./rules/units { InputRange }
 
 with test_tabs
 
@@ -27,6 +28,23 @@ test "a downloaded phone opens in another browser, where it can be undone" {
   expect second.texts(css("#since-baseline")) == ["+3 h 25 min on 49 h 52 min"]
   second.click("Undo")
   expect life(second) == "36 h 28 min"
+}
+
+// The page wrote this before it had pins or input ranges.
+const older_example: [u8] = embed "example_before_pins.json"
+
+test "an older file opens with no input ranges, and is otherwise the same phone" {
+  var expected = example.phone().design()
+  for edit regulator in expected.regulators { regulator.input = InputRange {} }
+
+  expect json.decode<Project>(older_example).phone.design() == expected
+
+  tab = open_small_phone()
+  open_text(tab, older_example.utf8_lossy())
+  tab.click("Replace")
+  expect life(tab) == "36 h 28 min" and tab.count(css("#problems")) == 0
+  choose_supply(tab, "Media boost", "Core buck · 0.85 V")
+  expect life(tab) == "36 h 35 min"
 }
 
 test "a file doesn't replace the saved phone until that's agreed to" {

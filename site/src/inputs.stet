@@ -5,7 +5,7 @@ import ./figures
 import ./press
 import ./rules/curve { full_efficiency, lowest_efficiency }
 import ./rules/parts { Name, largest_capacity, longest_name }
-import ./rules/units { highest_current, highest_voltage, lowest_voltage, minutes_a_day }
+import ./rules/units { Millivolts, highest_current, highest_voltage, lowest_voltage, minutes_a_day }
 
 // What a field holds. A value is a whole number of 10^-places of the unit.
 pub table Quantity | unit: Str | places: Int | low: Int          | high: Int {
@@ -46,26 +46,45 @@ view TextInput(text: Str, on.enter: Text, ...input) {
   <input autocomplete="off" value={@waiting else text} on.change={enter(value)} .../>
 }
 
-// `name` is the field's label for screen readers and messages.
-pub view NumberInput(name: Str, quantity: Quantity, amount: Int, on.change: Int) {
-  fn enter(text: Str) {
-    number = figures.read_decimal(text, quantity.places)
-    if number is some(entered) and quantity.low <= entered <= quantity.high {
-      on.change(entered)
-    } else {
-      turn_down("{name} has to be {advice(quantity)}.")
-    }
-  }
+// None if the text is turned down.
+fn read_amount(text: Str, name: Str, quantity: Quantity) -> Int? {
+  number = figures.read_decimal(text, quantity.places)
+  if number is some(entered) and quantity.low <= entered <= quantity.high { return entered }
+  turn_down("{name} has to be {advice(quantity)}.")
+  none
+}
 
+// `name` is the field's label for screen readers and messages.
+view AmountInput(name: Str, quantity: Quantity, amount: Int?, on.enter: Text) {
   <span class="input number-input">
     <TextInput
       aria-label={name}
       inputmode="decimal"
-      text={figures.decimal(amount, quantity.places)}
-      on.enter={enter(value)}
+      placeholder={if amount is none { "No limit" } else { none }}
+      text={amount.map(it => figures.decimal(it, quantity.places)) else ""}
+      on.enter={on.enter(value)}
     />
     <span>{quantity.unit}</span>
   </span>
+}
+
+pub view NumberInput(name: Str, quantity: Quantity, amount: Int, on.change: Int) {
+  fn enter(text: Str) { on.change(read_amount(text, name, quantity) else return) }
+
+  <AmountInput name={name} quantity={quantity} amount={amount} on.enter={enter(value)}/>
+}
+
+// A limit on a voltage, which is left blank for none.
+pub view VoltageLimitField(name: Str, limit: Millivolts?, on.change: Millivolts?) {
+  fn enter(text: Str) {
+    if text.is_blank() { return on.change(none) }
+    on.change(Millivolts(read_amount(text, name, :voltage) else return))
+  }
+
+  <label>
+    {name}
+    <AmountInput name={name} quantity={:voltage} amount={limit} on.enter={enter(value)}/>
+  </label>
 }
 
 pub view NumberField(name: Str, quantity: Quantity, amount: Int, on.change: Int) {

@@ -16,6 +16,7 @@ const entries = [
   ("Sensor", "Name", "Sensor hub"),
   ("Sensor", "Lowest voltage", "2"),
   ("Buck", "Idle current", "75"),
+  ("Buck", "Lowest input", "2.5"),
   ("Buck", "Point 1's efficiency", "62.5"),
   ("Battery", "Name of activity 2", "Filming"),
   ("Battery", "Time in Photos", "90"),

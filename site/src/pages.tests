@@ -43,6 +43,14 @@ pub fn enter(tab: BrowserTab, field: Str, text: Str) {
 // This goes by the keyboard, since a press that may become a drag needs Chromium, which is slower.
 pub fn select(tab: BrowserTab, name: Str) { tab.press_in(css(".node", showing: name), "enter") }
 
+// `supply` is as the Supply list has it, such as "Buck · 2 V". It leaves nothing selected.
+pub fn choose_supply(tab: BrowserTab, name: Str, supply: Str) {
+  select(tab, name)
+  tab.click(css("#supply"))
+  tab.click(css(".choice b", text: supply))
+  tab.click("Close")
+}
+
 pub fn middle_of(box: BoundingBox) -> (F64, F64) {
   (box.x + box.width / 2.0, box.y + box.height / 2.0)
 }

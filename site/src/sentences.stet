@@ -2,31 +2,62 @@
 import ./figures
 import ./rules/limits { dropout }
 import ./rules/moves { Obstacle, Outcome }
-import ./rules/parts { Part, Supply }
+import ./rules/parts { Part, Regulator, Supply }
 import ./rules/phone { Phone }
 
 // The voltages that a part can run from.
 pub fn needed_voltage(phone: Phone, part: Part) -> Text {
   match part {
-    :component(index) => {
-      range = phone.components[index].range
-      if range.low == range.high { return figures.voltage(range.low) }
-      "{figures.decimal(range.low, 3)} to {figures.voltage(range.high)}"
-    }
-    :regulator(index) => {
-      output = phone.regulators[index].voltage
-      match phone.regulators[index].kind {
-        :buck => "more than {figures.voltage(output)}"
-        :boost => "less than {figures.voltage(output)}"
-        :linear => "at least {figures.voltage(output + dropout)}"
-      }
-    }
+    :component(index) => span(phone.components[index].range.low, phone.components[index].range.high)
+    :regulator(index) => needed_input(phone.regulators[index])
   }
 }
 
+fn span(low: Int, high: Int) -> Text {
+  if low == high {
+    figures.voltage(low)
+  } else {
+    "{figures.decimal(low, 3)} to {figures.voltage(high)}"
+  }
+}
+
+type Bound = at_least(Int) | more_than(Int) | at_most(Int) | less_than(Int)
+
+fn Bound.words(self) -> Text {
+  match self {
+    :at_least(voltage) => "at least {figures.voltage(voltage)}"
+    :more_than(voltage) => "more than {figures.voltage(voltage)}"
+    :at_most(voltage) => "at most {figures.voltage(voltage)}"
+    :less_than(voltage) => "less than {figures.voltage(voltage)}"
+  }
+}
+
+// A regulator's kind bounds its input at one end, unless its range is stricter there.
+fn needed_input(regulator: Regulator) -> Text {
+  (output, range) = (regulator.voltage, regulator.input)
+  var lower = range.low.map(low => Bound.at_least(low))
+  var upper = range.high.map(high => Bound.at_most(high))
+  match regulator.kind {
+    :buck => if (range.low else output) <= output { lower = :more_than(output) }
+    :boost => if (range.high else output) >= output { upper = :less_than(output) }
+    :linear => lower = :at_least(max(output + dropout, range.low else 0))
+  }
+
+  if (lower, upper) is (some(:at_least(low)), some(:at_most(high))) and low <= high {
+    return span(low, high)
+  }
+
+  [lower, upper].filter_map(bound => bound?.words()).join(" and ")
+}
+
 pub fn mismatch(phone: Phone, part: Part, supply: Supply) -> Text {
-  needs = "{phone.part_name(part)} needs {needed_voltage(phone, part)}"
-  "{needs}, and {phone.name_of(supply)} gives {figures.voltage(phone.voltage_of(supply))}."
+  (name, needs) = (phone.part_name(part), needed_voltage(phone, part))
+  (source, voltage) = (phone.name_of(supply), phone.voltage_of(supply))
+  if part is :regulator(index) and not phone.regulators[index].input.has(voltage) {
+    return "{name} can't run from {source}'s {figures.voltage(voltage)}. It needs {needs}."
+  }
+
+  "{name} needs {needs}, and {source} gives {figures.voltage(voltage)}."
 }
 
 pub fn overload(name: Str, activity: Str, microamps: F64, limit: Int, verb: Str) -> Text {

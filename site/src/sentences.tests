@@ -6,6 +6,7 @@ import ./rules/moves { try_move }
 import ./rules/phone { Design }
 import ./rules/samples { boost, buck, checked, largest_design, linear, sensor, small_phone }
 import ./rules/sketches { pick_supply }
+import ./rules/units { InputRange, Millivolts }
 
 test "activities are named in the shortest way" {
   phone = example.phone()
@@ -78,6 +79,23 @@ test "each kind of part says what voltage it needs" {
   parts = [Part.component(sensor), :regulator(buck), :regulator(boost), :regulator(linear)]
   expect parts.map(part => needed_voltage(small_phone(), part))
     == ["1.8 to 3.6 V", "more than 2 V", "less than 5 V", "at least 2.6 V"]
+}
+
+fn needs(index: Size, low: Millivolts?, high: Millivolts?) -> Text {
+  needed_input(Regulator { ..small_phone().regulators[index], input: InputRange { low, high } })
+}
+
+test "a regulator needs whichever is stricter of its kind's rule and its range" {
+  expect needs(buck, 2001, none) == "at least 2.001 V"
+  expect needs(buck, 2000, 5500) == "more than 2 V and at most 5.5 V"
+  expect needs(buck, 2500, 5500) == "2.5 to 5.5 V"
+  expect needs(boost, 2500, 5000) == "at least 2.5 V and less than 5 V"
+  expect needs(boost, none, 4999) == "at most 4.999 V"
+  expect needs(linear, 1600, 5500) == "2.6 to 5.5 V"
+  expect needs(linear, 3000, 3000) == "3 V"
+
+  // No voltage would do, and both bounds are given so that it's plain why.
+  expect needs(linear, none, 2000) == "at least 2.6 V and at most 2 V"
 }
 
 test "a current that's barely over its limit isn't rounded down to it" {

@@ -1,5 +1,7 @@
 import test_tabs { css, open_tab, wait }
-import ../pages { is_in_view, is_within, laptop_widths, life, sample_names, node, open_design }
+import ../pages {
+  enter, is_in_view, is_within, laptop_widths, life, sample_names, node, open_design, select,
+}
 import ../rules/phone { Design }
 import ../rules/sketches { Sketch }
 
@@ -8,6 +10,9 @@ with test_tabs
 test "the costs stay in view on a laptop, with regulators three and four deep" {
   tab = open_tab("/")
   tab.resize(1366, 768)
+  select(tab, "Media boost")
+  enter(tab, "Lowest input", "")
+  tab.click("Close")
   tab.drag(node("Media boost"), node("Core buck"))
   wait(1s)
   expect is_in_view(tab, node("Motion sensor"), 768.0)

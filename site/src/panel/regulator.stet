@@ -1,5 +1,5 @@
 // A selected regulator: what it loses, what keeps it awake, and its ratings.
-import ../inputs { NumberField }
+import ../inputs { NumberField, VoltageLimitField }
 import ../figures
 import ../rules/parts { Kind, Regulator }
 import ../workbench
@@ -61,6 +61,18 @@ view Ratings(index: Size) {
       <select aria-label="Kind" value={regulator.kind} on.change={change(it => it.kind = value)}>
         for kind in Kind.all { <option value={kind.name}>{kind.label}</option> }
       </select>
+    </div>
+    <div class="field-row">
+      <VoltageLimitField
+        name="Lowest input"
+        limit={regulator.input.low}
+        on.change={change(it => it.input = it.input.with_low(value))}
+      />
+      <VoltageLimitField
+        name="Highest input"
+        limit={regulator.input.high}
+        on.change={change(it => it.input = it.input.with_high(value))}
+      />
     </div>
     <div class="field-row">
       <NumberField

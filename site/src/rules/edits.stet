@@ -5,7 +5,7 @@ import ./limits { can_run_from }
 import ./order
 import ./parts { Activity, Battery, Component, Draw, Id, Part, Regulator, Supply }
 import ./phone { Design, Phone }
-import ./units { Minutes, VoltageRange, highest_voltage, lowest_voltage, minutes_a_day }
+import ./units { InputRange, Minutes, VoltageRange, highest_voltage, lowest_voltage, minutes_a_day }
 
 const new_draw = Draw { is_awake: false, current: 1000 }
 
@@ -78,6 +78,7 @@ pub fn with_regulator(phone: Phone, supply: Supply) -> Phone {
     and result.design() == Design { ..phone.design(), regulators: phone.regulators + [added] }
     and added.supply == supply
     and can_run_from(added, phone.voltage_of(supply))
+    and added.input == InputRange {}
 
   steps_down = phone.voltage_of(supply) > 1800
   regulator = Regulator {

@@ -8,7 +8,10 @@ import ./units { Millivolts, Nanowatts }
 pub const dropout = 100
 
 pub fn can_run_from(regulator: Regulator, input: Millivolts) -> Bool {
-  match regulator.kind {
+  claim if result and regulator.input.low is some(low) { input >= low }
+  claim if result and regulator.input.high is some(high) { input <= high }
+
+  regulator.input.has(input) and match regulator.kind {
     :buck => input > regulator.voltage
     :boost => input < regulator.voltage
     :linear => input >= regulator.voltage + dropout

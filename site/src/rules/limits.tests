@@ -1,6 +1,7 @@
 import ./model
 import ./samples { boost, buck, checked, chip, linear, photos, small_design }
 import ./sketches { Sketch }
+import ./units { InputRange }
 
 fn problems_after(change: fn(edit phone.Design)) -> List<Problem> {
   var design = small_design()
@@ -35,6 +36,18 @@ test "a buck steps down, a boost steps up, and a linear regulator needs room to 
   expect [2599, 2600].map(input => can_run_from(regulators[linear], input)) == [false, true]
   expect problems_after(it => it.regulators[boost].kind = :buck)
     == [:wrong_voltage(:regulator(boost))]
+}
+
+test "a regulator may be at either end of its input range, and its kind's rule still applies" {
+  var regulator = copy small_design().regulators[buck]
+  regulator.input = InputRange { low: 2500, high: 5500 }
+  expect [2499, 2500, 5500, 5501].map(input => can_run_from(regulator, input))
+    == [false, true, true, false]
+
+  regulator.input = InputRange { low: 1000 }
+  expect [2000, 2001, 12_000].map(input => can_run_from(regulator, input)) == [false, true, true]
+  expect problems_after(it => it.regulators[linear].input = InputRange { high: 4999 })
+    == [:wrong_voltage(:regulator(linear))]
 }
 
 test "just the model's problems are flagged" (sketch: Sketch) {

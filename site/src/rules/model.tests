@@ -107,7 +107,10 @@ pub fn has_its_voltage(design: Design, part: Part) -> Bool {
     }
     :regulator(index) => {
       regulator = design.regulators[index]
-      drop = millivolts(design, regulator.supply) - regulator.voltage
+      input = millivolts(design, regulator.supply)
+      if regulator.input.low is some(low) and input < low { return false }
+      if regulator.input.high is some(high) and input > high { return false }
+      drop = input - regulator.voltage
       match regulator.kind {
         :buck => drop > 0
         :boost => drop < 0

@@ -1,6 +1,6 @@
 // The things that a phone is made of.
 import ./curve { Curve }
-import ./units { Microamps, Millivolts, Minutes, VoltageRange, highest_current }
+import ./units { InputRange, Microamps, Millivolts, Minutes, VoltageRange, highest_current }
 
 pub const longest_name = 60
 pub const largest_capacity = 50_000
@@ -47,6 +47,7 @@ pub data Regulator {
   limit: Microamps,
   idle: IdleCurrent,
   curve: Curve,
+  input: InputRange = InputRange {},
 }
 
 // What a component does in one activity. It remembers its current while it's off.

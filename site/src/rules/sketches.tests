@@ -6,7 +6,9 @@ import ./limits { peak_of }
 import ./parts { Activity, Battery, Component, Draw, Kind, Regulator, Supply }
 import ./phone { Design, Phone, max_activities, max_components, max_regulators }
 import ./samples { checked }
-import ./units { Microamps, Millivolts, Minutes, VoltageRange, highest_current, minutes_a_day }
+import ./units {
+  InputRange, Microamps, Millivolts, Minutes, VoltageRange, highest_current, minutes_a_day,
+}
 
 // The generator seldom hits on a sound phone, so it makes one of these, and `phone()` wires it up.
 // Its own figures are extreme, but its lists are short and few of its parts could be moved. So the
@@ -109,6 +111,10 @@ fn grow(edit rng: Rng, regulators: Size, components: Size, activities: Size) -> 
     regulator.limit = limit_near_peak(edit rng, day, :regulator(index))
   }
 
+  for edit regulator in design.regulators {
+    regulator.input = range_near(edit rng, day.phone.voltage_of(regulator.supply))
+  }
+
   checked(design)
 }
 
@@ -145,6 +151,16 @@ fn voltage_in(design: Design, supply: Supply) -> Millivolts {
 
 // From 1 µA to 100 mA, with each tenfold step as likely as the next.
 fn current(edit rng: Rng) -> Microamps { (10.0).pow(5.0 * rng.float()).to_int_clamped(1, 100_000) }
+
+// Most ends are blank, and a few ranges miss the voltage that their regulator gets.
+fn range_near(edit rng: Rng, input: Millivolts) -> InputRange {
+  one = if rng.chance(0.9) { input } else { rails[rng.below(rails.size)] }
+  other = rails[rng.below(rails.size)]
+  InputRange {
+    low: if rng.chance(0.3) { min(one, other) } else { none },
+    high: if rng.chance(0.3) { max(one, other) } else { none },
+  }
+}
 
 // A few supplies are overloaded, a few are just full, and the rest have room.
 fn limit_near_peak(edit rng: Rng, day: Day, supply: Supply) -> Microamps {

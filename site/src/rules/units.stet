@@ -15,3 +15,20 @@ pub type Minutes = Int where 0 <= it <= minutes_a_day
 pub data VoltageRange { low: Millivolts, high: Millivolts } where low <= high
 
 pub fn VoltageRange.has(self, voltage: Millivolts) -> Bool { @low <= voltage <= @high }
+
+// The voltages that a regulator takes. An end that's none is no limit.
+pub data InputRange { low: Millivolts? = none, high: Millivolts? = none }
+  where (low else lowest_voltage) <= (high else highest_voltage)
+
+pub fn InputRange.has(self, voltage: Millivolts) -> Bool {
+  (@low else lowest_voltage) <= voltage <= (@high else highest_voltage)
+}
+
+// One end pushes the other along, unless that's blank.
+pub fn InputRange.with_low(self, low: Millivolts?) -> InputRange {
+  InputRange { low, high: @high.map(high => max(high, low else high)) }
+}
+
+pub fn InputRange.with_high(self, high: Millivolts?) -> InputRange {
+  InputRange { low: @low.map(low => min(low, high else low)), high }
+}
