@@ -1,7 +1,9 @@
 import random
 import test_tabs { BrowserTab, css, open_blank_tab, open_tab }
 import ./example
-import ./pages { choose_supply, enter, life, open_small_phone, outline, select, toasts }
+import ./pages {
+  choose_supply, enter, life, open_small_phone, outline, pinned, toggle_pin, select, toasts,
+}
 import ./rules/units { InputRange }
 
 with test_tabs
@@ -30,10 +32,25 @@ test "a downloaded phone opens in another browser, where it can be undone" {
   expect life(second) == "36 h 28 min"
 }
 
+test "pins and input ranges are in a download" {
+  first = open_tab("/")
+  for name in ["Motion sensor", "Camera", "GPS LDO"] { toggle_pin(first, name) }
+
+  choose(first, "Download this phone")
+  second = open_tab("/", browser: "other")
+  choose(second, "Start from a bare battery")
+  second.click("Replace")
+  open_text(second, first.downloads()[0].text())
+  second.click("Replace")
+  expect pinned(second) == ["Camera", "Motion sensor", "GPS LDO"]
+  select(second, "GPS LDO")
+  expect second.value("Lowest input") == "1.6" and second.value("Highest input") == "5.5"
+}
+
 // The page wrote this before it had pins or input ranges.
 const older_example: [u8] = embed "example_before_pins.json"
 
-test "an older file opens with no input ranges, and is otherwise the same phone" {
+test "an older file opens with no pins or input ranges, and is otherwise the same phone" {
   var expected = example.phone().design()
   for edit regulator in expected.regulators { regulator.input = InputRange {} }
 
@@ -42,7 +59,7 @@ test "an older file opens with no input ranges, and is otherwise the same phone"
   tab = open_small_phone()
   open_text(tab, older_example.utf8_lossy())
   tab.click("Replace")
-  expect life(tab) == "36 h 28 min" and tab.count(css("#problems")) == 0
+  expect life(tab) == "36 h 28 min" and tab.count(css("#problems, .pin")) == 0
   choose_supply(tab, "Media boost", "Core buck · 0.85 V")
   expect life(tab) == "36 h 35 min"
 }
@@ -78,7 +95,7 @@ test "a phone can be built from a bare battery, once that's confirmed" {
 
   tab.click("Add a regulator")
   tab.click("Add a component here")
-  tab.click(css("#panel [type=checkbox]"))
+  tab.click(css("#panel .draw [type=checkbox]"))
   enter(tab, css("#panel .draw .input input"), "10")
 
   // 18 mW at 85% is 21.18 mW, and 30 µA of idle adds 0.12. The battery holds 15,400 mWh.

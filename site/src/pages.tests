@@ -43,6 +43,16 @@ pub fn enter(tab: BrowserTab, field: Str, text: Str) {
 // This goes by the keyboard, since a press that may become a drag needs Chromium, which is slower.
 pub fn select(tab: BrowserTab, name: Str) { tab.press_in(css(".node", showing: name), "enter") }
 
+// This clicks, since one part's name may be the start of another's. It leaves nothing selected.
+pub fn toggle_pin(tab: BrowserTab, name: Str) {
+  tab.click(node(name))
+  tab.click("Pinned to its supply")
+  tab.click("Close")
+}
+
+// The names of the boxes that the diagram marks as pinned.
+pub fn pinned(tab: BrowserTab) -> List<Text> { tab.texts(css(".node:has(.pin) b")) }
+
 // `supply` is as the Supply list has it, such as "Buck · 2 V". It leaves nothing selected.
 pub fn choose_supply(tab: BrowserTab, name: Str, supply: Str) {
   select(tab, name)

@@ -72,9 +72,14 @@ pub fn overload(name: Str, activity: Str, microamps: F64, limit: Int, verb: Str)
   "{name} {verb} {current} in {activity}, over its limit of {figures.rating(limit)}."
 }
 
+pub fn pinned(phone: Phone, part: Part) -> Text {
+  "{phone.part_name(part)} is pinned to {phone.name_of(phone.supply_of(part))}."
+}
+
 pub fn refusal(phone: Phone, part: Part, to: Supply, obstacle: Obstacle) -> Text {
   match obstacle {
     :already_there => "{phone.part_name(part)} is already on {phone.name_of(to)}."
+    :pinned => pinned(phone, part)
     :feeds_itself => "{phone.part_name(part)} can't get its power from something that it feeds."
     :stalled(index) => {
       cause = mismatch(phone, :regulator(index), phone.regulators[index].supply)
@@ -91,6 +96,7 @@ pub fn refusal(phone: Phone, part: Part, to: Supply, obstacle: Obstacle) -> Text
 pub fn short_refusal(obstacle: Obstacle) -> Str {
   match obstacle {
     :already_there => "Wired here"
+    :pinned => "Part is pinned"
     :feeds_itself => "Would loop"
     :stalled(_) => "Not working"
     :wrong_voltage => "Wrong voltage"

@@ -85,6 +85,10 @@ pub fn set_phone(next: Phone) { set_project(Project { ..@project, phone: next })
 
 pub fn change(make_change: fn(edit Design)) { set_phone(edits.changed(@phone, make_change)) }
 
+pub fn set_pinned(part: Part, is_pinned: Bool) {
+  set_phone(edits.with_pin(@phone, part, is_pinned))
+}
+
 pub fn add_component(supply: Supply) {
   if @phone.components.size == max_components { return say_full(max_components, "components") }
   add(edits.with_component(@phone, supply))

@@ -119,6 +119,22 @@
 .markup.high { padding: 1px 4px; border-radius: 4px; font-weight: 650; color: var(--destructive); background: var(--destructive-soft) }
 .cost { grid-column: 4; justify-self: end; white-space: nowrap }
 
+/* A pin sits where the wire meets its box, and takes no room from the name. */
+.pin {
+  position: absolute;
+  left: calc(var(--indent, 0px) - 14px);
+  top: calc(50% - 9px);
+  display: grid;
+  place-items: center;
+  width: 18px;
+  height: 18px;
+  border-radius: 50%;
+  background: var(--foreground);
+  color: var(--card);
+}
+
+.pin > :global(svg) { width: 12px; height: 12px }
+
 .box > .node.faulty { border: 2px solid var(--destructive); background: var(--destructive-soft) }
 
 .invitation { position: absolute; top: 50%; left: 18%; margin: 0; translate: 0 -50%; font-size: 1rem; color: var(--muted-foreground) }
@@ -151,9 +167,10 @@
     inset: auto;
     width: auto;
     translate: none;
-    padding: 2px 0 2px calc(var(--depth) * 12px);
+    --indent: calc(var(--depth) * 12px);
+    padding: 2px 0 2px var(--indent);
     background: repeating-linear-gradient(to right, transparent 0 4px, var(--wire) 4px 6px, transparent 6px 12px)
-      0 0 / calc(var(--depth) * 12px) 100% no-repeat;
+      0 0 / var(--indent) 100% no-repeat;
   }
 
   .component { min-height: 36px; grid-template-columns: minmax(0, 1fr) 64px 40px 58px }

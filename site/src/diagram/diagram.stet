@@ -127,6 +127,10 @@ view BatteryNode() {
   </NodeButton>
 }
 
+view Pin() {
+  <span class="pin" role="img" aria-label="Pinned"><Icon name={icons.pin}/></span>
+}
+
 view RegulatorNode(index: Size) {
   regulator = workbench.phone.regulators.get(index) else return
   spending = workbench.ledger.regulator(index)
@@ -134,6 +138,7 @@ view RegulatorNode(index: Size) {
 
   <NodeButton node={:part(regulator.id)} class="regulator" class.asleep={is_asleep}>
     <b>{regulator.name}</b>
+    if regulator.is_pinned { <Pin/> }
     <span class="volts">{figures.voltage(regulator.voltage)}</span>
     if is_asleep {
       <small class="state"><Icon name={icons.moon}/>"Asleep"</small>
@@ -151,6 +156,7 @@ view ComponentNode(index: Size) {
 
   <NodeButton node={:part(component.id)} class="component" class.off={is_off}>
     <b>{component.name}</b>
+    if component.is_pinned { <Pin/> }
     if not is_off {
       <SpendingBar spending={spending} scale={@highest_cost}/>
       markup = spending.total() / spending.used

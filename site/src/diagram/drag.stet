@@ -139,6 +139,8 @@ pub view Ghost() {
         :allowed(allowed) => <Consequences outcome={allowed}/>
         :refused(obstacle) => <p>{sentences.refusal(phone, part, to, obstacle)}</p>
       }
+    } else if phone.is_pinned(part) {
+      <p>{sentences.pinned(phone, part)}</p>
     } else {
       <p>"Drop it on a supply of {sentences.needed_voltage(phone, part)}."</p>
     }

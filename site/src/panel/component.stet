@@ -5,7 +5,7 @@ import ../rules/units { Millivolts, VoltageRange }
 import ../workbench
 import ./header { PartHeader }
 import ./receipt { Receipt }
-import ./supply { SupplyPicker }
+import ./supply { PinSwitch, SupplyPicker }
 
 pub view ComponentPanel(index: Size) {
   fn set_range(low: Millivolts, high: Millivolts) {
@@ -27,6 +27,7 @@ pub view ComponentPanel(index: Size) {
   <section>
     <h3>"Supply"</h3>
     <SupplyPicker part={:component(index)}/>
+    <PinSwitch part={:component(index)}/>
     // One end of the range pushes the other along, so they can be entered in either order.
     <div class="field-row">
       <NumberField

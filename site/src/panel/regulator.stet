@@ -6,7 +6,7 @@ import ../workbench
 import ./efficiency { Efficiency }
 import ./header { PartHeader }
 import ./source { AddHere, Fact, Headroom }
-import ./supply { SupplyPicker }
+import ./supply { PinSwitch, SupplyPicker }
 
 pub view RegulatorPanel(index: Size) {
   if index >= workbench.phone.regulators.size { return }
@@ -62,6 +62,7 @@ view Ratings(index: Size) {
         for kind in Kind.all { <option value={kind.name}>{kind.label}</option> }
       </select>
     </div>
+    <PinSwitch part={:regulator(index)}/>
     <div class="field-row">
       <VoltageLimitField
         name="Lowest input"

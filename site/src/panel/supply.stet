@@ -16,6 +16,17 @@ pub view SupplyPicker(part: Part) {
   </menus.Select>
 }
 
+pub view PinSwitch(part: Part) {
+  <label>
+    <input
+      type="checkbox"
+      checked={workbench.phone.is_pinned(part)}
+      on.change={workbench.set_pinned(part, checked)}
+    />
+    "Pinned to its supply"
+  </label>
+}
+
 fn describe(supply: Supply) -> Text {
   "{workbench.phone.name_of(supply)} · {figures.voltage(workbench.phone.voltage_of(supply))}"
 }

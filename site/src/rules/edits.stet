@@ -95,6 +95,15 @@ pub fn with_regulator(phone: Phone, supply: Supply) -> Phone {
   changed(phone, design => design.regulators.push(regulator))
 }
 
+pub fn with_pin(phone: Phone, part: Part, is_pinned: Bool) -> Phone {
+  claim result.is_pinned(part) == is_pinned
+
+  changed(phone, design => match part {
+    :component(index) => design.components[index].is_pinned = is_pinned
+    :regulator(index) => design.regulators[index].is_pinned = is_pinned
+  })
+}
+
 // A regulator that feeds something stays, since that would be left without a supply.
 pub fn can_remove(phone: Phone, part: Part) -> Bool {
   :regulator(index) = part else return true

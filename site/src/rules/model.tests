@@ -136,8 +136,12 @@ fn would_run(design: Design, part: Part) -> Bool {
 pub fn moved(before: Design, part: Part, to: Supply) -> Design? {
   var after = before
   match part {
-    :component(index) => after.components[index].supply = to
+    :component(index) => {
+      if before.components[index].is_pinned { return none }
+      after.components[index].supply = to
+    }
     :regulator(index) => {
+      if before.regulators[index].is_pinned { return none }
       if is_below(before, to, :regulator(index)) { return none }
       after.regulators[index].supply = to
     }

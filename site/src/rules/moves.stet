@@ -6,8 +6,8 @@ import ./order
 import ./parts { Id, Name, Part, Supply }
 import ./phone { Phone, is_rewired }
 import ./promises {
-  gain_between, gives_its_voltage, is_just_that_move, keeps_every_limit, survive_reordering,
-  tells_of, tells_of_all_sleep,
+  gain_between, gives_its_voltage, is_just_that_move, keeps_every_limit, keeps_pins,
+  survive_reordering, tells_of, tells_of_all_sleep,
 }
 import ./units { Microamps }
 
@@ -17,6 +17,7 @@ pub data Overload { name: Text, activity: Size, microamps: F64, limit: Microamps
 // `stalled` names a regulator that can't run, and that the new supply depends on.
 pub type Obstacle =
   | already_there
+  | pinned
   | feeds_itself
   | stalled(Size)
   | wrong_voltage
@@ -41,6 +42,9 @@ pub fn try_move(day: Day, part: Part, to: Supply) -> Verdict {
   }
 
   claim if result is :allowed(_) { gives_its_voltage(day.phone, to) }
+  claim if result is :allowed(outcome) {
+    not day.phone.is_pinned(part) and keeps_pins(day.phone, outcome.after.phone)
+  }
 
   // The minutes and the sleep that it promises are those of the phone that it leaves.
   claim if result is :allowed(outcome) { outcome.gain == gain_between(day, outcome.after) }
@@ -50,6 +54,7 @@ pub fn try_move(day: Day, part: Part, to: Supply) -> Verdict {
   claim if result is :refused(obstacle) {
     match obstacle {
       :already_there => day.phone.supply_of(part) == to
+      :pinned => day.phone.is_pinned(part)
       :feeds_itself => part is :regulator(index) and day.phone.feeds(:regulator(index), to)
       :stalled(index) => day.phone.feeds(:regulator(index), to)
         and not accepts(day.phone, :regulator(index), day.phone.regulators[index].supply)
@@ -59,6 +64,7 @@ pub fn try_move(day: Day, part: Part, to: Supply) -> Verdict {
   }
 
   if day.phone.supply_of(part) == to { return :refused(:already_there) }
+  if day.phone.is_pinned(part) { return :refused(:pinned) }
   if part is :regulator(root) and day.phone.feeds(:regulator(root), to) {
     return :refused(:feeds_itself)
   }

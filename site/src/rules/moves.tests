@@ -89,6 +89,18 @@ test "nothing can be moved below a regulator that can't run, but it and its part
   expect try_move(Day(checked(design)), :regulator(linear), :regulator(boost)) is :allowed(_)
 }
 
+test "a pinned part can't be moved, but its regulator can, and so can the parts on a pinned one" {
+  (part, to) = (Part.component(sensor), Supply.regulator(buck))
+  expect verdict_on(part, to, it => it.components[sensor].is_pinned = true) == :refused(:pinned)
+  expect verdict_on(:regulator(linear), :battery, it => it.regulators[linear].is_pinned = true)
+    == :refused(:pinned)
+  expect verdict_on(:regulator(linear), :battery, it => it.components[sensor].is_pinned = true)
+    is :allowed(_)
+  for end in [linear, buck] {
+    expect verdict_on(part, to, it => it.regulators[end].is_pinned = true) is :allowed(_)
+  }
+}
+
 test "a regulator can't be moved below itself" {
   day = Day(small_phone())
   expect try_move(day, :regulator(boost), :regulator(linear)) == :refused(:feeds_itself)

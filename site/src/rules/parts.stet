@@ -48,12 +48,20 @@ pub data Regulator {
   idle: IdleCurrent,
   curve: Curve,
   input: InputRange = InputRange {},
+  is_pinned: Bool = false,
 }
 
 // What a component does in one activity. It remembers its current while it's off.
 pub data Draw { is_awake: Bool, current: Microamps }
 
 // `draws` has an entry for each of the phone's activities.
-pub data Component { id: Id, name: Name, supply: Supply, range: VoltageRange, draws: List<Draw> }
+pub data Component {
+  id: Id,
+  name: Name,
+  supply: Supply,
+  range: VoltageRange,
+  draws: List<Draw>,
+  is_pinned: Bool = false,
+}
 
 pub data Activity { id: Id, name: Name, minutes: Minutes }

@@ -184,6 +184,13 @@ pub fn Phone.supply_of(self, part: Part) -> Supply {
   }
 }
 
+pub fn Phone.is_pinned(self, part: Part) -> Bool {
+  match part {
+    :component(index) => @components[index].is_pinned
+    :regulator(index) => @regulators[index].is_pinned
+  }
+}
+
 pub fn Phone.voltage_of(self, supply: Supply) -> Millivolts {
   match supply {
     :battery => @battery.voltage

@@ -39,6 +39,26 @@ spec fn is_same_supply(before: Phone, was: Supply, after: Phone, now: Supply) ->
   }
 }
 
+// Whether each part that was pinned still is, and is on the same supply.
+pub spec fn keeps_pins(before: Phone, after: Phone) -> Bool {
+  after.components.size == before.components.size
+    and (every index, was in before.components {
+      now = after.components[index]
+      if was.is_pinned {
+        now.is_pinned and is_same_supply(before, was.supply, after, now.supply)
+      }
+    })
+    and every was in before.regulators {
+      if was.is_pinned {
+        any now in after.regulators {
+          now.id == was.id
+            and now.is_pinned
+            and is_same_supply(before, was.supply, after, now.supply)
+        }
+      }
+    }
+}
+
 // A supply only has the voltage that's entered for it if it can run, and so can every regulator
 // above it.
 pub spec fn gives_its_voltage(phone: Phone, supply: Supply) -> Bool {

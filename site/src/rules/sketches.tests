@@ -113,7 +113,10 @@ fn grow(edit rng: Rng, regulators: Size, components: Size, activities: Size) -> 
 
   for edit regulator in design.regulators {
     regulator.input = range_near(edit rng, day.phone.voltage_of(regulator.supply))
+    regulator.is_pinned = rng.chance(0.1)
   }
+
+  for edit component in design.components { component.is_pinned = rng.chance(0.1) }
 
   checked(design)
 }

@@ -1,0 +1,59 @@
+import test_tabs { css, open_tab }
+import ../pages {
+  choose_supply, enter, life, node, open_small_phone, outline, pinned, select, toggle_pin,
+}
+
+with test_tabs
+
+test "a pinned part is marked after a reload, isn't suggested, and can't be moved by hand" {
+  tab = open_tab("/")
+  for name in ["Motion sensor", "Camera"] { toggle_pin(tab, name) }
+
+  tab.reload()
+  expect pinned(tab) == ["Camera", "Motion sensor"]
+  expect tab.texts(css("#suggestions b"))
+    == ["GPS → Memory buck", "Speaker → Display boost", "Bluetooth → System buck"]
+
+  if each(true, false) {
+    tab.drag(node("Motion sensor"), node("System buck"))
+  } else {
+    choose_supply(tab, "Motion sensor", "System buck · 1.8 V")
+  }
+
+  expect tab.is_visible("Not moved. Motion sensor is pinned to Camera LDO.")
+  expect life(tab) == "36 h 28 min" and tab.is_disabled("Undo")
+}
+
+test "a pinned part that's picked up says so, and offers no gain" {
+  tab = open_small_phone()
+  toggle_pin(tab, "Sensor")
+  tab.point_at(node("Sensor"), 5.0, 5.0)
+  tab.pointer_down()
+  tab.point_at(node("Sensor"), 20.0, 5.0)
+  expect tab.texts(css(".ghost-card")) == ["Sensor is pinned to Linear."]
+  expect tab.texts(css(".offer"))
+    == ["Part is pinned", "Part is pinned", "Wired here", "Part is pinned"]
+}
+
+test "a regulator's pin is one step to undo, and once it's taken out the regulator can move" {
+  tab = open_small_phone()
+  toggle_pin(tab, "Linear")
+  tab.click("Undo")
+  expect pinned(tab) == [] and tab.is_disabled("Undo")
+  tab.click("Redo")
+  choose_supply(tab, "Linear", "Battery · 4 V")
+  expect tab.is_visible("Not moved. Linear is pinned to Boost.") and pinned(tab) == ["Linear"]
+  toggle_pin(tab, "Linear")
+  choose_supply(tab, "Linear", "Battery · 4 V")
+  expect outline(tab) == "Battery .Boost .Buck ..Chip .Linear ..Sensor ..Camera .Radio"
+}
+
+test "a pinned part can be edited and removed" {
+  tab = open_small_phone()
+  toggle_pin(tab, "Chip")
+  select(tab, "Chip")
+  enter(tab, "Name", "Processor")
+  expect pinned(tab) == ["Processor"] and tab.is_checked("Pinned to its supply")
+  tab.click("Remove")
+  expect outline(tab) == "Battery .Boost ..Linear ...Sensor ...Camera .Buck .Radio"
+}
