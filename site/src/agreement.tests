@@ -113,15 +113,15 @@ test "each suggestion that's taken is one that the model allows, and gains what 
   for _ in 0..4 {
     (name, some(supply_name)) =
       tab.texts(css("#suggestions b"))[0].cut_text(" → ") else panic("no arrow")
-    component = design.components.find_where(it => it.name == name) else panic("no such part")
     phone = checked(design)
+    part = phone.parts().first_where(it => phone.part_name(it) == name) else panic("no such part")
     to = phone.supplies().first_where(it => phone.name_of(it) == supply_name)
       else panic("no such supply")
-    after = model.moved(design, :component(component), to) else panic("the model refuses it")
+    after = model.moved(design, part, to) else panic("the model refuses it")
     gain = (model.life(after) else 0) - (model.life(design) else 0)
     expect tab.texts(css("#suggestions .gain"))[0] == figures.gain(gain)
     tab.press_in("Move {name} to {supply_name}", "enter")
-    expect saved_design(tab) == after
-    design = after
+    design = saved_design(tab)
+    expect model.in_id_order(design) == model.in_id_order(after)
   }
 }

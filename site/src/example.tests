@@ -2,8 +2,8 @@ import ./rules/day { Day }
 import ./rules/limits { problems_in }
 import ./rules/suggestions { suggest }
 
-test "the example is within its limits, and its best move is the motion sensor's" {
+test "the example is within its limits, and its best move is the camera regulator's" {
   day = Day(phone())
   expect problems_in(day) == []
-  expect day.phone.components[suggest(day)[0].component].name == "Motion sensor"
+  expect day.phone.part_name(suggest(day)[0].part) == "Camera LDO"
 }

@@ -36,9 +36,12 @@ view Suggestions() {
   <section id="suggestions" tabindex="-1">
     <h3>"Suggested moves"</h3>
     <ul>
-      for suggestion in @found.first_items(most_shown)
-          key workbench.phone.components[suggestion.component].id {
-        <SuggestedMove suggestion={suggestion}/>
+      for suggestion in @found.first_items(most_shown) key workbench.phone.id_of(suggestion.part) {
+        <SuggestedMove
+          suggestion={suggestion}
+          name={workbench.phone.part_name(suggestion.part)}
+          supply={workbench.phone.name_of(suggestion.to)}
+        />
       }
     </ul>
     if @found.size > most_shown {
@@ -46,7 +49,7 @@ view Suggestions() {
     }
     if @found.is_empty() {
       <p class="hint">
-        "No single component's move gains a minute within the voltage and current limits."
+        "No single move gains a minute within the pins and the voltage and current limits."
       </p>
     } else if @found.size > 1 {
       <p class="hint">
@@ -56,18 +59,15 @@ view Suggestions() {
   </section>
 }
 
-view SuggestedMove(suggestion: Suggestion) {
-  component = workbench.phone.components.get(suggestion.component) else return
-  supply = suggestion.outcome.after.phone.name_of(suggestion.to)
-
+view SuggestedMove(suggestion: Suggestion, name: Str, supply: Str) {
   <li>
-    <b>"{component.name} → {supply}"</b>
+    <b>"{name} → {supply}"</b>
     <Gain minutes={suggestion.outcome.gain}/>
     <Consequences outcome={suggestion.outcome}/>
     <button
       class="small"
-      aria-label="Move {component.name} to {supply}"
-      on.click={rewiring.move(:component(suggestion.component), suggestion.to)}
+      aria-label="Move {name} to {supply}"
+      on.click={rewiring.move(suggestion.part, suggestion.to)}
     >
       "Move"
     </button>

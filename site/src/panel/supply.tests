@@ -11,8 +11,13 @@ test "a pinned part is marked after a reload, isn't suggested, and can't be move
 
   tab.reload()
   expect pinned(tab) == ["Camera", "Motion sensor"]
-  expect tab.texts(css("#suggestions b"))
-    == ["GPS → Memory buck", "Speaker → Display boost", "Bluetooth → System buck"]
+  expect tab.texts(css("#suggestions b")) == [
+    "Camera LDO → Battery",
+    "GPS → Memory buck",
+    "GPS LDO → System buck",
+    "Speaker → Display boost",
+    "Bluetooth → System buck",
+  ]
 
   if each(true, false) {
     tab.drag(node("Motion sensor"), node("System buck"))

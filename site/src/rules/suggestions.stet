@@ -1,23 +1,37 @@
 // The moves that the page suggests.
 import ./day { Day }
 import ./flow { solve }
+import ./limits { can_run_from }
 import ./moves { Outcome, try_move }
-import ./parts { Supply }
+import ./parts { Part, Supply }
 import ./phone { Phone }
-import ./promises { gain_between, gives_its_voltage, is_just_that_move, keeps_every_limit }
+import ./promises {
+  gain_between, gives_its_voltage, is_just_that_move, keeps_every_limit, keeps_pins,
+}
 
-pub data Suggestion { component: Size, to: Supply, outcome: Outcome }
+// `part` and `to` are positions in the phone before the move.
+pub data Suggestion { part: Part, to: Supply, outcome: Outcome }
 
-// No move is suggested outside the component's voltage range or the supply's current limit. This is
-// worded from the phone that the move would leave, and not from the checks that `try_move` makes.
+// No move is suggested for a pinned part, or outside the part's voltage range.
 spec fn is_safe(before: Phone, suggestion: Suggestion) -> Bool {
-  after = suggestion.outcome.after.phone
-  component = after.components[suggestion.component]
+  keeps_pins(before, suggestion.outcome.after.phone)
+    and not before.is_pinned(suggestion.part)
+    and gives_its_voltage(before, suggestion.to)
+    and match suggestion.part {
+      :component(index) =>
+        suits_component(before, index, suggestion.to, suggestion.outcome.after.phone)
+      :regulator(index) => can_run_from(before.regulators[index], before.voltage_of(suggestion.to))
+    }
+}
+
+// A component's move is within its voltage range and the supply's current limit. This is worded
+// from the phone that the move would leave, and not from the checks that `try_move` makes.
+spec fn suits_component(before: Phone, index: Size, to: Supply, after: Phone) -> Bool {
+  component = after.components[index]
   voltage = after.voltage_of(component.supply)
 
-  after == before.rewired(:component(suggestion.component), suggestion.to)
-    and component.supply == suggestion.to
-    and gives_its_voltage(before, suggestion.to)
+  after == before.rewired(:component(index), to)
+    and component.supply == to
     and component.range.low <= voltage <= component.range.high
     and every activity in 0..after.activities.size {
       solve(after, activity).delivered_by(component.supply)
@@ -29,27 +43,22 @@ spec fn is_safe(before: Phone, suggestion: Suggestion) -> Bool {
 spec fn is_worth_taking(before: Day, suggestion: Suggestion) -> Bool {
   after = suggestion.outcome.after
   suggestion.outcome.gain == gain_between(before, after)
-    and is_just_that_move(
-      before.phone,
-      after.phone,
-      :component(suggestion.component),
-      suggestion.to,
-    )
+    and is_just_that_move(before.phone, after.phone, suggestion.part, suggestion.to)
     and keeps_every_limit(before, after, suggestion.to)
 }
 
-// Whether no allowed move of a component gains more than `minutes`.
-spec fn gains_at_most(day: Day, component: Size, minutes: Int) -> Bool {
+// Whether no allowed move of a part gains more than `minutes`.
+spec fn gains_at_most(day: Day, part: Part, minutes: Int) -> Bool {
   every to: Supply {
-    if to.is_before(day.phone.regulators.size) { gains_at_most_on(day, component, to, minutes) }
+    if to.is_before(day.phone.regulators.size) { gains_at_most_on(day, part, to, minutes) }
   }
 }
 
-spec fn gains_at_most_on(day: Day, component: Size, to: Supply, minutes: Int) -> Bool {
-  if try_move(day, :component(component), to) returns :allowed(outcome) { outcome.gain <= minutes }
+spec fn gains_at_most_on(day: Day, part: Part, to: Supply, minutes: Int) -> Bool {
+  if try_move(day, part, to) returns :allowed(outcome) { outcome.gain <= minutes }
 }
 
-// Each component's best move, if it has one that gains a minute or more. The largest gain is first.
+// Each part's best move, if it has one that gains a minute or more. The largest gain is first.
 pub fn suggest(day: Day) -> List<Suggestion> {
   claim every suggestion in result {
     is_safe(day.phone, suggestion) and suggestion.outcome.gain > 0
@@ -57,46 +66,42 @@ pub fn suggest(day: Day) -> List<Suggestion> {
 
   claim every suggestion in result { is_worth_taking(day, suggestion) }
 
-  // Each is its component's best, and no component that could gain a minute is missed.
-  claim every suggestion in result {
-    gains_at_most(day, suggestion.component, suggestion.outcome.gain)
-  }
-
-  claim every component in 0..day.phone.components.size {
-    gains_at_most(day, component, 0)
-      or any suggestion in result { suggestion.component == component }
+  // Each is its part's best, and no part that could gain a minute is missed.
+  claim every suggestion in result { gains_at_most(day, suggestion.part, suggestion.outcome.gain) }
+  claim every part in day.phone.parts() {
+    gains_at_most(day, part, 0) or any suggestion in result { suggestion.part == part }
   }
 
   claim every at in 1..result.size { result[at - 1].outcome.gain >= result[at].outcome.gain }
 
+  parts = day.phone.parts()
   var found = List<Suggestion>()
-  for component in 0..day.phone.components.size {
-    invariant every done in 0..component {
-      gains_at_most(day, done, 0) or any suggestion in found { suggestion.component == done }
+  for at, part in parts {
+    invariant every done in parts[..at] {
+      gains_at_most(day, done, 0) or any suggestion in found { suggestion.part == done }
     }
 
-    if best_move(day, component) is some(suggestion) { found.push(suggestion) }
+    if best_move(day, part) is some(suggestion) { found.push(suggestion) }
   }
 
   found.sorted_by(suggestion => -suggestion.outcome.gain)
 }
 
-fn best_move(day: Day, component: Size) -> Suggestion? {
-  require component < day.phone.components.size
+fn best_move(day: Day, part: Part) -> Suggestion? {
   claim if result is some(best) { is_safe(day.phone, best) and best.outcome.gain > 0 }
-  claim if result is some(best) { best.component == component and is_worth_taking(day, best) }
-  claim gains_at_most(day, component, result?.outcome.gain else 0)
+  claim if result is some(best) { best.part == part and is_worth_taking(day, best) }
+  claim gains_at_most(day, part, result?.outcome.gain else 0)
 
   var best: Suggestion? = none
   for rank, to in day.phone.supplies() {
     invariant every tried: Supply {
       if tried.rank() < rank {
-        gains_at_most_on(day, component, tried, best?.outcome.gain else 0)
+        gains_at_most_on(day, part, tried, best?.outcome.gain else 0)
       }
     }
 
-    :allowed(outcome) = try_move(day, :component(component), to) else continue
-    if outcome.gain > (best?.outcome.gain else 0) { best = Suggestion { component, to, outcome } }
+    :allowed(outcome) = try_move(day, part, to) else continue
+    if outcome.gain > (best?.outcome.gain else 0) { best = Suggestion { part, to, outcome } }
   }
 
   best

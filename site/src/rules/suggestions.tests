@@ -2,8 +2,10 @@ import ./model
 import ./samples { boost, buck, camera, checked, chip, linear, sensor, small_design, small_phone }
 import ./sketches { Sketch }
 
+// The components' moves alone.
 fn moves_for(phone: Phone) -> List<(Size, Supply)> {
-  suggest(Day(phone)).map(it => (it.component, it.to))
+  suggest(Day(phone))
+    .filter_map(it => if it.part is :component(index) { (index, it.to) } else { none })
 }
 
 test "the camera would gain most on the buck, but isn't suggested until the buck can carry it" {
@@ -25,15 +27,13 @@ test "nothing is suggested for a linear regulator that would have to raise its v
   expect moves_for(checked(design)).has((chip, :regulator(linear)))
 }
 
-test "no allowed move gains more than its component's suggestion" (sketch: Sketch) {
+test "no allowed move gains more than its part's suggestion" (sketch: Sketch) {
   day = Day(sketch.phone())
   found = suggest(day)
-  for component in 0..day.phone.components.size {
-    suggested = found.first_where(it => it.component == component)?.outcome.gain else 0
+  for part in day.phone.parts() {
+    suggested = found.first_where(it => it.part == part)?.outcome.gain else 0
     for to in day.phone.supplies() {
-      if try_move(day, :component(component), to) is :allowed(outcome) {
-        expect outcome.gain <= suggested
-      }
+      if try_move(day, part, to) is :allowed(outcome) { expect outcome.gain <= suggested }
     }
   }
 }
@@ -42,16 +42,16 @@ test "the suggestions are the model's best moves, with the largest gain first" (
   phone = sketch.phone()
   design = phone.design()
   life = model.life(design) else 0
-  var expected = List<(Size, Supply, Int)>()
-  for component in 0..design.components.size {
+  var expected = List<(Part, Supply, Int)>()
+  for part in phone.parts() {
     gains = model.supplies(design).filter_map(to => {
-      after = try model.moved(design, :component(component), to)
-      (component, to, (model.life(after) else 0) - life)
+      after = try model.moved(design, part, to)
+      (part, to, (model.life(after) else 0) - life)
     })
 
     if gains.max_by(it => it.2) is some(best) and best.2 > 0 { expected.push(best) }
   }
 
-  expect suggest(Day(phone)).map(it => (it.component, it.to, it.outcome.gain))
+  expect suggest(Day(phone)).map(it => (it.part, it.to, it.outcome.gain))
     == expected.sorted_by(it => -it.2)
 }
