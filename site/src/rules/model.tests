@@ -78,12 +78,17 @@ fn efficiency(regulator: Regulator, microamps: F64) -> Int {
   exact.round().to_int_clamped()
 }
 
-pub fn life(design: Design) -> Int? {
+fn energy(design: Design) -> Int {
   var nanowatt_minutes = 0
   for index, activity in design.activities {
     nanowatt_minutes += demand(design, :battery, index) * activity.minutes
   }
 
+  nanowatt_minutes
+}
+
+pub fn life(design: Design) -> Int? {
+  nanowatt_minutes = energy(design)
   if nanowatt_minutes == 0 { return none }
   nanowatt_hours = design.battery.capacity * 1000 * design.battery.voltage
   nanowatt_hours * 60 * 24 * 60 / nanowatt_minutes
@@ -158,6 +163,67 @@ pub fn moved(before: Design, part: Part, to: Supply) -> Design? {
   }
 
   after
+}
+
+// The life before rounding, in units so fine that a nanowatt-minute shows.
+fn fine_life(design: Design) -> i128 {
+  stored = i128(design.battery.capacity) * 1000 * design.battery.voltage * 60 * 24 * 60
+  stored * 1_000_000_000_000_000_000 / max(energy(design), 1)
+}
+
+// Some moves, and the design that they leave.
+pub data Rewiring { moves: List<(Part, Supply)>, after: Design }
+
+fn one_more(so_far: Rewiring, part: Part, to: Supply) -> Rewiring? {
+  Rewiring { moves: so_far.moves + [(part, to)], after: try moved(so_far.after, part, to) }
+}
+
+fn group(design: Design, regulator: Size, activity: Size) -> Rewiring? {
+  var members = List<Part>()
+  for index, component in design.components {
+    is_under = is_below(design, component.supply, :regulator(regulator))
+    if is_under and component.draws[activity].is_awake { members.push(:component(index)) }
+  }
+
+  if members.size != 2 and members.size != 3 { return none }
+  others = supplies(design).filter(it => not is_below(design, it, :regulator(regulator)))
+  var step = Rewiring { moves: [], after: design }
+  for part in members {
+    step = try others.filter_map(to => one_more(step, part, to)).min_by(it => energy(it.after))
+  }
+
+  step
+}
+
+fn every_step(design: Design) -> List<Rewiring> {
+  parts = List<Part>.filled_by(design.regulators.size, index => :regulator(index))
+    + List<Part>.filled_by(design.components.size, index => :component(index))
+  start = Rewiring { moves: [], after: design }
+  var steps = parts.flat_map(part => supplies(design).filter_map(to => one_more(start, part, to)))
+  for regulator in 0..design.regulators.size {
+    for activity in 0..design.activities.size {
+      steps.push(group(design, regulator, activity) else continue)
+    }
+  }
+
+  steps
+}
+
+// A plan's steps. The first of a tie wins, which is the code's choice too if the ids are in order.
+pub fn plan(start: Design, most_moves: Int) -> List<Rewiring> {
+  var steps = List<Rewiring>()
+  loop {
+    design = steps.last()?.after else start
+    done = steps.flat_map(step => step.moves.map(move => move.0))
+    possible = every_step(design).filter(step => {
+      done.size + step.moves.size <= most_moves
+        and not step.moves.any(move => done.has(move.0))
+        and (life(step.after) else 0) > (life(design) else 0)
+    })
+
+    best = possible.max_by(step => (fine_life(step.after) - fine_life(design)) * 6 / step.moves.size)
+    steps.push(best else return steps)
+  }
 }
 
 // The design with its regulators in the order of their ids, so that two can be compared.

@@ -139,9 +139,14 @@ fn judge(day: Day, part: Part, to: Supply) -> Verdict {
     }
   }
 
-  gain = if day.life() is some(before) and after.life() is some(now) { now - before } else { 0 }
-  changes = sleep_changes(day, after)
-  :allowed(Outcome { after, gain, sleep_changes: changes })
+  :allowed(outcome_between(day, after))
+}
+
+// The two phones have to have their regulators in the same order.
+pub fn outcome_between(before: Day, take after: Day) -> Outcome {
+  gain = if before.life() is some(was) and after.life() is some(now) { now - was } else { 0 }
+  changes = sleep_changes(before, after)
+  Outcome { after, gain, sleep_changes: changes }
 }
 
 fn new_overload(before: Day, after: Day, supply: Supply, to: Supply) -> Overload? {

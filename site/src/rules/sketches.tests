@@ -32,6 +32,20 @@ pub fn Sketch.phone(self) -> Phone {
   }
 }
 
+// Few enough parts for the model to plan quickly, with idle draws that make a group worth moving.
+pub fn plannable(seed: u32) -> Phone {
+  var rng = random.new(seed)
+  (regulators, components, activities) = (2 + rng.below(4), 4 + rng.below(7), 1 + rng.below(3))
+  var design = grow(edit rng, regulators, components, activities).design()
+  for edit regulator in design.regulators { regulator.idle *= 30 }
+  for edit component in design.components {
+    component.range = VoltageRange { low: 300, high: if rng.chance(0.5) { 3300 } else { 12_000 } }
+    for edit draw in component.draws { draw.current = 1 + draw.current / 100 }
+  }
+
+  checked(design)
+}
+
 pub data Pieces {
   battery: Battery,
   regulators: List<(u8, Regulator)>,
