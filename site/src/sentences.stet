@@ -105,19 +105,21 @@ pub fn short_refusal(obstacle: Obstacle) -> Str {
 }
 
 // A sentence for each regulator that can now sleep, and then for each that has to wake.
-pub fn sleep_notes(outcome: Outcome) -> List<Text> {
+// `most_exceptions` is how many activities may follow "everything but".
+pub fn sleep_notes(outcome: Outcome, most_exceptions: Int = 2) -> List<Text> {
   phone = outcome.after.phone
   var sleepers = List<Text>(), wakers = List<Text>()
   for change in outcome.sleep_changes {
     supply = phone.supply_at(:part(change.id)) else panic("a move keeps every regulator")
     sleeps = outcome.after.flows.map(flow => flow.delivered_by(supply) == 0)
     if not change.can_sleep_in.is_empty() {
-      sleepers.push("{change.name} can now sleep {during(phone, change.can_sleep_in, sleeps)}.")
+      when = during(phone, change.can_sleep_in, sleeps, most_exceptions)
+      sleepers.push("{change.name} can now sleep {when}.")
     }
 
     if not change.must_wake_in.is_empty() {
-      wakes = sleeps.map(it => not it)
-      wakers.push("{change.name} has to wake {during(phone, change.must_wake_in, wakes)}.")
+      when = during(phone, change.must_wake_in, sleeps.map(it => not it), most_exceptions)
+      wakers.push("{change.name} has to wake {when}.")
     }
   }
 
@@ -126,7 +128,7 @@ pub fn sleep_notes(outcome: Outcome) -> List<Text> {
 
 // Names the activities in which something has become true, or if that's much shorter, those in
 // which it still isn't. It may have been true in others already, so `is_true_in` has them all.
-fn during(phone: Phone, changed: [Size], is_true_in: [Bool]) -> Text {
+fn during(phone: Phone, changed: [Size], is_true_in: [Bool], most_exceptions: Int) -> Text {
   var named = List<Text>(), exceptions = List<Text>()
   for index, activity in phone.activities {
     if changed.has(index) { named.push(activity.name) }
@@ -134,6 +136,6 @@ fn during(phone: Phone, changed: [Size], is_true_in: [Bool]) -> Text {
   }
 
   is_long = named.size > 3 or named.size == phone.activities.size
-  if not is_long or exceptions.size > 2 { return "in {figures.listed(named)}" }
+  if not is_long or exceptions.size > most_exceptions { return "in {figures.listed(named)}" }
   if exceptions.is_empty() { "all day" } else { "in everything but {figures.listed(exceptions)}" }
 }

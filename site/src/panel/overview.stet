@@ -1,16 +1,18 @@
-// What the panel shows while nothing is selected: the dearest component, and the best moves.
+// What the panel shows while nothing is selected: the dearest component, a plan, and the best moves.
 import ../figures
 import ../gain { Gain }
 import ../outcome { Consequences }
 import ../rewiring
 import ../rules/suggestions { Suggestion, suggest }
 import ../workbench
+import ./plan { Planner }
 import ./receipt { Receipt }
 
 const most_shown = 6
 
 pub view Overview() {
   <Finding/>
+  <Planner/>
   <Suggestions/>
 }
 
