@@ -29,5 +29,8 @@ pub fn pin(id: Id) {
 pub fn apply() {
   made = copy @plan else return
   workbench.set_phone(made.after.phone)
-  toasts.show("Applied the plan: {figures.gain(made.gain)}. Undo takes it all back.", kind: :success)
+  toasts.show(
+    "Applied the plan: {figures.gain(made.gain)}. Undo takes it all back.",
+    kind: :success,
+  )
 }

@@ -1,4 +1,5 @@
-// What the panel shows while nothing is selected: the dearest component, a plan, and the best moves.
+// What the panel shows while nothing is selected: the dearest component, a plan, and the best
+// moves.
 import ../figures
 import ../gain { Gain }
 import ../outcome { Consequences }

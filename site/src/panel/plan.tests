@@ -3,7 +3,7 @@ import ../pages {
   choose_supply, enter, life, open_design, outline, pinned, select, show_activity, toggle_pin,
 }
 import ../rules/phone { Design }
-import ../rules/samples { small_design }
+import ../rules/samples { hardest_design, small_design }
 
 with test_tabs
 
@@ -207,4 +207,14 @@ test "a click that saves a figure doesn't go on to use the plan from before it" 
   tab.pointer_up()
   expect not has_plan(tab) and outline(tab) == wiring
   expect tab.value("Time in Music") == minutes
+}
+
+test "the hardest phone gets its longest plan, which gives the life that it promised" {
+  set_time_limit(120s)
+  tab = open_design(hardest_design())
+  plan(tab, 8)
+  promised = total(tab)
+  expect steps(tab).size == 8
+  tab.click("Apply plan")
+  expect promised.starts_with("In all, for a life of {life(tab)}:")
 }

@@ -221,7 +221,8 @@ pub fn plan(start: Design, most_moves: Int) -> List<Rewiring> {
         and (life(step.after) else 0) > (life(design) else 0)
     })
 
-    best = possible.max_by(step => (fine_life(step.after) - fine_life(design)) * 6 / step.moves.size)
+    best =
+      possible.max_by(step => (fine_life(step.after) - fine_life(design)) * 6 / step.moves.size)
     steps.push(best else return steps)
   }
 }

@@ -1,5 +1,5 @@
 // Phones for the tests of the other modules.
-import ./curve { Curve, Point }
+import ./curve { Curve, Point, max_points }
 import ./parts { Activity, Battery, Component, Draw, Kind, Regulator, Supply }
 import ./phone { Design, Phone, max_activities, max_components, max_regulators }
 import ./units { Microamps, Millivolts, VoltageRange }
@@ -97,4 +97,29 @@ pub fn largest_design() -> Design {
     }),
     activities,
   }
+}
+
+// Planning has the most to try here. The regulators are in pairs with four or five components each,
+// of which a different three are awake in each activity, so nearly 200 groups could go anywhere.
+// Single moves gain most, so there's a step for each move.
+pub fn hardest_design() -> Design {
+  var design = largest_design()
+  design.battery.capacity = 50_000
+  points =
+    List.filled_by(max_points, at => Point { current: 3.pow(at + 3), efficiency: 7000 + 200 * at })
+  for index, edit regulator in design.regulators {
+    regulator.curve = Curve { points }
+    if index % 2 == 1 { regulator.supply = :regulator(index - 1) }
+  }
+
+  asleep = [(0, 1), (0, 2), (0, 3), (0, 4), (1, 2), (1, 3), (1, 4), (2, 3), (2, 4), (3, 4)]
+  for index, edit component in design.components {
+    component.supply = :regulator(index / 5 * 2 + 1)
+    component.draws = List.filled_by(max_activities, activity => Draw {
+      is_awake: index % 5 != asleep[activity].0 and index % 5 != asleep[activity].1,
+      current: if index % 5 == 0 { 200_000 } else { 1000 },
+    })
+  }
+
+  design
 }

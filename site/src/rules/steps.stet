@@ -15,23 +15,23 @@ pub fn Move.id(self) -> Id { @before.phone.id_of(@part) }
 pub data Step { moves: List<Move>, outcome: Outcome }
 
 // Of the steps that have at most `room` moves, leave the parts in `moved` alone and gain a minute,
-// the one that gains most per move. A tie goes by ids, since the same wiring can have its regulators
-// in another order.
+// the one that gains most per move. A tie goes by ids, since the same wiring can have its
+// regulators in another order.
 pub fn best_step(day: Day, moved: [Id], room: Int) -> Step? {
   if room < 1 { return none }
 
   phone = day.phone
-  var steps = List<Step>()
+  var steps = List<Step>(), rankings = Rankings {}
   for part in phone.parts().sorted_by(it => phone.id_of(it)) {
     if moved.has(phone.id_of(part)) { continue }
-    move = best_move(day, part, none) else continue
+    move = rankings.best_move([], day, part, none) else continue
     steps.push(Step { outcome: move.outcome, moves: [move] })
   }
 
   for source in supplies_by_id(phone) {
     for members in groups_below(phone, source) {
       if members.size > room or members.any(it => moved.has(phone.components[it].id)) { continue }
-      steps.push(group_step(day, source, members) else continue)
+      steps.push(rankings.group_step(day, source, members) else continue)
     }
   }
 
@@ -54,20 +54,29 @@ fn gains_more_per_move(day: Day, one: Step, other: Step) -> Bool {
 }
 
 fn supplies_by_id(phone: Phone) -> List<Supply> {
-  phone.supplies().sorted_by(it => if it is :regulator(index) { phone.regulators[index].id } else { -1 })
+  phone.supplies()
+    .sorted_by(it => if it is :regulator(index) { phone.regulators[index].id } else { -1 })
 }
 
-// The allowed move that gives the longest life, other than to `avoided` or below it.
-fn best_move(day: Day, part: Part, avoided: Supply?) -> Move? {
-  var best: (Supply, Outcome)? = none
-  for to in supplies_by_id(day.phone) {
-    if avoided is some(source) and day.phone.feeds(source, to) { continue }
-    :allowed(outcome) = try_move(day, part, to) else continue
-    if best is some((_, leader)) and leader.after.energy() <= outcome.after.energy() { continue }
-    best = (to, outcome)
-  }
+// The supplies that a part may be moved to, starting with the one that gives the longest life.
+fn ranked_supplies(day: Day, part: Part) -> List<Supply> {
+  allowed = supplies_by_id(day.phone).filter_map(to => {
+    if try_move(day, part, to) is :allowed(outcome) { (to, outcome.after.energy()) } else { none }
+  })
 
-  (to, outcome) = try best
+  allowed.sorted_by(it => it.1).map(it => it.0)
+}
+
+// The rankings that have been worked out in choosing one step, by the moves that come earlier in a
+// group and the part that's next. Many groups begin alike, and this is where the time goes.
+type Rankings { known: Map<(List<(Part, Supply)>, Part), List<Supply>> = Map() }
+
+// The best move of a part, other than to `avoided` or below it. `day` is what `earlier` leaves.
+fn Rankings.best_move(edit self, earlier: [Move], day: Day, part: Part, avoided: Supply?) -> Move? {
+  question = (earlier.map(it => (it.part, it.to)), part)
+  if not @known.has(question) { @known[question] = ranked_supplies(day, part) }
+  to = try @known[question].first_where(it => not (avoided is some(source) and day.phone.feeds(source, it)))
+  :allowed(outcome) = try_move(day, part, to) else panic("a ranked move is allowed")
   Move { before: day, part, to, outcome }
 }
 
@@ -76,8 +85,8 @@ fn best_move(day: Day, part: Part, avoided: Supply?) -> Move? {
 fn groups_below(phone: Phone, source: Supply) -> List<List<Size>> {
   if source == :battery { return [] }
 
-  below = List<Size>.filled_by(phone.components.size, index => index)
-    .filter(index => phone.feeds(source, phone.components[index].supply))
+  all = List<Size>.filled_by(phone.components.size, index => index)
+  below = all.filter(index => phone.feeds(source, phone.components[index].supply))
   var groups = List<List<Size>>()
   for activity in 0..phone.activities.size {
     awake = below.filter(index => phone.components[index].draws[activity].is_awake)
@@ -88,10 +97,10 @@ fn groups_below(phone: Phone, source: Supply) -> List<List<Size>> {
 }
 
 // Takes each member away from `source` in turn. It's none if one of them has nowhere to go.
-fn group_step(day: Day, source: Supply, members: [Size]) -> Step? {
+fn Rankings.group_step(edit self, day: Day, source: Supply, members: [Size]) -> Step? {
   var moves = List<Move>(), now = copy day
   for member in members {
-    move = try best_move(now, :component(member), source)
+    move = try @best_move(moves, now, :component(member), source)
     now = move.outcome.after
     moves.push(move)
   }
