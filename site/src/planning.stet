@@ -27,6 +27,11 @@ pub fn pin(id: Id) {
 }
 
 pub fn apply() {
+  // Only a plan that was made for the phone as it stands can replace it.
+  claim before workbench.set_phone(next) {
+    @latest is some(planned) and planned.start == workbench.phone and next == planned.after.phone
+  }
+
   made = copy @plan else return
   workbench.set_phone(made.after.phone)
   toasts.show(

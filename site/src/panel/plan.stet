@@ -27,7 +27,7 @@ pub view Planner() {
           <p class="hint">"Nothing was found that gains a minute within the pins and limits."</p>
         } else {
           <ol>
-            for at, step in plan.steps key step.moves[0].id() {
+            for at, step in plan.steps key step.moves[0].id {
               <PlannedStep step={step} number={at + 1}/>
             }
           </ol>
@@ -41,7 +41,7 @@ pub view Planner() {
 view PlannedStep(step: Step, number: Int) {
   <li>
     <div class="line"><b>"Step {number}"</b><Gain minutes={step.outcome.gain}/></div>
-    for move in step.moves key move.id() { <PlannedMove move={move}/> }
+    for move in step.moves key move.id { <PlannedMove move={move}/> }
     <Consequences outcome={step.outcome} most_exceptions={1}/>
   </li>
 }
@@ -54,7 +54,7 @@ view PlannedMove(move: Move) {
     <span class="move">
       <b>{name}</b>" from {phone.name_of(phone.supply_of(move.part))} to {phone.name_of(move.to)}"
     </span>
-    <button class="small" aria-label="Pin {name}" on.click={planning.pin(move.id())}>
+    <button class="small" aria-label="Pin {name}" on.click={planning.pin(move.id)}>
       <Icon name={icons.pin}/>"Pin"
     </button>
   </div>

@@ -21,7 +21,7 @@ fn expect_models_plan(phone: Phone, most_moves: MoveCount) {
   expect made.steps.size == expected.size
   for at, step in made.steps {
     after = expected[at].after
-    expect step.moves.map(it => it.id()) == expected[at].moves.map(it => id_in(after, it.0))
+    expect step.moves.map(it => it.id) == expected[at].moves.map(it => id_in(after, it.0))
     expect model.in_id_order(step.outcome.after.phone.design()) == after
     expect step.outcome.gain == (model.life(after) else 0) - (model.life(before) else 0)
     before = after
@@ -63,7 +63,7 @@ test "a plan's moves can be made by hand, and make no new problem" (seed: u32) {
   made = plan(start, longest_plan)
   var day = copy start
   for move in made.steps.flat_map(step => step.moves) {
-    part = day.phone.part_at(:part(move.id())) else panic("the part has gone")
+    part = day.phone.part_at(:part(move.id)) else panic("the part has gone")
     to = day.phone.supply_at(move.before.phone.node_of(move.to)) else panic("the supply has gone")
     :allowed(outcome) = try_move(day, part, to) else panic("the move was refused")
     day = outcome.after

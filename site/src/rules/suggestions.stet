@@ -15,12 +15,13 @@ pub data Suggestion { part: Part, to: Supply, outcome: Outcome }
 // No move is suggested for a pinned part, or outside the part's voltage range.
 spec fn is_safe(before: Phone, suggestion: Suggestion) -> Bool {
   keeps_pins(before, suggestion.outcome.after.phone)
-    and not before.is_pinned(suggestion.part)
     and gives_its_voltage(before, suggestion.to)
     and match suggestion.part {
-      :component(index) =>
-        suits_component(before, index, suggestion.to, suggestion.outcome.after.phone)
-      :regulator(index) => can_run_from(before.regulators[index], before.voltage_of(suggestion.to))
+      :component(index) => before.components.get(index)?.is_pinned == false
+        and suits_component(before, index, suggestion.to, suggestion.outcome.after.phone)
+      :regulator(index) => before.regulators.get(index) is some(regulator)
+        and not regulator.is_pinned
+        and can_run_from(regulator, before.voltage_of(suggestion.to))
     }
 }
 
@@ -77,6 +78,7 @@ pub fn suggest(day: Day) -> List<Suggestion> {
   parts = day.phone.parts()
   var found = List<Suggestion>()
   for at, part in parts {
+    invariant every suggestion in found { is_safe(day.phone, suggestion) }
     invariant every done in parts[..at] {
       gains_at_most(day, done, 0) or any suggestion in found { suggestion.part == done }
     }
