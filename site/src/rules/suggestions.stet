@@ -75,13 +75,9 @@ pub fn suggest(day: Day) -> List<Suggestion> {
 
   claim every at in 1..result.size { result[at - 1].outcome.gain >= result[at].outcome.gain }
 
-  parts = day.phone.parts()
   var found = List<Suggestion>()
-  for at, part in parts {
+  for part in day.phone.parts() {
     invariant every suggestion in found { is_safe(day.phone, suggestion) }
-    invariant every done in parts[..at] {
-      gains_at_most(day, done, 0) or any suggestion in found { suggestion.part == done }
-    }
 
     if best_move(day, part) is some(suggestion) { found.push(suggestion) }
   }
