@@ -2,7 +2,7 @@
 import ./day { Day }
 import ./parts { Part, Regulator, Supply }
 import ./phone { Phone }
-import ./units { Millivolts, Nanowatts }
+import ./units { InputRange, Millivolts, Nanowatts }
 
 // A linear regulator needs this many millivolts more than it puts out.
 pub const dropout = 100
@@ -10,6 +10,15 @@ pub const dropout = 100
 pub fn can_run_from(regulator: Regulator, input: Millivolts) -> Bool {
   claim if result and regulator.input.low is some(low) { input >= low }
   claim if result and regulator.input.high is some(high) { input <= high }
+
+  // A regulator with no range, as in an older phone, goes by its kind alone.
+  claim if regulator.input == InputRange {} {
+    result == match regulator.kind {
+      :buck => input > regulator.voltage
+      :boost => input < regulator.voltage
+      :linear => input - regulator.voltage >= 100
+    }
+  }
 
   regulator.input.has(input) and match regulator.kind {
     :buck => input > regulator.voltage

@@ -1,7 +1,6 @@
 import ./model
 import ./samples { boost, buck, checked, chip, linear, photos, small_design }
 import ./sketches { Sketch }
-import ./units { InputRange }
 
 fn problems_after(change: fn(edit phone.Design)) -> List<Problem> {
   var design = small_design()
