@@ -218,3 +218,14 @@ test "the hardest phone gets its longest plan, which gives the life that it prom
   tab.click("Apply plan")
   expect promised.starts_with("In all, for a life of {life(tab)}:")
 }
+
+test "a plan with the longest names fits its panel" {
+  var design = small_design()
+  for edit regulator in design.regulators { regulator.name = "W".repeat(60) }
+  for edit component in design.components { component.name = "M".repeat(60) }
+
+  tab = open_design(design)
+  tab.resize(each(1366, 360), 768)
+  tab.click("Plan")
+  expect steps(tab).size == 2 and not tab.overflows_horizontally(css("html, #panel"))
+}
