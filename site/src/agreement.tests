@@ -125,3 +125,29 @@ test "each suggestion that's taken is one that the model allows, and gains what 
     expect model.in_id_order(design) == model.in_id_order(after)
   }
 }
+
+test "a plan shows the model's moves and gains, and applying it saves the model's phone" {
+  set_time_limit(120s)
+  var design = full_design(each(2, 3))
+  expected = model.plan(design, 8)
+  tab = open_design(design)
+  tab.type("Most moves", "8")
+  tab.click("Plan")
+
+  // No part moves twice, so each starts from the supply that it has in this phone.
+  phone = checked(design)
+  moves = expected.flat_map(step => step.moves)
+  expect moves.any(move => move.0 is :regulator(_))
+  expect tab.texts(css("#plan .move")) == moves.map(((part, to)) => {
+    "{phone.part_name(part)} from {phone.name_of(phone.supply_of(part))} to {phone.name_of(to)}"
+  })
+
+  for at, step in expected {
+    gain = (model.life(step.after) else 0) - (model.life(design) else 0)
+    expect tab.texts(css("#plan li .gain"))[at] == figures.gain(gain)
+    design = step.after
+  }
+
+  tab.click("Apply plan")
+  expect model.in_id_order(saved_design(tab)) == design
+}

@@ -68,5 +68,8 @@ test "up to four deep, every box fits across a laptop, apart from the rest, with
       expect boxes.any(box => is_within(word, box)) and word.height >= 13.0
       expect words.count(other => other.overlaps(word)) == 1
     }
+
+    pins = tab.bounding_boxes(css(".pin"))
+    expect pins.size > 0 and pins.all(pin => not words.any(word => word.overlaps(pin)))
   }
 }
