@@ -8,7 +8,9 @@ above it, and shows what rewiring does to a day's battery life. It opens on an i
 - **Drag a component or a regulator onto another supply.** Each supply shows the minutes that it
   would gain, or why it won't do, and the one under the pointer shows what could then sleep. A
   part's Supply list does the same by keyboard, and the panel suggests the best moves.
-- **Click any box** to enter its voltages, current limit, idle draw or efficiency curve.
+- **Click "Plan"** for a rewiring of up to 8 moves, to apply as one. It can miss the best rewiring.
+- **Click any box** to enter its voltages, current limit, idle draw or efficiency curve, or to pin it
+  to its supply.
 - **Edit the typical day** at the bottom: how long each activity lasts, and what's awake in it.
 
 The phone is saved in the browser, and can be downloaded or opened as a file. What's typed is saved
@@ -32,8 +34,10 @@ These are proved for every phone, of the calculations in site/src/rules that the
 | Battery power equals the loads plus the losses. | It does to the nanowatt in each activity, and so does the energy over a day. Each supply delivers just what's wired to it, and each loss is the one for that regulator's output. Up to 10 A, that's the voltage that it drops, or what its efficiency wastes, plus its idle draw. | flow.stet, loss.stet, totals.stet |
 | A regulator sleeps only when everything below it is off. | It sleeps then and only then, and loses nothing while it does. The same goes for what the diagram calls asleep, in an activity or over those of the day that have any minutes, and for the panel's list of what keeps it awake. | flow.stet, ledger.stet, phone.stet |
 | Each component has exactly one supply. | Every phone is one tree from the battery, and each part has an id of its own. Moving a part changes its supply and nothing else, and adding or removing one leaves the rest as they were. | phone.stet, moves.stet, order.stet, edits.stet |
-| No move is suggested outside the component's voltage range or the supply's current limit. | After a suggested move, the voltage is in range, every regulator above the component can run from its input, and the new supply is within its limit in every activity. Each is its component's best allowed move, none that gains a minute is missed, and the largest gain is first. | suggestions.stet |
-| A move does what it says, and overloads nothing. | An allowed move of a component or a regulator gives it a voltage that it accepts, through regulators that can all run, and takes no supply over its limit, or further over it. The minutes gained, and the activities in which each regulator can sleep or must wake, are those of the phone that it leaves. A drop saves no phone but that one. A component's move is refused only if it's already there, or for its voltage, a regulator that can't run, or a limit. | moves.stet, promises.stet, reordering.stet, and ../rewiring.stet |
+| No move is suggested outside the component's voltage range or the supply's current limit. | After a suggested move of a component or a regulator, the voltage is in its range, every regulator above it can run from its input, and the new supply is within its limit in every activity. Each is its part's best allowed move, none that gains a minute is missed, and the largest gain is first. | suggestions.stet |
+| A move does what it says, and overloads nothing. | An allowed move of a component or a regulator gives it a voltage that it accepts, through regulators that can all run, and takes no supply over its limit, or further over it. The minutes gained, and the activities in which each regulator can sleep or must wake, are those of the phone that it leaves. A drop saves no phone but that one. A component's move is refused only if it's already there or pinned, or for its voltage, a regulator that can't run, or a limit. | moves.stet, promises.stet, reordering.stet, and ../rewiring.stet |
+| A plan can be made by hand. | Each of its moves is allowed on the phone that those before it leave, and the last leaves the phone that it promises. Each step's minutes and sleep, and the total, are true of those phones. Every step gains a minute, no part moves twice, and there are no more moves than were asked for. "Apply plan" saves no phone but the plan's, and only over the phone that it was made for. Which steps it takes is only tested. | plans.stet, steps.stet, and ../planning.stet |
+| No drag, list, suggestion or plan takes a pinned part off its supply. | After an allowed move, a suggestion or a whole plan, each part that was pinned still is, and has the same supply. | moves.stet, suggestions.stet, plans.stet |
 | Components are charged for just what the battery gives. | In each activity and over the whole day, their charges add up to the battery's energy, and so does each column: loads, conversion and idle. A component's tolls add up to the losses that it's charged, and a regulator's to its loss. Nothing pays while it's off, or for a regulator that doesn't feed it. | bill.stet, ledger.stet |
 | The battery's life is its energy over the day's average power. | It is, rounded down to a minute. | day.stet |
 | A figure that breaks a limit is flagged. | Every overloaded supply and every part at the wrong voltage is listed, and nothing else. | limits.stet |
@@ -47,13 +51,14 @@ These are proved for every phone, of the calculations in site/src/rules that the
   about twelve digits, and it shows three, so a sum on the screen may be out in its last.
 - The claims share a few definitions with the code, so a slip in one would change both. The main
   ones are `feeds`, `load_of`, `voltage_of`, `limit_of`, `accepts`, `can_run_from` and `Curve.at`.
-  Those are only tested.
+  Those are only tested, though `can_run_from` is proved to refuse a voltage outside an input range,
+  and with no range to go by the regulator's kind alone.
 - No claim says what a view draws, or how a sentence is worded. The claim about sleep after a move
   goes by a regulator's id, so the name that's shown for it is only tested.
-- The claim about a drop covers `rewiring.move`, and those about asking cover `workbench.open` and
-  `unread.discard`. That the controls call those, with the right part, supply and phone, is only
-  tested, and so is that nothing else loses an unreadable phone. These claims rely on Stet's
-  experimental model of pages.
+- The claim about a drop covers `rewiring.move`, the one about "Apply plan" covers `planning.apply`,
+  and those about asking cover `workbench.open` and `unread.discard`. That the controls call those,
+  with the right part, supply, plan and phone, is only tested, and so is that nothing else loses an
+  unreadable phone. These claims rely on Stet's experimental model of pages.
 
 **Checked at run time.** Every edit, file and saved phone goes through `Phone.of`. That's proved to
 let through only one tree that fills a day, and to accept any such design that's within the page's
@@ -67,6 +72,9 @@ with, which shares no calculation with the code.
 - The proportions in which a loss is shared, and that a day's toll is the average of the activities'.
 - That a regulator's move isn't refused for an overload that it wouldn't cause, and the figures in a
   refusal.
+- That a plan takes the step that gains most per move, finds every group, and stops only when no step
+  gains. So are the regulators that it leaves with no component, and that a change puts it away.
+- That an older phone opens as it did, which is tried on a file of the example from before pins.
 - The life on one activity alone, the minutes that a regulator sleeps, and the highest markup.
 - Adding, removing and timing activities.
 - All that's drawn, typed, dragged or saved. agreement.tests reads the page back on full phones.
@@ -105,7 +113,9 @@ The brief leaves these open.
 - **A plan** has up to the 1 to 8 moves that were asked for, and moves no part twice. It's built a
   step at a time, each on the phone that the steps before it leave. Of the steps that fit and gain a
   minute as shown, it takes the one that gains most per move, comparing lives before rounding.
-  **This can miss the best rewiring,** since it never looks past the next step.
+  **This can miss the best rewiring,** since it never looks past the next step. An exact tie goes by
+  the parts' ids, so the same phone always gets the same plan. The page waits while it plans, which
+  took 1.5 seconds for 8 moves on a phone that was built to be slow.
 - **A step** is one allowed move, or a group: two or three components that are all that keep some
   regulator awake in some activity, even one with no minutes. In the order that they were added,
   each goes to the allowed supply that gives the longest life just then, other than that regulator
@@ -133,9 +143,9 @@ These are only tested.
 
 ## The code
 
-site/src/rules has the calculations, with no page in them. workbench.stet and rewiring.stet have the
-state, and diagram/, panel/ and tables/ have most of the views. press.stet tells a field when to wait
-for a click, and unread.stet has the saved phones that couldn't be read.
+site/src/rules has the calculations, with no page in them. workbench.stet, rewiring.stet and
+planning.stet have the state, and diagram/, panel/ and tables/ have most of the views. press.stet
+tells a field when to wait for a click, and unread.stet has the saved phones that couldn't be read.
 
 The page uses Stet's look, icons, data tables, tabs, menus, dialogs, toasts, tooltips, shortcuts,
 file button and undo, and extra/sortable's dragging. It leaves out these:

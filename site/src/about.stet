@@ -24,6 +24,10 @@ pub view About(on.close) {
           <b>"Battery life. "</b>
           "That's the battery's energy over the day's average power. The battery is taken to hold its voltage until it's empty."
         </li>
+        <li>
+          <b>"Plans. "</b>
+          "A plan takes one step at a time, and always the one that gains most per move, so it can miss the best rewiring."
+        </li>
       </ol>
       <p class="muted">
         "Figures are rounded as they're shown, so a sum may be out in its last digit."
