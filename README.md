@@ -9,8 +9,8 @@ above it, and shows what rewiring does to a day's battery life. It opens on an i
   would gain, or why it won't do, and the one under the pointer shows what could then sleep. A
   part's Supply list does the same by keyboard, and the panel suggests the best moves.
 - **Click "Plan"** for a rewiring of up to 8 moves, to apply as one. It can miss the best rewiring.
-- **Click any box** to enter its voltages, current limit, idle draw or efficiency curve, or to pin it
-  to its supply.
+- **Click any box** to enter its voltages, current limit, idle draw, off current or efficiency curve,
+  or to pin it to its supply.
 - **Edit the typical day** at the bottom: how long each activity lasts, and what's awake in it.
 
 The phone is saved in the browser, and can be downloaded or opened as a file. What's typed is saved
@@ -102,6 +102,22 @@ The brief leaves these open.
   currents of 1 µA to 10 A, and efficiencies of 10 to 100%. Past 10 A, which is over any limit, a
   conversion loss stops growing.
 
+## Leaks
+
+- **A component leaks its "Off current" while it's off,** at the voltage that it's getting. That's 0
+  to 10 A in whole µA, for every activity, and is 0 on a new component and in an older phone. It
+  isn't added to what the component draws while it's awake.
+- **A leak never wakes a regulator.** One that's asleep gives no voltage, so nothing on it leaks.
+  The leaks start when something else below it wakes. The battery always gives its voltage.
+- **A leak is that component's load,** in the totals, the life, the current limits and the shares of
+  the losses above it. A leaking component looks off, with its cost beside the word, and has a
+  receipt and a row under "Who pays". Its wire is live, since it carries power.
+- **The highest markup** is chosen among the components that are awake. Over the whole day, those
+  are the ones that are awake for any of its minutes, and their costs include their leaks.
+- **A move can make the life endless,** by putting the only leak on a regulator that sleeps all day.
+  It then says "Endless life", and counts as gaining more than any minutes. A move that starts such
+  a leak says what the life comes down to.
+
 ## Pins, input ranges and plans
 
 - **A pinned part stays on its supply.** It's never suggested or planned, and a move by hand is
@@ -120,6 +136,7 @@ The brief leaves these open.
   regulator awake in some activity, even one with no minutes. In the order that they were added,
   each goes to the allowed supply that gives the longest life just then, other than that regulator
   and those below it. Any of those moves may lose minutes, and if one can't be made, there's no step.
+  A step's notes about sleep are worded as a drag's are.
 - **"Apply plan"** is one step to undo, and removes no regulator. "Pin" beside a move plans again,
   with the number of moves that's chosen then. Any other change to the phone puts the plan away for
   good. Selecting a part, choosing another number and "Compare from here" don't change the phone.
