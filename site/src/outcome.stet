@@ -2,8 +2,8 @@ import ./rules/moves { Outcome }
 import ./sentences
 
 // The regulators that a move lets sleep, and those that it wakes.
-pub view Consequences(outcome: Outcome, most_exceptions: Int = 2) {
-  notes = sentences.sleep_notes(outcome, most_exceptions: most_exceptions)
+pub view Consequences(outcome: Outcome) {
+  notes = sentences.sleep_notes(outcome)
 
   <span class="consequences">
     for index, note in notes key index { <span>"{note} "</span> }

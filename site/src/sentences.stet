@@ -105,20 +105,19 @@ pub fn short_refusal(obstacle: Obstacle) -> Str {
 }
 
 // A sentence for each regulator that can now sleep, and then for each that has to wake.
-// `most_exceptions` is how many activities may follow "everything but".
-pub fn sleep_notes(outcome: Outcome, most_exceptions: Int = 2) -> List<Text> {
+pub fn sleep_notes(outcome: Outcome) -> List<Text> {
   phone = outcome.after.phone
   var sleepers = List<Text>(), wakers = List<Text>()
   for change in outcome.sleep_changes {
     supply = phone.supply_at(:part(change.id)) else panic("a move keeps every regulator")
     sleeps = outcome.after.flows.map(flow => flow.delivered_by(supply) == 0)
     if not change.can_sleep_in.is_empty() {
-      when = during(phone, change.can_sleep_in, sleeps, most_exceptions)
+      when = during(phone, change.can_sleep_in, sleeps)
       sleepers.push("{change.name} can now sleep {when}.")
     }
 
     if not change.must_wake_in.is_empty() {
-      when = during(phone, change.must_wake_in, sleeps.map(it => not it), most_exceptions)
+      when = during(phone, change.must_wake_in, sleeps.map(it => not it))
       wakers.push("{change.name} has to wake {when}.")
     }
   }
@@ -128,7 +127,7 @@ pub fn sleep_notes(outcome: Outcome, most_exceptions: Int = 2) -> List<Text> {
 
 // Names the activities in which something has become true, or if that's much shorter, those in
 // which it still isn't. It may have been true in others already, so `is_true_in` has them all.
-fn during(phone: Phone, changed: [Size], is_true_in: [Bool], most_exceptions: Int) -> Text {
+fn during(phone: Phone, changed: [Size], is_true_in: [Bool]) -> Text {
   var named = List<Text>(), exceptions = List<Text>()
   for index, activity in phone.activities {
     if changed.has(index) { named.push(activity.name) }
@@ -136,6 +135,6 @@ fn during(phone: Phone, changed: [Size], is_true_in: [Bool], most_exceptions: In
   }
 
   is_long = named.size > 3 or named.size == phone.activities.size
-  if not is_long or exceptions.size > most_exceptions { return "in {figures.listed(named)}" }
+  if not is_long or exceptions.size > 2 { return "in {figures.listed(named)}" }
   if exceptions.is_empty() { "all day" } else { "in everything but {figures.listed(exceptions)}" }
 }

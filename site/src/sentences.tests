@@ -11,14 +11,13 @@ import ./rules/units { InputRange, Millivolts }
 test "activities are named in the shortest way" {
   phone = example.phone()
   (always, but_photos) = ([true; 6], [true, true, true, true, true, false])
-  expect during(phone, [0, 2], but_photos, 2) == "in Standby and Browsing"
-  expect during(phone, [0, 1, 2, 3, 4], but_photos, 2) == "in everything but Photos"
-  expect during(phone, [1, 2, 3, 4], but_photos, 2) == "in everything but Photos"
-  expect during(phone, [0, 1, 2, 3, 4, 5], always, 2) == "all day"
+  expect during(phone, [0, 2], but_photos) == "in Standby and Browsing"
+  expect during(phone, [0, 1, 2, 3, 4], but_photos) == "in everything but Photos"
+  expect during(phone, [1, 2, 3, 4], but_photos) == "in everything but Photos"
+  expect during(phone, [0, 1, 2, 3, 4, 5], always) == "all day"
 
   but_two = [true, true, true, false, false, true]
-  expect during(phone, [0, 1, 2, 5], but_two, 2) == "in everything but Video and Maps"
-  expect during(phone, [0, 1, 2, 5], but_two, 1) == "in Standby, Music, Browsing and Photos"
+  expect during(phone, [0, 1, 2, 5], but_two) == "in everything but Video and Maps"
 }
 
 fn names_in(list: Str) -> List<Text> {

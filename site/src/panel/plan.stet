@@ -42,7 +42,7 @@ view PlannedStep(step: Step, number: Int) {
   <li>
     <div class="line"><b>"Step {number}"</b><Gain minutes={step.outcome.gain}/></div>
     for move in step.moves key move.id { <PlannedMove move={move}/> }
-    <Consequences outcome={step.outcome} most_exceptions={1}/>
+    <Consequences outcome={step.outcome}/>
   </li>
 }
 

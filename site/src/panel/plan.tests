@@ -1,6 +1,7 @@
 import test_tabs { BrowserTab, css, open_tab }
 import ../pages {
-  choose_supply, enter, life, open_design, outline, pinned, select, show_activity, toggle_pin,
+  choose_supply, enter, life, open_design, outline, pinned, select, show_activity, toasts,
+  toggle_pin,
 }
 import ../rules/phone { Design }
 import ../rules/samples { hardest_design, small_design }
@@ -40,7 +41,7 @@ test "a plan changes nothing until it's applied, and is then one step to undo" {
   expect tab.texts(css("#most-moves option")).join("") == "12345678"
   tab.click("Plan")
   expect steps(tab) == first_three
-  expect notes(tab, 1) == ["Media boost can now sleep in Standby, Music, Browsing and Photos."]
+  expect notes(tab, 1) == ["Media boost can now sleep in everything but Video and Maps."]
   expect total(tab) == "In all, for a life of 38 h 33 min: +2 h 5 min"
   expect tab.texts(css("#spare"))
     == ["Media boost and GPS LDO would have no component, and could come off the board."]
@@ -60,6 +61,15 @@ test "making a plan's moves by hand saves the same phone as applying it" {
   by_hand.click("Move GPS to Memory buck")
   choose_supply(by_hand, "Speaker", "Display boost · 4.6 V")
   expect by_hand.stored(:local, "project") == applied.stored(:local, "project")
+}
+
+test "a move reads the same in a plan, in the suggestions and once it's made" {
+  tab = open_tab("/")
+  plan(tab, 1)
+  [note] = notes(tab, 1) else panic("there isn't just one note")
+  expect tab.texts(css("#suggestions li:first-child .consequences span")) == [note]
+  tab.click("Move Camera LDO to Battery")
+  expect toasts(tab)[0].contains(note)
 }
 
 test "a plan stops when nothing gains, and a pin beside a move plans again" {
