@@ -118,7 +118,7 @@ test "each suggestion that's taken is one that the model allows, and gains what 
     to = phone.supplies().first_where(it => phone.name_of(it) == supply_name)
       else panic("no such supply")
     after = model.moved(design, part, to) else panic("the model refuses it")
-    gain = (model.life(after) else 0) - (model.life(design) else 0)
+    gain = model.gain(design, after)
     expect tab.texts(css("#suggestions .gain"))[0] == figures.gain(gain)
     tab.press_in("Move {name} to {supply_name}", "enter")
     design = saved_design(tab)
@@ -143,7 +143,7 @@ test "a plan shows the model's moves and gains, and applying it saves the model'
   })
 
   for at, step in expected {
-    gain = (model.life(step.after) else 0) - (model.life(design) else 0)
+    gain = model.gain(design, step.after)
     expect tab.texts(css("#plan li .gain"))[at] == figures.gain(gain)
     design = step.after
   }

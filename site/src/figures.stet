@@ -1,4 +1,5 @@
 // Writing quantities for people to read, and reading the numbers that they type.
+import ./rules/gains { LifeChange }
 
 const prefixes = ["n", "µ", "m", "", "k"]
 
@@ -44,9 +45,15 @@ pub fn duration(minutes: Int) -> Text {
 // None is the life of a phone that draws nothing.
 pub fn life(minutes: Int?) -> Text { duration(minutes else return "Endless") }
 
-pub fn gain(minutes: Int) -> Text {
-  sign = if minutes > 0 { "+" } else if minutes < 0 { "−" } else { "±" }
-  "{sign}{duration(minutes.abs())}"
+pub fn gain(change: LifeChange) -> Text {
+  match change {
+    :minutes(minutes) => {
+      sign = if minutes > 0 { "+" } else if minutes < 0 { "−" } else { "±" }
+      "{sign}{duration(minutes.abs())}"
+    }
+    :to_endless => "Endless life"
+    :from_endless(minutes) => "Down to {duration(minutes)}"
+  }
 }
 
 // Writes a count of 10^-places units with no zeros on its end, so (1800, 3) is "1.8".

@@ -11,7 +11,8 @@ test "a rating is exact" {
 test "a duration is in the units that suit it" {
   expect [0, 59, 60, 2992, 20_512].map(it => duration(it))
     == ["0 min", "59 min", "1 h", "49 h 52 min", "14 d 5 h"]
-  expect [205, -3, 0].map(it => gain(it)) == ["+3 h 25 min", "−3 min", "±0 min"]
+  expect [205, -3, 0].map(it => gain(:minutes(it))) == ["+3 h 25 min", "−3 min", "±0 min"]
+  expect gain(:to_endless) == "Endless life" and gain(:from_endless(20_512)) == "Down to 14 d 5 h"
 }
 
 test "a number reads back as it was written" (units: u32) {

@@ -1,8 +1,9 @@
 import ./figures
+import ./rules/gains { LifeChange }
 
-// Minutes of battery life that are gained or lost.
-pub view Gain(minutes: Int) {
-  <span class="gain badge" class.success={minutes > 0} class.danger={minutes < 0}>
-    {figures.gain(minutes)}
+// The battery life that's gained or lost.
+pub view Gain(change: LifeChange) {
+  <span class="gain badge" class.success={change.is_a_gain()} class.danger={change.is_a_loss()}>
+    {figures.gain(change)}
   </span>
 }

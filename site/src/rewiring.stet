@@ -52,7 +52,7 @@ pub fn move(part: Part, to: Supply) {
       workbench.set_phone(outcome.after.phone)
       done = "{phone.part_name(part)} is now on {phone.name_of(to)}: {figures.gain(outcome.gain)}."
       notes = sentences.sleep_notes(outcome)
-      kind = if outcome.gain > 0 { toasts.Kind.success } else { :info }
+      kind = if outcome.gain.is_a_gain() { toasts.Kind.success } else { :info }
       toasts.show(([done].list() + notes).join(" "), kind: kind, duration: 10s)
     }
   }

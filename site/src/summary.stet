@@ -22,7 +22,7 @@ view Life() {
         <span class="baseline">
           if workbench.project.baseline is some(baseline) {
             <span id="since-baseline">
-              <Gain minutes={life - baseline}/>" on {figures.duration(baseline)}"
+              <Gain change={:minutes(life - baseline)}/>" on {figures.duration(baseline)}"
             </span>
           }
           <button class="link" on.click={workbench.set_baseline()}>"Compare from here"</button>

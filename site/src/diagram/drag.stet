@@ -103,7 +103,7 @@ pub view Offer(supply: Supply) {
     is_barred = verdict is :refused(obstacle) and obstacle != :already_there
     <span class="offer" class.aimed={rewiring.target == supply} class.barred={is_barred}>
       match verdict {
-        :allowed(outcome) => <Gain minutes={outcome.gain}/>
+        :allowed(outcome) => <Gain change={outcome.gain}/>
         :refused(reason) => "{sentences.short_refusal(reason)}"
       }
     </span>
@@ -133,7 +133,7 @@ pub view Ghost() {
     if rewiring.target is some(to) and rewiring.verdict is some(verdict) {
       <header>
         <b>"{phone.part_name(part)} → {phone.name_of(to)}"</b>
-        if verdict is :allowed(outcome) { <Gain minutes={outcome.gain}/> }
+        if verdict is :allowed(outcome) { <Gain change={outcome.gain}/> }
       </header>
       match verdict {
         :allowed(allowed) => <Consequences outcome={allowed}/>

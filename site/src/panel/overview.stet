@@ -65,7 +65,7 @@ view Suggestions() {
 view SuggestedMove(suggestion: Suggestion, name: Str, supply: Str) {
   <li>
     <b>"{name} → {supply}"</b>
-    <Gain minutes={suggestion.outcome.gain}/>
+    <Gain change={suggestion.outcome.gain}/>
     <Consequences outcome={suggestion.outcome}/>
     <button
       class="small"

@@ -40,7 +40,7 @@ pub view Planner() {
 
 view PlannedStep(step: Step, number: Int) {
   <li>
-    <div class="line"><b>"Step {number}"</b><Gain minutes={step.outcome.gain}/></div>
+    <div class="line"><b>"Step {number}"</b><Gain change={step.outcome.gain}/></div>
     for move in step.moves key move.id { <PlannedMove move={move}/> }
     <Consequences outcome={step.outcome}/>
   </li>
@@ -65,7 +65,7 @@ view Total(plan: Plan) {
 
   <div class="line" id="plan-total">
     <b>"In all, for a life of {figures.life(plan.after.life())}"</b>
-    <Gain minutes={plan.gain}/>
+    <Gain change={plan.gain}/>
   </div>
   <p id="spare">
     if spare.is_empty() {

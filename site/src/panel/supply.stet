@@ -4,6 +4,7 @@ import ../figures
 import ../gain { Gain }
 import ../outcome { Consequences }
 import ../rewiring
+import ../rules/gains { no_change }
 import ../rules/moves { Verdict }
 import ../rules/parts { Part, Supply }
 import ../sentences
@@ -32,12 +33,12 @@ fn describe(supply: Supply) -> Text {
 }
 
 // The supplies that would do come first, with the best at the top.
-fn ranking(verdict: Verdict) -> (Int, Int) {
+fn ranking(verdict: Verdict) -> (Int, (Int, Int)) {
   match verdict {
-    :allowed(outcome) => (0, -outcome.gain)
-    :refused(:already_there) => (0, 0)
-    :refused(:overload(_)) => (1, 0)
-    :refused(_) => (2, 0)
+    :allowed(outcome) => (0, outcome.gain.ranking())
+    :refused(:already_there) => (0, no_change.ranking())
+    :refused(:overload(_)) => (1, no_change.ranking())
+    :refused(_) => (2, no_change.ranking())
   }
 }
 
@@ -55,7 +56,7 @@ view Choices(part: Part) {
         <b>{describe(supply)}</b>
         match verdict {
           :allowed(outcome) => {
-            <Gain minutes={outcome.gain}/>
+            <Gain change={outcome.gain}/>
             if not outcome.sleep_changes.is_empty() { <Consequences outcome={outcome}/> }
           }
           :refused(obstacle) => <small>{sentences.short_refusal(obstacle)}</small>

@@ -1,5 +1,6 @@
 // A slow, plain model of a phone, written from README.md. It calls none of the code that it checks,
 // so keep it that way. Its regulators may be in any order, so a move just changes one supply.
+import ./gains { LifeChange }
 import ./parts { Part, Regulator, Supply }
 import ./phone { Design }
 
@@ -93,6 +94,15 @@ pub fn life(design: Design) -> Int? {
   nanowatt_hours = design.battery.capacity * 1000 * design.battery.voltage
   nanowatt_hours * 60 * 24 * 60 / nanowatt_minutes
 }
+
+pub fn gain(before: Design, after: Design) -> LifeChange {
+  if energy(before) > 0 and energy(after) == 0 { return :to_endless }
+  if energy(before) == 0 and life(after) is some(minutes) { return :from_endless(minutes) }
+  :minutes((life(after) else 0) - (life(before) else 0))
+}
+
+// A life to compare with others, of which an endless one is the longest.
+pub fn lasts(design: Design) -> Int { life(design) else Int.max_value() }
 
 pub fn is_overloaded(design: Design, supply: Supply, activity: Size) -> Bool {
   limit = if supply is :regulator(index) {
@@ -218,7 +228,7 @@ pub fn plan(start: Design, most_moves: Int) -> List<Rewiring> {
     possible = every_step(design).filter(step => {
       done.size + step.moves.size <= most_moves
         and not step.moves.any(move => done.has(move.0))
-        and (life(step.after) else 0) > (life(design) else 0)
+        and lasts(step.after) > lasts(design)
     })
 
     best =

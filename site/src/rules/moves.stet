@@ -1,12 +1,13 @@
 // Moving a part to another supply: whether that's allowed, and what it would gain.
 import ./day { Day }
 import ./flow { Flow }
+import ./gains { LifeChange }
 import ./limits { accepts, rated_power, stalled_above }
 import ./order
 import ./parts { Id, Name, Part, Supply }
 import ./phone { Phone, is_rewired }
 import ./promises {
-  gain_between, gives_its_voltage, is_just_that_move, keeps_every_limit, keeps_pins,
+  gives_its_voltage, is_gain_between, is_just_that_move, keeps_every_limit, keeps_pins,
   survive_reordering, tells_of, tells_of_all_sleep,
 }
 import ./units { Microamps }
@@ -26,8 +27,7 @@ pub type Obstacle =
 // A regulator whose sleep a move changes, and the activities in which it does.
 pub data SleepChange { id: Id, name: Name, can_sleep_in: List<Size>, must_wake_in: List<Size> }
 
-// `gain` is in minutes of battery life, and is negative for a loss.
-pub data Outcome { after: Day, gain: Int, sleep_changes: List<SleepChange> }
+pub data Outcome { after: Day, gain: LifeChange, sleep_changes: List<SleepChange> }
 
 pub type Verdict = allowed(Outcome) | refused(Obstacle)
 
@@ -47,7 +47,7 @@ pub fn try_move(day: Day, part: Part, to: Supply) -> Verdict {
   }
 
   // The minutes and the sleep that it promises are those of the phone that it leaves.
-  claim if result is :allowed(outcome) { outcome.gain == gain_between(day, outcome.after) }
+  claim if result is :allowed(outcome) { is_gain_between(outcome.gain, day, outcome.after) }
   claim if result is :allowed(outcome) { tells_of_all_sleep(day, outcome) }
 
   // A move is only refused for a reason that's true. `judge` has the claim about an overload.
@@ -111,7 +111,7 @@ fn judge(day: Day, part: Part, to: Supply) -> Verdict {
   }
 
   claim if result is :allowed(outcome) {
-    outcome.gain == gain_between(day, outcome.after)
+    is_gain_between(outcome.gain, day, outcome.after)
       and every index, regulator in day.phone.regulators {
         tells_of(outcome.sleep_changes, regulator.id, day, index, outcome.after, index)
       }
@@ -144,7 +144,7 @@ fn judge(day: Day, part: Part, to: Supply) -> Verdict {
 
 // The two phones have to have their regulators in the same order.
 pub fn outcome_between(before: Day, take after: Day) -> Outcome {
-  gain = if before.life() is some(was) and after.life() is some(now) { now - was } else { 0 }
+  gain = LifeChange.between(before.life(), after.life())
   changes = sleep_changes(before, after)
   Outcome { after, gain, sleep_changes: changes }
 }

@@ -27,7 +27,7 @@ fn wiring(phone: Phone) -> List<(Int, Text)> {
 test "moving the sensor lets two regulators sleep on standby" {
   // Standby falls to 6.36 mW and photos to 1,655.36 mW, which is 1,801.64 mWh a day.
   outcome = outcome_of(:component(sensor), :regulator(buck))
-  expect outcome.gain == 3197 - 2992
+  expect outcome.gain == :minutes(3197 - 2992)
   expect outcome.sleep_changes == [
     SleepChange { id: 1, name: "Boost", can_sleep_in: [standby], must_wake_in: [] },
     SleepChange { id: 2, name: "Linear", can_sleep_in: [standby], must_wake_in: [] },
@@ -37,7 +37,7 @@ test "moving the sensor lets two regulators sleep on standby" {
 test "moving it back wakes them, and loses the same minutes" {
   moved = outcome_of(:component(sensor), :regulator(buck)).after
   :allowed(back) = try_move(moved, :component(sensor), :regulator(linear)) else panic("refused")
-  expect back.gain == -205
+  expect back.gain == :minutes(-205)
   expect back.sleep_changes.map(change => change.must_wake_in) == [[standby], [standby]]
 }
 
@@ -155,7 +155,7 @@ test "a part's verdict on each supply is the model's, in every detail" (sketch: 
     expect (verdict is :allowed(_)) == (expected is not none)
     (:allowed(outcome), some(after)) = (verdict, expected) else continue
     expect model.in_id_order(outcome.after.phone.design()) == after
-    expect outcome.gain == (model.life(after) else 0) - (model.life(before) else 0)
+    expect outcome.gain == model.gain(before, after)
     expect outcome.sleep_changes.sorted_by(it => it.id) == expected_sleep_changes(before, after)
   }
 }

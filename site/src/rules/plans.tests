@@ -17,18 +17,18 @@ fn id_in(design: Design, part: Part) -> Id {
 fn expect_models_plan(phone: Phone, most_moves: MoveCount) {
   made = plan(Day(phone), most_moves)
   var before = phone.design()
-  (first_life, expected) = (model.life(before) else 0, model.plan(before, most_moves))
+  expected = model.plan(before, most_moves)
   expect made.steps.size == expected.size
   for at, step in made.steps {
     after = expected[at].after
     expect step.moves.map(it => it.id) == expected[at].moves.map(it => id_in(after, it.0))
     expect model.in_id_order(step.outcome.after.phone.design()) == after
-    expect step.outcome.gain == (model.life(after) else 0) - (model.life(before) else 0)
+    expect step.outcome.gain == model.gain(before, after)
     before = after
   }
 
   expect model.in_id_order(made.after.phone.design()) == before
-  expect made.gain == (model.life(before) else 0) - first_life
+  expect made.gain == model.gain(phone.design(), before)
   spare = model.supplies(before)[1..]
     .filter(source => not before.components.any(it => model.is_below(before, it.supply, source)))
   expect made.spare_regulators().map(it => Text(it)).sorted()
@@ -55,7 +55,7 @@ test "those phones' plans have groups of both sizes, moves that lose, and regula
   for size in [2, 3] { expect steps.count(step => step.moves.size == size) >= 3 }
 
   moves = steps.flat_map(step => step.moves)
-  expect moves.any(it => it.outcome.gain < 0) and moves.any(it => it.part is :regulator(_))
+  expect moves.any(it => it.outcome.gain.is_a_loss()) and moves.any(it => it.part is :regulator(_))
 }
 
 test "a plan's moves can be made by hand, and make no new problem" (seed: u32) {
@@ -86,6 +86,6 @@ test "ties go the same way, whatever order the regulators are in" {
 
 test "a phone that draws nothing has no plan, and a regulator that only feeds spare ones is spare" {
   made = plan(Day(checked(Design { ..small_design(), components: [] })), longest_plan)
-  expect made.steps == [] and made.gain == 0
+  expect made.steps == [] and made.gain == :minutes(0)
   expect made.spare_regulators() == ["Boost", "Linear", "Buck"]
 }

@@ -1,5 +1,6 @@
 // What an allowed move promises, in terms of the phone before it and the phone after it.
 import ./day { Day, daily_energy, minutes_of_life }
+import ./gains { LifeChange }
 import ./limits { can_run_from }
 import ./moves { Outcome, SleepChange, keeps_limits }
 import ./order { follows, is_an_order, is_rearranged }
@@ -84,9 +85,14 @@ pub spec fn keeps_every_limit(before: Day, after: Day, to: Supply) -> Bool {
   }
 }
 
-pub spec fn gain_between(before: Day, after: Day) -> Int {
-  if daily_energy(before) == 0 or daily_energy(after) == 0 { return 0 }
-  minutes_of_life(after) - minutes_of_life(before)
+pub spec fn is_gain_between(gain: LifeChange, before: Day, after: Day) -> Bool {
+  (was_endless, is_endless) = (daily_energy(before) == 0, daily_energy(after) == 0)
+  match gain {
+    :minutes(minutes) =>
+      was_endless == is_endless and minutes == minutes_of_life(after) - minutes_of_life(before)
+    :to_endless => is_endless and not was_endless
+    :from_endless(life) => was_endless and not is_endless and life == minutes_of_life(after)
+  }
 }
 
 // Whether `changes` names a regulator for just the activities in which its sleep changes.
@@ -134,13 +140,14 @@ pub proof fn survive_reordering(
   require moved < positions.size and follows(positions, to, supply)
   require is_rewired(arranged.phone, outcome.after.phone, :regulator(moved), supply)
   require keeps_limits(arranged, outcome.after, supply)
+  require is_gain_between(outcome.gain, arranged, outcome.after)
   require every index, regulator in arranged.phone.regulators {
     tells_of(outcome.sleep_changes, regulator.id, arranged, index, outcome.after, index)
   }
 
   claim is_just_that_move(day.phone, outcome.after.phone, :regulator(positions[moved]), to)
   claim keeps_every_limit(day, outcome.after, to) and tells_of_all_sleep(day, outcome)
-  claim gain_between(day, outcome.after) == gain_between(arranged, outcome.after)
+  claim is_gain_between(outcome.gain, day, outcome.after)
 
   keeps_the_day(day, arranged, positions)
   prove every was, regulator in day.phone.regulators {

@@ -3,7 +3,7 @@ import ./day { Day }
 import ./moves { Outcome, outcome_between, try_move }
 import ./parts { Id, Part, Supply }
 import ./phone { Phone }
-import ./promises { gain_between, keeps_pins, tells_of_all_sleep }
+import ./promises { is_gain_between, keeps_pins, tells_of_all_sleep }
 
 const largest_group = 3
 
@@ -30,7 +30,7 @@ pub data Step { moves: List<Move>, outcome: Outcome }
 pub spec fn Step.works_from(self, day: Day) -> Bool {
   1 <= @moves.size <= 3
     and lead(@moves, day, @outcome.after)
-    and @outcome.gain == gain_between(day, @outcome.after)
+    and is_gain_between(@outcome.gain, day, @outcome.after)
     and @outcome.after.flows.size == day.flows.size
     and tells_of_all_sleep(day, @outcome)
 }
@@ -49,16 +49,16 @@ spec fn Step.is_possible(self, day: Day, moved: [Id], room: Int) -> Bool {
 // regulators in another order.
 pub fn best_step(day: Day, moved: [Id], room: Int) -> Step? {
   claim if result is some(step) {
-    step.is_possible(day, moved, room) and step.outcome.gain >= 1
+    step.is_possible(day, moved, room) and step.outcome.gain.is_a_gain()
   }
 
   var best: Step? = none
   for step in possible_steps(day, moved, room) {
     invariant if best is some(kept) {
-      kept.is_possible(day, moved, room) and kept.outcome.gain >= 1
+      kept.is_possible(day, moved, room) and kept.outcome.gain.is_a_gain()
     }
 
-    if step.outcome.gain < 1 { continue }
+    if not step.outcome.gain.is_a_gain() { continue }
     if best is some(leader) and not gains_more_per_move(day, step, leader) { continue }
     best = step
   }
@@ -97,7 +97,8 @@ fn possible_steps(day: Day, moved: [Id], room: Int) -> List<Step> {
 }
 
 // A life is inversely proportional to a day's energy, so a step's gain is in proportion to the
-// energy that it saves over the energy that's left. Multiplying across keeps this exact.
+// energy that it saves over the energy that's left. Multiplying across keeps this exact, and puts
+// a step that leaves none ahead of any other.
 fn gains_more_per_move(day: Day, one: Step, other: Step) -> Bool {
   now = i128(day.energy())
   (mine, theirs) = (i128(one.outcome.after.energy()), i128(other.outcome.after.energy()))

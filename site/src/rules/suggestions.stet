@@ -1,12 +1,13 @@
 // The moves that the page suggests.
 import ./day { Day }
 import ./flow { solve }
+import ./gains { LifeChange, no_change }
 import ./limits { can_run_from }
 import ./moves { Outcome, try_move }
 import ./parts { Part, Supply }
 import ./phone { Phone }
 import ./promises {
-  gain_between, gives_its_voltage, is_just_that_move, keeps_every_limit, keeps_pins,
+  gives_its_voltage, is_gain_between, is_just_that_move, keeps_every_limit, keeps_pins,
 }
 
 // `part` and `to` are positions in the phone before the move.
@@ -43,26 +44,26 @@ spec fn suits_component(before: Phone, index: Size, to: Supply, after: Phone) ->
 // Taking a suggestion lengthens the battery's life by what it says, and harms nothing else.
 spec fn is_worth_taking(before: Day, suggestion: Suggestion) -> Bool {
   after = suggestion.outcome.after
-  suggestion.outcome.gain == gain_between(before, after)
+  is_gain_between(suggestion.outcome.gain, before, after)
     and is_just_that_move(before.phone, after.phone, suggestion.part, suggestion.to)
     and keeps_every_limit(before, after, suggestion.to)
 }
 
-// Whether no allowed move of a part gains more than `minutes`.
-spec fn gains_at_most(day: Day, part: Part, minutes: Int) -> Bool {
+// Whether no allowed move of a part gains more than `most`.
+spec fn gains_at_most(day: Day, part: Part, most: LifeChange) -> Bool {
   every to: Supply {
-    if to.is_before(day.phone.regulators.size) { gains_at_most_on(day, part, to, minutes) }
+    if to.is_before(day.phone.regulators.size) { gains_at_most_on(day, part, to, most) }
   }
 }
 
-spec fn gains_at_most_on(day: Day, part: Part, to: Supply, minutes: Int) -> Bool {
-  if try_move(day, part, to) returns :allowed(outcome) { outcome.gain <= minutes }
+spec fn gains_at_most_on(day: Day, part: Part, to: Supply, most: LifeChange) -> Bool {
+  if try_move(day, part, to) returns :allowed(outcome) { not outcome.gain.beats(most) }
 }
 
 // Each part's best move, if it has one that gains a minute or more. The largest gain is first.
 pub fn suggest(day: Day) -> List<Suggestion> {
   claim every suggestion in result {
-    is_safe(day.phone, suggestion) and suggestion.outcome.gain > 0
+    is_safe(day.phone, suggestion) and suggestion.outcome.gain.is_a_gain()
   }
 
   claim every suggestion in result { is_worth_taking(day, suggestion) }
@@ -70,10 +71,12 @@ pub fn suggest(day: Day) -> List<Suggestion> {
   // Each is its part's best, and no part that could gain a minute is missed.
   claim every suggestion in result { gains_at_most(day, suggestion.part, suggestion.outcome.gain) }
   claim every part in day.phone.parts() {
-    gains_at_most(day, part, 0) or any suggestion in result { suggestion.part == part }
+    gains_at_most(day, part, no_change) or any suggestion in result { suggestion.part == part }
   }
 
-  claim every at in 1..result.size { result[at - 1].outcome.gain >= result[at].outcome.gain }
+  claim every at in 1..result.size {
+    not result[at].outcome.gain.beats(result[at - 1].outcome.gain)
+  }
 
   var found = List<Suggestion>()
   for part in day.phone.parts() {
@@ -82,24 +85,26 @@ pub fn suggest(day: Day) -> List<Suggestion> {
     if best_move(day, part) is some(suggestion) { found.push(suggestion) }
   }
 
-  found.sorted_by(suggestion => -suggestion.outcome.gain)
+  found.sorted_by(suggestion => suggestion.outcome.gain.ranking())
 }
 
 fn best_move(day: Day, part: Part) -> Suggestion? {
-  claim if result is some(best) { is_safe(day.phone, best) and best.outcome.gain > 0 }
+  claim if result is some(best) { is_safe(day.phone, best) and best.outcome.gain.is_a_gain() }
   claim if result is some(best) { best.part == part and is_worth_taking(day, best) }
-  claim gains_at_most(day, part, result?.outcome.gain else 0)
+  claim gains_at_most(day, part, result?.outcome.gain else no_change)
 
   var best: Suggestion? = none
   for rank, to in day.phone.supplies() {
     invariant every tried: Supply {
       if tried.rank() < rank {
-        gains_at_most_on(day, part, tried, best?.outcome.gain else 0)
+        gains_at_most_on(day, part, tried, best?.outcome.gain else no_change)
       }
     }
 
     :allowed(outcome) = try_move(day, part, to) else continue
-    if outcome.gain > (best?.outcome.gain else 0) { best = Suggestion { part, to, outcome } }
+    if outcome.gain.beats(best?.outcome.gain else no_change) {
+      best = Suggestion { part, to, outcome }
+    }
   }
 
   best

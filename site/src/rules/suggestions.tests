@@ -1,4 +1,5 @@
 import ./model
+import ./phone { Design }
 import ./samples { boost, buck, camera, checked, chip, linear, sensor, small_design, small_phone }
 import ./sketches { Sketch }
 
@@ -31,9 +32,9 @@ test "no allowed move gains more than its part's suggestion" (sketch: Sketch) {
   day = Day(sketch.phone())
   found = suggest(day)
   for part in day.phone.parts() {
-    suggested = found.first_where(it => it.part == part)?.outcome.gain else 0
+    suggested = found.first_where(it => it.part == part)?.outcome.gain else no_change
     for to in day.phone.supplies() {
-      if try_move(day, part, to) is :allowed(outcome) { expect outcome.gain <= suggested }
+      if try_move(day, part, to) is :allowed(outcome) { expect not outcome.gain.beats(suggested) }
     }
   }
 }
@@ -41,17 +42,15 @@ test "no allowed move gains more than its part's suggestion" (sketch: Sketch) {
 test "the suggestions are the model's best moves, with the largest gain first" (sketch: Sketch) {
   phone = sketch.phone()
   design = phone.design()
-  life = model.life(design) else 0
-  var expected = List<(Part, Supply, Int)>()
+  var expected = List<(Part, Supply, Design)>()
   for part in phone.parts() {
-    gains = model.supplies(design).filter_map(to => {
-      after = try model.moved(design, part, to)
-      (part, to, (model.life(after) else 0) - life)
-    })
-
-    if gains.max_by(it => it.2) is some(best) and best.2 > 0 { expected.push(best) }
+    moves = model.supplies(design).filter_map(to => (part, to, try model.moved(design, part, to)))
+    best = moves.max_by(it => model.lasts(it.2)) else continue
+    if model.lasts(best.2) > model.lasts(design) { expected.push(best) }
   }
 
   expect suggest(Day(phone)).map(it => (it.part, it.to, it.outcome.gain))
-    == expected.sorted_by(it => -it.2)
+    == expected
+      .sorted_by(it => -model.lasts(it.2))
+      .map(it => (it.0, it.1, model.gain(design, it.2)))
 }
