@@ -3,7 +3,7 @@
 import json
 import test_tabs { BrowserTab, css }
 import ./figures
-import ./pages { life, open_design, select, show_activity }
+import ./pages { life, node, open_design, select, show_activity }
 import ./project { Project }
 import ./rules/bill { bill_for }
 import ./rules/model
@@ -85,7 +85,7 @@ test "a regulator's move saves the model's phone, and gains the model's minutes"
   // A move to a later regulator is one that has to reorder them.
   (index, to, after) = first_move_forward(before) else panic("this phone has no such move")
   tab = open_design(before)
-  select(tab, before.regulators[index].name)
+  tab.click(node(before.regulators[index].name))
   tab.click(css("#supply"))
   supply = before.regulators[to]
   tab.click(css(".choice b", text: "{supply.name} · {figures.voltage(supply.voltage)}"))

@@ -1,5 +1,5 @@
 // Charges each regulator's loss in one activity to the components below it.
-import ./flow { Flow, shows_sleep, solve }
+import ./flow { Flow, draws_power, shows_sleep, solve }
 import ./loss { Loss }
 import ./phone { Phone }
 import ./units { Nanowatts }
@@ -28,7 +28,7 @@ pub fn bill_for(phone: Phone, activity: Size) -> Bill {
 
   claim shows_sleep(phone, activity, result.flow)
 
-  // Nothing is charged while it's off, or for a regulator that doesn't feed it.
+  // Nothing is charged unless it's awake or leaking, or for a regulator that doesn't feed it.
   claim every index, tolls in result.tolls { is_fair(phone, activity, index, tolls) }
   claim every index, cost in result.costs { (cost == 0) == (result.flow.loads[index] == 0) }
 
@@ -59,7 +59,7 @@ pub spec fn adds_up_to(tolls: [Loss], loss: Loss) -> Bool {
 spec fn is_fair(phone: Phone, activity: Size, regulator: Size, tolls: [Loss]) -> Bool {
   tolls.size == phone.components.size and every index, component in phone.components {
     tolls[index] == Loss {}
-      or (component.draws[activity].is_awake
+      or (draws_power(phone, component, activity)
         and phone.feeds(:regulator(regulator), component.supply))
   }
 }

@@ -18,6 +18,15 @@ test "two components share a regulator's loss by the power that they take" {
   expect bill.tolls[linear][camera] == Loss { conversion: 499_900_000, idle: 999_800 }
 }
 
+test "a leak pays by the same proportions" {
+  // The camera leaks four times what the sensor draws.
+  var design = small_design()
+  design.components[camera].off_current = 160
+  bill = bill_for(checked(design), standby)
+  expect bill.tolls[linear][camera] == Loss { conversion: 400_000, idle: 800_000 }
+  expect bill.costs == [1_300_000, 5_200_000, 4_200_000, 2_000_000]
+}
+
 test "a component's share upstream counts what it loses downstream" {
   // The chip takes 5 mW from the boost. The sensor uses 0.1 mW, and takes 1.2 mW.
   var design = small_design()

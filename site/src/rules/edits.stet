@@ -50,12 +50,13 @@ fn free_name(stem: Str, taken: [Text]) -> Text {
   "{stem} {number}"
 }
 
-// A new component suits its supply, and is off, so adding it breaks no limit.
+// A new component suits its supply, and is off with no leak, so adding it breaks no limit.
 pub fn with_component(phone: Phone, supply: Supply) -> Phone {
   claim result.components.last() is some(added)
     and result.design() == Design { ..phone.design(), components: phone.components + [added] }
     and added.supply == supply
     and added.range.has(phone.voltage_of(supply))
+    and added.off_current == 0
     and every draw in added.draws { not draw.is_awake }
 
   voltage = phone.voltage_of(supply)

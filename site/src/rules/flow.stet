@@ -1,11 +1,11 @@
 // The power in every wire during one activity, worked out from the loads back to the battery.
 import ./loss { Loss, loss_in }
-import ./parts { Supply }
+import ./parts { Component, Supply }
 import ./phone { Phone, feeds_through }
 import ./units { Nanowatts }
 
 pub data Flow {
-  // What each component uses.
+  // What each component uses, or leaks.
   loads: List<Nanowatts>,
   // What each regulator delivers, and what it wastes in doing so.
   outputs: List<Nanowatts>,
@@ -29,16 +29,6 @@ fn Flow.draw_from(edit self, supply: Supply, power: Nanowatts) {
   }
 }
 
-// A component draws the same current at any voltage in its range.
-pub fn load_of(phone: Phone, component: Size, activity: Size) -> Nanowatts {
-  draw = phone.components[component].draws[activity]
-  if draw.is_awake {
-    phone.voltage_of(phone.components[component].supply) * draw.current
-  } else {
-    0
-  }
-}
-
 // Whether anything that `source` feeds is awake.
 pub spec fn is_needed(phone: Phone, source: Supply, activity: Size) -> Bool {
   any component in phone.components {
@@ -46,12 +36,32 @@ pub spec fn is_needed(phone: Phone, source: Supply, activity: Size) -> Bool {
   }
 }
 
-// Whether `flow` has power in just the components that are on, and the regulators that they need.
+// Whether a supply gives its voltage. A leak wakes no regulator, and one that's asleep gives none.
+pub spec fn is_powered(phone: Phone, supply: Supply, activity: Size) -> Bool {
+  supply == :battery or is_needed(phone, supply, activity)
+}
+
+// A component draws the same current at any voltage in its range, and so it does when it leaks.
+pub spec fn load_of(phone: Phone, index: Size, activity: Size) -> Int {
+  component = phone.components[index]
+  (draw, voltage) = (component.draws[activity], phone.voltage_of(component.supply))
+  if draw.is_awake { return voltage * draw.current }
+  if is_powered(phone, component.supply, activity) { voltage * component.off_current } else { 0 }
+}
+
+// Whether a component is awake, or has a leak and a voltage to drive it.
+pub spec fn draws_power(phone: Phone, component: Component, activity: Size) -> Bool {
+  component.draws[activity].is_awake
+    or (component.off_current > 0 and is_powered(phone, component.supply, activity))
+}
+
+// Whether `flow` has power in just the components that are on or leaking, and in the regulators
+// that those which are on need.
 pub spec fn shows_sleep(phone: Phone, activity: Size, flow: Flow) -> Bool {
   flow.loads.size == phone.components.size
     and flow.outputs.size == phone.regulators.size
     and every index, load in flow.loads {
-      (load > 0) == phone.components[index].draws[activity].is_awake
+      (load > 0) == draws_power(phone, phone.components[index], activity)
     }
     and every index, output in flow.outputs {
       (output > 0) == is_needed(phone, :regulator(index), activity)
@@ -117,7 +127,7 @@ pub fn solve(phone: Phone, activity: Size) -> Flow {
     if result.is_asleep(index) { loss == Loss {} }
   }
 
-  loads = List.filled_by(phone.components.size, index => load_of(phone, index, activity))
+  loads = loads_in(phone, activity)
   var flow = Flow {
     loads,
     outputs: List.filled(phone.regulators.size, 0),
@@ -189,6 +199,40 @@ pub fn solve(phone: Phone, activity: Size) -> Flow {
   }
 
   flow
+}
+
+fn loads_in(phone: Phone, activity: Size) -> List<Nanowatts> {
+  require activity < phone.activities.size
+  claim result.size == phone.components.size
+  claim every index, load in result { load == load_of(phone, index, activity) }
+
+  powered = powered_supplies(phone, activity)
+  phone.components.map(component => {
+    (draw, voltage) = (component.draws[activity], phone.voltage_of(component.supply))
+    if draw.is_awake { return voltage * draw.current }
+    if powered[component.supply.rank()] { voltage * component.off_current } else { 0 }
+  })
+}
+
+// Whether each supply gives its voltage, by rank.
+fn powered_supplies(phone: Phone, activity: Size) -> List<Bool> {
+  require activity < phone.activities.size
+  claim result.size == phone.regulators.size + 1 and result[0]
+  claim every index in 0..phone.regulators.size {
+    result[index + 1] == is_needed(phone, :regulator(index), activity)
+  }
+
+  var powered = List.filled(phone.regulators.size + 1, false)
+  powered[0] = true
+  for component in phone.components {
+    if component.draws[activity].is_awake { powered[component.supply.rank()] = true }
+  }
+
+  for index, regulator in reverse phone.regulators {
+    if powered[index + 1] { powered[regulator.supply.rank()] = true }
+  }
+
+  powered
 }
 
 // If each regulator's supply carries at least its output, so does every supply further up.

@@ -1,5 +1,7 @@
 import ./model
-import ./samples { boost, buck, checked, linear, sensor, small_design, small_phone, standby }
+import ./samples {
+  boost, buck, camera, checked, linear, photos, radio, sensor, small_design, small_phone, standby,
+}
 import ./sketches { Sketch }
 
 test "on standby, a 0.1 mW sensor makes the battery supply two regulators" {
@@ -22,6 +24,37 @@ test "a whole chain sleeps once the last thing below it is off" {
   flow = solve(checked(design), standby)
   expect flow.is_asleep(boost) and flow.is_asleep(linear) and not flow.is_asleep(buck)
   expect flow.battery == 6_200_000
+}
+
+test "a leak is a load while its component is off, and isn't added while it's awake" {
+  var design = small_design()
+  for index in [camera, radio] { design.components[index].off_current = 160 }
+
+  // The camera leaks at 2.5 V, and the radio at the battery's 4 V.
+  flow = solve(checked(design), standby)
+  expect flow.loads == [100_000, 400_000, 2_000_000, 2_000_000]
+  expect flow.outputs == [2_000_000, 500_000, 2_000_000] and flow.battery == 12_700_000
+  expect solve(checked(design), photos).loads == [100_000, 499_900_000, 200_000_000, 640_000]
+}
+
+test "a leak wakes no regulator, and stops while its own is asleep" {
+  var design = small_design()
+  design.components[sensor].draws[standby].is_awake = false
+  for index in [sensor, camera] { design.components[index].off_current = 160 }
+
+  flow = solve(checked(design), standby)
+  expect flow.is_asleep(boost) and flow.is_asleep(linear) and flow.battery == 6_200_000
+
+  // Waking the regulator above theirs gives them no voltage.
+  design.components[radio].supply = :regulator(boost)
+  expect solve(checked(design), standby).loads == [0, 0, 2_000_000, 2_500_000]
+}
+
+test "a regulator that's kept awake from further down feeds the leaks on it" {
+  var design = small_design()
+  design.components[camera].supply = :regulator(boost)
+  design.components[camera].off_current = 160
+  expect solve(checked(design), standby).loads[camera] == 800_000
 }
 
 test "each supply delivers what's wired to it, and has the model's loss" (sketch: Sketch) {

@@ -1,9 +1,9 @@
 // The figures that the page shows for one activity, or as averages over the whole day.
 import ./bill { adds_up_to, bill_for }
 import ./day { Day }
-import ./flow { Flow, is_needed }
+import ./flow { Flow, draws_power, is_needed }
 import ./loss { Loss }
-import ./parts { Part }
+import ./parts { Component, Part }
 import ./phone { Phone }
 import ./totals { Balance, Totals }
 import ./units { NanowattMinutes, minutes_a_day }
@@ -27,8 +27,10 @@ pub type Ledger {
   tolls: List<List<Loss>>,
   // For a regulator, `used` is what it delivers.
   regulators: List<Energy>,
+  // Whether each component is awake for any of the minutes. One that isn't may still leak.
+  awake: List<Bool>,
 }
-  claim @balance.minutes > 0
+  claim @balance.minutes > 0 and @awake.size == @charges.size
   claim @tolls.size == @regulators.size and every tolls in @tolls { tolls.size == @charges.size }
   // Between them, the components are charged for just what the battery gives, column by column.
   claim @charges.sum(it => it.used + it.conversion + it.idle) == @balance.battery
@@ -118,7 +120,10 @@ pub fn Ledger.drawn_by(self, part: Part) -> F64 {
 
 pub fn Ledger.is_asleep(self, regulator: Size) -> Bool { @regulators[regulator].used == 0 }
 
-pub fn Ledger.is_off(self, component: Size) -> Bool { @charges[component].used == 0 }
+pub fn Ledger.is_off(self, component: Size) -> Bool { not @awake[component] }
+
+// Whether a component draws anything, awake or by leaking.
+pub fn Ledger.has_load(self, component: Size) -> Bool { @charges[component].used > 0 }
 
 // The minutes that an activity counts for. On its own, it has its power whether or not the day has
 // any time for it.
@@ -158,11 +163,11 @@ pub fn ledger_for(phone: Phone, period: Period) -> Ledger {
       and regulator.idle == energy_of(day, period, day.flows.size, flow => flow.losses[index].idle)
   }
 
-  // Nobody pays while they're off, or for a regulator that isn't on their receipt.
+  // Nobody pays without a load, or for a regulator that isn't on their receipt.
   claim every regulator, tolls in result.tolls {
     every index, toll in tolls {
       toll == Loss {}
-        or (not result.is_off(index)
+        or (result.has_load(index)
           and phone.feeds(:regulator(regulator), phone.components[index].supply))
     }
   }
@@ -178,6 +183,13 @@ pub fn ledger_for(phone: Phone, period: Period) -> Ledger {
   claim every index, component in phone.components {
     result.is_off(index) == every activity in 0..phone.activities.size {
       weight(phone, period, activity) == 0 or not component.draws[activity].is_awake
+    }
+  }
+
+  // It has a load just when it's awake, or leaks from a supply that's giving a voltage.
+  claim every index, component in phone.components {
+    (not result.has_load(index)) == every activity in 0..phone.activities.size {
+      weight(phone, period, activity) == 0 or not draws_power(phone, component, activity)
     }
   }
 
@@ -223,7 +235,8 @@ pub fn ledger_for(phone: Phone, period: Period) -> Ledger {
 
     invariant every component, load in totals.loads {
       (load == 0) == every done in 0..index {
-        weight(phone, period, done) == 0 or not phone.components[component].draws[done].is_awake
+        weight(phone, period, done) == 0
+          or not draws_power(phone, phone.components[component], done)
       }
     }
 
@@ -233,11 +246,20 @@ pub fn ledger_for(phone: Phone, period: Period) -> Ledger {
     totals.add(bill, if period == :whole_day { activity.minutes } else { 1 })
   }
 
-  ledger_from(totals)
+  ledger_from(totals, phone.components.map(it => is_awake_during(phone, it, period)))
 }
 
-fn ledger_from(totals: Totals) -> Ledger {
-  proved require totals.balance.minutes > 0
+fn is_awake_during(phone: Phone, component: Component, period: Period) -> Bool {
+  if period is :activity(chosen) { return component.draws[chosen].is_awake }
+  for index, activity in phone.activities {
+    if activity.minutes > 0 and component.draws[index].is_awake { return true }
+  }
+
+  false
+}
+
+fn ledger_from(totals: Totals, take awake: List<Bool>) -> Ledger {
+  proved require totals.balance.minutes > 0 and awake.size == totals.loads.size
   claim result.balance == totals.balance
 
   charges = List.filled_by(totals.loads.size, index => Energy {
@@ -261,11 +283,13 @@ fn ledger_from(totals: Totals) -> Ledger {
   )
   proof columns_add_up(totals.tolls, totals.losses, charges, it => it.idle, it => it.idle)
   prove charges.sum(it => it.used) == totals.balance.loads
-  Ledger { balance: totals.balance, charges, tolls: totals.tolls, regulators }
+  Ledger { balance: totals.balance, charges, tolls: totals.tolls, regulators, awake }
 }
 
-// The component whose losses are the most times its own load. It's none if nothing is lost.
+// The awake component whose losses are the most times its own load. It's none if none has any.
 pub fn Ledger.most_marked_up(self) -> Size? {
+  claim if result is some(index) { not @is_off(index) }
+
   var worst: Size? = none, highest = 0.0
   for index in 0..@charges.size {
     if @is_off(index) { continue }

@@ -29,6 +29,18 @@ test "an activity that gets no minutes still has a ledger, and adds nothing to t
   expect ledger_for(checked(design), :whole_day).battery_power() == 11_700_000.0
 }
 
+test "a leaking component is off, has a charge, and is passed over for the highest markup" {
+  var design = small_design()
+  design.components[camera].off_current = 160
+  design.components.swap(sensor, camera)
+  ledger = ledger_for(checked(design), :activity(standby))
+
+  // The camera's markup ties with the sensor's, and it's now first, so it would win if it weren't
+  // off.
+  expect ledger.is_off(0) and ledger.has_load(0) and ledger.charge(0).total() == 5.2e6
+  expect ledger.most_marked_up() == 1
+}
+
 test "over a day, the charges add up to the battery's power" (sketch: Sketch) {
   ledger = ledger_for(sketch.phone(), :whole_day)
   charged = List.filled_by(ledger.charges.size, index => ledger.charge(index).total()).sum()
@@ -76,6 +88,9 @@ test "in every period, a receipt has the bills' tolls, and comes to its charge" 
     for index, component in phone.components {
       charge = ledger.charge(index)
       expect charge.used == mean(phone, period, it => model.load(design, index, it))
+      awake = mean(phone, period, it => if component.draws[it].is_awake { 1 } else { 0 })
+      expect ledger.is_off(index) == (awake == 0.0)
+      expect ledger.has_load(index) == (charge.total() > 0.0)
       path = phone.path_up(component.supply)
       for regulator in path {
         expect ledger.toll(regulator, index) == Spending {
@@ -122,4 +137,12 @@ test "the longest chain of the worst regulators, under the heaviest loads, doesn
   // 48 loads of 120 W, and 20 regulators that each lose 1,080 W and idle at 120 W.
   expect ledger_for(checked(design), :whole_day).battery_power() == 29_760e9
   expect Day(checked(design)).life() == 1
+
+  // It's the same if one keeps the chain awake, and the rest leak as much.
+  for edit component in design.components[1..] {
+    component.off_current = 10_000_000
+    for edit draw in component.draws { draw.is_awake = false }
+  }
+
+  expect ledger_for(checked(design), :whole_day).battery_power() == 29_760e9
 }

@@ -30,8 +30,11 @@ pub fn sleeps(design: Design, regulator: Size, activity: Size) -> Bool {
 
 pub fn load(design: Design, component: Size, activity: Size) -> Int {
   draw = design.components[component].draws[activity]
-  if not draw.is_awake { return 0 }
-  draw.current * millivolts(design, design.components[component].supply)
+  supply = design.components[component].supply
+  if draw.is_awake { return draw.current * millivolts(design, supply) }
+  leak = design.components[component].off_current
+  if leak == 0 or (supply is :regulator(index) and sleeps(design, index, activity)) { return 0 }
+  leak * millivolts(design, supply)
 }
 
 // This asks a supply what hangs from it, where `solve` pushes each load up to its supply.

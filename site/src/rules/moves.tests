@@ -1,8 +1,8 @@
 import ./limits { problems_in }
 import ./model
 import ./samples {
-  boost, buck, camera, checked, chip, linear, photos, radio, sensor, small_design, small_phone,
-  standby,
+  boost, buck, camera, checked, chip, leaking_design, linear, photos, radio, sensor, small_design,
+  small_phone, standby,
 }
 import ./sketches { Sketch, pick_supply }
 
@@ -63,6 +63,34 @@ test "a move is refused if it overloads a supply further up" {
   verdict =
     verdict_on(:component(chip), :regulator(linear), it => it.regulators[boost].limit = 300_000)
   expect verdict is :refused(:overload(Overload { name: "Boost", .. }))
+}
+
+test "a move counts the leaks that it stops, and those that it starts" {
+  // Standby falls from 12.7 mW, where it would from 11.7 mW without the camera's leak.
+  (part, to) = (Part.component(sensor), Supply.regulator(buck))
+  :allowed(away) =
+    verdict_on(part, to, it => it.components[camera].off_current = 160) else panic("refused")
+  expect away.gain == :minutes(3197 - 2957)
+
+  // The camera's leak alone would fill the linear regulator, once the sensor wakes that.
+  var design = away.after.phone.design()
+  design.components[camera].off_current = 300_000
+  day = Day(checked(design))
+  expect day.life() == 3197 and problems_in(day) == []
+  expect try_move(day, part, :regulator(linear)) == :refused(:overload(Overload {
+    name: "Linear",
+    activity: standby,
+    microamps: 300_040.0,
+    limit: 300_000,
+  }))
+}
+
+test "moving the only leak to a sleeping regulator makes the life endless, until it's moved back" {
+  day = Day(checked(leaking_design()))
+  :allowed(away) = try_move(day, :component(radio), :regulator(boost)) else panic("refused")
+  expect away.gain == :to_endless and away.sleep_changes == []
+  :allowed(back) = try_move(away.after, :component(radio), :battery) else panic("refused")
+  expect back.gain == :from_endless(120_000)
 }
 
 test "an overload elsewhere doesn't block a move that's no worse for it" {

@@ -54,7 +54,8 @@ pub data Regulator {
 // What a component does in one activity. It remembers its current while it's off.
 pub data Draw { is_awake: Bool, current: Microamps }
 
-// `draws` has an entry for each of the phone's activities.
+// `draws` has an entry for each of the phone's activities. `off_current` is what it leaks while it's
+// off, if its supply is giving a voltage.
 pub data Component {
   id: Id,
   name: Name,
@@ -62,6 +63,7 @@ pub data Component {
   range: VoltageRange,
   draws: List<Draw>,
   is_pinned: Bool = false,
+  off_current: IdleCurrent = 0,
 }
 
 pub data Activity { id: Id, name: Name, minutes: Minutes }

@@ -4,7 +4,7 @@ import ./moves { try_move }
 import ./order
 import ./parts { Part }
 import ./phone { Design }
-import ./samples { checked, largest_design, small_design }
+import ./samples { checked, largest_design, leaking_design, sensor, small_design }
 import ./sketches { Sketch, plannable }
 
 fn id_in(design: Design, part: Part) -> Id {
@@ -71,6 +71,15 @@ test "a plan's moves can be made by hand, and make no new problem" (seed: u32) {
 
   expect day.phone == made.after.phone
   expect problems_in(day).size <= problems_in(start).size
+}
+
+test "a plan can stop one leak and then the last, for an endless life" {
+  var design = leaking_design()
+  (design.components[sensor].supply, design.components[sensor].off_current) = (:battery, 1500)
+  made = plan(Day(checked(design)), longest_plan)
+  expect made.steps.map(it => it.outcome.gain) == [:minutes(90_000), :to_endless]
+  expect made.gain == :to_endless
+  expect_models_plan(checked(design), longest_plan)
 }
 
 test "ties go the same way, whatever order the regulators are in" {

@@ -44,6 +44,17 @@ pub fn small_design() -> Design {
 
 pub fn small_phone() -> Phone { checked(small_design()) }
 
+// Nothing is ever awake, and the radio leaks 2 mW from the battery, which lasts 2,000 hours.
+pub fn leaking_design() -> Design {
+  var design = small_design()
+  for edit component in design.components {
+    for edit draw in component.draws { draw.is_awake = false }
+  }
+
+  design.components[radio].off_current = 500
+  design
+}
+
 pub fn checked(design: Design) -> Phone { Phone.of(design) else panic("the sample is unsound") }
 
 fn regulator(

@@ -3,7 +3,7 @@ import random { Rng }
 import ./curve { Curve, Point }
 import ./day { Day }
 import ./limits { peak_of }
-import ./parts { Activity, Battery, Component, Draw, Kind, Regulator, Supply }
+import ./parts { Activity, Battery, Component, Draw, IdleCurrent, Kind, Regulator, Supply }
 import ./phone { Design, Phone, max_activities, max_components, max_regulators }
 import ./samples { checked }
 import ./units {
@@ -41,6 +41,7 @@ pub fn plannable(seed: u32) -> Phone {
   for edit component in design.components {
     component.range = VoltageRange { low: 300, high: if rng.chance(0.5) { 3300 } else { 12_000 } }
     for edit draw in component.draws { draw.current = 1 + draw.current / 100 }
+    component.off_current = component.off_current.ceil_div(10)
   }
 
   checked(design)
@@ -49,7 +50,7 @@ pub fn plannable(seed: u32) -> Phone {
 pub data Pieces {
   battery: Battery,
   regulators: List<(u8, Regulator)>,
-  components: List<(u8, VoltageRange, Draw, List<Draw>)>,
+  components: List<(u8, VoltageRange, Draw, List<Draw>, IdleCurrent)>,
   later_activities: List<Minutes>,
 }
 
@@ -60,13 +61,14 @@ fn Pieces.phone(self) -> Phone {
     design.regulators.push(Regulator { ..drawn, id: 100 + index, supply: pick_supply(pick, index) })
   }
 
-  for index, (pick, range, usual, draws) in @components.first_items(max_components) {
+  for index, (pick, range, usual, draws, off_current) in @components.first_items(max_components) {
     design.components.push(Component {
       id: 200 + index,
       name: "Part {index}",
       supply: pick_supply(pick, design.regulators.size),
       range,
       draws: List.filled_by(activities.size, activity => draws.get(activity) else usual),
+      off_current,
     })
   }
 
@@ -117,6 +119,12 @@ fn grow(edit rng: Rng, regulators: Size, components: Size, activities: Size) -> 
       range: VoltageRange { low: min(own, other), high: max(own, other) },
       draws: busyness.map(odds => Draw { is_awake: rng.chance(odds), current: current(edit rng) }),
     })
+  }
+
+  // A third of the phones have no leaks, as an older one has none.
+  leakiness = F64(rng.below(3)) * 0.3
+  for edit component in design.components {
+    if rng.chance(leakiness) { component.off_current = 1 + current(edit rng) / 30 }
   }
 
   day = Day(checked(design))
@@ -197,4 +205,19 @@ test "the grown phones have long chains, faint loads, and activities with no min
   expect days.any(day => day.phone.components.any(it => day.phone.path_up(it.supply).size >= 8))
   expect days.any(day => day.flows.any(flow => flow.outputs.any(output => 0 < output < 1000)))
   expect days.any(day => day.phone.activities.any(activity => activity.minutes == 0))
+}
+
+test "some have no leaks, and others have leaks that flow and leaks that a sleeping supply stops" {
+  days = List.filled_by(10, seed => Day(Sketch.full(u32(seed)).phone()))
+  expect days.any(day => day.phone.components.all(it => it.off_current == 0))
+
+  var leaks = List<Int>()
+  for day in days {
+    for index, component in day.phone.components {
+      if component.off_current == 0 or component.draws[0].is_awake { continue }
+      leaks.push(day.flows[0].loads[index])
+    }
+  }
+
+  expect leaks.count(it => it > 0) >= 10 and leaks.count(it => it == 0) >= 10
 }

@@ -1,6 +1,9 @@
 import ./model
 import ./phone { Design }
-import ./samples { boost, buck, camera, checked, chip, linear, sensor, small_design, small_phone }
+import ./samples {
+  boost, buck, camera, checked, chip, leaking_design, linear, radio, sensor, small_design,
+  small_phone,
+}
 import ./sketches { Sketch }
 
 // The components' moves alone.
@@ -26,6 +29,12 @@ test "nothing is suggested for a linear regulator that would have to raise its v
 
   design.regulators[boost].voltage = 2600
   expect moves_for(checked(design)).has((chip, :regulator(linear)))
+}
+
+test "a move that makes the life endless is suggested, and one that ends that isn't" {
+  [found] = suggest(Day(checked(leaking_design()))) else panic("there isn't just one")
+  expect found.part == :component(radio) and found.outcome.gain == :to_endless
+  expect suggest(found.outcome.after) == []
 }
 
 test "no allowed move gains more than its part's suggestion" (sketch: Sketch) {
