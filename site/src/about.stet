@@ -6,7 +6,8 @@ pub view About(on.close) {
       <h2 id="about-title">"How the figures are worked out"</h2>
       <ol>
         <li>
-          <b>"Loads. "</b>"A component that's awake draws its current at its supply's voltage."
+          <b>"Loads. "</b>
+          "A component that's awake draws its current at its supply's voltage. One that's off leaks its off current, unless its supply is asleep and so gives no voltage."
         </li>
         <li>
           <b>"Conversion. "</b>

@@ -30,7 +30,9 @@ fn boxes(tab: BrowserTab, kind: Str, figure: Str) -> List<(Text, Text)> {
 
 test "in each activity, the diagram has the model's sleep and losses, and the bill's costs" {
   set_time_limit(120s)
-  design = full_design(each(0, 1))
+  (seed, has_leaks) = each((0, false), (1, true))
+  design = full_design(seed)
+  expect design.components.any(it => it.off_current > 0) == has_leaks
   tab = open_design(design)
   expect life(tab) == figures.life(model.life(design))
   for activity, shown in design.activities {
@@ -49,12 +51,14 @@ test "in each activity, the diagram has the model's sleep and losses, and the bi
 
     bill = bill_for(checked(design), activity)
     costs = List.filled_by(design.components.size, index => {
-      component = design.components[index]
-      cost = if component.draws[activity].is_awake { power(bill.costs[index]) } else { "off" }
-      (Text(component.name), cost)
+      cost = if model.load(design, index, activity) > 0 { power(bill.costs[index]) } else { "off" }
+      (Text(design.components[index].name), cost)
     })
 
     expect boxes(tab, "component", ".cost") == costs.sorted()
+    off = design.components.filter(it => not it.draws[activity].is_awake).map(it => Text(it.name))
+    expect tab.texts(css(".node.off b")).sorted() == off.sorted()
+    expect tab.texts(css(".node.off :is(.leaking, .cost)")).count(it => it == "off") == off.size
     expect tab.texts(css("#charges td b")).sorted()
       == costs.map(it => it.1).filter(cost => cost != "off").sorted()
   }

@@ -64,6 +64,59 @@ test "an older file opens with no pins or input ranges, and is otherwise the sam
   expect life(tab) == "36 h 35 min"
 }
 
+// And it wrote this before it had off currents.
+const leakless_example: [u8] = embed "example_before_leaks.json"
+
+test "a phone from before leaks has none, and gets the same plan" {
+  phone = json.decode<Project>(leakless_example).phone
+  expect phone == example.phone() and phone.components.all(it => it.off_current == 0)
+
+  tab = open_small_phone()
+  if each(true, false) {
+    open_text(tab, leakless_example.utf8_lossy())
+    tab.click("Replace")
+  } else {
+    tab.store(:local, "project", leakless_example.utf8_lossy())
+    tab.reload()
+  }
+
+  expect life(tab) == "36 h 28 min"
+  tab.click("Plan")
+  expect tab.texts(css("#plan-total .gain")) == ["+2 h 5 min"]
+  expect tab.texts(css("#plan li:first-child .consequences span"))
+    == ["Media boost can now sleep in everything but Video and Maps."]
+  select(tab, "Storage")
+  expect tab.value("Off current") == "0"
+}
+
+test "an off current is checked, undone, saved and downloaded like any figure" {
+  first = open_tab("/")
+  select(first, "Storage")
+  for text in ["0.5", "-1", "10000001", ""] {
+    enter(first, "Off current", text)
+    expect first.value("Off current") == "0" and first.is_disabled("Undo")
+    expect toasts(first).last()
+      == "Not changed. Off current has to be a whole number from 0 to 10000000 µA. ×"
+  }
+
+  enter(first, "Off current", "1000")
+  expect life(first) == "36 h 20 min"
+  first.click("Undo")
+  expect life(first) == "36 h 28 min"
+  first.click("Redo")
+  expect life(first) == "36 h 20 min"
+  first.reload()
+  choose(first, "Download this phone")
+
+  second = open_tab("/", browser: "other")
+  open_text(second, first.downloads()[0].text())
+  second.click("Replace")
+  for tab in [first, second] {
+    select(tab, "Storage")
+    expect tab.value("Off current") == "1000" and life(tab) == "36 h 20 min"
+  }
+}
+
 test "a file doesn't replace the saved phone until that's agreed to" {
   tab = open_small_phone()
   saved = tab.stored(:local, "project")

@@ -117,6 +117,7 @@
 .component.off b { font-weight: 400 }
 .markup { justify-self: end; font-size: 0.72rem; color: var(--muted-foreground) }
 .markup.high { padding: 1px 4px; border-radius: 4px; font-weight: 650; color: var(--destructive); background: var(--destructive-soft) }
+.leaking { grid-column: 3; justify-self: end }
 .cost { grid-column: 4; justify-self: end; white-space: nowrap }
 
 /* A pin sits where the wire meets its box, and takes no room from the name. */

@@ -152,7 +152,7 @@ view RegulatorNode(index: Size) {
 view ComponentNode(index: Size) {
   component = workbench.phone.components.get(index) else return
   spending = workbench.ledger.charge(index)
-  is_off = workbench.ledger.is_off(index)
+  (is_off, has_load) = (workbench.ledger.is_off(index), workbench.ledger.has_load(index))
 
   <NodeButton node={:part(component.id)} class="component" class.off={is_off}>
     <b>{component.name}</b>
@@ -161,9 +161,11 @@ view ComponentNode(index: Size) {
       <SpendingBar spending={spending} scale={@highest_cost}/>
       markup = spending.total() / spending.used
       <span class="markup" class.high={markup >= 3.0}>{figures.multiple(markup)}</span>
+    } else if has_load {
+      <span class="leaking">"off"</span>
     }
     <span class="cost">
-      if is_off { "off" } else { {figures.power(spending.total())} }
+      if has_load { {figures.power(spending.total())} } else { "off" }
     </span>
   </NodeButton>
 }

@@ -63,7 +63,7 @@ test "up to four deep, every box fits across a laptop, apart from the rest, with
     }
 
     // A line of the page's small print is 14 pixels high, so none of these has been shrunk to fit.
-    words = tab.bounding_boxes(css(".node :is(b, .volts, .state, .markup, .cost)"))
+    words = tab.bounding_boxes(css(".node :is(b, .volts, .state, .markup, .leaking, .cost)"))
     for word in words {
       expect boxes.any(box => is_within(word, box)) and word.height >= 13.0
       expect words.count(other => other.overlaps(word)) == 1

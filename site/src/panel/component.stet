@@ -1,5 +1,6 @@
 // A selected component: what it costs, where it's wired, and when it's awake.
 import ../draws { DrawInput }
+import ../figures
 import ../inputs { NumberField }
 import ../rules/units { Millivolts, VoltageRange }
 import ../workbench
@@ -18,11 +19,8 @@ pub view ComponentPanel(index: Size) {
   <PartHeader part={:component(index)}/>
   <section>
     <h3>"Cost {workbench.during}"</h3>
-    if workbench.ledger.is_off(index) {
-      <p class="hint">"It's off, so it costs nothing and keeps no regulator awake."</p>
-    } else {
-      <Receipt index={index}/>
-    }
+    if state_note(index) is some(note) { <p class="hint" id="state">{note}</p> }
+    if workbench.ledger.has_load(index) { <Receipt index={index}/> }
   </section>
   <section>
     <h3>"Supply"</h3>
@@ -53,4 +51,39 @@ pub view ComponentPanel(index: Size) {
       }
     </div>
   </section>
+  <section>
+    <h3>"Leakage"</h3>
+    <div class="field-row">
+      <NumberField
+        name="Off current"
+        quantity={:idle}
+        amount={component.off_current}
+        on.change={workbench.change(design => design.components[index].off_current = value)}
+      />
+    </div>
+    <p class="hint">"It leaks this whenever it's off, unless its supply is asleep."</p>
+  </section>
+}
+
+// What being off does to a component's cost. It's none if there's nothing to explain.
+fn state_note(index: Size) -> Text? {
+  component = workbench.phone.components[index]
+  is_whole_day = workbench.period == :whole_day
+  if not workbench.ledger.is_off(index) {
+    if not is_whole_day or component.off_current == 0 { return none }
+    return "This includes anything that it leaks while it's off."
+  }
+
+  if component.off_current == 0 {
+    return "It's off, so it costs nothing and keeps no regulator awake."
+  }
+
+  supply = workbench.phone.name_of(component.supply)
+  if not workbench.ledger.has_load(index) {
+    return "It's off, and costs nothing, since {supply} is asleep and gives it no voltage."
+  }
+
+  leak = figures.rating(component.off_current)
+  if component.supply == :battery { return "It's off, but it's leaking {leak}." }
+  "It's off, but it's leaking {leak} while something else keeps {supply} awake."
 }

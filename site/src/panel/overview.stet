@@ -27,6 +27,8 @@ view Finding() {
         "and costs the battery {figures.power(spending.total())}."
       </h2>
       <Receipt index={index}/>
+    } else if workbench.ledger.battery().lost() > 0.0 {
+      <p class="hint">"No component that's awake is paying for a regulator."</p>
     } else {
       <p class="hint">"Nothing is lost, since no component is paying for a regulator."</p>
     }

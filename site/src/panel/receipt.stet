@@ -19,16 +19,18 @@ pub view Receipt(index: Size) {
       toll = workbench.ledger.toll(regulator, index)
       <Line label={phone.regulators[regulator].name} spending={toll} scale={cost}>
         "{figures.power(toll.conversion)} conversion + {figures.power(toll.idle)} idle"
-        if is_alone_below(regulator) { <em>"Nothing else keeps it awake."</em> }
+        if is_alone_below(index, regulator) { <em>"Nothing else keeps it awake."</em> }
       </Line>
     }
     <li class="total"><b>"Cost to the battery"</b><b class="amount">{figures.power(cost)}</b></li>
   </ol>
 }
 
-fn is_alone_below(regulator: Size) -> Bool {
+// Whether a component is all that's awake below a regulator, which one that's leaking isn't.
+fn is_alone_below(component: Size, regulator: Size) -> Bool {
   :activity(activity) = workbench.period else return false
-  workbench.phone.awake_below(:regulator(regulator), activity).size == 1
+  workbench.phone.awake_below(:regulator(regulator), activity)
+    == [workbench.phone.components[component]]
 }
 
 view Line(label: Str, spending: Spending, scale: F64, children: view()) {

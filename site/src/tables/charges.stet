@@ -31,11 +31,11 @@ const columns = [
   data_table.column("share", "Share"),
 ]
 
-// A component that's off has no charge, and so no row.
+// A component that's off and isn't leaking has no charge, and so no row.
 fn rows() -> List<Row> {
   var found = List<Row>()
   for index, component in workbench.phone.components {
-    if workbench.ledger.is_off(index) { continue }
+    if not workbench.ledger.has_load(index) { continue }
     spending = workbench.ledger.charge(index)
     found.push(Row {
       id: component.id,
