@@ -1,8 +1,8 @@
 // What the page shows of a component that leaks while it's off.
 import test_tabs { BrowserTab, css, open_tab }
-import ./pages { enter, life, node, open_design, open_small_phone, show_activity }
+import ./pages { enter, life, node, open_design, open_small_phone, show_activity, toasts }
 import ./rules/parts { Component }
-import ./rules/samples { buck, camera, chip, sensor, small_design }
+import ./rules/samples { buck, camera, chip, leaking_design, sensor, small_design }
 
 with test_tabs
 
@@ -123,4 +123,53 @@ test "a new component has no off current" {
   tab = open_small_phone()
   tab.click("Add a component")
   expect tab.value("Off current") == "0"
+}
+
+// What the selected part's Supply list says of a move. It leaves the list open.
+fn offer(tab: BrowserTab, supply: Str) -> Text {
+  tab.click(css("#supply"))
+  at = tab.texts(css(".choice b")).find(supply) else panic("there's no such supply")
+  tab.texts(css(".choice > :nth-child(2)"))[at]
+}
+
+test "a move's gain counts its leak" {
+  tab = open_tab("/")
+  tab.click("Bluetooth is awake in Standby")
+  tab.click(node("Bluetooth"))
+  expect offer(tab, "System buck · 1.8 V") == "+6 min"
+  tab.press("escape")
+  enter(tab, "Off current", "1000")
+  expect life(tab) == "36 h 14 min" and box(tab, "Bluetooth") == "off 4.95 mW"
+  expect offer(tab, "System buck · 1.8 V") == "+14 min"
+  tab.click(css(".choice b", text: "System buck · 1.8 V"))
+  expect life(tab) == "36 h 28 min" and box(tab, "Bluetooth") == "off 2.23 mW"
+}
+
+test "a leak may fill a supply to its limit, but can't be moved there if it's any more" {
+  tab = open_tab("/")
+  tab.click("Proximity sensor is awake in Music")
+  set_leak(tab, "Proximity sensor", 4990)
+  expect offer(tab, "Always-on LDO · 1.8 V") == "−4 min"
+  tab.press("escape")
+  enter(tab, "Off current", "4991")
+  expect offer(tab, "Always-on LDO · 1.8 V") == "Over a limit"
+  tab.click(css(".choice b", text: "Always-on LDO · 1.8 V"))
+  expect tab.is_visible(
+    "Not moved. Always-on LDO would carry 5.001 mA in Music, over its limit of 5 mA."
+  )
+}
+
+test "a move or a plan that stops the only leak promises an endless life, and gives it" {
+  tab = open_design(leaking_design())
+  expect life(tab) == "83 d 8 h"
+  expect tab.texts(css("#suggestions :is(b, .gain)")) == ["Radio → Boost", "Endless life"]
+  tab.click("Plan")
+  expect tab.texts(css("#plan-total > *")) == ["In all", "Endless life"]
+  tab.click(each("Apply plan", "Move Radio to Boost"))
+  expect life(tab) == "Endless" and toasts(tab)[0].contains(": Endless life.")
+
+  tab.click(node("Radio"))
+  expect offer(tab, "Battery · 4 V") == "Down to 83 d 8 h"
+  tab.click(css(".choice b", text: "Battery · 4 V"))
+  expect life(tab) == "83 d 8 h"
 }

@@ -20,6 +20,9 @@
 }
 
 .offer:has(:global(.gain)) { bottom: -2px; padding: 0; border-color: var(--ring); box-shadow: 0 2px 6px #0003 }
+/* This one is wider than the battery, which has no room on its left. */
+.offer.long { left: 0; right: auto }
+
 .offer.sleeper { border-color: var(--night-ink); background: var(--night-ink); color: var(--night); font-weight: 600 }
 
 .chip-in-hand {

@@ -101,7 +101,13 @@ pub view Offer(supply: Supply) {
     <span class="offer sleeper"><Icon name={icons.moon}/>"Can sleep"</span>
   } else {
     is_barred = verdict is :refused(obstacle) and obstacle != :already_there
-    <span class="offer" class.aimed={rewiring.target == supply} class.barred={is_barred}>
+    is_long = verdict is :allowed(found) and found.gain is :from_endless(_)
+    <span
+      class="offer"
+      class.aimed={rewiring.target == supply}
+      class.barred={is_barred}
+      class.long={is_long}
+    >
       match verdict {
         :allowed(outcome) => <Gain change={outcome.gain}/>
         :refused(reason) => "{sentences.short_refusal(reason)}"

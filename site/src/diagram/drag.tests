@@ -1,6 +1,6 @@
 import test_tabs { BrowserTab, css, open_tab, wait }
-import ../pages { life, node, open_design, open_small_phone, outline, toasts }
-import ../rules/samples { largest_design }
+import ../pages { is_in_view, life, node, open_design, open_small_phone, outline, toasts }
+import ../rules/samples { boost, largest_design, leaking_design, radio }
 
 with test_tabs
 
@@ -40,6 +40,17 @@ test "a drag shows the minutes gained and what can sleep, and the drop does just
 
   tab.click("Undo")
   expect outline(tab) == as_built
+}
+
+test "a drag that would end an endless life says what it comes down to" {
+  var design = leaking_design()
+  (design.components[radio].supply, design.components[radio].off_current) = (:regulator(boost), 1)
+  tab = open_design(design)
+  hold_over(tab, "Radio", "Battery")
+  expect tab.texts(css(".offer .gain, .ghost-card .gain")) == ["Down to 41,666 d 16 h"; 2]
+  expect is_in_view(tab, css(".offer"), 800.0)
+  tab.pointer_up()
+  expect life(tab) == "41,666 d 16 h"
 }
 
 test "a drop at the wrong voltage or over a limit is refused, with the reason" {

@@ -64,7 +64,11 @@ view Total(plan: Plan) {
   spare = plan.spare_regulators().map(name => Text(name))
 
   <div class="line" id="plan-total">
-    <b>"In all, for a life of {figures.life(plan.after.life())}"</b>
+    if plan.after.life() is some(life) {
+      <b>"In all, for a life of {figures.duration(life)}"</b>
+    } else {
+      <b>"In all"</b>
+    }
     <Gain change={plan.gain}/>
   </div>
   <p id="spare">
