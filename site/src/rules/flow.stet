@@ -206,11 +206,13 @@ fn loads_in(phone: Phone, activity: Size) -> List<Nanowatts> {
   claim result.size == phone.components.size
   claim every index, load in result { load == load_of(phone, index, activity) }
 
-  powered = powered_supplies(phone, activity)
+  // A plan solves many thousands of flows, so this is only worked out if a leak depends on it.
+  has_leaks = phone.components.any(it => it.off_current > 0)
+  powered = if has_leaks { powered_supplies(phone, activity) } else { [] }
   phone.components.map(component => {
     (draw, voltage) = (component.draws[activity], phone.voltage_of(component.supply))
     if draw.is_awake { return voltage * draw.current }
-    if powered[component.supply.rank()] { voltage * component.off_current } else { 0 }
+    if has_leaks and powered[component.supply.rank()] { voltage * component.off_current } else { 0 }
   })
 }
 

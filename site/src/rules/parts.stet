@@ -54,8 +54,8 @@ pub data Regulator {
 // What a component does in one activity. It remembers its current while it's off.
 pub data Draw { is_awake: Bool, current: Microamps }
 
-// `draws` has an entry for each of the phone's activities. `off_current` is what it leaks while it's
-// off, if its supply is giving a voltage.
+// `draws` has an entry for each of the phone's activities. `off_current` is what it leaks while
+// it's off, if its supply is giving a voltage.
 pub data Component {
   id: Id,
   name: Name,
