@@ -127,6 +127,22 @@ pub fn solve(phone: Phone, activity: Size) -> Flow {
     if result.is_asleep(index) { loss == Loss {} }
   }
 
+  // Nothing gets power through a regulator that's asleep, whatever it would leak.
+  claim every index in 0..phone.regulators.size {
+    every other, component in phone.components {
+      if result.is_asleep(index) and phone.feeds(:regulator(index), component.supply) {
+        result.loads[other] == 0
+      }
+    }
+  }
+
+  // A component with no off current, as in an older phone, draws nothing while it's off.
+  claim every index, component in phone.components {
+    if component.off_current == 0 and not component.draws[activity].is_awake {
+      result.loads[index] == 0
+    }
+  }
+
   loads = loads_in(phone, activity)
   var flow = Flow {
     loads,
@@ -226,15 +242,70 @@ fn powered_supplies(phone: Phone, activity: Size) -> List<Bool> {
 
   var powered = List.filled(phone.regulators.size + 1, false)
   powered[0] = true
-  for component in phone.components {
+  for at, component in phone.components {
+    invariant powered[0] and marks_only_needed(phone, activity, powered)
+    invariant every done in phone.components[..at] {
+      if done.draws[activity].is_awake { powered[done.supply.rank()] }
+    }
+
     if component.draws[activity].is_awake { powered[component.supply.rank()] = true }
   }
 
   for index, regulator in reverse phone.regulators {
+    invariant powered[0] and marks_only_needed(phone, activity, powered)
+    invariant every component in phone.components {
+      if component.draws[activity].is_awake { powered[component.supply.rank()] }
+    }
+
+    invariant every done in index..phone.regulators.size {
+      if powered[done + 1] { powered[phone.regulators[done].supply.rank()] }
+    }
+
+    prove every component in phone.components {
+      if phone.feeds(:regulator(index), component.supply) {
+        phone.feeds(regulator.supply, component.supply)
+      }
+    } by {
+      feeds_through(phone, index, component.supply)
+    }
+
     if powered[index + 1] { powered[regulator.supply.rank()] = true }
   }
 
+  prove every index in 0..phone.regulators.size {
+    every component in phone.components {
+      if component.draws[activity].is_awake and phone.feeds(:regulator(index), component.supply) {
+        powered[index + 1]
+      }
+    }
+  } by {
+    marks_all_above(phone, powered, index, component.supply)
+  }
+
   powered
+}
+
+spec fn marks_only_needed(phone: Phone, activity: Size, powered: [Bool]) -> Bool {
+  powered.size == phone.regulators.size + 1 and every index in 0..phone.regulators.size {
+    if powered[index + 1] { is_needed(phone, :regulator(index), activity) }
+  }
+}
+
+// If each powered regulator's supply is powered, so is every supply further up.
+proof fn marks_all_above(phone: Phone, powered: [Bool], source: Size, supply: Supply) {
+  require powered.size == phone.regulators.size + 1 and source < phone.regulators.size
+  require every index, regulator in phone.regulators {
+    if powered[index + 1] { powered[regulator.supply.rank()] }
+  }
+
+  require supply.is_before(phone.regulators.size) and powered[supply.rank()]
+  require phone.feeds(:regulator(source), supply)
+  claim powered[source + 1]
+  decreases supply.rank()
+
+  if supply is :regulator(below) and below != source {
+    marks_all_above(phone, powered, source, phone.regulators[below].supply)
+  }
 }
 
 // If each regulator's supply carries at least its output, so does every supply further up.

@@ -25,14 +25,25 @@ pub fn LifeChange.ranking(self) -> (Int, Int) {
 }
 
 pub fn LifeChange.beats(self, other: LifeChange) -> Bool {
-  claim if (self, other) is (:minutes(mine), :minutes(theirs)) { result == (mine > theirs) }
-  claim if self == :to_endless { result == (other != :to_endless) }
-  claim if self is :from_endless(_) and other is not :from_endless(_) { not result }
+  claim result == match (self, other) {
+    (:minutes(mine), :minutes(theirs)) => mine > theirs
+    (:from_endless(mine), :from_endless(theirs)) => mine > theirs
+    (_, :to_endless) | (:from_endless(_), _) => false
+    else => true
+  }
 
   @ranking() < other.ranking()
 }
 
 // Whether the life is longer by a minute or more.
-pub fn LifeChange.is_a_gain(self) -> Bool { @beats(no_change) }
+pub fn LifeChange.is_a_gain(self) -> Bool {
+  claim result == (self == :to_endless or (self is :minutes(minutes) and minutes >= 1))
 
-pub fn LifeChange.is_a_loss(self) -> Bool { no_change.beats(self) }
+  @beats(no_change)
+}
+
+pub fn LifeChange.is_a_loss(self) -> Bool {
+  claim result == (self is :from_endless(_) or (self is :minutes(minutes) and minutes < 0))
+
+  no_change.beats(self)
+}

@@ -1,6 +1,6 @@
 // A proof that the order of a phone's regulators makes no difference to its power.
 import ./day { Day, daily_energy }
-import ./flow { Flow, input_on, inputs_on, is_solution, loads_on }
+import ./flow { Flow, input_on, inputs_on, is_powered, is_solution, loads_on }
 import ./order { follows, is_an_order, is_rearranged }
 import ./parts { Supply }
 import ./phone { Phone }
@@ -79,7 +79,10 @@ proof fn same_demand(it: Reordering, was: Supply, now: Supply) {
   claim it.now.delivered_by(now) == it.was.delivered_by(was)
 
   (regulators, components) = (it.positions.size, it.before.components.size)
-  prove every index in 0..components { it.now.loads[index] == it.was.loads[index] }
+  prove every index in 0..components { it.now.loads[index] == it.was.loads[index] } by {
+    same_load(it, index)
+  }
+
   prove every index in 0..components {
     (it.after.components[index].supply == now) == (it.before.components[index].supply == was)
   }
@@ -100,6 +103,41 @@ proof fn same_demand(it: Reordering, was: Supply, now: Supply) {
   prove every index in 0..regulators { it.positions.any(position => position == index) }
   prove it.positions.sum(index => input_on(it.before, it.was, was, index))
     == range_list(0, regulators).sum(index => input_on(it.before, it.was, was, index))
+}
+
+// A leak depends on whether its supply is awake, and so on all that the supply feeds.
+proof fn same_load(it: Reordering, index: Size) {
+  require it.is_sound() and index < it.before.components.size
+  claim it.now.loads[index] == it.was.loads[index]
+
+  (was, now) = (it.before.components[index].supply, it.after.components[index].supply)
+  prove every other in 0..it.before.components.size {
+    it.after.feeds(now, it.after.components[other].supply)
+      == it.before.feeds(was, it.before.components[other].supply)
+  } by {
+    same_feeding(
+      it,
+      was,
+      now,
+      it.before.components[other].supply,
+      it.after.components[other].supply,
+    )
+  }
+
+  prove is_powered(it.after, now, it.activity) == is_powered(it.before, was, it.activity)
+}
+
+proof fn same_feeding(it: Reordering, was: Supply, now: Supply, was_fed: Supply, now_fed: Supply) {
+  require is_an_order(it.positions, it.before.regulators.size)
+  require is_rearranged(it.before, it.after, it.positions)
+  require follows(it.positions, was, now) and follows(it.positions, was_fed, now_fed)
+  claim it.after.feeds(now, now_fed) == it.before.feeds(was, was_fed)
+  decreases now_fed.rank()
+
+  if now_fed is :regulator(index) {
+    was_above = it.before.regulators[it.positions[index]].supply
+    same_feeding(it, was, now, was_above, it.after.regulators[index].supply)
+  }
 }
 
 proof fn inputs_as_sum(phone: Phone, flow: Flow, supply: Supply, first: Int) {
