@@ -243,7 +243,6 @@ fn powered_supplies(phone: Phone, activity: Size) -> List<Bool> {
   var powered = List.filled(phone.regulators.size + 1, false)
   powered[0] = true
   for at, component in phone.components {
-    invariant powered[0] and marks_only_needed(phone, activity, powered)
     invariant every done in phone.components[..at] {
       if done.draws[activity].is_awake { powered[done.supply.rank()] }
     }

@@ -80,7 +80,9 @@ pub fn suggest(day: Day) -> List<Suggestion> {
 
   var found = List<Suggestion>()
   for part in day.phone.parts() {
-    invariant every suggestion in found { is_safe(day.phone, suggestion) }
+    invariant every suggestion in found {
+      is_safe(day.phone, suggestion) and suggestion.outcome.gain.is_a_gain()
+    }
 
     if best_move(day, part) is some(suggestion) { found.push(suggestion) }
   }
