@@ -33,12 +33,13 @@ These are proved for every phone, of the calculations in site/src/rules that the
 |-|-|-|
 | Battery power equals the loads plus the losses. | It does to the nanowatt in each activity, and so does the energy over a day. Each supply delivers just what's wired to it, and each loss is the one for that regulator's output. Up to 10 A, that's the voltage that it drops, or what its efficiency wastes, plus its idle draw. | flow.stet, loss.stet, totals.stet |
 | A regulator sleeps only when everything below it is off. | It sleeps then and only then, and loses nothing while it does. The same goes for what the diagram calls asleep, in an activity or over those of the day that have any minutes, and for the panel's list of what keeps it awake. | flow.stet, ledger.stet, phone.stet |
+| A component leaks while it's off, at the voltage that it's getting. | Its load is its supply's voltage times its awake current, or while it's off, times its off current. Nothing is drawn through a sleeping regulator, or by an off component with no off current. The diagram calls it off just when it isn't awake, leaking or not, and the highest markup is never an off component's. Every other rule here counts leaks as loads. | flow.stet, ledger.stet |
 | Each component has exactly one supply. | Every phone is one tree from the battery, and each part has an id of its own. Moving a part changes its supply and nothing else, and adding or removing one leaves the rest as they were. | phone.stet, moves.stet, order.stet, edits.stet |
 | No move is suggested outside the component's voltage range or the supply's current limit. | After a suggested move of a component or a regulator, the voltage is in its range, every regulator above it can run from its input, and the new supply is within its limit in every activity. Each is its part's best allowed move, none that gains a minute is missed, and the largest gain is first. | suggestions.stet |
-| A move does what it says, and overloads nothing. | An allowed move of a component or a regulator gives it a voltage that it accepts, through regulators that can all run, and takes no supply over its limit, or further over it. The minutes gained, and the activities in which each regulator can sleep or must wake, are those of the phone that it leaves. A drop saves no phone but that one. A component's move is refused only if it's already there or pinned, or for its voltage, a regulator that can't run, or a limit. | moves.stet, promises.stet, reordering.stet, and ../rewiring.stet |
+| A move does what it says, and overloads nothing. | An allowed move of a component or a regulator gives it a voltage that it accepts, through regulators that can all run, and takes no supply over its limit, or further over it. The minutes gained, and the activities in which each regulator can sleep or must wake, are those of the phone that it leaves, and it says so if the life becomes endless or stops being so. A drop saves no phone but that one. A component's move is refused only if it's already there or pinned, or for its voltage, a regulator that can't run, or a limit. | moves.stet, gains.stet, promises.stet, reordering.stet, and ../rewiring.stet |
 | A plan can be made by hand. | Each of its moves is allowed on the phone that those before it leave, and the last leaves the phone that it promises. Each step's minutes and sleep, and the total, are true of those phones. Every step gains a minute, no part moves twice, and there are no more moves than were asked for. "Apply plan" saves no phone but the plan's, and only over the phone that it was made for. Which steps it takes is only tested. | plans.stet, steps.stet, and ../planning.stet |
 | No drag, list, suggestion or plan takes a pinned part off its supply. | After an allowed move, a suggestion or a whole plan, each part that was pinned still is, and has the same supply. | moves.stet, suggestions.stet, plans.stet |
-| Components are charged for just what the battery gives. | In each activity and over the whole day, their charges add up to the battery's energy, and so does each column: loads, conversion and idle. A component's tolls add up to the losses that it's charged, and a regulator's to its loss. Nothing pays while it's off, or for a regulator that doesn't feed it. | bill.stet, ledger.stet |
+| Components are charged for just what the battery gives. | In each activity and over the whole day, their charges add up to the battery's energy, and so does each column: loads, conversion and idle. A component's tolls add up to the losses that it's charged, and a regulator's to its loss. Nothing pays unless it's awake or leaking, or for a regulator that doesn't feed it. | bill.stet, ledger.stet |
 | The battery's life is its energy over the day's average power. | It is, rounded down to a minute. | day.stet |
 | A figure that breaks a limit is flagged. | Every overloaded supply and every part at the wrong voltage is listed, and nothing else. | limits.stet |
 | The page asks before it replaces or discards a phone. | Opening a file, starting over, or discarding a saved phone that couldn't be read only goes ahead after a yes. | ../app.stet |
@@ -50,7 +51,7 @@ These are proved for every phone, of the calculations in site/src/rules that the
 - Sums are exact in nanowatt-minutes. The average powers that the page reads are proved right to
   about twelve digits, and it shows three, so a sum on the screen may be out in its last.
 - The claims share a few definitions with the code, so a slip in one would change both. The main
-  ones are `feeds`, `load_of`, `voltage_of`, `limit_of`, `accepts`, `can_run_from` and `Curve.at`.
+  ones are `feeds`, `voltage_of`, `limit_of`, `accepts`, `can_run_from` and `Curve.at`.
   Those are only tested, though `can_run_from` is proved to refuse a voltage outside an input range,
   and with no range to go by the regulator's kind alone.
 - No claim says what a view draws, or how a sentence is worded. The claim about sleep after a move
@@ -74,8 +75,9 @@ with, which shares no calculation with the code.
   refusal.
 - That a plan takes the step that gains most per move, finds every group, and stops only when no step
   gains. So are the regulators that it leaves with no component, and that a change puts it away.
-- That an older phone opens as it did, which is tried on a file of the example from before pins.
-- The life on one activity alone, the minutes that a regulator sleeps, and the highest markup.
+- That an older phone opens as it did, which is tried on files of the example from before pins and
+  from before leaks.
+- The life on one activity alone, the minutes that a regulator sleeps, and which markup is highest.
 - Adding, removing and timing activities.
 - All that's drawn, typed, dragged or saved. agreement.tests reads the page back on full phones.
 
@@ -108,7 +110,8 @@ The brief leaves these open.
   to 10 A in whole µA, for every activity, and is 0 on a new component and in an older phone. It
   isn't added to what the component draws while it's awake.
 - **A leak never wakes a regulator.** One that's asleep gives no voltage, so nothing on it leaks.
-  The leaks start when something else below it wakes. The battery always gives its voltage.
+  The leaks start when something else below it wakes. The battery always gives its voltage. So a
+  move can gain by putting a leaking component on a regulator that sleeps more.
 - **A leak is that component's load,** in the totals, the life, the current limits and the shares of
   the losses above it. A leaking component looks off, with its cost beside the word, and has a
   receipt and a row under "Who pays". Its wire is live, since it carries power.
@@ -131,7 +134,7 @@ The brief leaves these open.
   minute as shown, it takes the one that gains most per move, comparing lives before rounding.
   **This can miss the best rewiring,** since it never looks past the next step. An exact tie goes by
   the parts' ids, so the same phone always gets the same plan. The page waits while it plans, which
-  took 1.5 seconds for 8 moves on a phone that was built to be slow.
+  took 1.5 seconds for 8 moves on a phone that was built to be slow. Leaks add about a tenth.
 - **A step** is one allowed move, or a group: two or three components that are all that keep some
   regulator awake in some activity, even one with no minutes. In the order that they were added,
   each goes to the allowed supply that gives the longest life just then, other than that regulator
