@@ -27,54 +27,56 @@ The page is written in Stet, whose pages are experimental. It has only been trie
 
 ## The rules, and how they're checked
 
-These are proved for every phone, of the calculations in site/src/rules that the page reads.
+These are proved for every phone, of the calculations behind the page. What it draws and says, and
+what its controls do, are tested. The files are in site/src/rules.
 
 | Rule | What's proved | Where |
 |-|-|-|
-| Battery power equals the loads plus the losses. | It does to the nanowatt in each activity, and so does the energy over a day. Each supply delivers just what's wired to it, and each loss is the one for that regulator's output. Up to 10 A, that's the voltage that it drops, or what its efficiency wastes, plus its idle draw. | flow.stet, loss.stet, totals.stet |
-| A regulator sleeps only when everything below it is off. | It sleeps then and only then, and loses nothing while it does. The same goes for what the diagram calls asleep, in an activity or over those of the day that have any minutes, and for the panel's list of what keeps it awake. | flow.stet, ledger.stet, phone.stet |
-| A component leaks while it's off, at the voltage that it's getting. | Its load is its supply's voltage times its awake current, or while it's off, times its off current. Nothing is drawn through a sleeping regulator, or by an off component with no off current. The diagram calls it off just when it isn't awake, leaking or not, and the highest markup is never an off component's. Every other rule here counts leaks as loads. | flow.stet, ledger.stet |
-| Each component has exactly one supply. | Every phone is one tree from the battery, and each part has an id of its own. Moving a part changes its supply and nothing else, and adding or removing one leaves the rest as they were. | phone.stet, moves.stet, order.stet, edits.stet |
-| No move is suggested outside the component's voltage range or the supply's current limit. | After a suggested move of a component or a regulator, the voltage is in its range, every regulator above it can run from its input, and the new supply is within its limit in every activity. Each is its part's best allowed move, none that gains a minute is missed, and the largest gain is first. | suggestions.stet |
-| A move does what it says, and overloads nothing. | An allowed move of a component or a regulator gives it a voltage that it accepts, through regulators that can all run, and takes no supply over its limit, or further over it. The minutes gained, and the activities in which each regulator can sleep or must wake, are those of the phone that it leaves, and it says so if the life becomes endless or stops being so. A drop saves no phone but that one. A component's move is refused only if it's already there or pinned, or for its voltage, a regulator that can't run, or a limit. | moves.stet, gains.stet, promises.stet, reordering.stet, and ../rewiring.stet |
-| A plan can be made by hand. | Each of its moves is allowed on the phone that those before it leave, and the last leaves the phone that it promises. Each step's minutes and sleep, and the total, are true of those phones. Every step gains a minute, no part moves twice, and there are no more moves than were asked for. "Apply plan" saves no phone but the plan's, and only over the phone that it was made for. Which steps it takes is only tested. | plans.stet, steps.stet, and ../planning.stet |
-| No drag, list, suggestion or plan takes a pinned part off its supply. | After an allowed move, a suggestion or a whole plan, each part that was pinned still is, and has the same supply. | moves.stet, suggestions.stet, plans.stet |
-| Components are charged for just what the battery gives. | In each activity and over the whole day, their charges add up to the battery's energy, and so does each column: loads, conversion and idle. A component's tolls add up to the losses that it's charged, and a regulator's to its loss. Nothing pays unless it's awake or leaking, or for a regulator that doesn't feed it. | bill.stet, ledger.stet |
+| Battery power equals the loads plus the losses. | It does to the nanowatt, in each activity and over a day. Each supply delivers just what's wired to it. Up to 10 A, a regulator loses its idle draw, plus the voltage that it drops or what its efficiency wastes. | flow.stet, loss.stet, totals.stet |
+| A regulator sleeps only when everything below it is off. | It sleeps then and only then, and loses nothing while it does. Over the whole day, it's called asleep if it sleeps through every minute. The list of what keeps it awake has just the awake components below it. | flow.stet, ledger.stet, phone.stet |
+| A component leaks while it's off, at the voltage that it's getting. | Its load is its supply's voltage times its awake current, or its off current while it's off. Nothing leaks through a sleeping regulator. A leaking component is still called off, and never has the highest markup. Every other rule here counts leaks as loads. | flow.stet, ledger.stet |
+| Each component has exactly one supply. | Every phone is one tree from the battery. Moving a part changes its supply and nothing else, and adding or removing one leaves the rest as they were. | phone.stet, moves.stet, order.stet, edits.stet |
+| No move is suggested outside the component's voltage range or the supply's current limit. | Every suggestion is an allowed move, as the next row describes. Each part whose best allowed move gains a minute gets that suggestion, and the largest gain is first. The panel shows the first six. | suggestions.stet |
+| A move overloads nothing. | An allowed move gives the part a voltage that it accepts, through regulators that can all run. The new supply is within its limit in every activity, and no other goes over its limit, or further over. A component is refused only if it's already there or pinned, or the move would break one of those conditions. | moves.stet, promises.stet, reordering.stet |
+| A move does what it says. | The minutes that it gains, and when each regulator can sleep or must wake, are true of the phone after it. It says so if the life becomes endless, or stops being so. A drop saves only an allowed move. | moves.stet, gains.stet, promises.stet, ../rewiring.stet |
+| A plan can be made by hand. | Its moves are allowed in the order given, and give the phone, minutes and sleep that it promises. Every step gains a minute, no part moves twice, and there are no more moves than were asked for. "Apply plan" saves only the plan's phone, and only over the one that it was made for. | plans.stet, steps.stet, ../planning.stet |
+| A pinned part stays on its supply. | No allowed move, suggestion or plan moves it or unpins it. | moves.stet, suggestions.stet, plans.stet |
+| Components are charged for just what the battery gives. | Their charges add up to it in each activity and over the day, and so does each column: loads, conversion and idle. A component's shares add up to the losses that it's charged, and the shares of a regulator's loss add up to that loss. A component pays only if it's awake or leaking, and only for the regulators that feed it. | bill.stet, ledger.stet |
 | The battery's life is its energy over the day's average power. | It is, rounded down to a minute. | day.stet |
 | A figure that breaks a limit is flagged. | Every overloaded supply and every part at the wrong voltage is listed, and nothing else. | limits.stet |
-| The page asks before it replaces or discards a phone. | Opening a file, starting over, or discarding a saved phone that couldn't be read only goes ahead after a yes. | ../app.stet |
+| The page asks before it replaces or discards a phone. | The step that opens another phone, and the one that discards an unreadable phone, only run after a yes. That nothing else replaces or loses a phone is only tested. | ../app.stet |
 
 **Where the proofs stop.**
 
-- They cover the calls that return, so they don't rule out an overflow or another panic. Tests try
-  the heaviest phone that can be entered, and moves and removals on phones of every size.
-- Sums are exact in nanowatt-minutes. The average powers that the page reads are proved right to
-  about twelve digits, and it shows three, so a sum on the screen may be out in its last.
-- The claims share a few definitions with the code, so a slip in one would change both. The main
-  ones are `feeds`, `voltage_of`, `limit_of`, `accepts`, `can_run_from` and `Curve.at`.
-  Those are only tested, though `can_run_from` is proved to refuse a voltage outside an input range,
-  and with no range to go by the regulator's kind alone.
-- No claim says what a view draws, or how a sentence is worded. The claim about sleep after a move
-  goes by a regulator's id, so the name that's shown for it is only tested.
-- The claim about a drop covers `rewiring.move`, the one about "Apply plan" covers `planning.apply`,
-  and those about asking cover `workbench.open` and `unread.discard`. That the controls call those,
-  with the right part, supply, plan and phone, is only tested, and so is that nothing else loses an
-  unreadable phone. These claims rely on Stet's experimental model of pages.
+- **The controls.** That a button or a drop asks for the right part, supply, plan or phone is only
+  tested, and so is saving it in the browser. REVIEWS.md has a case where a suggestion's button asks
+  for the wrong supply. The proofs about drops, "Apply plan" and asking first also rely on Stet's
+  experimental model of pages.
+- **What's shown.** No proof covers what's drawn, the names beside the figures, or a sentence's
+  wording, such as "in everything but Video". Averages are proved to about twelve digits and shown to
+  three, so a sum on the screen may be out in its last.
+- **A few definitions are taken on trust,** since the proofs and the code share them. The main ones
+  are which regulators feed a part (`feeds`), a supply's voltage and limit (`voltage_of`, `limit_of`),
+  whether a voltage suits a part (`accepts`, `can_run_from`), and a curve's efficiency at a current
+  (`Curve.at`). They're tested. Even so, it's proved that a suggested voltage is within the range
+  that was entered for the part, and that a regulator with no range goes by its kind alone.
+- **A good move could be missed.** That a regulator's move is never refused for an overload that it
+  wouldn't cause is only tested, and a refused move isn't suggested. Which steps a plan takes, and
+  that it finds any, are only tested too.
+- **Crashes.** The proofs don't rule out an overflow or another panic. Tests try the heaviest phone
+  that can be entered, and moves and removals on phones of every size.
 
-**Checked at run time.** Every edit, file and saved phone goes through `Phone.of`. That's proved to
-let through only one tree that fills a day, and to accept any such design that's within the page's
-sizes and repeats no id. That an edit always makes such a design is only tested.
+**Checked at run time.** Every edit, file and saved phone is checked by `Phone.of`. That's proved to
+accept just the phones that are one tree, fill a day, are within the page's sizes and repeat no id.
+That an edit always passes it is only tested.
 
-**Only tested,** against figures that were worked out by hand, and most of them also on generated
+**Also only tested,** against figures that were worked out by hand, and most of them also on generated
 phones of up to the largest size, in every activity. rules/model.tests is a plain model to compare
 with, which shares no calculation with the code.
 
-- Reading a curve, the voltages that a part can run from, and a loss past 10 A.
-- The proportions in which a loss is shared, and that a day's toll is the average of the activities'.
-- That a regulator's move isn't refused for an overload that it wouldn't cause, and the figures in a
-  refusal.
-- That a plan takes the step that gains most per move, finds every group, and stops only when no step
-  gains. So are the regulators that it leaves with no component, and that a change puts it away.
+- A loss past 10 A, and the figures in a refusal.
+- The proportions in which a loss is shared, and that a day's share is the average of the activities'.
+- The regulators that a plan leaves with no component, and that a change puts the plan away.
 - That an older phone opens as it did, which is tried on files of the example from before pins and
   from before leaks.
 - The life on one activity alone, the minutes that a regulator sleeps, and which markup is highest.
