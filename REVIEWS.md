@@ -54,3 +54,59 @@ These look deliberate, but each could mislead someone or lose their work.
 - Two tabs, a reload and a closed tab while typing, an unreadable save, and full storage.
 
 Touch screens and other browsers weren't tried.
+
+## 2027-01-09, second review, of 2264c76
+
+Two more bugs were found. The code hasn't changed since the review above, so its bug and questions
+stand. Everything here was seen in Chromium, on the site that `stet release` writes. Touch was emulated.
+
+### Bug 1: a replaced phone is lost after 200 edits, though the page promises that Undo brings it back
+
+- **Input.** In the example, type 30 as Processor's current in Standby, for a life of 34 h 51 min.
+  Choose "Start from a bare battery", and "Replace". Make 200 edits, such as typing 4001 to 4200 as the
+  Capacity, each with Enter. Then undo as far as it goes. Use one tab, and don't reload.
+- **Right answer.** The phone of 34 h 51 min comes back. The question said "Undo brings that back,
+  until the page is reloaded", and neither the page nor README.md gives another limit. Each tick and
+  each figure is an edit, so entering a phone of the example's size takes more than 200.
+- **What it did.** Undo stopped at the bare battery, and was disabled. The earlier phone was gone for
+  good, with no warning at any point. After 199 edits, it does come back.
+
+### Bug 2: near the window's top or bottom, a click that slips rewires the phone
+
+- **Input.** Open the example in a window whose page is 1366 by 577, so that Radio buck is 30 pixels
+  from the bottom. Press its middle, slip 6 pixels down, and let go a tenth of a second later.
+- **Right answer.** The wiring stays as it is, as it does after the same slip at 1366 by 768. README.md
+  says that "a click acts on what was pressed, and never on something that slid under the pointer",
+  and inputs.tests that "a press that slips inside its box isn't a drop on a supply that slid under it".
+- **What it did.** The page scrolled about 56 pixels, and Radio buck was dropped on what had slid under
+  the pointer: "Radio buck is now on Display boost: −58 min". That was saved, in five tries out of five.
+  Undo takes it back. A slip of 5 pixels does it too, and one of 4 is a click.
+- At 1366 by 768, scroll until GPS LDO is 30 pixels from the top, and slip 6 pixels up. It goes to
+  Display boost, for −11 min.
+- On a touch screen of 390 by 800, rest a finger on Proximity sensor, 25 pixels from the bottom, until
+  it lifts. Move 2 pixels down, and let go a second later. It goes to Always-on LDO. In all of these,
+  where the part lands depends on how long the press lasts.
+
+### For the owner to decide
+
+1. **Two regulators can have the same name, and then advice can't be followed on paper.** Rename Radio
+   buck to "System buck", which is taken with no warning. A suggestion then reads "Bluetooth → System
+   buck", and "System buck can now sleep in Maps", of two different regulators.
+2. **A name in another alphabet has a half or a third of the room.** "Датчик приближения и
+   освещённости", at 33 characters, is "too long", and so is a Japanese name of 21. A Latin one may have
+   60. Neither the message nor README.md gives the limit.
+
+### Tried, with nothing wrong
+
+- By touch: a drag, a swipe that starts on a box, a finger that stays quite still, and a curve's point.
+- Double clicks and taps where something appears under the pointer: a narrow window's panel over its
+  box, with "Remove" or a tick there, and whatever is behind a dialog, a menu or a closed panel.
+- Typing and then Undo, Redo, a tick, a pin, "Compare from here", a "Who pays" row, a sort, or a drag of
+  the same point. Going on to the end of a range that's just been pushed. A name typed through an IME.
+- Ctrl+Z in another field, on a tick, on a list and behind a dialog. The Supply list and the day's table
+  by keyboard. The wheel during a drag.
+- Leaving the page and coming Back, while typing and after another tab's edit. An outside change while
+  typing. A second file while the first's question is open. Odd baselines, and markup in names.
+
+The calculations were read, but not compared with a model again. Other browsers and a real touch screen
+weren't tried.
