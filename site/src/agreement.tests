@@ -1,10 +1,8 @@
 // Reads the page back on grown phones, and compares it with the plain model. No claim reaches a
 // view, and the small phone has too few parts, and none that's faint, to show every slip in one.
-import json
 import test_tabs { BrowserTab, css }
 import ./figures
-import ./pages { life, node, open_design, select, show_activity }
-import ./project { Project }
+import ./pages { life, node, open_design, saved_design, select, show_activity }
 import ./rules/bill { bill_for }
 import ./rules/model
 import ./rules/phone { Design }
@@ -14,11 +12,6 @@ import ./rules/sketches { Sketch }
 with test_tabs
 
 fn full_design(seed: Int) -> Design { Sketch.full(u32(seed)).phone().design() }
-
-fn saved_design(tab: BrowserTab) -> Design {
-  text = tab.stored(:local, "project") else panic("nothing was saved")
-  (json.decode<Project>(text) catch _ { panic("it doesn't read back") }).phone.design()
-}
 
 fn power(nanowatts: Int) -> Text { figures.power(F64(nanowatts)) }
 

@@ -16,6 +16,11 @@ pub fn open_design(design: Design) -> BrowserTab { open_project(Project(checked(
 
 pub fn open_small_phone() -> BrowserTab { open_design(small_design()) }
 
+pub fn saved_design(tab: BrowserTab) -> Design {
+  text = tab.stored(:local, "project") else panic("nothing was saved")
+  (json.decode<Project>(text) catch _ { panic("it doesn't read back") }).phone.design()
+}
+
 pub fn show_activity(tab: BrowserTab, name: Str) { tab.click(css("[role=tab] b", text: name)) }
 
 pub fn life(tab: BrowserTab) -> Text { tab.texts(css("#life"))[0] }

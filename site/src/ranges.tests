@@ -1,6 +1,10 @@
 // Typing the ends of a component's voltage range, and of a regulator's input range.
+import random
 import test_tabs { BrowserTab, css, open_tab }
-import ./pages { enter, node, select, toasts }
+import ./figures
+import ./pages { enter, node, open_small_phone, saved_design, select, toasts }
+import ./rules/samples { buck, sensor, small_design }
+import ./rules/units { InputRange, Millivolts, VoltageRange }
 
 with test_tabs
 
@@ -46,4 +50,39 @@ test "an input range can't be crossed either, until its other end is blank" {
   enter(tab, "Highest input", "")
   enter(tab, "Lowest input", "6")
   expect ends(tab, "input") == ("6", "") and tab.texts(css(".faulty b")) == ["GPS LDO"]
+}
+
+// There are few of these, so that an entry often meets or crosses the other end. None is blank.
+const entries: List<Millivolts?> = [none, 300, 1799, 1800, 1801, 3600, 3601, 12_000]
+
+test "an entry changes just the end that was typed, or nothing if it would cross the other" {
+  set_time_limit(120s)
+  (box, figure) = each(("Sensor", "voltage"), ("Buck", "input"))
+  var dice = random.new(1), expected = small_design()
+  var range: (Millivolts?, Millivolts?) = if box == "Sensor" { (1800, 3600) } else { (none, none) }
+  tab = open_small_phone()
+  select(tab, box)
+  for _ in 0..60 {
+    (is_low, typed) = (dice.chance(0.5), entries[dice.below(entries.size)])
+    if typed is none and box == "Sensor" { continue }
+    (end, other_end) = if is_low { ("Lowest", "Highest") } else { ("Highest", "Lowest") }
+    enter(tab, "{end} {figure}", typed.map(it => figures.decimal(it, 3)) else "")
+
+    wanted = if is_low { (typed, range.1) } else { (range.0, typed) }
+    if wanted is (some(low), some(high)) and low > high {
+      other = figures.voltage(if is_low { high } else { low })
+      reason = toasts(tab).last() else ""
+      expect reason.contains("the {other_end} {figure} of {other}. Change that first.")
+    } else {
+      range = wanted
+    }
+
+    if box == "Buck" {
+      expected.regulators[buck].input = InputRange { low: range.0, high: range.1 }
+    } else if range is (some(low), some(high)) {
+      expected.components[sensor].range = VoltageRange { low, high }
+    }
+
+    expect saved_design(tab) == expected
+  }
 }

@@ -26,9 +26,13 @@ pub fn InputRange.has(self, voltage: Millivolts) -> Bool {
 
 // One end pushes the other along, unless that's blank.
 pub fn InputRange.with_low(self, low: Millivolts?) -> InputRange {
+  claim result.low == low and result.high == @high
+
   InputRange { low, high: @high.map(high => max(high, low else high)) }
 }
 
 pub fn InputRange.with_high(self, high: Millivolts?) -> InputRange {
+  claim result.low == @low and result.high == high
+
   InputRange { low: @low.map(low => min(low, high else low)), high }
 }
