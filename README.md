@@ -44,6 +44,7 @@ what its controls do, are tested. The files are in site/src/rules.
 | Components are charged for just what the battery gives. | Their charges add up to it in each activity and over the day, and so does each column: loads, conversion and idle. A component's shares add up to the losses that it's charged, and the shares of a regulator's loss add up to that loss. A component pays only if it's awake or leaking, and only for the regulators that feed it. | bill.stet, ledger.stet |
 | The battery's life is its energy over the day's average power. | It is, rounded down to a minute. | day.stet |
 | A figure that breaks a limit is flagged. | Every overloaded supply and every part at the wrong voltage is listed, and nothing else. | limits.stet |
+| A voltage range changes only at the end that was typed. | Changing one end of a component's or a regulator's range leaves the other as it was, and is refused just when they'd cross. That each field changes its own end is only tested. | units.stet |
 | The page asks before it replaces or discards a phone. | The step that opens another phone, and the one that discards an unreadable phone, only run after a yes. That nothing else replaces or loses a phone is only tested. | ../app.stet |
 
 **Where the proofs stop.**
@@ -100,6 +101,8 @@ The brief leaves these open.
   asleep.
 - A move that breaks a limit is refused. A typed figure that does is kept and flagged, since several
   often have to change together.
+- Typing one end of a voltage range or an input range never changes the other. An entry that would
+  cross the other end is turned down, with that end's name and figure. The ends may be equal.
 - A move onto or below a regulator that can't run from its input is refused, by hand too. What's
   already there is worked out as if it still had its voltage.
 - A phone has up to 20 regulators, 48 components and 10 activities, with voltages of 0.3 to 12 V,

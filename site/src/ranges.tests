@@ -1,6 +1,6 @@
 // Typing the ends of a component's voltage range, and of a regulator's input range.
 import random
-import test_tabs { BrowserTab, css, open_tab }
+import test_tabs { BrowserTab, css, open_tab, wait }
 import ./figures
 import ./pages { enter, node, open_small_phone, saved_design, select, toasts }
 import ./rules/samples { buck, sensor, small_design }
@@ -71,9 +71,12 @@ test "an entry changes just the end that was typed, or nothing if it would cross
     wanted = if is_low { (typed, range.1) } else { (range.0, typed) }
     if wanted is (some(low), some(high)) and low > high {
       other = figures.voltage(if is_low { high } else { low })
-      reason = toasts(tab).last() else ""
+      [reason] = toasts(tab) else panic("there isn't just one message")
       expect reason.contains("the {other_end} {figure} of {other}. Change that first.")
+      tab.click(css(".toast button"))
+      wait(1s)
     } else {
+      expect toasts(tab) == []
       range = wanted
     }
 

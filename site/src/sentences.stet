@@ -4,6 +4,7 @@ import ./rules/limits { dropout }
 import ./rules/moves { Obstacle, Outcome }
 import ./rules/parts { Part, Regulator, Supply }
 import ./rules/phone { Phone }
+import ./rules/units { Crossing }
 
 // The voltages that a part can run from.
 pub fn needed_voltage(phone: Phone, part: Part) -> Text {
@@ -58,6 +59,16 @@ pub fn mismatch(phone: Phone, part: Part, supply: Supply) -> Text {
   }
 
   "{name} needs {needs}, and {source} gives {figures.voltage(voltage)}."
+}
+
+// `figure` is the last word of the two fields' labels, such as "voltage".
+pub fn crossing(crossed: Crossing, figure: Str) -> Text {
+  (typed, side, other, voltage) = match crossed {
+    :above_highest(high) => ("Lowest", "above", "Highest", high)
+    :below_lowest(low) => ("Highest", "below", "Lowest", low)
+  }
+
+  "{typed} {figure} can't be {side} the {other} {figure} of {figures.voltage(voltage)}. Change that first."
 }
 
 pub fn overload(name: Str, activity: Str, microamps: F64, limit: Int, verb: Str) -> Text {

@@ -1,16 +1,21 @@
 // A selected component: what it costs, where it's wired, and when it's awake.
 import ../draws { DrawInput }
 import ../figures
-import ../inputs { NumberField }
-import ../rules/units { Millivolts, VoltageRange }
+import ../inputs { NumberField, turn_down }
+import ../rules/units { Crossing, VoltageRange }
+import ../sentences
 import ../workbench
 import ./header { PartHeader }
 import ./receipt { Receipt }
 import ./supply { PinSwitch, SupplyPicker }
 
 pub view ComponentPanel(index: Size) {
-  fn set_range(low: Millivolts, high: Millivolts) {
-    workbench.change(design => design.components[index].range = VoltageRange { low, high })
+  fn change_range(changed: fn(VoltageRange) -> VoltageRange fails Crossing) {
+    next = changed(workbench.phone.components[index].range) catch crossed {
+      return turn_down(sentences.crossing(crossed, "voltage"))
+    }
+
+    workbench.change(design => design.components[index].range = next)
   }
 
   component = workbench.phone.components.get(index) else return
@@ -26,19 +31,18 @@ pub view ComponentPanel(index: Size) {
     <h3>"Supply"</h3>
     <SupplyPicker part={:component(index)}/>
     <PinSwitch part={:component(index)}/>
-    // One end of the range pushes the other along, so they can be entered in either order.
     <div class="field-row">
       <NumberField
         name="Lowest voltage"
         quantity={:voltage}
         amount={range.low}
-        on.change={set_range(value, max(value, range.high))}
+        on.change={change_range(it => it.with_low(value))}
       />
       <NumberField
         name="Highest voltage"
         quantity={:voltage}
         amount={range.high}
-        on.change={set_range(min(value, range.low), value)}
+        on.change={change_range(it => it.with_high(value))}
       />
     </div>
   </section>

@@ -68,15 +68,6 @@ test "an entry that isn't a possible figure or name is turned down" {
   expect tab.value("Name") == "Sensor" and tab.is_disabled("Undo")
 }
 
-test "one end of a voltage range pushes the other along" {
-  tab = open_small_phone()
-  select(tab, "Sensor")
-  enter(tab, "Lowest voltage", "4")
-  expect tab.value("Highest voltage") == "4"
-  enter(tab, "Highest voltage", "2.5")
-  expect tab.value("Lowest voltage") == "2.5"
-}
-
 test "a name that's left half entered goes to its own component, and not to the next one chosen" {
   tab = open_small_phone()
   tab.click(node("Sensor"))

@@ -1,7 +1,9 @@
 // A selected regulator: what it loses, what keeps it awake, and its ratings.
-import ../inputs { NumberField, VoltageLimitField }
+import ../inputs { NumberField, VoltageLimitField, turn_down }
 import ../figures
 import ../rules/parts { Kind, Regulator }
+import ../rules/units { Crossing, InputRange }
+import ../sentences
 import ../workbench
 import ./efficiency { Efficiency }
 import ./header { PartHeader }
@@ -52,6 +54,14 @@ view Ratings(index: Size) {
     workbench.change(design => make_change(edit design.regulators[index]))
   }
 
+  fn change_input(changed: fn(InputRange) -> InputRange fails Crossing) {
+    next = changed(workbench.phone.regulators[index].input) catch crossed {
+      return turn_down(sentences.crossing(crossed, "input"))
+    }
+
+    change(it => it.input = next)
+  }
+
   regulator = workbench.phone.regulators[index]
 
   <section>
@@ -67,12 +77,12 @@ view Ratings(index: Size) {
       <VoltageLimitField
         name="Lowest input"
         limit={regulator.input.low}
-        on.change={change(it => it.input = it.input.with_low(value))}
+        on.change={change_input(it => it.with_low(value))}
       />
       <VoltageLimitField
         name="Highest input"
         limit={regulator.input.high}
-        on.change={change(it => it.input = it.input.with_high(value))}
+        on.change={change_input(it => it.with_high(value))}
       />
     </div>
     <div class="field-row">

@@ -58,14 +58,14 @@ fn input_range(tab: BrowserTab) -> (Text, Text) {
   (tab.value("Lowest input"), tab.value("Highest input"))
 }
 
-test "one end of an input range pushes the other along, and either can be blank" {
+test "either end of an input range can be blank, and neither takes an impossible voltage" {
   tab = open_small_phone()
   tab.click("Add a regulator")
   expect input_range(tab) == ("", "")
   enter(tab, "Lowest input", "3")
   expect input_range(tab) == ("3", "")
-  enter(tab, "Highest input", "2.5")
-  expect input_range(tab) == ("2.5", "2.5")
+  enter(tab, "Highest input", "4")
+  expect input_range(tab) == ("3", "4")
   enter(tab, "Lowest input", "4")
   for text in ["0", "12.001", "lots"] { enter(tab, "Highest input", text) }
 
