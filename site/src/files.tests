@@ -2,16 +2,11 @@ import random
 import test_tabs { BrowserTab, css, open_blank_tab, open_tab }
 import ./example
 import ./pages {
-  choose_supply, enter, life, open_small_phone, outline, pinned, toggle_pin, select, toasts,
+  choose, choose_supply, enter, life, open_small_phone, outline, pinned, toggle_pin, select, toasts,
 }
 import ./rules/units { InputRange }
 
 with test_tabs
-
-fn choose(tab: BrowserTab, item: Str) {
-  tab.click("More")
-  tab.click(item)
-}
 
 fn open_text(tab: BrowserTab, text: Str) {
   tab.add_file("phone.json", "application/json", text.bytes)

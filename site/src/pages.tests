@@ -45,6 +45,11 @@ pub fn enter(tab: BrowserTab, field: Str, text: Str) {
   tab.press("enter")
 }
 
+pub fn choose(tab: BrowserTab, item: Str) {
+  tab.click("More")
+  tab.click(item)
+}
+
 // This goes by the keyboard, since a press that may become a drag needs Chromium, which is slower.
 pub fn select(tab: BrowserTab, name: Str) { tab.press_in(css(".node", showing: name), "enter") }
 
