@@ -1,4 +1,5 @@
 // Undo and Redo, over many changes and in several tabs.
+import random
 import test_tabs { BrowserTab, css, open_tab }
 import ./pages { choose, enter, life }
 
@@ -44,4 +45,92 @@ test "another tab's edit is a step to undo and redo, and a replaced phone is sti
   }
 
   expect first.is_disabled("Redo")
+}
+
+// The phones that a tab has shown since it was loaded, and which of them is on show.
+data Trail { phones: List<Text>, at: Int = 0 }
+
+fn Trail.arrive_at(edit self, phone: Str) {
+  if phone == @phones[@at] { return }
+  @phones.truncate(@at + 1)
+  @phones.push(phone)
+  @at += 1
+}
+
+// This tells apart all the phones that the happenings can make.
+fn shown(tab: BrowserTab) -> Text { "{tab.value("Name of activity 1")}: {life(tab)}" }
+
+// `spoil` is another build's save, which this one can't read, and `erase` clears the site's data.
+type Happening = rename | replace | undo | redo | change_tabs | reload | spoil | erase
+
+test "each tab can undo back through every phone that it has shown, whoever changed it" {
+  set_time_limit(120s)
+  var dice = random.new(u64(each(0..8)))
+  var tab = open_tab("/"), other = open_tab("/")
+  var trail = Trail { phones: [shown(tab)] }, others = Trail { phones: [shown(other)] }
+  for step in 0..60 {
+    match Happening.all[dice.below(Happening.all.size)] {
+      :rename => enter(tab, "Name of activity 1", "Step {step}")
+      :replace => {
+        choose(
+          tab,
+          if dice.chance(0.5) { "Start from a bare battery" } else { "Go back to the example" },
+        )
+        tab.click("Replace")
+      }
+      :undo => if trail.at > 0 {
+        tab.click("Undo")
+        trail.at -= 1
+        expect shown(tab) == trail.phones[trail.at]
+      }
+      :redo => if trail.at < trail.phones.size - 1 {
+        tab.click("Redo")
+        trail.at += 1
+        expect shown(tab) == trail.phones[trail.at]
+      }
+      :change_tabs => (tab, other, trail, others) = (other, tab, others, trail)
+      :reload => if dice.chance(0.3) {
+        tab.reload()
+        trail = Trail { phones: [shown(tab)] }
+      }
+      :spoil => tab.store(:local, "project", "Not phone {step}")
+      :erase => tab.store(:local, "project", none)
+    }
+
+    expect shown(other) == shown(tab)
+    trail.arrive_at(shown(tab))
+    others.arrive_at(shown(other))
+    for (page, its) in [(tab, trail), (other, others)] {
+      expect page.is_enabled("Undo") == (its.at > 0)
+      expect page.is_enabled("Redo") == (its.at < its.phones.size - 1)
+    }
+  }
+
+  for phone in trail.phones[..trail.at].reversed() {
+    tab.click("Undo")
+    expect shown(tab) == phone
+  }
+}
+
+// That's more than extra/undo keeps unless it's told otherwise.
+test "none of 1,100 changes is forgotten, even those that came while the tab was out of sight" {
+  set_time_limit(120s)
+  tab = replace_an_edited_phone()
+  tab.click(battery)
+  for capacity in 1..=1000 { enter(tab, "Capacity", "{capacity}") }
+
+  tab.hide()
+  other = open_tab("/")
+  other.click(battery)
+  for capacity in 1001..=1100 { enter(other, "Capacity", "{capacity}") }
+
+  other.close()
+  tab.show()
+  for capacity in reverse 1..=1100 {
+    expect tab.texts(css(".battery small"))[0] == "{capacity.with_commas()} mAh"
+    tab.click("Undo")
+  }
+
+  tab.click("Undo")
+  expect life(tab) == "34 h 51 min"
 }
