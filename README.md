@@ -159,6 +159,8 @@ These are only tested.
 - **A click acts on what was pressed,** and never on something that slid under the pointer. After
   typing, one click saves the figure as the button is let go, and then acts. A part's drag saves it
   on leaving the part's box, and what's above the diagram keeps its height until the drop.
+- **Undo reaches back through every change since the tab was loaded,** however many. A change that
+  arrives from another tab is a step to undo and redo like any other, even if it was an Undo there.
 - **A saved phone that can't be read stays on offer,** through edits and reloads, until it's
   discarded. "Download it" gives exactly the text that was saved. If there are several, each has its
   own warning, which only calls the phone on show the example until that's changed.

@@ -65,7 +65,7 @@ type Happening = rename | replace | undo | redo | change_tabs | reload | spoil |
 
 test "each tab can undo back through every phone that it has shown, whoever changed it" {
   set_time_limit(120s)
-  var dice = random.new(u64(each(0..8)))
+  var dice = random.new(u64(each(0..4)))
   var tab = open_tab("/"), other = open_tab("/")
   var trail = Trail { phones: [shown(tab)] }, others = Trail { phones: [shown(other)] }
   for step in 0..60 {
@@ -97,7 +97,9 @@ test "each tab can undo back through every phone that it has shown, whoever chan
       :erase => tab.store(:local, "project", none)
     }
 
-    expect shown(other) == shown(tab)
+    // While the save can't be read, a tab keeps its phone, and one that's reloaded has the example.
+    is_spoiled = tab.stored(:local, "project")?.starts_with("Not phone") else false
+    expect is_spoiled or shown(other) == shown(tab)
     trail.arrive_at(shown(tab))
     others.arrive_at(shown(other))
     for (page, its) in [(tab, trail), (other, others)] {

@@ -12,8 +12,15 @@ import ./rules/phone { Design, Node, Phone, max_components, max_regulators }
 
 pub const saved_key = "project"
 
-live store = storage.slot(saved_key, Project(example.phone()), on.outside_change: @history.clear())
-var history = undo.History<Project>.new(max_steps: 200)
+live store = storage.slot(saved_key, Project(example.phone()), on.outside_change: record_step())
+
+// No step is ever forgotten, since the oldest may be the only copy of a phone that was replaced.
+var history = undo.History<Project>.new(max_steps: Size.largest())
+
+// Where the history has got to. The store doesn't say what another tab's change replaced.
+var recorded = @store.value
+
+tested claim @recorded == @project
 
 pub live project = @store.value
 pub live phone = @project.phone
@@ -65,11 +72,17 @@ pub fn close_panel() {
   select(none)
 }
 
-// Every change to the project comes through here, and is one step to undo.
+// Every change to the project is one step to undo, whichever tab made it.
+fn record_step() {
+  if @project == @recorded { return }
+  @history.record(@recorded)
+  @recorded = @project
+}
+
 fn set_project(next: Project) {
   if next == @project { return }
-  @history.record(@project)
   @store.set(next)
+  record_step()
 }
 
 // Puts the project back after its saved text was removed, which would leave the example on show.
@@ -124,11 +137,9 @@ pub fn remove(part: Part) {
 pub fn set_baseline() { set_project(Project(@phone)) }
 
 pub fn undo_change() {
-  var restored = copy @project
-  if @history.undo(edit restored) { @store.set(restored) }
+  if @history.undo(edit @recorded) { @store.set(@recorded) }
 }
 
 pub fn redo_change() {
-  var restored = copy @project
-  if @history.redo(edit restored) { @store.set(restored) }
+  if @history.redo(edit @recorded) { @store.set(@recorded) }
 }

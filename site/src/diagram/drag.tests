@@ -131,14 +131,17 @@ test "if Undo reorders the regulators during a drag, the part that's held is sti
   expect outline(tab) == "Battery .Boost ..Linear ...Sensor ...Camera ..Buck ...Chip .Radio"
 }
 
-test "a second tab follows a move, and the first can't undo over the second's" {
+test "a second tab follows a move, and the first undoes the second's before its own" {
   first = open_small_phone()
   second = open_tab("/")
   first.drag(node("Sensor"), node("Buck"))
   expect life(second) == "53 h 17 min" and first.is_enabled("Undo")
   second.drag(node("Linear"), node("Battery"))
   expect outline(first) == "Battery .Boost .Buck ..Sensor ..Chip .Linear ..Camera .Radio"
-  expect first.is_disabled("Undo")
+  first.click("Undo")
+  expect outline(second) == "Battery .Boost ..Linear ...Camera .Buck ..Sensor ..Chip .Radio"
+  first.click("Undo")
+  expect outline(second) == as_built and first.is_disabled("Undo")
 }
 
 test "on a phone, a finger lifts a part by resting on it, and a touch that's canceled moves nothing" {
