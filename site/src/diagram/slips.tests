@@ -1,6 +1,7 @@
 // Where a press on a part stops being a click, and becomes a drag.
+import random
 import test_tabs { BoundingBox, BrowserTab, css, open_blank_tab, wait }
-import ../pages { middle_of, move_to, outline, toasts }
+import ../pages { middle_of, move_to, outline, select, toasts }
 
 with test_tabs
 
@@ -98,4 +99,95 @@ test "a part that's dragged away and dropped back on its own box stays, with no 
   tab.pointer_up()
   wait(100ms)
   expect toasts(tab) == [] and tab.is_disabled("Undo") and tab.is_visible("Suggested moves")
+}
+
+// The mouse, or a finger that rests before it moves. Places are from the top left of a part's box.
+data Hand { tab: BrowserTab, is_finger: Bool, part: Text }
+
+fn Hand.press(self, x: F64, y: F64) {
+  if @is_finger {
+    @tab.finger_down(button(@part), x, y)
+    wait(500ms)
+  } else {
+    @tab.point_at(button(@part), x, y)
+    @tab.pointer_down()
+  }
+}
+
+fn Hand.slide(self, x: F64, y: F64) {
+  if @is_finger {
+    @tab.finger_move(button(@part), x, y)
+  } else {
+    @tab.point_at(button(@part), x, y)
+  }
+
+  wait(100ms)
+}
+
+fn Hand.let_go(self) {
+  if @is_finger { @tab.finger_up() } else { @tab.pointer_up() }
+  wait(500ms)
+}
+
+// Each of these is beside a supply, on a phone if not in the diagram.
+const low_parts = ["Motion sensor", "Radio buck", "Bluetooth", "Display boost", "GPS LDO", "Clock"]
+
+test "a press that keeps to its box, or to 12 pixels, only selects, wherever it is in the window" {
+  set_time_limit(120s)
+  is_finger = each(false, true)
+  var dice = random.new(u64(each(0..2)))
+  tab = open_window(if is_finger { 390 } else { 1366 }, 450)
+  for _ in 0..12 {
+    hand = Hand { tab, is_finger, part: low_parts[dice.below(low_parts.size)] }
+    bring(tab, hand.part, [30.0, 225.0, 420.0][dice.below(3)])
+    (box, before) = (box_of(tab, hand.part), scrolled(tab))
+    (x, y) = (40.0, [2.0, box.height / 2.0, box.height - 2.0][dice.below(3)])
+    hand.press(x, y)
+    for _ in 0..dice.below(3) {
+      if dice.chance(0.3) {
+        hand.slide(10.0 + dice.float() * (box.width - 20.0), box.height / 2.0)
+      } else {
+        (across, down) = [(0.0, 3.5), (2.0, 6.0), (-8.0, 8.0), (0.0, 12.0)][dice.below(4)]
+        hand.slide(x + across, if dice.chance(0.5) { y + down } else { y - down })
+      }
+
+      expect scrolled(tab) == before and tab.count(css(".offer.aimed")) == 0
+    }
+
+    hand.let_go()
+    expect scrolled(tab) == before
+    expect_just_selected(tab, hand.part)
+    tab.click("Close")
+    tab.scroll_by(css("h1"), 0.0, -2000.0)
+  }
+}
+
+test "a press is a drag once it's out of its box and 13 pixels away, even if it comes back" {
+  is_finger = each(false, true)
+  tab = open_window(if is_finger { 390 } else { 1366 }, 450)
+  hand = Hand { tab, is_finger, part: "Radio buck" }
+  bring(tab, hand.part, 410.0)
+  before = scrolled(tab)
+  hand.press(40.0, 40.0)
+  hand.slide(40.0, 53.0)
+  expect scrolled(tab) > before
+  hand.slide(100.0, 20.0)
+  hand.slide(100.0, 20.0)
+  hand.let_go()
+  expect toasts(tab) == [] and tab.is_disabled("Undo")
+}
+
+test "a click that slips saves what was typed, and leaves its part selected even if it was" {
+  set_time_limit(120s)
+  (is_finger, first) = (each(false, true), each("Core buck", "Memory buck"))
+  (x, y) = each((40.0, 50.0), (120.0, 30.0))
+  tab = open_window(if is_finger { 690 } else { 1366 }, 1600)
+  select(tab, first)
+  tab.type("Name", "{first} 2")
+  hand = Hand { tab, is_finger, part: "Memory buck" }
+  hand.press(40.0, 42.0)
+  hand.slide(x, y)
+  hand.let_go()
+  expect outline(tab).contains("{first} 2") and toasts(tab) == []
+  expect tab.value("Name").starts_with("Memory buck")
 }
