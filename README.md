@@ -156,9 +156,14 @@ These are only tested.
 - **A press on a curve's point changes nothing** until the pointer has been more than 3 pixels above
   or below where it was pressed. The point then moves from its own efficiency by as much as the
   pointer has, to a whole percent from 10 to 100, as one step to undo.
+- **A press on a part isn't a drag** until the pointer or finger is both outside its box and more than
+  12 pixels from where it pressed. Until then nothing scrolls by itself, and letting go selects the
+  part, with no move and no message. A steady click on the selected part closes its panel, but one
+  that slips, or a finger that rests, leaves it selected. Dropping a part back on its own box changes
+  nothing, and gives no message.
 - **A click acts on what was pressed,** and never on something that slid under the pointer. After
   typing, one click saves the figure as the button is let go, and then acts. A part's drag saves it
-  on leaving the part's box, and what's above the diagram keeps its height until the drop.
+  as the drag begins, and what's above the diagram keeps its height until the drop.
 - **Undo reaches back through every change since the tab was loaded,** however many. A change that
   arrives from another tab is a step to undo and redo like any other, even if it was an Undo there.
 - **A saved phone that can't be read stays on offer,** through edits and reloads, until it's

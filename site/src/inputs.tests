@@ -184,8 +184,7 @@ test "a press that slips inside its box isn't a drop on a supply that slid under
   }
 
   tab.pointer_up()
-  expect outline(tab) == wiring
-  expect toasts(tab).all(it => it.contains("can't get its power from something that it feeds"))
+  expect outline(tab) == wiring and toasts(tab) == []
 }
 
 test "a drag after typing goes by the figure that was typed, and finds its supply where it was" {

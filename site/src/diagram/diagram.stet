@@ -20,7 +20,7 @@ pub view Diagram() {
     class="scroller"
     id="diagram"
     class.trying={rewiring.tried is not none}
-    on.mount={drag.set_scroller(element)}
+    on.mount={drag.watch(element)}
     on.touchmove={if drag.gesture.is_lifted { event.prevent_default() }}
   >
     <div
@@ -92,7 +92,8 @@ view Box(spot: Spot, depth: Int, children: view(), ...div) {
 
 view NodeButton(node: Node, children: view(), ...button) {
   fn press(event: PointerEvent) {
-    if workbench.selected == node { return workbench.select(none) }
+    has_slipped = drag.end_slip()
+    if workbench.selected == node and not has_slipped { return workbench.select(none) }
     workbench.select(node)
 
     // By the keyboard, the rest of the diagram would be between this button and its panel.

@@ -191,3 +191,13 @@ test "a click that slips saves what was typed, and leaves its part selected even
   expect outline(tab).contains("{first} 2") and toasts(tab) == []
   expect tab.value("Name").starts_with("Memory buck")
 }
+
+test "a double click on Close doesn't select the part that was behind it" {
+  tab = open_window(690, 1000)
+  select(tab, "Core buck")
+  close = tab.bounding_box("Close")
+  tab.double_click("Close")
+  wait(1s)
+  expect tab.bounding_boxes(css(".movable .node")).any(box => box.overlaps(close))
+  expect tab.count(css(".node[aria-pressed=true]")) == 0
+}
