@@ -1,5 +1,5 @@
 import test_tabs { BrowserTab, css, open_tab, wait }
-import ./pages { enter, life, middle_of, move_to, node, open_small_phone, outline, select, toasts }
+import ./pages { enter, life, middle_of, move_to, node, open_small_phone, outline, select, slow_click, toasts }
 
 with test_tabs
 
@@ -52,14 +52,6 @@ fn open_core_buck(browser: Str = "tab") -> BrowserTab {
   tab.resize(1440, 900)
   select(tab, "Core buck")
   tab
-}
-
-// A person's click lasts long enough for the page to be drawn again in the middle of it.
-fn slow_click(tab: BrowserTab, target: Str) {
-  tab.hover(target)
-  tab.pointer_down()
-  wait(100ms)
-  tab.pointer_up()
 }
 
 test "one click saves a figure that raises the problems, and selects the part that was pressed" {

@@ -1,6 +1,6 @@
 // Helpers for the page tests. Most use the small phone, whose figures can be worked out by hand.
 import json
-import test_tabs { BoundingBox, BrowserTab, css, open_tab }
+import test_tabs { BoundingBox, BrowserTab, css, open_tab, wait }
 import ./project { Project }
 import ./rules/phone { Design }
 import ./rules/samples { checked, small_design }
@@ -69,6 +69,14 @@ pub fn choose_supply(tab: BrowserTab, name: Str, supply: Str) {
   tab.click(css("#supply"))
   tab.click(css(".choice b", text: supply))
   tab.click("Close")
+}
+
+// A person's click lasts long enough for the page to be drawn again in the middle of it.
+pub fn slow_click(tab: BrowserTab, target: Str) {
+  tab.hover(target)
+  tab.pointer_down()
+  wait(100ms)
+  tab.pointer_up()
 }
 
 pub fn middle_of(box: BoundingBox) -> (F64, F64) {
