@@ -1,0 +1,78 @@
+// A part moves only to the supply that was pressed, whatever changes before the press is over.
+import json
+import test_tabs { css, open_tab, wait }
+import ./example
+import ./pages { saved_design, select, slow_click, toasts }
+import ./project { Project }
+import ./rules/day { Day }
+import ./rules/edits
+import ./rules/model
+import ./rules/order
+import ./rules/parts { Part }
+import ./rules/phone { Phone }
+import ./rules/suggestions { suggest }
+
+with test_tabs
+
+fn named(phone: Phone, name: Str) -> Part {
+  phone.parts().first_where(it => phone.part_name(it) == name) else panic("no such part")
+}
+
+// Each fills a supply that's suggested for something, or changes the order of the suggestions.
+const loads = [
+  ("Storage", 250), ("Motion sensor", 100), ("Memory", 890), ("Display", 400), ("GPS", 150),
+]
+
+test "after typing, each suggestion's Move does what the model does with the move that it named" {
+  set_time_limit(120s)
+  (name, milliamps) = loads[each(0..loads.size)]
+  phone = example.phone()
+  :component(index) = named(phone, name) else panic("it's no component")
+  var typed = phone.design()
+  typed.components[index].draws[5].current = milliamps * 1000
+  for row, suggestion in suggest(Day(phone)).first_items(6) {
+    tab = open_tab("/", browser: "row {row}")
+    tab.type("{name}'s current in Photos", "{milliamps}")
+    slow_click(tab, "Move {phone.part_name(suggestion.part)} to {phone.name_of(suggestion.to)}")
+    expected = model.moved(typed, suggestion.part, suggestion.to)
+    expect model.in_id_order(saved_design(tab)) == model.in_id_order(expected else typed)
+    expect toasts(tab).map(it => it.starts_with("Not moved.")) == [expected is none]
+    tab.close()
+  }
+}
+
+// The example after one change, which another tab makes.
+type Change = fuller_supply | regulators_reordered | part_removed
+
+fn Change.phone(self) -> Phone {
+  phone = example.phone()
+  match self {
+    :fuller_supply => edits.changed(phone, it => it.components[3].draws[5].current = 250_000)
+    :regulators_reordered => order.keep_regulators(phone, [0, 1, 8, 3, 4, 5, 6, 7, 2])
+    :part_removed => edits.without_part(phone, named(phone, "Graphics"))
+  }
+}
+
+test "if another tab changes the phone during a press, that move is made or none is" {
+  set_time_limit(120s)
+  changed = each(Change.fuller_supply, Change.regulators_reordered, Change.part_removed).phone()
+  tab = open_tab("/")
+  if each(true, false) {
+    tab.hover("Move Motion sensor to System buck")
+  } else {
+    select(tab, "Motion sensor")
+    tab.click(css("#supply"))
+    tab.hover(css(".choice b", text: "System buck · 1.8 V"))
+  }
+
+  tab.pointer_down()
+  tab.store(:local, "project", json.encode(Project(changed)))
+  wait(100ms)
+  tab.pointer_up()
+
+  to = changed.supplies().first_where(it => changed.name_of(it) == "System buck")
+    else panic("it's gone")
+  moved = model.moved(changed.design(), named(changed, "Motion sensor"), to)
+  saved = saved_design(tab)
+  expect saved == changed.design() or saved == moved
+}
