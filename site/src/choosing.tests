@@ -76,3 +76,13 @@ test "if another tab changes the phone during a press, that move is made or none
   saved = saved_design(tab)
   expect saved == changed.design() or saved == moved
 }
+
+test "the keyboard stays on its supply in the list, if another tab reorders the regulators" {
+  tab = open_tab("/")
+  select(tab, "Motion sensor")
+  tab.click(css("#supply"))
+  tab.focus(css("[role=option]", showing: "System buck · 1.8 V"))
+  tab.store(:local, "project", json.encode(Project(Change.regulators_reordered.phone())))
+  tab.press("enter")
+  expect toasts(tab).map(it => it.cut(':').0) == ["Motion sensor is now on System buck"]
+}
