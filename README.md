@@ -50,9 +50,8 @@ what its controls do, are tested. The files are in site/src/rules.
 **Where the proofs stop.**
 
 - **The controls.** That a button or a drop asks for the right part, supply, plan or phone is only
-  tested, and so is saving it in the browser. REVIEWS.md has a case where a suggestion's button asks
-  for the wrong supply. The proofs about drops, "Apply plan" and asking first also rely on Stet's
-  experimental model of pages.
+  tested, and so is saving it in the browser. The proofs about drops, "Apply plan" and asking first
+  also rely on Stet's experimental model of pages.
 - **What's shown.** No proof covers what's drawn, the names beside the figures, or a sentence's
   wording, such as "in everything but Video". Averages are proved to about twelve digits and shown to
   three, so a sum on the screen may be out in its last.
@@ -164,6 +163,8 @@ These are only tested.
 - **A click acts on what was pressed,** and never on something that slid under the pointer. After
   typing, one click saves the figure as the button is let go, and then acts. A part's drag saves it
   as the drag begins, and what's above the diagram keeps its height until the drop.
+- **A part moves only to a supply that was chosen.** After typing, a suggestion's "Move" tries just the
+  move that it named when it was pressed, as a drop would, and says why if that's now refused.
 - **Undo reaches back through every change since the tab was loaded,** however many. A change that
   arrives from another tab is a step to undo and redo like any other, even if it was an Undo there.
 - **A saved phone that can't be read stays on offer,** through edits and reloads, until it's

@@ -41,7 +41,9 @@ view Suggestions() {
   <section id="suggestions" tabindex="-1">
     <h3>"Suggested moves"</h3>
     <ul>
-      for suggestion in @found.first_items(most_shown) key workbench.phone.id_of(suggestion.part) {
+      // A button keeps its move, since the click that presses it may also save a figure.
+      for suggestion in @found.first_items(most_shown)
+          key (workbench.phone.id_of(suggestion.part), workbench.phone.node_of(suggestion.to)) {
         <SuggestedMove
           suggestion={suggestion}
           name={workbench.phone.part_name(suggestion.part)}

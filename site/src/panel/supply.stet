@@ -45,8 +45,9 @@ fn ranking(verdict: Verdict) -> (Int, (Int, Int)) {
 view Choices(part: Part) {
   live verdicts = rewiring.verdicts_for(part)
 
+  // An option keeps its supply, even if Undo or another tab reorders the regulators.
   for supply in workbench.phone.supplies().sorted_by(it => ranking(@verdicts[it.rank()]))
-      key supply.rank() {
+      key workbench.phone.node_of(supply) {
     verdict = @verdicts[supply.rank()]
     <menus.Option
       selected={verdict == :refused(:already_there)}
