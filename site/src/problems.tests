@@ -1,6 +1,6 @@
-import test_tabs { css }
+import test_tabs { css, open_tab, wait }
 import ./rules/samples { largest_design }
-import ./pages { enter, open_design, open_small_phone, select, toasts }
+import ./pages { enter, node, open_design, open_small_phone, select, toasts }
 
 with test_tabs
 
@@ -47,4 +47,43 @@ test "a long list of problems scrolls, with each on lines of its own" {
   for row in rows {
     expect row.height >= 14.0 and rows.count(other => other.overlaps(row)) == 1
   }
+}
+
+test "a regulator whose figures leave it no voltage says so, wherever it would say what it needs" {
+  set_time_limit(120s)
+  (name, field, figure, output, supply) = each(
+    ("Media boost", "Lowest input", "5.2", "5", "Radio buck"),
+    ("Radio buck", "Highest input", "3.3", "3.3", "Media boost"),
+    ("Always-on LDO", "Highest input", "1.85", "1.8", "Radio buck"),
+  )
+
+  tab = open_tab("/")
+  tab.resize(1366, 1000)
+  select(tab, name)
+  enter(tab, field, figure)
+  expect tab.value(field) == figure and tab.texts(css(".faulty b")) == [name]
+  var said = tab.texts(css("#problems button"))
+  tab.point_at(node(name), 5.0, 5.0)
+  tab.pointer_down()
+  for over in ["Wi-Fi", supply] {
+    tab.point_at(node(over), 5.0, 5.0)
+    wait(100ms)
+    said += tab.texts(css(".ghost-card p"))
+  }
+
+  tab.pointer_up()
+  said += toasts(tab)
+  expect said.size == 4
+  for sentence in said {
+    expect sentence.contains("no supply can run it") and not sentence.contains("needs")
+    expect sentence.contains("{field} of {figure} V") and sentence.contains("output of {output} V")
+  }
+}
+
+test "a regulator that has just one voltage left still asks for it" {
+  tab = open_tab("/")
+  select(tab, "Always-on LDO")
+  enter(tab, "Highest input", "1.9")
+  expect tab.texts(css("#problems button"))
+    == ["Always-on LDO can't run from Battery's 3.85 V. It needs 1.9 V."]
 }
