@@ -3,10 +3,13 @@ import ./example
 import ./rules/day { Day }
 import ./rules/model
 import ./rules/moves { try_move }
+import ./rules/parts { Kind }
 import ./rules/phone { Design }
-import ./rules/samples { boost, buck, checked, largest_design, linear, sensor, small_phone }
+import ./rules/samples {
+  boost, buck, checked, largest_design, linear, sensor, small_design, small_phone,
+}
 import ./rules/sketches { pick_supply }
-import ./rules/units { InputRange, Millivolts }
+import ./rules/units { InputRange, Millivolts, highest_voltage, lowest_voltage }
 
 test "activities are named in the shortest way" {
   phone = example.phone()
@@ -99,6 +102,53 @@ test "a regulator needs whichever is stricter of its kind's rule and its range" 
 
   // No voltage would do, and both bounds are given so that it's plain why.
   expect needs(linear, none, 2000) == "at least 2.6 V and at most 2 V"
+}
+
+// Whether the model would run the sample's buck from a battery of any voltage at all.
+fn has_a_voltage(take design: Design) -> Bool {
+  var tried = design
+  for voltage in lowest_voltage..=highest_voltage {
+    tried.battery.voltage = voltage
+    if model.has_its_voltage(tried, :regulator(buck)) { return true }
+  }
+
+  false
+}
+
+test "a voltage is asked for just if there is one, and otherwise two figures clash" {
+  set_time_limit(120s)
+  var design = small_design()
+  (kind, output) = (Kind.all[each(0..3)], each(300, 301, 2000, 11_900, 11_901, 11_999, 12_000))
+  ends = [-1, 0, 1, 99, 100].filter_map(step => Millivolts.of(output + step)).map(it => some(it))
+    + [none, 300, 12_000]
+  for low in ends {
+    for high in ends {
+      if (low else lowest_voltage) > (high else highest_voltage) { continue }
+      input = InputRange { low, high }
+      design.regulators[buck] = Regulator {
+        ..design.regulators[buck],
+        kind,
+        voltage: output,
+        input,
+      }
+
+      said = mismatch(checked(design), :regulator(buck), :battery)
+      if has_a_voltage(design) {
+        expect said.contains("needs") and not said.contains("no supply")
+        continue
+      }
+
+      // A blank end leaves just the limit on every voltage to clash with.
+      end = if kind == :boost {
+        low.map(it => "Lowest input of {figures.voltage(it)}") else "lowest voltage of 0.3 V"
+      } else {
+        high.map(it => "Highest input of {figures.voltage(it)}") else "highest voltage of 12 V"
+      }
+
+      expect said.contains("no supply can run it") and not said.contains("needs")
+      expect said.contains(end) and said.contains("its output of {figures.voltage(output)}")
+    }
+  }
 }
 
 test "a current that's barely over its limit isn't rounded down to it" {
