@@ -45,6 +45,7 @@ what its controls do, are tested. The files are in site/src/rules.
 | The battery's life is its energy over the day's average power. | It is, rounded down to a minute. | day.stet |
 | A figure that breaks a limit is flagged. | Every overloaded supply and every part at the wrong voltage is listed, and nothing else. | limits.stet |
 | A voltage range changes only at the end that was typed. | Changing one end of a component's or a regulator's range leaves the other as it was, and is refused just when they'd cross. That each field changes its own end is only tested. | units.stet |
+| The page never asks for a voltage that can't exist. | A regulator's needs are only put into words if some voltage from 0.3 to 12 V would run it, and it's found to have none just when that's so. The words, and the figures in them, are only tested. | limits.stet, ../sentences.stet |
 | The page asks before it replaces or discards a phone. | The step that opens another phone, and the one that discards an unreadable phone, only run after a yes. That nothing else replaces or loses a phone is only tested. | ../app.stet |
 
 **Where the proofs stop.**
@@ -132,6 +133,9 @@ The brief leaves these open.
   or off a pinned regulator.
 - **A regulator only runs within its input range,** ends included, and its kind's rule applies too.
   A blank end is no limit. An older phone opens with no pins and no ranges.
+- **If its kind, output and input range leave no voltage,** the page says that no supply can run it,
+  wherever it would say what it needs, and names the two figures that clash. The figure is still kept
+  and flagged. With a blank end, the clash can be with the page's own 0.3 or 12 V.
 - **The suggestions** are each component's and each regulator's best single move, in one list.
 - **A plan** has up to the 1 to 8 moves that were asked for, and moves no part twice. It's built a
   step at a time, each on the phone that the steps before it leave. Of the steps that fit and gain a

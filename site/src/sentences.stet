@@ -1,13 +1,15 @@
 // What the page says about moves and problems.
 import ./figures
-import ./rules/limits { dropout }
+import ./rules/limits { can_ever_run, dropout }
 import ./rules/moves { Obstacle, Outcome }
 import ./rules/parts { Part, Regulator, Supply }
 import ./rules/phone { Phone }
-import ./rules/units { Crossing }
+import ./rules/units { Crossing, highest_voltage, lowest_voltage }
 
 // The voltages that a part can run from.
-pub fn needed_voltage(phone: Phone, part: Part) -> Text {
+fn needed_voltage(phone: Phone, part: Part) -> Text {
+  proved require if part is :regulator(index) { can_ever_run(phone.regulators[index]) }
+
   match part {
     :component(index) => span(phone.components[index].range.low, phone.components[index].range.high)
     :regulator(index) => needed_input(phone.regulators[index])
@@ -35,6 +37,8 @@ fn Bound.words(self) -> Text {
 
 // A regulator's kind bounds its input at one end, unless its range is stricter there.
 fn needed_input(regulator: Regulator) -> Text {
+  proved require can_ever_run(regulator)
+
   (output, range) = (regulator.voltage, regulator.input)
   var lower = range.low.map(low => Bound.at_least(low))
   var upper = range.high.map(high => Bound.at_most(high))
@@ -44,14 +48,45 @@ fn needed_input(regulator: Regulator) -> Text {
     :linear => lower = :at_least(max(output + dropout, range.low else 0))
   }
 
-  if (lower, upper) is (some(:at_least(low)), some(:at_most(high))) and low <= high {
-    return span(low, high)
-  }
+  if (lower, upper) is (some(:at_least(low)), some(:at_most(high))) { return span(low, high) }
 
   [lower, upper].filter_map(bound => bound?.words()).join(" and ")
 }
 
+// Names the two figures that leave a regulator no voltage. It's none for a part that has one.
+fn clash(phone: Phone, part: Part) -> Text? {
+  claim (result is not none) == (part is :regulator(at) and not can_ever_run(phone.regulators[at]))
+
+  :regulator(index) = part else return none
+  regulator = phone.regulators[index]
+  if can_ever_run(regulator) { return none }
+
+  low = match regulator.input.low {
+    some(voltage) => "its Lowest input of {figures.voltage(voltage)}"
+    none => "the page's lowest voltage of {figures.voltage(lowest_voltage)}"
+  }
+
+  high = match regulator.input.high {
+    some(voltage) => "its Highest input of {figures.voltage(voltage)}"
+    none => "the page's highest voltage of {figures.voltage(highest_voltage)}"
+  }
+
+  conflict = match regulator.kind {
+    :buck => "steps down, but {high} isn't above"
+    :boost => "steps up, but {low} isn't below"
+    :linear => "drops at least {figures.voltage(dropout)}, but {high} isn't that far above"
+  }
+
+  "{regulator.name} {conflict} its output of {figures.voltage(regulator.voltage)}, so no supply can run it."
+}
+
+pub fn where_to_drop(phone: Phone, part: Part) -> Text {
+  clash(phone, part) else "Drop it on a supply of {needed_voltage(phone, part)}."
+}
+
 pub fn mismatch(phone: Phone, part: Part, supply: Supply) -> Text {
+  if clash(phone, part) is some(reason) { return reason }
+
   (name, needs) = (phone.part_name(part), needed_voltage(phone, part))
   (source, voltage) = (phone.name_of(supply), phone.voltage_of(supply))
   if part is :regulator(index) and not phone.regulators[index].input.has(voltage) {

@@ -99,9 +99,20 @@ test "a regulator needs whichever is stricter of its kind's rule and its range" 
   expect needs(boost, none, 4999) == "at most 4.999 V"
   expect needs(linear, 1600, 5500) == "2.6 to 5.5 V"
   expect needs(linear, 3000, 3000) == "3 V"
+}
 
-  // No voltage would do, and both bounds are given so that it's plain why.
-  expect needs(linear, none, 2000) == "at least 2.6 V and at most 2 V"
+test "each kind of regulator says why no supply can run it" {
+  var design = small_design()
+  design.regulators[buck].input = InputRange { high: 2000 }
+  design.regulators[boost].input = InputRange { low: 5200, high: 5500 }
+  design.regulators[linear].input = InputRange { high: 2000 }
+  expect [buck, boost, linear].map(index => where_to_drop(checked(design), :regulator(index))) == [
+    "Buck steps down, but its Highest input of 2 V isn't above its output of 2 V, so no supply can run it.",
+    "Boost steps up, but its Lowest input of 5.2 V isn't below its output of 5 V, so no supply can run it.",
+    "Linear drops at least 0.1 V, but its Highest input of 2 V isn't that far above its output of 2.5 V, so no supply can run it.",
+  ]
+  expect where_to_drop(checked(design), :component(sensor))
+    == "Drop it on a supply of 1.8 to 3.6 V."
 }
 
 // Whether the model would run the sample's buck from a battery of any voltage at all.

@@ -235,7 +235,7 @@ pub view Ghost() {
     } else if phone.is_pinned(part) {
       <p>{sentences.pinned(phone, part)}</p>
     } else {
-      <p>"Drop it on a supply of {sentences.needed_voltage(phone, part)}."</p>
+      <p>{sentences.where_to_drop(phone, part)}</p>
     }
   </div>
 }

@@ -2,7 +2,7 @@
 import ./day { Day }
 import ./parts { Part, Regulator, Supply }
 import ./phone { Phone }
-import ./units { InputRange, Millivolts, Nanowatts }
+import ./units { InputRange, Millivolts, Nanowatts, highest_voltage, lowest_voltage }
 
 // A linear regulator needs this many millivolts more than it puts out.
 pub const dropout = 100
@@ -25,6 +25,14 @@ pub fn can_run_from(regulator: Regulator, input: Millivolts) -> Bool {
     :boost => input < regulator.voltage
     :linear => input >= regulator.voltage + dropout
   }
+}
+
+// Whether a regulator's kind, output and input range leave any voltage that it could run from.
+pub fn can_ever_run(regulator: Regulator) -> Bool {
+  claim result == any input: Millivolts { can_run_from(regulator, input) }
+
+  can_run_from(regulator, regulator.input.low else lowest_voltage)
+    or can_run_from(regulator, regulator.input.high else highest_voltage)
 }
 
 pub fn accepts(phone: Phone, part: Part, supply: Supply) -> Bool {
