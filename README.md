@@ -108,6 +108,9 @@ The brief leaves these open.
 - A phone has up to 20 regulators, 48 components and 10 activities, with voltages of 0.3 to 12 V,
   currents of 1 µA to 10 A, and efficiencies of 10 to 100%. Past 10 A, which is over any limit, a
   conversion loss stops growing.
+- Parts may share a name, and are still separate parts.
+- A name has up to 60 bytes of UTF-8. That's 60 plain Latin letters, 30 Cyrillic or 20 Japanese.
+- A file's unknown fields are ignored, with no message, so a misspelled optional one counts as missing.
 
 ## Leaks
 

@@ -132,6 +132,14 @@ test "a file that isn't a sound phone is refused, and changes nothing" {
   expect life(tab) == "49 h 52 min" and tab.is_disabled("Undo") and not tab.is_visible("Replace")
 }
 
+test "a file's unknown fields are ignored" {
+  tab = open_small_phone()
+  text = json.encode(Project(example.phone()))
+  open_text(tab, text.replace(`"name":"Graphics"`, `"name":"Graphics","offcurrent":4000`))
+  tab.click("Replace")
+  expect text.contains(`"name":"Graphics"`) and life(tab) == "36 h 28 min" and toasts(tab) == []
+}
+
 test "a phone can be built from a bare battery, once that's confirmed" {
   tab = open_tab("/")
   choose(tab, "Start from a bare battery")

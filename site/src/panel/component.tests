@@ -68,6 +68,19 @@ test "an entry that isn't a possible figure or name is turned down" {
   expect tab.value("Name") == "Sensor" and tab.is_disabled("Undo")
 }
 
+test "a name has room for 60 bytes, and may be another part's too" {
+  tab = open_small_phone()
+  select(tab, "Sensor")
+  for (letter, most) in [("x", 60), ("д", 30), ("電", 20)] {
+    for count in [most, most + 1] { enter(tab, "Name", letter.repeat(count)) }
+
+    expect tab.value("Name") == letter.repeat(most)
+  }
+
+  enter(tab, "Name", "Camera")
+  expect outline(tab) == "Battery .Boost ..Linear ...Camera ...Camera .Buck ..Chip .Radio"
+}
+
 test "a name that's left half entered goes to its own component, and not to the next one chosen" {
   tab = open_small_phone()
   tab.click(node("Sensor"))
