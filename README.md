@@ -45,7 +45,7 @@ what its controls do, are tested. The files are in site/src/rules.
 | The battery's life is its energy over the day's average power. | It is, rounded down to a minute. | day.stet |
 | A figure that breaks a limit is flagged. | Every overloaded supply and every part at the wrong voltage is listed, and nothing else. | limits.stet |
 | A voltage range changes only at the end that was typed. | Changing one end of a component's or a regulator's range leaves the other as it was, and is refused just when they'd cross. That each field changes its own end is only tested. | units.stet |
-| The page never asks for a voltage that can't exist. | A regulator's needs are only put into words if some voltage from 0.3 to 12 V would run it, and it's found to have none just when that's so. The words, and the figures in them, are only tested. | limits.stet, ../sentences.stet |
+| The page never asks for a voltage that can't exist. | A regulator's needs are only put into words if some voltage from 0.3 to 12 V would run it, and its figures are said to clash just when none would. The words, and the figures in them, are only tested. | limits.stet, ../sentences.stet |
 | The page asks before it replaces or discards a phone. | The step that opens another phone, and the one that discards an unreadable phone, only run after a yes. That nothing else replaces or loses a phone is only tested. | ../app.stet |
 
 **Where the proofs stop.**
@@ -110,7 +110,7 @@ The brief leaves these open.
   conversion loss stops growing.
 - Parts may share a name, and are still separate parts.
 - A name has up to 60 bytes of UTF-8. That's 60 plain Latin letters, 30 Cyrillic or 20 Japanese.
-- A file's unknown fields are ignored, with no message, so a misspelled optional one counts as missing.
+- A file's unknown fields are ignored, with no message, so a misspelled one counts as missing.
 
 ## Leaks
 

@@ -136,3 +136,16 @@ test "none of 1,100 changes is forgotten, even those that came while the tab was
   tab.click("Undo")
   expect life(tab) == "34 h 51 min"
 }
+
+test "a tab that couldn't save keeps its phone, and the other's can be undone to once it does" {
+  (tab, other) = (open_tab("/"), open_tab("/"))
+  tab.set_storage_full(true)
+  enter(tab, "Processor's current in Standby", "30")
+  tab.set_storage_full(false)
+  other.click("Move Motion sensor to System buck")
+  expect life(tab) == "34 h 51 min" and life(other) == "37 h 34 min"
+  tab.click("Undo")
+  expect life(tab) == "36 h 28 min" and life(other) == "36 h 28 min"
+  other.click("Undo")
+  expect life(tab) == "37 h 34 min" and life(other) == "37 h 34 min"
+}
