@@ -1,5 +1,7 @@
 import test_tabs { BrowserTab, css, open_tab, wait }
-import ./pages { enter, life, middle_of, move_to, node, open_small_phone, outline, select, slow_click, toasts }
+import ./pages {
+  enter, life, middle_of, move_to, node, open_small_phone, outline, select, slow_click, toasts,
+}
 
 with test_tabs
 

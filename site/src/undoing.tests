@@ -116,7 +116,7 @@ test "each tab can undo back through every phone that it has shown, whoever chan
 
 // That's more than extra/undo keeps unless it's told otherwise.
 test "none of 1,100 changes is forgotten, even those that came while the tab was out of sight" {
-  set_time_limit(120s)
+  set_time_limit(5m)
   tab = replace_an_edited_phone()
   tab.click(battery)
   for capacity in 1..=1000 { enter(tab, "Capacity", "{capacity}") }

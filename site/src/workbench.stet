@@ -20,6 +20,7 @@ var history = undo.History<Project>.new(max_steps: Size.largest())
 // Where the history has got to. The store doesn't say what another tab's change replaced.
 var recorded = @store.value
 
+// No change gets past the history.
 tested claim @recorded == @project
 
 pub live project = @store.value
