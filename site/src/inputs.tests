@@ -1,6 +1,7 @@
 import test_tabs { BrowserTab, css, open_tab, wait }
+import ./hands { Hand, middle_of, on_target }
 import ./pages {
-  enter, life, middle_of, move_to, node, open_small_phone, outline, select, slow_click, toasts,
+  box_named, enter, life, node, open_small_phone, outline, select, slow_click, toasts,
 }
 
 with test_tabs
@@ -156,11 +157,11 @@ test "a press on a select saves the figure at once, since no release may follow"
 
 test "a press that slides off its control saves the figure, and does nothing else" {
   tab = type_entry(:list_comes)
-  tab.hover(css("[role=tab] b", text: "Music"))
-  tab.pointer_down()
+  hand = Hand { tab }
+  hand.press(middle_of(tab.bounding_box(css("[role=tab] b", text: "Music"))))
   expect tab.value("Output") == "1.5"
-  tab.point_at(css("#life"), 5.0, 5.0)
-  tab.pointer_up()
+  hand.slide(on_target(css("#life"), 5.0, 5.0))
+  hand.let_go()
   wait(100ms)
   expect life(tab) == "28 h 46 min" and tab.texts(css("[aria-selected=true] b")) == ["Standby"]
 }
@@ -168,31 +169,28 @@ test "a press that slides off its control saves the figure, and does nothing els
 test "a press that slips inside its box isn't a drop on a supply that slid under it" {
   set_time_limit(120s)
   tab = type_entry(each(Entry.list_comes, Entry.list_goes))
-  (wiring, box) = (outline(tab), css(".node", showing: each("GPS LDO", "Always-on LDO")))
-  (x, y) = middle_of(tab.bounding_box(box))
-  move_to(tab, x, y)
-  tab.pointer_down()
+  (hand, wiring) = (Hand { tab }, outline(tab))
+  start = middle_of(tab.bounding_box(box_named(each("GPS LDO", "Always-on LDO"))))
+  hand.press(start)
   for slip in [8.0, 9.0] {
-    move_to(tab, x + slip, y)
+    hand.slide(start.shifted(slip, 0.0))
     wait(100ms)
   }
 
-  tab.pointer_up()
+  hand.let_go()
   expect outline(tab) == wiring and toasts(tab) == []
 }
 
 test "a drag after typing goes by the figure that was typed, and finds its supply where it was" {
   tab = type_entry(:list_comes)
-  (x, y) = middle_of(tab.bounding_box(node("Core buck")))
-  tab.point_at(node("Clock"), 5.0, 5.0)
-  tab.pointer_down()
-  tab.point_at(node("Clock"), 20.0, 5.0)
-  move_to(tab, x, y)
+  (hand, supply) = (Hand { tab }, middle_of(tab.bounding_box(node("Core buck"))))
+  hand.pick_up("Clock")
+  hand.slide(supply)
   wait(100ms)
 
   // The clock can run from 1.5 V, but not from 0.85 V.
   expect tab.count(css(".ghost-card .gain")) == 1
-  tab.pointer_up()
+  hand.let_go()
   expect outline(tab).starts_with("Battery .Core buck ..Processor ..Graphics ..Clock")
   expect not tab.bounding_box(css("#problems")).overlaps(tab.bounding_box(css("[role=tablist]")))
 }

@@ -38,6 +38,9 @@ pub fn outline(tab: BrowserTab) -> Text {
 
 pub fn node(name: Str) -> Text { css(".node b", text: name) }
 
+// The whole of a box in the diagram, where `node` is just its name.
+pub fn box_named(name: Str) -> Text { css(".node", showing: name) }
+
 pub fn toasts(tab: BrowserTab) -> List<Text> { tab.texts(css(".toast")) }
 
 pub fn enter(tab: BrowserTab, field: Str, text: Str) {
@@ -51,7 +54,7 @@ pub fn choose(tab: BrowserTab, item: Str) {
 }
 
 // This goes by the keyboard, since a press that may become a drag needs Chromium, which is slower.
-pub fn select(tab: BrowserTab, name: Str) { tab.press_in(css(".node", showing: name), "enter") }
+pub fn select(tab: BrowserTab, name: Str) { tab.press_in(box_named(name), "enter") }
 
 // This clicks, since one part's name may be the start of another's. It leaves nothing selected.
 pub fn toggle_pin(tab: BrowserTab, name: Str) {
@@ -77,16 +80,6 @@ pub fn slow_click(tab: BrowserTab, target: Str) {
   tab.pointer_down()
   wait(100ms)
   tab.pointer_up()
-}
-
-pub fn middle_of(box: BoundingBox) -> (F64, F64) {
-  (box.x + box.width / 2.0, box.y + box.height / 2.0)
-}
-
-// Puts the pointer at a place in the window, whatever is there.
-pub fn move_to(tab: BrowserTab, x: F64, y: F64) {
-  body = tab.bounding_box(css("body"))
-  tab.point_at(css("body"), x - body.x, y - body.y)
 }
 
 pub fn width(tab: BrowserTab, selector: Str) -> Text {

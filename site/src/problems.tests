@@ -1,6 +1,7 @@
 import test_tabs { css, open_tab, wait }
+import ./hands { Hand, on_name }
+import ./pages { enter, open_design, open_small_phone, select, toasts }
 import ./rules/samples { largest_design }
-import ./pages { enter, node, open_design, open_small_phone, select, toasts }
 
 with test_tabs
 
@@ -63,15 +64,15 @@ test "a regulator whose figures leave it no voltage says so, wherever it would s
   enter(tab, field, figure)
   expect tab.value(field) == figure and tab.texts(css(".faulty b")) == [name]
   var said = tab.texts(css("#problems button"))
-  tab.point_at(node(name), 5.0, 5.0)
-  tab.pointer_down()
+  hand = Hand { tab }
+  hand.press(on_name(name))
   for over in ["Wi-Fi", supply] {
-    tab.point_at(node(over), 5.0, 5.0)
+    hand.slide(on_name(over))
     wait(100ms)
     said += tab.texts(css(".ghost-card p"))
   }
 
-  tab.pointer_up()
+  hand.let_go()
   said += toasts(tab)
   expect said.size == 4
   for sentence in said {

@@ -1,6 +1,7 @@
 import test_tabs { css, open_tab, wait }
 import ../pages {
-  enter, is_in_view, is_within, laptop_widths, life, sample_names, node, open_design, select,
+  box_named, enter, is_in_view, is_within, laptop_widths, life, sample_names, node, open_design,
+  select,
 }
 import ../rules/phone { Design }
 import ../rules/sketches { Sketch }
@@ -22,11 +23,11 @@ test "the costs stay in view on a laptop, with regulators three and four deep" {
   tab.scroll_by(node("Camera LDO"), 0.0, -1000.0)
   wait(1s)
   for name in ["Battery", "Core buck", "Media boost", "Camera LDO", "Always-on LDO"] {
-    expect is_in_view(tab, css(".node", showing: name), 768.0)
+    expect is_in_view(tab, box_named(name), 768.0)
   }
 
   for (name, cost) in [("Clock", "3.27 mW"), ("Motion sensor", "5.45 mW")] {
-    box = css(".node", showing: name)
+    box = box_named(name)
     expect is_in_view(tab, box, 768.0) and tab.has_text(box, cost)
   }
 

@@ -1,28 +1,25 @@
 import test_tabs { BrowserTab, css, open_tab, wait }
-import ../pages { is_in_view, life, node, open_design, open_small_phone, outline, toasts }
+import ../hands { Hand, on_name, on_target }
+import ../pages {
+  box_named, is_in_view, life, node, open_design, open_small_phone, outline, toasts,
+}
 import ../rules/samples { boost, largest_design, leaking_design, radio }
 
 with test_tabs
 
 const as_built = "Battery .Boost ..Linear ...Sensor ...Camera .Buck ..Chip .Radio"
 
-fn hold_over(tab: BrowserTab, part: Str, supply: Str) {
-  tab.point_at(node(part), 5.0, 5.0)
-  tab.pointer_down()
-  tab.point_at(node(part), 20.0, 5.0)
-  tab.point_at(node(supply), 5.0, 5.0)
-}
-
 test "a drag shows the minutes gained and what can sleep, and the drop does just that" {
   tab = open_small_phone()
-  hold_over(tab, "Sensor", "Buck")
+  hand = Hand { tab }
+  hand.hold_over("Sensor", "Buck")
   expect tab.texts(css(".offer")) == ["Wrong voltage", "Can sleep", "Can sleep", "+3 h 25 min"]
   expect tab.texts(css(".ghost-card .gain")) == ["+3 h 25 min"]
   expect tab.texts(css(".ghost-card .consequences span"))
     == ["Boost can now sleep in Standby.", "Linear can now sleep in Standby."]
   expect life(tab) == "49 h 52 min"
 
-  tab.pointer_up()
+  hand.let_go()
   expect life(tab) == "53 h 17 min"
   expect outline(tab) == "Battery .Boost ..Linear ...Camera .Buck ..Sensor ..Chip .Radio"
   expect tab.texts(css(".asleep b")) == ["Boost", "Linear"]
@@ -31,12 +28,12 @@ test "a drag shows the minutes gained and what can sleep, and the drop does just
     .starts_with("Sensor is now on Buck: +3 h 25 min. Boost can now sleep in Standby.")
   expect tab.count(css(".offer, .ghost-card")) == 0 and tab.is_visible("Suggested moves")
 
-  hold_over(tab, "Sensor", "Linear")
+  hand.hold_over("Sensor", "Linear")
   expect tab.texts(css(".ghost-card .gain")) == ["−3 h 25 min"]
   expect tab.texts(css(".ghost-card .consequences span"))
     == ["Boost has to wake in Standby.", "Linear has to wake in Standby."]
   tab.press("escape")
-  tab.pointer_up()
+  hand.let_go()
 
   tab.click("Undo")
   expect outline(tab) == as_built
@@ -46,10 +43,11 @@ test "a drag that would end an endless life says what it comes down to" {
   var design = leaking_design()
   (design.components[radio].supply, design.components[radio].off_current) = (:regulator(boost), 1)
   tab = open_design(design)
-  hold_over(tab, "Radio", "Battery")
+  hand = Hand { tab }
+  hand.hold_over("Radio", "Battery")
   expect tab.texts(css(".offer .gain, .ghost-card .gain")) == ["Down to 41,666 d 16 h"; 2]
   expect is_in_view(tab, css(".offer"), 800.0)
-  tab.pointer_up()
+  hand.let_go()
   expect life(tab) == "41,666 d 16 h"
 }
 
@@ -72,24 +70,26 @@ test "a regulator can be dragged, and takes its components along" {
 
 test "Escape, or a drop on nothing, leaves the wiring as it was" {
   tab = open_small_phone()
-  hold_over(tab, "Sensor", "Buck")
+  hand = Hand { tab }
+  hand.hold_over("Sensor", "Buck")
   tab.press("escape")
-  tab.pointer_up()
-  hold_over(tab, "Sensor", "Buck")
-  tab.point_at(css("#life"), 5.0, 5.0)
-  tab.pointer_up()
+  hand.let_go()
+  hand.hold_over("Sensor", "Buck")
+  hand.slide(on_target(css("#life"), 5.0, 5.0))
+  hand.let_go()
   expect outline(tab) == as_built and tab.count(css(".offer, .ghost-card, .toast")) == 0
 }
 
 test "a drop on the panel doesn't move a part to the supply that's behind it" {
   tab = open_small_phone()
+  hand = Hand { tab }
   tab.resize(690, 800)
   tab.click(node("Sensor"))
-  hold_over(tab, "Sensor", "Buck")
-  (box, panel) = (tab.bounding_box(css(".node", showing: "Buck")), tab.bounding_box(css("#panel")))
+  hand.hold_over("Sensor", "Buck")
+  (box, panel) = (tab.bounding_box(box_named("Buck")), tab.bounding_box(css("#panel")))
   expect box.overlaps(panel)
-  tab.point_at(css("#panel"), 5.0, box.y - panel.y + 5.0)
-  tab.pointer_up()
+  hand.slide(on_target(css("#panel"), 5.0, box.y - panel.y + 5.0))
+  hand.let_go()
   expect outline(tab) == as_built
 }
 
@@ -103,31 +103,30 @@ test "only a supply that's on show can be aimed at, in each of the page's layout
   for index in 1..design.regulators.size { design.regulators[index].supply = :regulator(index - 1) }
 
   tab = open_design(design)
+  hand = Hand { tab }
   tab.resize(each(1400, 1000, 690), 600)
   tab.click(node("Buck 0"))
-  hold_over(tab, "Buck 1", "Buck 0")
+  hand.hold_over("Buck 1", "Buck 0")
   expect tab.count(css(".offer.aimed")) == 1
 
   (panel, row) = (tab.bounding_box(css("#panel")), tab.bounding_box(node("Buck 1")))
+  beside_row = on_target(css("#panel"), 5.0, max(row.y - panel.y, 0.0))
   for step in 0..6 {
-    tab.point_at(
-      css("#panel"),
-      5.0 + 50.0 * F64(step),
-      max(row.y - panel.y, 0.0) + 20.0 * F64(step),
-    )
+    hand.slide(beside_row.shifted(50.0 * F64(step), 20.0 * F64(step)))
     expect tab.count(css(".offer.aimed")) == 0
   }
 }
 
 test "if Undo reorders the regulators during a drag, the part that's held is still the one moved" {
   tab = open_small_phone()
+  hand = Hand { tab }
   tab.drag(node("Linear"), node("Battery"))
   wait(1s)
-  hold_over(tab, "Buck", "Battery")
+  hand.hold_over("Buck", "Battery")
   tab.press("ctrl+z")
   wait(1s)
-  tab.point_at(node("Boost"), 5.0, 5.0)
-  tab.pointer_up()
+  hand.slide(on_name("Boost"))
+  hand.let_go()
   expect outline(tab) == "Battery .Boost ..Linear ...Sensor ...Camera ..Buck ...Chip .Radio"
 }
 
@@ -147,13 +146,14 @@ test "a second tab follows a move, and the first undoes the second's before its 
 test "on a phone, a finger lifts a part by resting on it, and a touch that's canceled moves nothing" {
   tab = open_small_phone()
   tab.resize(390, 900)
+  hand = Hand { tab, is_finger: true }
   for is_canceled in [true, false] {
     expect outline(tab) == as_built
-    tab.finger_down(node("Sensor"), 5.0, 5.0)
-    wait(1s)
-    tab.finger_move(node("Buck"), 5.0, 5.0)
+    hand.press(on_name("Sensor"))
+    wait(500ms)
+    hand.slide(on_name("Buck"))
     expect tab.texts(css(".ghost-card .gain")) == ["+3 h 25 min"]
-    if is_canceled { tab.cancel_touch() } else { tab.finger_up() }
+    if is_canceled { tab.cancel_touch() } else { hand.let_go() }
   }
 
   expect life(tab) == "53 h 17 min"

@@ -1,7 +1,8 @@
 // Where a press on a part stops being a click, and becomes a drag.
 import random
 import test_tabs { BoundingBox, BrowserTab, css, open_blank_tab, wait }
-import ../pages { middle_of, move_to, outline, select, toasts }
+import ../hands { Hand, in_box, in_window, middle_of }
+import ../pages { box_named, outline, select, toasts }
 
 with test_tabs
 
@@ -15,17 +16,15 @@ fn open_window(width: Int, height: Int) -> BrowserTab {
   tab
 }
 
-fn button(name: Str) -> Text { css(".node", showing: name) }
-
-fn box_of(tab: BrowserTab, name: Str) -> BoundingBox { tab.bounding_box(button(name)) }
+fn box_of(tab: BrowserTab, name: Str) -> BoundingBox { tab.bounding_box(box_named(name)) }
 
 fn scrolled(tab: BrowserTab) -> F64 { -tab.bounding_box(css("body")).y }
 
 // Scrolls until the middle of a box is `y` from the top of the window.
 fn bring(tab: BrowserTab, name: Str, y: F64) {
-  tab.scroll_by(css("#life"), 0.0, middle_of(box_of(tab, name)).1 - y)
+  tab.scroll_by(css("#life"), 0.0, middle_of(box_of(tab, name)).y - y)
   wait(1s)
-  expect (middle_of(box_of(tab, name)).1 - y).abs() < 1.0
+  expect (middle_of(box_of(tab, name)).y - y).abs() < 1.0
 }
 
 fn expect_just_selected(tab: BrowserTab, name: Str) {
@@ -46,13 +45,12 @@ test "a click that slips 6 pixels selects its part, and scrolls and moves nothin
   slip = each(Slip.near_bottom, Slip.out_of_box, Slip.near_top, Slip.in_the_clear)
   tab = open_window(1366, slip.height)
   if slip == :near_top { bring(tab, slip.part, 30.0) }
-  (x, y) = middle_of(box_of(tab, slip.part))
-  before = scrolled(tab)
-  move_to(tab, x, y + slip.grip)
-  tab.pointer_down()
-  move_to(tab, x, y + slip.grip + slip.down)
+  (hand, before) = (Hand { tab }, scrolled(tab))
+  start = middle_of(box_of(tab, slip.part)).shifted(0.0, slip.grip)
+  hand.press(start)
+  hand.slide(start.shifted(0.0, slip.down))
   wait(each(100ms, 1s))
-  tab.pointer_up()
+  hand.let_go()
   wait(100ms)
   expect scrolled(tab) == before
   expect_just_selected(tab, slip.part)
@@ -61,72 +59,40 @@ test "a click that slips 6 pixels selects its part, and scrolls and moves nothin
 test "a finger that rests near the bottom and moves 2 pixels selects its part" {
   tab = open_window(390, 800)
   name = "Proximity sensor"
-  (before, grip) = (scrolled(tab), 775.0 - box_of(tab, name).y)
-  tab.finger_down(button(name), 100.0, grip)
+  (hand, before) = (Hand { tab, is_finger: true }, scrolled(tab))
+  start = in_box(name, 100.0, 775.0 - box_of(tab, name).y)
+  hand.press(start)
+  wait(500ms)
+  hand.slide(start.shifted(0.0, 2.0))
   wait(1s)
-  tab.finger_move(button(name), 100.0, grip + 2.0)
-  wait(1s)
-  tab.finger_up()
+  hand.let_go()
   wait(1s)
   expect scrolled(tab) == before
   expect_just_selected(tab, name)
 }
 
-fn point_at_middle(tab: BrowserTab, name: Str) {
-  (x, y) = middle_of(box_of(tab, name))
-  move_to(tab, x, y)
-}
-
 test "a drag to the bottom of the window still scrolls to a supply that was out of sight" {
   tab = open_window(1366, 577)
-  point_at_middle(tab, "Motion sensor")
-  tab.pointer_down()
-  move_to(tab, 600.0, 570.0)
+  hand = Hand { tab }
+  hand.press(middle_of(box_of(tab, "Motion sensor")))
+  hand.slide(in_window(600.0, 570.0))
   wait(300ms)
   expect scrolled(tab) > 200.0
-  move_to(tab, 600.0, 300.0)
-  point_at_middle(tab, "Always-on LDO")
-  tab.pointer_up()
+  hand.slide(in_window(600.0, 300.0))
+  hand.slide(middle_of(box_of(tab, "Always-on LDO")))
+  hand.let_go()
   expect outline(tab).contains(".Always-on LDO ..Motion sensor ..Clock")
 }
 
 test "a part that's dragged away and dropped back on its own box stays, with no message" {
   tab = open_window(1366, 577)
-  point_at_middle(tab, "Core buck")
-  tab.pointer_down()
-  point_at_middle(tab, "Wi-Fi")
-  point_at_middle(tab, "Core buck")
-  tab.pointer_up()
+  hand = Hand { tab }
+  hand.press(middle_of(box_of(tab, "Core buck")))
+  hand.slide(middle_of(box_of(tab, "Wi-Fi")))
+  hand.slide(middle_of(box_of(tab, "Core buck")))
+  hand.let_go()
   wait(100ms)
   expect toasts(tab) == [] and tab.is_disabled("Undo") and tab.is_visible("Suggested moves")
-}
-
-// The mouse, or a finger that rests before it moves. Places are from the top left of a part's box.
-data Hand { tab: BrowserTab, is_finger: Bool, part: Text }
-
-fn Hand.press(self, x: F64, y: F64) {
-  if @is_finger {
-    @tab.finger_down(button(@part), x, y)
-    wait(500ms)
-  } else {
-    @tab.point_at(button(@part), x, y)
-    @tab.pointer_down()
-  }
-}
-
-fn Hand.slide(self, x: F64, y: F64) {
-  if @is_finger {
-    @tab.finger_move(button(@part), x, y)
-  } else {
-    @tab.point_at(button(@part), x, y)
-  }
-
-  wait(100ms)
-}
-
-fn Hand.let_go(self) {
-  if @is_finger { @tab.finger_up() } else { @tab.pointer_up() }
-  wait(500ms)
 }
 
 // Each of these is beside a supply, on a phone if not in the diagram.
@@ -137,26 +103,29 @@ test "a press that keeps to its box, or to 12 pixels, only selects, wherever it 
   is_finger = each(false, true)
   var dice = random.new(u64(each(0..2)))
   tab = open_window(if is_finger { 390 } else { 1366 }, 450)
+  hand = Hand { tab, is_finger }
   for _ in 0..12 {
-    hand = Hand { tab, is_finger, part: low_parts[dice.below(low_parts.size)] }
-    bring(tab, hand.part, [30.0, 225.0, 420.0][dice.below(3)])
-    (box, before) = (box_of(tab, hand.part), scrolled(tab))
-    (x, y) = (40.0, [2.0, box.height / 2.0, box.height - 2.0][dice.below(3)])
-    hand.press(x, y)
+    name = low_parts[dice.below(low_parts.size)]
+    bring(tab, name, [30.0, 225.0, 420.0][dice.below(3)])
+    (box, before) = (box_of(tab, name), scrolled(tab))
+    start = in_box(name, 40.0, [2.0, box.height / 2.0, box.height - 2.0][dice.below(3)])
+    hand.press(start)
     for _ in 0..dice.below(3) {
       if dice.chance(0.3) {
-        hand.slide(10.0 + dice.float() * (box.width - 20.0), box.height / 2.0)
+        hand.slide(in_box(name, 10.0 + dice.float() * (box.width - 20.0), box.height / 2.0))
       } else {
         (across, down) = [(0.0, 3.5), (2.0, 6.0), (-8.0, 8.0), (0.0, 12.0)][dice.below(4)]
-        hand.slide(x + across, if dice.chance(0.5) { y + down } else { y - down })
+        hand.slide(start.shifted(across, if dice.chance(0.5) { down } else { -down }))
       }
 
+      wait(100ms)
       expect scrolled(tab) == before and tab.count(css(".offer.aimed")) == 0
     }
 
     hand.let_go()
+    wait(500ms)
     expect scrolled(tab) == before
-    expect_just_selected(tab, hand.part)
+    expect_just_selected(tab, name)
     tab.click("Close")
     tab.scroll_by(css("h1"), 0.0, -2000.0)
   }
@@ -165,15 +134,20 @@ test "a press that keeps to its box, or to 12 pixels, only selects, wherever it 
 test "a press is a drag once it's out of its box and 13 pixels away, even if it comes back" {
   is_finger = each(false, true)
   tab = open_window(if is_finger { 390 } else { 1366 }, 450)
-  hand = Hand { tab, is_finger, part: "Radio buck" }
-  bring(tab, hand.part, 410.0)
+  (hand, name) = (Hand { tab, is_finger }, "Radio buck")
+  bring(tab, name, 410.0)
   before = scrolled(tab)
-  hand.press(40.0, 40.0)
-  hand.slide(40.0, 53.0)
+  hand.press(in_box(name, 40.0, 40.0))
+  hand.slide(in_box(name, 40.0, 53.0))
+  wait(100ms)
   expect scrolled(tab) > before
-  hand.slide(100.0, 20.0)
-  hand.slide(100.0, 20.0)
+  for _ in 0..2 {
+    hand.slide(in_box(name, 100.0, 20.0))
+    wait(100ms)
+  }
+
   hand.let_go()
+  wait(500ms)
   expect toasts(tab) == [] and tab.is_disabled("Undo")
 }
 
@@ -184,10 +158,12 @@ test "a click that slips saves what was typed, and leaves its part selected even
   tab = open_window(if is_finger { 690 } else { 1366 }, 1600)
   select(tab, first)
   tab.type("Name", "{first} 2")
-  hand = Hand { tab, is_finger, part: "Memory buck" }
-  hand.press(40.0, 42.0)
-  hand.slide(x, y)
+  hand = Hand { tab, is_finger }
+  hand.press(in_box("Memory buck", 40.0, 42.0))
+  hand.slide(in_box("Memory buck", x, y))
+  wait(100ms)
   hand.let_go()
+  wait(500ms)
   expect outline(tab).contains("{first} 2") and toasts(tab) == []
   expect tab.value("Name").starts_with("Memory buck")
 }

@@ -1,5 +1,7 @@
 import test_tabs { css, open_tab }
-import ../pages { enter, life, node, open_small_phone, outline, select, show_activity, toasts }
+import ../pages {
+  box_named, enter, life, node, open_small_phone, outline, select, show_activity, toasts,
+}
 
 with test_tabs
 
@@ -105,5 +107,5 @@ test "the keyboard goes from a box to its panel, and back again" {
   tab.press("tab")
   expect tab.is_focused("Name")
   tab.press_in("Close", "enter")
-  expect tab.is_focused(css(".node", showing: "Chip"))
+  expect tab.is_focused(box_named("Chip"))
 }

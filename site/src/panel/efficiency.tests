@@ -1,6 +1,7 @@
 import random
 import test_tabs { BrowserTab, css, open_tab }
-import ../pages { enter, life, middle_of, move_to, open_small_phone, select, show_activity }
+import ../hands { Hand, Spot, in_window, middle_of, on_target }
+import ../pages { enter, life, open_small_phone, select, show_activity }
 
 with test_tabs
 
@@ -51,12 +52,12 @@ test "a double click removes one point, and not the next one too" {
 
 test "dragging a point is one step to undo, and stops at 100%" {
   tab = open_buck()
-  tab.point_at(css(".handle"), 5.0, 5.0)
-  tab.pointer_down()
-  tab.point_at(css("#chart"), 150.0, 40.0)
-  tab.point_at(css("#chart"), 150.0, 1.0)
+  hand = Hand { tab }
+  hand.press(on_target(css(".handle"), 5.0, 5.0))
+  hand.slide(on_target(css("#chart"), 150.0, 40.0))
+  hand.slide(on_target(css("#chart"), 150.0, 1.0))
   expect conversion_loss(tab) == "2.00 mW"
-  tab.pointer_up()
+  hand.let_go()
   expect tab.value("Point 1's efficiency") == "100" and conversion_loss(tab) == "0 W"
   tab.click("Undo")
   expect tab.value("Point 1's efficiency") == "50" and tab.is_disabled("Undo")
@@ -70,7 +71,7 @@ fn open_core_buck() -> BrowserTab {
 }
 
 // The middle of a point, counting from 0.
-fn handle(tab: BrowserTab, position: Size) -> (F64, F64) {
+fn handle(tab: BrowserTab, position: Size) -> Spot {
   middle_of(tab.bounding_boxes(css(".handle"))[position])
 }
 
@@ -80,30 +81,20 @@ fn full_height(tab: BrowserTab) -> F64 {
   tab.bounding_box(bottom).y - tab.bounding_box(top).y
 }
 
-// Presses at `start`, goes to each of these offsets from there, and lets go.
-fn stroke(tab: BrowserTab, start: (F64, F64), offsets: [(F64, F64)]) {
-  move_to(tab, start.0, start.1)
-  tab.pointer_down()
-  for (right, down) in offsets { move_to(tab, start.0 + right, start.1 + down) }
-  tab.pointer_up()
-}
-
 test "a click on a point changes nothing, though the hand slips" {
   tab = open_core_buck()
-  (x, y) = handle(tab, 5)
-  stroke(tab, (x, y - 4.0), [(1.0, 0.0)])
+  Hand { tab }.stroke(handle(tab, 5).shifted(0.0, -4.0), [(1.0, 0.0)])
   expect tab.value("Point 6's efficiency") == "87"
   expect life(tab) == "36 h 28 min" and tab.is_disabled("Undo")
 
   enter(tab, "Point 5's efficiency", "86.25")
-  stroke(tab, handle(tab, 4), [(0.0, 2.0)])
+  Hand { tab }.stroke(handle(tab, 4), [(0.0, 2.0)])
   expect tab.value("Point 5's efficiency") == "86.25"
 }
 
 test "a point that's dragged by its edge moves as far as the pointer does" {
   tab = open_core_buck()
-  (x, y) = handle(tab, 5)
-  stroke(tab, (x, y - 4.0), [(0.0, full_height(tab) / 10.0)])
+  Hand { tab }.stroke(handle(tab, 5).shifted(0.0, -4.0), [(0.0, full_height(tab) / 10.0)])
   expect tab.value("Point 6's efficiency") == "77" and life(tab) == "35 h 7 min"
   tab.click("Undo")
   expect tab.value("Point 6's efficiency") == "87" and tab.is_disabled("Undo")
@@ -133,9 +124,10 @@ test "a point stays put until a press strays over 3 pixels up or down, and then 
     }
 
     if dice.below(3) == 0 { offsets.push((0.0, draw_pixels(edit dice, 100))) }
-    (x, y) = handle(tab, 0)
-    grip = (x.round() + draw_pixels(edit dice, 3), y.round() + draw_pixels(edit dice, 3))
-    stroke(tab, grip, offsets)
+    middle = handle(tab, 0)
+    grip = in_window(middle.x.round(), middle.y.round())
+      .shifted(draw_pixels(edit dice, 3), draw_pixels(edit dice, 3))
+    Hand { tab }.stroke(grip, offsets)
 
     after = tab.value("Point 1's efficiency")
     if offsets.all(offset => offset.1.abs() <= 3.0) {
@@ -158,13 +150,13 @@ test "a point stays put until a press strays over 3 pixels up or down, and then 
 test "a point that's dragged straight after typing moves from the figure that was typed" {
   tab = open_core_buck()
   tab.type("Point 6's efficiency", "60")
-  stroke(tab, handle(tab, 5), [(0.0, full_height(tab) / 10.0)])
+  Hand { tab }.stroke(handle(tab, 5), [(0.0, full_height(tab) / 10.0)])
   expect tab.value("Point 6's efficiency") == "50"
   tab.click("Undo")
   expect tab.value("Point 6's efficiency") == "60"
 
   tab.type("Point 6's current", "3000")
-  stroke(tab, handle(tab, 5), [(0.0, full_height(tab) / 10.0)])
+  Hand { tab }.stroke(handle(tab, 5), [(0.0, full_height(tab) / 10.0)])
   expect tab.value("Point 6's current") == "3000" and tab.value("Point 6's efficiency") == "50"
 }
 

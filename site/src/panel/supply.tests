@@ -1,4 +1,5 @@
 import test_tabs { css, open_tab }
+import ../hands { Hand }
 import ../pages {
   choose_supply, enter, life, node, open_small_phone, outline, pinned, select, toggle_pin,
 }
@@ -32,9 +33,7 @@ test "a pinned part is marked after a reload, isn't suggested, and can't be move
 test "a pinned part that's picked up says so, and offers no gain" {
   tab = open_small_phone()
   toggle_pin(tab, "Sensor")
-  tab.point_at(node("Sensor"), 5.0, 5.0)
-  tab.pointer_down()
-  tab.point_at(node("Sensor"), 20.0, 5.0)
+  Hand { tab }.pick_up("Sensor")
   expect tab.texts(css(".ghost-card")) == ["Sensor is pinned to Linear."]
   expect tab.texts(css(".offer"))
     == ["Part is pinned", "Part is pinned", "Wired here", "Part is pinned"]
