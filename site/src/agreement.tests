@@ -6,7 +6,7 @@ import ./pages { life, node, open_design, saved_design, select, show_activity }
 import ./rules/bill { bill_for }
 import ./rules/model
 import ./rules/phone { Design }
-import ./rules/samples { checked }
+import ./rules/samples { checked, part_named, supply_named }
 import ./rules/sketches { Sketch }
 
 with test_tabs
@@ -111,9 +111,7 @@ test "each suggestion that's taken is one that the model allows, and gains what 
     (name, some(supply_name)) =
       tab.texts(css("#suggestions b"))[0].cut_text(" → ") else panic("no arrow")
     phone = checked(design)
-    part = phone.parts().first_where(it => phone.part_name(it) == name) else panic("no such part")
-    to = phone.supplies().first_where(it => phone.name_of(it) == supply_name)
-      else panic("no such supply")
+    (part, to) = (part_named(phone, name), supply_named(phone, supply_name))
     after = model.moved(design, part, to) else panic("the model refuses it")
     gain = model.gain(design, after)
     expect tab.texts(css("#suggestions .gain"))[0] == figures.gain(gain)

@@ -8,14 +8,18 @@ import ./rules/day { Day }
 import ./rules/edits
 import ./rules/model
 import ./rules/order
-import ./rules/parts { Part }
 import ./rules/phone { Phone }
+import ./rules/samples { part_named, supply_named }
 import ./rules/suggestions { suggest }
 
 with test_tabs
 
-fn named(phone: Phone, name: Str) -> Part {
-  phone.parts().first_where(it => phone.part_name(it) == name) else panic("no such part")
+// The example, with another current for one component in Photos.
+fn with_photos_current(name: Str, milliamps: Int) -> Phone {
+  phone = example.phone()
+  :component(index) = part_named(phone, name) else panic("it's no component")
+  photos = phone.activities.find_where(it => it.name == "Photos") else panic("no such activity")
+  edits.changed(phone, it => it.components[index].draws[photos].current = milliamps * 1000)
 }
 
 // Each fills a supply that's suggested for something, or changes the order of the suggestions.
@@ -26,10 +30,7 @@ const loads = [
 test "after typing, each suggestion's Move does what the model does with the move that it named" {
   set_time_limit(120s)
   (name, milliamps) = loads[each(0..loads.size)]
-  phone = example.phone()
-  :component(index) = named(phone, name) else panic("it's no component")
-  var typed = phone.design()
-  typed.components[index].draws[5].current = milliamps * 1000
+  (phone, typed) = (example.phone(), with_photos_current(name, milliamps).design())
   for row, suggestion in suggest(Day(phone)).first_items(6) {
     tab = open_tab("/", browser: "row {row}")
     tab.type("{name}'s current in Photos", "{milliamps}")
@@ -47,9 +48,9 @@ type Change = fuller_supply | regulators_reordered | part_removed
 fn Change.phone(self) -> Phone {
   phone = example.phone()
   match self {
-    :fuller_supply => edits.changed(phone, it => it.components[3].draws[5].current = 250_000)
+    :fuller_supply => with_photos_current("Storage", 250)
     :regulators_reordered => order.keep_regulators(phone, [0, 1, 8, 3, 4, 5, 6, 7, 2])
-    :part_removed => edits.without_part(phone, named(phone, "Graphics"))
+    :part_removed => edits.without_part(phone, part_named(phone, "Graphics"))
   }
 }
 
@@ -70,9 +71,8 @@ test "if another tab changes the phone during a press, that move is made or none
   wait(100ms)
   tab.pointer_up()
 
-  to = changed.supplies().first_where(it => changed.name_of(it) == "System buck")
-    else panic("it's gone")
-  moved = model.moved(changed.design(), named(changed, "Motion sensor"), to)
+  to = supply_named(changed, "System buck")
+  moved = model.moved(changed.design(), part_named(changed, "Motion sensor"), to)
   saved = saved_design(tab)
   expect saved == changed.design() or saved == moved
 }

@@ -1,7 +1,8 @@
 import test_tabs { BrowserTab, css, open_tab, wait }
 import ./hands { Hand, middle_of, on_target }
 import ./pages {
-  box_named, enter, life, node, open_small_phone, outline, select, slow_click, toasts,
+  box_named, enter, life, node, open_core_buck, open_small_phone, outline, select, slow_click,
+  toasts,
 }
 
 with test_tabs
@@ -48,13 +49,6 @@ test "an entry that would be turned down isn't saved by leaving either" {
   tab.type("Capacity", "50001")
   tab.reload()
   expect life(tab) == "49 h 52 min"
-}
-
-fn open_core_buck(browser: Str = "tab") -> BrowserTab {
-  tab = open_tab("/", browser: browser)
-  tab.resize(1440, 900)
-  select(tab, "Core buck")
-  tab
 }
 
 test "one click saves a figure that raises the problems, and selects the part that was pressed" {

@@ -16,6 +16,14 @@ pub fn open_design(design: Design) -> BrowserTab { open_project(Project(checked(
 
 pub fn open_small_phone() -> BrowserTab { open_design(small_design()) }
 
+// The example in a wide window, with Core buck selected.
+pub fn open_core_buck(height: Int = 900, browser: Str = "tab") -> BrowserTab {
+  tab = open_tab("/", browser: browser)
+  tab.resize(1440, height)
+  select(tab, "Core buck")
+  tab
+}
+
 pub fn saved_design(tab: BrowserTab) -> Design {
   text = tab.stored(:local, "project") else panic("nothing was saved")
   (json.decode<Project>(text) catch _ { panic("it doesn't read back") }).phone.design()

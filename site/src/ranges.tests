@@ -2,7 +2,7 @@
 import random
 import test_tabs { BrowserTab, css, open_tab, wait }
 import ./figures
-import ./pages { enter, node, open_small_phone, saved_design, select, toasts }
+import ./pages { choose_supply, enter, life, node, open_small_phone, saved_design, select, toasts }
 import ./rules/samples { buck, sensor, small_design }
 import ./rules/units { InputRange, Millivolts, VoltageRange }
 
@@ -88,4 +88,52 @@ test "an entry changes just the end that was typed, or nothing if it would cross
 
     expect saved_design(tab) == expected
   }
+}
+
+test "either end of an input range can be blank, and neither takes an impossible voltage" {
+  tab = open_small_phone()
+  tab.click("Add a regulator")
+  expect ends(tab, "input") == ("", "")
+  enter(tab, "Lowest input", "3")
+  expect ends(tab, "input") == ("3", "")
+  enter(tab, "Highest input", "4")
+  expect ends(tab, "input") == ("3", "4")
+  enter(tab, "Lowest input", "4")
+  for text in ["0", "12.001", "lots"] { enter(tab, "Highest input", text) }
+
+  expect ends(tab, "input") == ("4", "4") and toasts(tab)[0].contains("a number from 0.3 to 12 V")
+  enter(tab, "Lowest input", " ")
+  expect ends(tab, "input") == ("", "4")
+  tab.click("Undo")
+  tab.reload()
+  select(tab, "Regulator 1")
+  expect ends(tab, "input") == ("4", "4")
+}
+
+test "the example's boost can't be moved onto 0.85 V until its range allows that" {
+  tab = open_tab("/")
+  choose_supply(tab, "Media boost", "Core buck · 0.85 V")
+  expect tab.is_disabled("Undo")
+    and tab.is_visible(
+      "Not moved. Media boost can't run from Core buck's 0.85 V. It needs at least 2.5 V and less than 5 V."
+    )
+
+  select(tab, "Media boost")
+  expect ends(tab, "input") == ("2.5", "5.5")
+  enter(tab, "Lowest input", each("0.85", ""))
+  tab.click("Close")
+  choose_supply(tab, "Media boost", "Core buck · 0.85 V")
+  expect life(tab) == "36 h 35 min"
+}
+
+test "a regulator that's outside its range is a problem, and nothing can be moved onto it" {
+  tab = open_tab("/")
+  select(tab, "Camera LDO")
+  expect ends(tab, "input") == ("1.6", "5.5")
+  enter(tab, "Highest input", "4.5")
+  problem = "Camera LDO can't run from Media boost's 5 V. It needs 2.9 to 4.5 V."
+  expect tab.texts(css("#problems button")) == [problem]
+  choose_supply(tab, "Proximity sensor", "Camera LDO · 2.8 V")
+  expect tab.is_visible("Not moved. Camera LDO isn't working. {problem}")
+  expect life(tab) == "36 h 28 min"
 }

@@ -1,7 +1,7 @@
 import random
 import test_tabs { BrowserTab, css, open_tab }
 import ../hands { Hand, Spot, in_window, middle_of, on_target }
-import ../pages { enter, life, open_small_phone, select, show_activity }
+import ../pages { enter, life, open_core_buck, open_small_phone, select, show_activity }
 
 with test_tabs
 
@@ -63,12 +63,8 @@ test "dragging a point is one step to undo, and stops at 100%" {
   expect tab.value("Point 1's efficiency") == "50" and tab.is_disabled("Undo")
 }
 
-fn open_core_buck() -> BrowserTab {
-  tab = open_tab("/")
-  tab.resize(1440, 1100)
-  select(tab, "Core buck")
-  tab
-}
+// This has room for Core buck's chart without scrolling.
+const tall_window = 1100
 
 // The middle of a point, counting from 0.
 fn handle(tab: BrowserTab, position: Size) -> Spot {
@@ -82,7 +78,7 @@ fn full_height(tab: BrowserTab) -> F64 {
 }
 
 test "a click on a point changes nothing, though the hand slips" {
-  tab = open_core_buck()
+  tab = open_core_buck(height: tall_window)
   Hand { tab }.stroke(handle(tab, 5).shifted(0.0, -4.0), [(1.0, 0.0)])
   expect tab.value("Point 6's efficiency") == "87"
   expect life(tab) == "36 h 28 min" and tab.is_disabled("Undo")
@@ -93,7 +89,7 @@ test "a click on a point changes nothing, though the hand slips" {
 }
 
 test "a point that's dragged by its edge moves as far as the pointer does" {
-  tab = open_core_buck()
+  tab = open_core_buck(height: tall_window)
   Hand { tab }.stroke(handle(tab, 5).shifted(0.0, -4.0), [(0.0, full_height(tab) / 10.0)])
   expect tab.value("Point 6's efficiency") == "77" and life(tab) == "35 h 7 min"
   tab.click("Undo")
@@ -148,7 +144,7 @@ test "a point stays put until a press strays over 3 pixels up or down, and then 
 }
 
 test "a point that's dragged straight after typing moves from the figure that was typed" {
-  tab = open_core_buck()
+  tab = open_core_buck(height: tall_window)
   tab.type("Point 6's efficiency", "60")
   Hand { tab }.stroke(handle(tab, 5), [(0.0, full_height(tab) / 10.0)])
   expect tab.value("Point 6's efficiency") == "50"

@@ -1,11 +1,10 @@
-import test_tabs { BrowserTab, css, open_tab }
+import test_tabs { css }
 import ../pages {
-  choose_supply, enter, life, open_design, open_small_phone, outline, select, show_activity, toasts,
-  width,
+  enter, life, open_design, open_small_phone, outline, select, show_activity, toasts, width,
 }
 import ../rules/edits
 import ../rules/phone { max_regulators }
-import ../rules/samples { checked, sensor, small_design, small_phone, standby }
+import ../rules/samples { sensor, small_design, small_phone, standby }
 
 with test_tabs
 
@@ -52,58 +51,6 @@ test "each of a regulator's ratings changes the figures" {
   expect tab.texts(css(".facts dd")) == ["2.50 mW", "1.50 mW", "2.00 mW", "42%"]
   enter(tab, "Current limit", "400")
   expect tab.is_visible("It peaks at 100 mA in Photos, which is 25% of its limit.")
-}
-
-fn input_range(tab: BrowserTab) -> (Text, Text) {
-  (tab.value("Lowest input"), tab.value("Highest input"))
-}
-
-test "either end of an input range can be blank, and neither takes an impossible voltage" {
-  tab = open_small_phone()
-  tab.click("Add a regulator")
-  expect input_range(tab) == ("", "")
-  enter(tab, "Lowest input", "3")
-  expect input_range(tab) == ("3", "")
-  enter(tab, "Highest input", "4")
-  expect input_range(tab) == ("3", "4")
-  enter(tab, "Lowest input", "4")
-  for text in ["0", "12.001", "lots"] { enter(tab, "Highest input", text) }
-
-  expect input_range(tab) == ("4", "4") and toasts(tab)[0].contains("a number from 0.3 to 12 V")
-  enter(tab, "Lowest input", " ")
-  expect input_range(tab) == ("", "4")
-  tab.click("Undo")
-  tab.reload()
-  select(tab, "Regulator 1")
-  expect input_range(tab) == ("4", "4")
-}
-
-test "the example's boost can't be moved onto 0.85 V until its range allows that" {
-  tab = open_tab("/")
-  choose_supply(tab, "Media boost", "Core buck · 0.85 V")
-  expect tab.is_disabled("Undo")
-    and tab.is_visible(
-      "Not moved. Media boost can't run from Core buck's 0.85 V. It needs at least 2.5 V and less than 5 V."
-    )
-
-  select(tab, "Media boost")
-  expect input_range(tab) == ("2.5", "5.5")
-  enter(tab, "Lowest input", each("0.85", ""))
-  tab.click("Close")
-  choose_supply(tab, "Media boost", "Core buck · 0.85 V")
-  expect life(tab) == "36 h 35 min"
-}
-
-test "a regulator that's outside its range is a problem, and nothing can be moved onto it" {
-  tab = open_tab("/")
-  select(tab, "Camera LDO")
-  expect input_range(tab) == ("1.6", "5.5")
-  enter(tab, "Highest input", "4.5")
-  problem = "Camera LDO can't run from Media boost's 5 V. It needs 2.9 to 4.5 V."
-  expect tab.texts(css("#problems button")) == [problem]
-  choose_supply(tab, "Proximity sensor", "Camera LDO · 2.8 V")
-  expect tab.is_visible("Not moved. Camera LDO isn't working. {problem}")
-  expect life(tab) == "36 h 28 min"
 }
 
 test "a regulator that feeds something can't be removed" {

@@ -1,6 +1,6 @@
 // Phones for the tests of the other modules.
 import ./curve { Curve, Point, max_points }
-import ./parts { Activity, Battery, Component, Draw, Kind, Regulator, Supply }
+import ./parts { Activity, Battery, Component, Draw, Kind, Part, Regulator, Supply }
 import ./phone { Design, Phone, max_activities, max_components, max_regulators }
 import ./units { Microamps, Millivolts, VoltageRange }
 
@@ -56,6 +56,14 @@ pub fn leaking_design() -> Design {
 }
 
 pub fn checked(design: Design) -> Phone { Phone.of(design) else panic("the sample is unsound") }
+
+pub fn part_named(phone: Phone, name: Str) -> Part {
+  phone.parts().first_where(it => phone.part_name(it) == name) else panic("no such part")
+}
+
+pub fn supply_named(phone: Phone, name: Str) -> Supply {
+  phone.supplies().first_where(it => phone.name_of(it) == name) else panic("no such supply")
+}
 
 fn regulator(
   id: Int,
