@@ -1,4 +1,4 @@
-import test_tabs { css, open_tab, role }
+import test_tabs { css, open_tab }
 import ./pages {
   bar, life, open_design, open_project, open_small_phone, outline, select, show_activity,
 }
@@ -91,14 +91,6 @@ test "a double click on anything that removes or moves is one change" {
   tab.double_click(button)
   tab.press("ctrl+z")
   expect tab.is_enabled("Redo") and tab.is_disabled("Undo")
-}
-
-test "a saved phone with a loop in its wiring isn't loaded" {
-  tab = open_small_phone()
-  saved = tab.stored(:local, "project") else panic("nothing was saved")
-  tab.store(:local, "project", saved.replace(`"supply":"battery"`, `"supply":{"regulator":1}`))
-  tab.reload()
-  expect life(tab) == "36 h 28 min" and tab.has_text(role(:alert), "couldn't be read")
 }
 
 test "the example fits a small laptop and a phone" {

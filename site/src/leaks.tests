@@ -1,6 +1,9 @@
 // What the page shows of a component that leaks while it's off.
 import test_tabs { BrowserTab, css, open_tab }
-import ./pages { enter, life, node, open_design, open_small_phone, show_activity, toasts }
+import ./pages {
+  choose, enter, life, node, open_design, open_small_phone, open_text, select, show_activity,
+  toasts,
+}
 import ./rules/parts { Component }
 import ./rules/samples { buck, camera, chip, leaking_design, sensor, small_design }
 
@@ -123,6 +126,34 @@ test "a new component has no off current" {
   tab = open_small_phone()
   tab.click("Add a component")
   expect tab.value("Off current") == "0"
+}
+
+test "an off current is checked, undone, saved and downloaded like any figure" {
+  first = open_tab("/")
+  select(first, "Storage")
+  for text in ["0.5", "-1", "10000001", ""] {
+    enter(first, "Off current", text)
+    expect first.value("Off current") == "0" and first.is_disabled("Undo")
+    expect toasts(first).last()
+      == "Not changed. Off current has to be a whole number from 0 to 10000000 µA. ×"
+  }
+
+  enter(first, "Off current", "1000")
+  expect life(first) == "36 h 20 min"
+  first.click("Undo")
+  expect life(first) == "36 h 28 min"
+  first.click("Redo")
+  expect life(first) == "36 h 20 min"
+  first.reload()
+  choose(first, "Download this phone")
+
+  second = open_tab("/", browser: "other")
+  open_text(second, first.downloads()[0].text())
+  second.click("Replace")
+  for tab in [first, second] {
+    select(tab, "Storage")
+    expect tab.value("Off current") == "1000" and life(tab) == "36 h 20 min"
+  }
 }
 
 // What the selected part's Supply list says of a move. It leaves the list open.

@@ -61,6 +61,12 @@ pub fn choose(tab: BrowserTab, item: Str) {
   tab.click(item)
 }
 
+// Offers the page a file, which it then asks about.
+pub fn open_text(tab: BrowserTab, text: Str) {
+  tab.add_file("phone.json", "application/json", text.bytes)
+  tab.type(css("input[type=file]"), "phone.json")
+}
+
 // This goes by the keyboard, since a press that may become a drag needs Chromium, which is slower.
 pub fn select(tab: BrowserTab, name: Str) { tab.press_in(box_named(name), "enter") }
 

@@ -1,4 +1,4 @@
-import test_tabs { BrowserTab, css, open_tab, wait }
+import test_tabs { css, wait }
 import ../hands { Hand, on_name, on_target }
 import ../pages {
   box_named, is_in_view, life, node, open_design, open_small_phone, outline, toasts,
@@ -128,19 +128,6 @@ test "if Undo reorders the regulators during a drag, the part that's held is sti
   hand.slide(on_name("Boost"))
   hand.let_go()
   expect outline(tab) == "Battery .Boost ..Linear ...Sensor ...Camera ..Buck ...Chip .Radio"
-}
-
-test "a second tab follows a move, and the first undoes the second's before its own" {
-  first = open_small_phone()
-  second = open_tab("/")
-  first.drag(node("Sensor"), node("Buck"))
-  expect life(second) == "53 h 17 min" and first.is_enabled("Undo")
-  second.drag(node("Linear"), node("Battery"))
-  expect outline(first) == "Battery .Boost .Buck ..Sensor ..Chip .Linear ..Camera .Radio"
-  first.click("Undo")
-  expect outline(second) == "Battery .Boost ..Linear ...Camera .Buck ..Sensor ..Chip .Radio"
-  first.click("Undo")
-  expect outline(second) == as_built and first.is_disabled("Undo")
 }
 
 test "on a phone, a finger lifts a part by resting on it, and a touch that's canceled moves nothing" {

@@ -1,7 +1,7 @@
-// Undo and Redo, over many changes and in several tabs.
+// Saving, Undo and Redo, over many changes and in several tabs.
 import random
 import test_tabs { BrowserTab, css, open_tab }
-import ./pages { choose, enter, life }
+import ./pages { choose, enter, life, node, open_small_phone, outline }
 
 with test_tabs
 
@@ -45,6 +45,20 @@ test "another tab's edit is a step to undo and redo, and a replaced phone is sti
   }
 
   expect first.is_disabled("Redo")
+}
+
+test "a second tab follows a move, and the first undoes the second's before its own" {
+  first = open_small_phone()
+  second = open_tab("/")
+  as_built = "Battery .Boost ..Linear ...Sensor ...Camera .Buck ..Chip .Radio"
+  first.drag(node("Sensor"), node("Buck"))
+  expect life(second) == "53 h 17 min" and first.is_enabled("Undo")
+  second.drag(node("Linear"), node("Battery"))
+  expect outline(first) == "Battery .Boost .Buck ..Sensor ..Chip .Linear ..Camera .Radio"
+  first.click("Undo")
+  expect outline(second) == "Battery .Boost ..Linear ...Camera .Buck ..Sensor ..Chip .Radio"
+  first.click("Undo")
+  expect outline(second) == as_built and first.is_disabled("Undo")
 }
 
 // The phones that a tab has shown since it was loaded, and which of them is on show.
@@ -135,6 +149,15 @@ test "none of 1,100 changes is forgotten, even those that came while the tab was
 
   tab.click("Undo")
   expect life(tab) == "34 h 51 min"
+}
+
+test "if the browser can't save, the work goes on and can still be undone" {
+  tab = open_small_phone()
+  tab.set_storage_full(true)
+  tab.click("Move Sensor to Buck")
+  expect life(tab) == "53 h 17 min"
+  tab.click("Undo")
+  expect life(tab) == "49 h 52 min"
 }
 
 test "a tab that couldn't save keeps its phone, and the other's can be undone to once it does" {
