@@ -1,11 +1,39 @@
+// What a field takes, and when it's saved, including by a click or a drag that follows the typing.
 import test_tabs { BrowserTab, css, open_tab, wait }
 import ./hands { Hand, middle_of, on_target }
 import ./pages {
-  box_named, enter, life, node, open_core_buck, open_small_phone, outline, select, slow_click,
-  toasts,
+  enter, life, node, open_core_buck, open_small_phone, outline, select, slow_click, toasts,
 }
 
 with test_tabs
+
+test "an entry that isn't a possible figure or name is turned down" {
+  tab = open_small_phone()
+  select(tab, "Sensor")
+  standby_current = css(`#panel [aria-label="Sensor's current in Standby"]`)
+  for text in ["", "0", "-1", "lots", "10000.001", "0.0001", "1,5"] {
+    enter(tab, standby_current, text)
+    expect tab.value(standby_current) == "0.04"
+  }
+
+  expect toasts(tab)[0].contains("has to be a number from 0.001 to 10000 mA")
+  for text in ["  ", "x".repeat(61)] { enter(tab, "Name", text) }
+
+  expect tab.value("Name") == "Sensor" and tab.is_disabled("Undo")
+}
+
+test "a name has room for 60 bytes, and may be another part's too" {
+  tab = open_small_phone()
+  select(tab, "Sensor")
+  for (letter, most) in [("x", 60), ("д", 30), ("電", 20)] {
+    for count in [most, most + 1] { enter(tab, "Name", letter.repeat(count)) }
+
+    expect tab.value("Name") == letter.repeat(most)
+  }
+
+  enter(tab, "Name", "Camera")
+  expect outline(tab) == "Battery .Boost ..Linear ...Camera ...Camera .Buck ..Chip .Radio"
+}
 
 test "a figure that's still in its field outlasts a reload" {
   tab = open_small_phone()
@@ -49,6 +77,15 @@ test "an entry that would be turned down isn't saved by leaving either" {
   tab.type("Capacity", "50001")
   tab.reload()
   expect life(tab) == "49 h 52 min"
+}
+
+test "a name that's left half entered goes to its own component, and not to the next one chosen" {
+  tab = open_small_phone()
+  tab.click(node("Sensor"))
+  tab.type("Name", " Gyro ")
+  tab.click(node("Chip"))
+  expect tab.value("Name") == "Chip"
+  expect outline(tab) == "Battery .Boost ..Linear ...Gyro ...Camera .Buck ..Chip .Radio"
 }
 
 test "one click saves a figure that raises the problems, and selects the part that was pressed" {
@@ -158,21 +195,6 @@ test "a press that slides off its control saves the figure, and does nothing els
   hand.let_go()
   wait(100ms)
   expect life(tab) == "28 h 46 min" and tab.texts(css("[aria-selected=true] b")) == ["Standby"]
-}
-
-test "a press that slips inside its box isn't a drop on a supply that slid under it" {
-  set_time_limit(120s)
-  tab = type_entry(each(Entry.list_comes, Entry.list_goes))
-  (hand, wiring) = (Hand { tab }, outline(tab))
-  start = middle_of(tab.bounding_box(box_named(each("GPS LDO", "Always-on LDO"))))
-  hand.press(start)
-  for slip in [8.0, 9.0] {
-    hand.slide(start.shifted(slip, 0.0))
-    wait(100ms)
-  }
-
-  hand.let_go()
-  expect outline(tab) == wiring and toasts(tab) == []
 }
 
 test "a drag after typing goes by the figure that was typed, and finds its supply where it was" {

@@ -1,9 +1,19 @@
 // Helpers for the page tests. Most use the small phone, whose figures can be worked out by hand.
 import json
-import test_tabs { BoundingBox, BrowserTab, css, open_tab, wait }
+import test_tabs { BoundingBox, BrowserTab, css, open_blank_tab, open_tab, wait }
 import ./project { Project }
 import ./rules/phone { Design }
 import ./rules/samples { checked, small_design }
+
+// A window as narrow as a phone's has a touch screen.
+pub fn open_window(width: Int, height: Int) -> BrowserTab {
+  tab = open_blank_tab()
+  if width < 700 { tab.add_touch_screen() }
+  tab.visit("/")
+  tab.resize(width, height)
+  wait(1s)
+  tab
+}
 
 pub fn open_project(project: Project) -> BrowserTab {
   tab = open_tab("/")
@@ -48,6 +58,10 @@ pub fn node(name: Str) -> Text { css(".node b", text: name) }
 
 // The whole of a box in the diagram, where `node` is just its name.
 pub fn box_named(name: Str) -> Text { css(".node", showing: name) }
+
+pub fn box_of(tab: BrowserTab, name: Str) -> BoundingBox { tab.bounding_box(box_named(name)) }
+
+pub fn scrolled(tab: BrowserTab) -> F64 { -tab.bounding_box(css("body")).y }
 
 pub fn toasts(tab: BrowserTab) -> List<Text> { tab.texts(css(".toast")) }
 

@@ -1,7 +1,8 @@
 import test_tabs { css, wait }
-import ../hands { Hand, on_name, on_target }
+import ../hands { Hand, in_window, middle_of, on_name, on_target }
 import ../pages {
-  box_named, is_in_view, life, node, open_design, open_small_phone, outline, toasts,
+  box_of, is_in_view, life, node, open_design, open_small_phone, open_window, outline, scrolled,
+  toasts,
 }
 import ../rules/samples { boost, largest_design, leaking_design, radio }
 
@@ -80,13 +81,37 @@ test "Escape, or a drop on nothing, leaves the wiring as it was" {
   expect outline(tab) == as_built and tab.count(css(".offer, .ghost-card, .toast")) == 0
 }
 
+test "a part that's dragged away and dropped back on its own box stays, with no message" {
+  tab = open_window(1366, 577)
+  hand = Hand { tab }
+  hand.press(middle_of(box_of(tab, "Core buck")))
+  hand.slide(middle_of(box_of(tab, "Wi-Fi")))
+  hand.slide(middle_of(box_of(tab, "Core buck")))
+  hand.let_go()
+  wait(100ms)
+  expect toasts(tab) == [] and tab.is_disabled("Undo") and tab.is_visible("Suggested moves")
+}
+
+test "a drag to the bottom of the window still scrolls to a supply that was out of sight" {
+  tab = open_window(1366, 577)
+  hand = Hand { tab }
+  hand.press(middle_of(box_of(tab, "Motion sensor")))
+  hand.slide(in_window(600.0, 570.0))
+  wait(300ms)
+  expect scrolled(tab) > 200.0
+  hand.slide(in_window(600.0, 300.0))
+  hand.slide(middle_of(box_of(tab, "Always-on LDO")))
+  hand.let_go()
+  expect outline(tab).contains(".Always-on LDO ..Motion sensor ..Clock")
+}
+
 test "a drop on the panel doesn't move a part to the supply that's behind it" {
   tab = open_small_phone()
   hand = Hand { tab }
   tab.resize(690, 800)
   tab.click(node("Sensor"))
   hand.hold_over("Sensor", "Buck")
-  (box, panel) = (tab.bounding_box(box_named("Buck")), tab.bounding_box(css("#panel")))
+  (box, panel) = (box_of(tab, "Buck"), tab.bounding_box(css("#panel")))
   expect box.overlaps(panel)
   hand.slide(on_target(css("#panel"), 5.0, box.y - panel.y + 5.0))
   hand.let_go()

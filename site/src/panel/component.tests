@@ -1,7 +1,5 @@
 import test_tabs { css, open_tab }
-import ../pages {
-  box_named, enter, life, node, open_small_phone, outline, select, show_activity, toasts,
-}
+import ../pages { enter, life, node, open_small_phone, select, show_activity, toasts }
 
 with test_tabs
 
@@ -56,42 +54,6 @@ test "turning the sensor off on standby lets its regulators sleep, and it rememb
   expect tab.value(standby_current) == "0.4"
 }
 
-test "an entry that isn't a possible figure or name is turned down" {
-  tab = open_small_phone()
-  select(tab, "Sensor")
-  for text in ["", "0", "-1", "lots", "10000.001", "0.0001", "1,5"] {
-    enter(tab, standby_current, text)
-    expect tab.value(standby_current) == "0.04"
-  }
-
-  expect toasts(tab)[0].contains("has to be a number from 0.001 to 10000 mA")
-  for text in ["  ", "x".repeat(61)] { enter(tab, "Name", text) }
-
-  expect tab.value("Name") == "Sensor" and tab.is_disabled("Undo")
-}
-
-test "a name has room for 60 bytes, and may be another part's too" {
-  tab = open_small_phone()
-  select(tab, "Sensor")
-  for (letter, most) in [("x", 60), ("д", 30), ("電", 20)] {
-    for count in [most, most + 1] { enter(tab, "Name", letter.repeat(count)) }
-
-    expect tab.value("Name") == letter.repeat(most)
-  }
-
-  enter(tab, "Name", "Camera")
-  expect outline(tab) == "Battery .Boost ..Linear ...Camera ...Camera .Buck ..Chip .Radio"
-}
-
-test "a name that's left half entered goes to its own component, and not to the next one chosen" {
-  tab = open_small_phone()
-  tab.click(node("Sensor"))
-  tab.type("Name", " Gyro ")
-  tab.click(node("Chip"))
-  expect tab.value("Name") == "Chip"
-  expect outline(tab) == "Battery .Boost ..Linear ...Gyro ...Camera .Buck ..Chip .Radio"
-}
-
 test "removing a component closes its panel, and Undo brings it back" {
   tab = open_small_phone()
   select(tab, "Radio")
@@ -99,13 +61,4 @@ test "removing a component closes its panel, and Undo brings it back" {
   expect tab.texts(css("#balance dd"))[0] == "9.70 mW" and tab.is_visible("Suggested moves")
   tab.click("Undo")
   expect life(tab) == "49 h 52 min"
-}
-
-test "the keyboard goes from a box to its panel, and back again" {
-  tab = open_small_phone()
-  select(tab, "Chip")
-  tab.press("tab")
-  expect tab.is_focused("Name")
-  tab.press_in("Close", "enter")
-  expect tab.is_focused(box_named("Chip"))
 }

@@ -1,5 +1,5 @@
 import test_tabs { css, open_tab }
-import ../pages { life, open_design, open_small_phone, outline, show_activity, slow_click, toasts }
+import ../pages { life, open_design, open_small_phone, show_activity }
 import ../rules/phone { Design }
 import ../rules/samples { small_design }
 
@@ -48,21 +48,4 @@ test "the example's suggestions come best first, and a double click takes only o
 test "a phone with nothing awake has no finding" {
   tab = open_design(Design { ..small_design(), components: [] })
   expect tab.has_text(css("#finding"), "Nothing is lost")
-}
-
-test "a Move after typing tries the supply that it named, and says why if that's refused" {
-  (current, is_allowed) = each(("250", false), ("200", true))
-  tab = open_tab("/")
-  tab.type("Storage's current in Photos", current)
-  slow_click(tab, "Move Motion sensor to System buck")
-  expect tab.value("Storage's current in Photos") == current
-  if is_allowed {
-    expect outline(tab).contains(".System buck ..Storage ..Proximity sensor ..Motion sensor")
-    expect life(tab) == "37 h 30 min"
-  } else {
-    expect outline(tab).contains("..Camera LDO ...Camera ...Motion sensor")
-    expect life(tab) == "36 h 19 min"
-    expect toasts(tab)
-      == ["Not moved. System buck would carry 251.2 mA in Photos, over its limit of 250 mA. ×"]
-  }
 }

@@ -2,7 +2,7 @@
 import json
 import test_tabs { css, open_tab, wait }
 import ./example
-import ./pages { saved_design, select, slow_click, toasts }
+import ./pages { life, outline, saved_design, select, slow_click, toasts }
 import ./project { Project }
 import ./rules/day { Day }
 import ./rules/edits
@@ -13,6 +13,23 @@ import ./rules/samples { part_named, supply_named }
 import ./rules/suggestions { suggest }
 
 with test_tabs
+
+test "a Move after typing tries the supply that it named, and says why if that's refused" {
+  (current, is_allowed) = each(("250", false), ("200", true))
+  tab = open_tab("/")
+  tab.type("Storage's current in Photos", current)
+  slow_click(tab, "Move Motion sensor to System buck")
+  expect tab.value("Storage's current in Photos") == current
+  if is_allowed {
+    expect outline(tab).contains(".System buck ..Storage ..Proximity sensor ..Motion sensor")
+    expect life(tab) == "37 h 30 min"
+  } else {
+    expect outline(tab).contains("..Camera LDO ...Camera ...Motion sensor")
+    expect life(tab) == "36 h 19 min"
+    expect toasts(tab)
+      == ["Not moved. System buck would carry 251.2 mA in Photos, over its limit of 250 mA. ×"]
+  }
+}
 
 // The example, with another current for one component in Photos.
 fn with_photos_current(name: Str, milliamps: Int) -> Phone {

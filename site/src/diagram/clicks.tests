@@ -1,24 +1,13 @@
-// Where a press on a part stops being a click, and becomes a drag.
+// Selecting a part, and where a press on it stops being a click and becomes a drag.
 import random
-import test_tabs { BoundingBox, BrowserTab, css, open_blank_tab, wait }
-import ../hands { Hand, in_box, in_window, middle_of }
-import ../pages { box_named, outline, select, toasts }
-
-with test_tabs
-
-// A window as narrow as a phone's has a touch screen.
-fn open_window(width: Int, height: Int) -> BrowserTab {
-  tab = open_blank_tab()
-  if width < 700 { tab.add_touch_screen() }
-  tab.visit("/")
-  tab.resize(width, height)
-  wait(1s)
-  tab
+import test_tabs { BrowserTab, css, wait }
+import ../hands { Hand, in_box, middle_of }
+import ../pages {
+  box_named, box_of, enter, open_core_buck, open_small_phone, open_window, outline, scrolled,
+  select, toasts,
 }
 
-fn box_of(tab: BrowserTab, name: Str) -> BoundingBox { tab.bounding_box(box_named(name)) }
-
-fn scrolled(tab: BrowserTab) -> F64 { -tab.bounding_box(css("body")).y }
+with test_tabs
 
 // Scrolls until the middle of a box is `y` from the top of the window.
 fn bring(tab: BrowserTab, name: Str, y: F64) {
@@ -69,30 +58,6 @@ test "a finger that rests near the bottom and moves 2 pixels selects its part" {
   wait(1s)
   expect scrolled(tab) == before
   expect_just_selected(tab, name)
-}
-
-test "a drag to the bottom of the window still scrolls to a supply that was out of sight" {
-  tab = open_window(1366, 577)
-  hand = Hand { tab }
-  hand.press(middle_of(box_of(tab, "Motion sensor")))
-  hand.slide(in_window(600.0, 570.0))
-  wait(300ms)
-  expect scrolled(tab) > 200.0
-  hand.slide(in_window(600.0, 300.0))
-  hand.slide(middle_of(box_of(tab, "Always-on LDO")))
-  hand.let_go()
-  expect outline(tab).contains(".Always-on LDO ..Motion sensor ..Clock")
-}
-
-test "a part that's dragged away and dropped back on its own box stays, with no message" {
-  tab = open_window(1366, 577)
-  hand = Hand { tab }
-  hand.press(middle_of(box_of(tab, "Core buck")))
-  hand.slide(middle_of(box_of(tab, "Wi-Fi")))
-  hand.slide(middle_of(box_of(tab, "Core buck")))
-  hand.let_go()
-  wait(100ms)
-  expect toasts(tab) == [] and tab.is_disabled("Undo") and tab.is_visible("Suggested moves")
 }
 
 // Each of these is beside a supply, on a phone if not in the diagram.
@@ -168,6 +133,26 @@ test "a click that slips saves what was typed, and leaves its part selected even
   expect tab.value("Name").starts_with("Memory buck")
 }
 
+test "a press that slips inside its box isn't a drop on a supply that slid under it" {
+  set_time_limit(120s)
+
+  // Saving the Output raises the list of problems, or clears it.
+  (saved, typed) = each(("0.85", "1.5"), ("1.5", "0.85"))
+  tab = open_core_buck()
+  if saved != "0.85" { enter(tab, "Output", saved) }
+  tab.type("Output", typed)
+  (hand, wiring) = (Hand { tab }, outline(tab))
+  start = middle_of(box_of(tab, each("GPS LDO", "Always-on LDO")))
+  hand.press(start)
+  for slip in [8.0, 9.0] {
+    hand.slide(start.shifted(slip, 0.0))
+    wait(100ms)
+  }
+
+  hand.let_go()
+  expect outline(tab) == wiring and toasts(tab) == []
+}
+
 test "a double click on Close doesn't select the part that was behind it" {
   tab = open_window(690, 1000)
   select(tab, "Core buck")
@@ -176,4 +161,13 @@ test "a double click on Close doesn't select the part that was behind it" {
   wait(1s)
   expect tab.bounding_boxes(css(".movable .node")).any(box => box.overlaps(close))
   expect tab.count(css(".node[aria-pressed=true]")) == 0
+}
+
+test "the keyboard goes from a box to its panel, and back again" {
+  tab = open_small_phone()
+  select(tab, "Chip")
+  tab.press("tab")
+  expect tab.is_focused("Name")
+  tab.press_in("Close", "enter")
+  expect tab.is_focused(box_named("Chip"))
 }
