@@ -1,12 +1,46 @@
 import test_tabs { css, open_tab, wait }
 import ../pages {
-  box_named, enter, is_in_view, is_within, laptop_widths, life, sample_names, node, open_design,
-  select,
+  bar, box_named, enter, is_in_view, is_within, laptop_widths, life, node, open_design,
+  open_small_phone, outline, sample_names, select,
 }
 import ../rules/phone { Design }
 import ../rules/sketches { Sketch }
 
 with test_tabs
+
+test "the diagram shows the wiring, and what everything costs on standby" {
+  tab = open_small_phone()
+  expect life(tab) == "49 h 52 min"
+  expect outline(tab) == "Battery .Boost ..Linear ...Sensor ...Camera .Buck ..Chip .Radio"
+  expect tab.texts(css("#balance dd")) == ["11.7 mW", "4.10 mW", "2.40 mW", "5.20 mW"]
+  expect tab.texts(css(".regulator .state")) == ["Loses 4.30 mW", "Loses 1.10 mW", "Loses 2.20 mW"]
+  expect tab.texts(css(".component .cost")) == ["5.50 mW", "off", "4.20 mW", "2.00 mW"]
+  expect tab.texts(css(".component .markup")) == ["55×", "2.1×", "1.0×"]
+  expect tab.texts(css(".battery strong")) == ["52%"]
+  expect tab.count(css(".wire")) == 7 and tab.count(css(".wire.live")) == 6
+}
+
+test "a bar is split into load, conversion and idle, on the scale of what it's compared with" {
+  tab = open_small_phone()
+
+  // The chip is beside the dearest component, the boost beside its own input, and the sensor's toll
+  // for the boost beside the sensor's cost.
+  expect bar(tab, ".box:nth-of-type(7)") == ["36.36%", "36.36%", "3.64%"]
+  expect bar(tab, ".box:nth-of-type(2)") == ["21.82%", "5.45%", "72.73%"]
+  expect bar(tab, ".receipt li:nth-child(3)") == ["0%", "5.45%", "72.73%"]
+  expect bar(tab, ".balance") == ["35.04%", "20.51%", "44.44%"]
+  expect tab.attribute(css(".node.battery"), "style") == "--charge: 51.89%;"
+}
+
+test "the wires from the battery are as thick as their power" {
+  // They carry 5.5, 4.2 and 2 of its 11.7 mW.
+  tab = open_small_phone()
+  widths = [1, 2, 3].map(nth => {
+    tab.attribute(css(".wire:nth-child({nth}) path:first-child"), "stroke-width") else ""
+  })
+
+  expect widths == ["13.8", "12.3", "8.9"]
+}
 
 test "the costs stay in view on a laptop, with regulators three and four deep" {
   tab = open_tab("/")

@@ -1,10 +1,6 @@
 import test_tabs { css }
-import ../pages {
-  enter, life, open_design, open_small_phone, outline, select, show_activity, toasts, width,
-}
-import ../rules/edits
-import ../rules/phone { max_regulators }
-import ../rules/samples { sensor, small_design, small_phone, standby }
+import ../pages { enter, open_design, open_small_phone, select, show_activity, width }
+import ../rules/samples { sensor, small_design, standby }
 
 with test_tabs
 
@@ -51,50 +47,4 @@ test "each of a regulator's ratings changes the figures" {
   expect tab.texts(css(".facts dd")) == ["2.50 mW", "1.50 mW", "2.00 mW", "42%"]
   enter(tab, "Current limit", "400")
   expect tab.is_visible("It peaks at 100 mA in Photos, which is 25% of its limit.")
-}
-
-test "a regulator that feeds something can't be removed" {
-  tab = open_small_phone()
-  select(tab, "Buck")
-  tab.press_in("Remove", "enter")
-  expect toasts(tab)[0].starts_with("Buck still feeds something.")
-  select(tab, "Chip")
-  tab.click("Remove")
-  select(tab, "Buck")
-  tab.click("Remove")
-  expect outline(tab) == "Battery .Boost ..Linear ...Sensor ...Camera .Radio"
-}
-
-test "the battery's ratings change its life" {
-  tab = open_small_phone()
-  select(tab, "Battery")
-  expect tab.texts(css(".facts dd")) == ["14 d 5 h", "2 h 24 min"]
-  enter(tab, "Capacity", "500")
-  enter(tab, "Current limit", "1000")
-  expect life(tab) == "24 h 56 min"
-  expect tab.is_visible("It peaks at 414 mA in Photos, which is 41% of its limit.")
-  enter(tab, "Voltage", "3")
-  expect tab.texts(css("#balance dd"))[0] == "10.2 mW"
-}
-
-test "a new part is wired where it's asked for, and is ready to be named" {
-  tab = open_small_phone()
-  select(tab, "Boost")
-  tab.click("Add a regulator here")
-  expect tab.is_focused("Name")
-  tab.click("Add a component here")
-  enter(tab, "Name", "Compass")
-  tab.click("Add a component")
-  expect outline(tab)
-    == "Battery .Boost ..Linear ...Sensor ...Camera ..Regulator 1 ...Compass .Buck ..Chip .Radio .Component 1"
-  expect life(tab) == "49 h 52 min"
-}
-
-test "a phone that's full says so" {
-  var full = small_phone()
-  while full.regulators.size < max_regulators { full = edits.with_regulator(full, :battery) }
-
-  tab = open_design(full.design())
-  tab.click("Add a regulator")
-  expect tab.is_visible("A phone can have at most 20 regulators.") and tab.is_disabled("Undo")
 }

@@ -1,10 +1,34 @@
+// A part's Supply list, and its pin.
 import test_tabs { css, open_tab }
 import ../hands { Hand }
 import ../pages {
-  choose_supply, enter, life, node, open_small_phone, outline, pinned, select, toggle_pin,
+  choose_supply, enter, life, node, open_small_phone, outline, pinned, select, toasts, toggle_pin,
 }
 
 with test_tabs
+
+test "a component can be moved from its list of supplies, which has the best first" {
+  tab = open_small_phone()
+  select(tab, "Sensor")
+  tab.click(css("#supply"))
+  expect tab.texts(css(".choice b"))
+    == ["Buck · 2 V", "Linear · 2.5 V", "Battery · 4 V", "Boost · 5 V"]
+  expect tab.texts(css(".choice .gain")) == ["+3 h 25 min"]
+  tab.click(css(".choice b", text: "Boost · 5 V"))
+  expect life(tab) == "49 h 52 min" and toasts(tab)[0].starts_with("Not moved.")
+  tab.click(css("#supply"))
+  tab.click(css(".choice b", text: "Buck · 2 V"))
+  expect life(tab) == "53 h 17 min"
+}
+
+test "a regulator that's left with nothing is said to sleep all day, though it slept for some before" {
+  tab = open_tab("/")
+  tab.click(node("Display"))
+  enter(tab, "Highest voltage", "5")
+  tab.click(css("#supply"))
+  tab.click(css(".choice b", text: "Media boost · 5 V"))
+  expect toasts(tab)[0].contains("Display boost can now sleep all day.")
+}
 
 test "a pinned part is marked after a reload, isn't suggested, and can't be moved by hand" {
   tab = open_tab("/")

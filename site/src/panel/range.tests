@@ -1,10 +1,10 @@
 // Typing the ends of a component's voltage range, and of a regulator's input range.
 import random
 import test_tabs { BrowserTab, css, open_tab, wait }
-import ./figures
-import ./pages { choose_supply, enter, life, node, open_small_phone, saved_design, select, toasts }
-import ./rules/samples { buck, sensor, small_design }
-import ./rules/units { InputRange, Millivolts, VoltageRange }
+import ../figures
+import ../pages { choose_supply, enter, life, node, open_small_phone, saved_design, select, toasts }
+import ../rules/samples { buck, sensor, small_design }
+import ../rules/units { InputRange, Millivolts, VoltageRange }
 
 with test_tabs
 
