@@ -1,6 +1,8 @@
 // Adding parts, and removing them.
 import test_tabs { css }
-import ./pages { enter, life, open_design, open_small_phone, outline, select, toasts }
+import ./pages {
+  enter, life, node, open_design, open_laptop, open_small_phone, outline, select, selected, toasts,
+}
 import ./rules/edits
 import ./rules/phone { max_regulators }
 import ./rules/samples { small_phone }
@@ -29,6 +31,17 @@ test "a phone that's full says so" {
   expect tab.is_visible("A phone can have at most 20 regulators.") and tab.is_disabled("Undo")
 }
 
+test "components can be added until there are 48" {
+  set_time_limit(120s)
+  tab = open_laptop()
+  for _ in 0..34 { tab.press_in("Add a component", "enter") }
+
+  expect tab.count(css(".node.component")) == 48 and toasts(tab) == []
+  tab.press_in("Add a component", "enter")
+  expect toasts(tab) == ["A phone can have at most 48 components. ×"]
+  expect tab.count(css(".node.component")) == 48
+}
+
 test "removing a component closes its panel, and Undo brings it back" {
   tab = open_small_phone()
   select(tab, "Radio")
@@ -36,6 +49,17 @@ test "removing a component closes its panel, and Undo brings it back" {
   expect tab.texts(css("#balance dd"))[0] == "9.70 mW" and tab.is_visible("Suggested moves")
   tab.click("Undo")
   expect life(tab) == "49 h 52 min"
+}
+
+test "undoing a removal selects the part again, and Redo removes it again" {
+  tab = open_laptop()
+  tab.click(node("GPS"))
+  tab.click("Remove")
+  expect toasts(tab) == ["Removed GPS. Undo brings it back. ×"] and life(tab) == "37 h 1 min"
+  tab.press("ctrl+z")
+  expect life(tab) == "36 h 28 min" and selected(tab) == ["GPS"] and tab.value("Name") == "GPS"
+  tab.press("ctrl+shift+z")
+  expect life(tab) == "37 h 1 min" and selected(tab) == [] and tab.count(node("GPS")) == 0
 }
 
 test "a regulator that feeds something can't be removed" {

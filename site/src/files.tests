@@ -2,8 +2,8 @@
 import test_tabs { css, open_tab }
 import ./example
 import ./pages {
-  choose, choose_supply, enter, life, open_small_phone, open_text, outline, pinned, select, toasts,
-  toggle_pin,
+  choose, choose_supply, enter, life, open_laptop, open_small_phone, open_text, outline, pinned,
+  select, toasts, toggle_pin,
 }
 import ./rules/units { InputRange }
 
@@ -98,6 +98,37 @@ test "a file that isn't a sound phone is refused, and changes nothing" {
   open_text(tab, saved.replace(`"efficiency":5000`, `"efficiency":15000`))
   open_text(tab, "Dear battery life group")
   expect life(tab) == "49 h 52 min" and tab.is_disabled("Undo") and not tab.is_visible("Replace")
+}
+
+// The example's file, with other ends for the range of the part that has this name.
+fn with_ends(name: Str, ends: Str) -> Text {
+  text = json.encode(Project(example.phone()))
+  (before, some(part)) = text.cut_text("\"name\":\"{name}\"") else panic("no such part")
+  (fields, some(range)) = part.cut_text(`{"low":`) else panic("it has no range")
+  (_, some(after)) = range.cut('}') else panic("its range has no end")
+  "{before}\"name\":\"{name}\"{fields}{ends}{after}"
+}
+
+test "a file is refused if a range's ends cross, or a component's range lacks one" {
+  (name, ends, field) = each(
+    ("Display", `{"low":4400}`, `"phone.components[10].range.high"`),
+    ("Display", `{"low":4801,"high":4800}`, `"phone.components[10].range"`),
+    ("GPS LDO", `{"low":6000,"high":5500}`, `"phone.regulators[7].input"`),
+  )
+
+  tab = open_laptop()
+  open_text(tab, with_ends(name, ends))
+  [message] = toasts(tab) else panic("there isn't just one message")
+  expect message.starts_with("That file wasn't opened. It isn't a phone from this page: {field}:")
+  expect not tab.is_visible("Replace") and tab.is_disabled("Undo")
+}
+
+test "a file opens if a regulator's input range lacks an end, which is then blank" {
+  tab = open_laptop()
+  open_text(tab, with_ends("GPS LDO", `{"low":1600}`))
+  tab.click("Replace")
+  select(tab, "GPS LDO")
+  expect tab.value("Lowest input") == "1.6" and tab.value("Highest input") == ""
 }
 
 test "a file's unknown fields are ignored" {

@@ -15,6 +15,8 @@ pub fn open_window(width: Int, height: Int) -> BrowserTab {
   tab
 }
 
+pub fn open_laptop() -> BrowserTab { open_window(1366, 768) }
+
 pub fn open_project(project: Project) -> BrowserTab {
   tab = open_tab("/")
   tab.store(:local, "project", json.encode(project))
@@ -83,6 +85,8 @@ pub fn open_text(tab: BrowserTab, text: Str) {
 
 // This goes by the keyboard, since a press that may become a drag needs Chromium, which is slower.
 pub fn select(tab: BrowserTab, name: Str) { tab.press_in(box_named(name), "enter") }
+
+pub fn selected(tab: BrowserTab) -> List<Text> { tab.texts(css(".node[aria-pressed=true] b")) }
 
 // This clicks, since one part's name may be the start of another's. It leaves nothing selected.
 pub fn toggle_pin(tab: BrowserTab, name: Str) {

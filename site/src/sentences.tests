@@ -166,3 +166,11 @@ test "a current that's barely over its limit isn't rounded down to it" {
   expect overload("Buck", "Photos", 300_000.4, 300_000, "carries")
     == "Buck carries 300.001 mA in Photos, over its limit of 300 mA."
 }
+
+test "a refusal names the supply that's overloaded, though the move would reorder the regulators" {
+  // In Photos the boost would take 1,253.25 mW and the chip takes 200, at 2 V.
+  (phone, part, to) = (small_phone(), Part.regulator(boost), Supply.regulator(buck))
+  :refused(obstacle) = try_move(Day(phone), part, to) else panic("it's allowed")
+  expect refusal(phone, part, to, obstacle)
+    == "Buck would carry 727 mA in Photos, over its limit of 150 mA."
+}

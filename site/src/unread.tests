@@ -2,7 +2,7 @@ import json
 import random
 import test_tabs { BrowserTab, css, open_blank_tab, open_tab, role }
 import ./example
-import ./pages { enter, life, open_small_phone }
+import ./pages { enter, life, open_laptop, open_small_phone }
 import ./project { Project }
 
 with test_tabs
@@ -116,4 +116,16 @@ test "a second unreadable phone is offered beside the first, and discarding it b
   tab.reload()
   tab.click("Download it")
   expect tab.downloads()[0].text() == unreadable() and life(tab) == "37 h 34 min"
+}
+
+test "discarding the text that replaced a saved phone keeps that phone, and is no step to undo" {
+  tab = open_laptop()
+  tab.click("Move Motion sensor to System buck")
+  saved = tab.stored(:local, "project")
+  tab.store(:local, "project", "junk")
+  tab.click("Discard it")
+  tab.click("Discard")
+  expect life(tab) == "37 h 34 min" and tab.stored(:local, "project") == saved
+  tab.click("Undo")
+  expect life(tab) == "36 h 28 min" and tab.is_disabled("Undo")
 }

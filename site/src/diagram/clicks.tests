@@ -1,10 +1,10 @@
 // Selecting a part, and where a press on it stops being a click and becomes a drag.
 import random
 import test_tabs { BrowserTab, css, wait }
-import ../hands { Hand, in_box, middle_of }
+import ../hands { Hand, in_box, middle_of, on_name }
 import ../pages {
-  box_named, box_of, enter, open_core_buck, open_small_phone, open_window, outline, scrolled,
-  select, toasts,
+  box_named, box_of, enter, node, open_core_buck, open_laptop, open_small_phone, open_window,
+  outline, scrolled, select, selected, slow_click, toasts,
 }
 
 with test_tabs
@@ -18,7 +18,19 @@ fn bring(tab: BrowserTab, name: Str, y: F64) {
 
 fn expect_just_selected(tab: BrowserTab, name: Str) {
   expect toasts(tab) == [] and tab.is_disabled("Undo")
-  expect tab.texts(css(".node[aria-pressed=true] b")) == [name]
+  expect selected(tab) == [name]
+}
+
+test "a steady click selects a part, and another closes its panel" {
+  tab = open_laptop()
+  slow_click(tab, node("Clock"))
+  wait(500ms)
+  expect_just_selected(tab, "Clock")
+  expect not tab.is_visible("Suggested moves")
+  slow_click(tab, node("Clock"))
+  wait(500ms)
+  expect selected(tab) == [] and tab.is_visible("Suggested moves")
+  expect toasts(tab) == [] and tab.is_disabled("Undo")
 }
 
 // `grip` is how far below the middle of the box it's pressed.
@@ -43,6 +55,33 @@ test "a click that slips 6 pixels selects its part, and scrolls and moves nothin
   wait(100ms)
   expect scrolled(tab) == before
   expect_just_selected(tab, slip.part)
+}
+
+test "Escape puts away a slip's card and tags, and letting go still selects its part" {
+  tab = open_laptop()
+  (hand, start) = (Hand { tab }, middle_of(box_of(tab, "Radio buck")))
+  hand.press(start)
+  hand.slide(start.shifted(10.0, 0.0))
+  expect tab.texts(css(".ghost-card"))
+    == ["Drop it on a supply of more than 3.3 V and at most 5.5 V."]
+  expect tab.count(css(".offer")) == 9
+  tab.press("escape")
+  expect tab.count(css(".ghost-card, .offer")) == 0
+  hand.let_go()
+  wait(500ms)
+  expect_just_selected(tab, "Radio buck")
+}
+
+test "a slip out of its box selects its part, even if the next press has begun" {
+  tab = open_laptop()
+  hand = Hand { tab }
+  hand.stroke(in_box("Radio buck", 40.0, 42.0), [(0.0, 8.0)])
+  hand.press(on_name("Clock"))
+  wait(500ms)
+  expect_just_selected(tab, "Radio buck")
+  hand.let_go()
+  wait(500ms)
+  expect_just_selected(tab, "Clock")
 }
 
 test "a finger that rests near the bottom and moves 2 pixels selects its part" {
@@ -160,7 +199,7 @@ test "a double click on Close doesn't select the part that was behind it" {
   tab.double_click("Close")
   wait(1s)
   expect tab.bounding_boxes(css(".movable .node")).any(box => box.overlaps(close))
-  expect tab.count(css(".node[aria-pressed=true]")) == 0
+  expect selected(tab) == []
 }
 
 test "the keyboard goes from a box to its panel, and back again" {

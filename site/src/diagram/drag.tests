@@ -1,8 +1,8 @@
 import test_tabs { css, wait }
 import ../hands { Hand, in_window, middle_of, on_name, on_target }
 import ../pages {
-  box_of, is_in_view, life, node, open_design, open_small_phone, open_window, outline, scrolled,
-  toasts,
+  box_of, is_in_view, life, node, open_design, open_laptop, open_small_phone, open_window, outline,
+  scrolled, select, selected, toasts,
 }
 import ../rules/samples { boost, largest_design, leaking_design, radio }
 
@@ -153,6 +153,21 @@ test "if Undo reorders the regulators during a drag, the part that's held is sti
   hand.slide(on_name("Boost"))
   hand.let_go()
   expect outline(tab) == "Battery .Boost ..Linear ...Sensor ...Camera ..Buck ...Chip .Radio"
+}
+
+test "if another tab removes the part that's held, letting go does nothing, and clicks still work" {
+  (tab, other) = (open_laptop(), open_laptop())
+  hand = Hand { tab }
+  hand.hold_over("Motion sensor", "System buck")
+  expect tab.texts(css(".ghost-card .gain")) == ["+1 h 6 min"] and tab.count(css(".offer")) == 10
+  select(other, "Motion sensor")
+  other.click("Remove")
+  expect tab.count(css(".ghost-card, .offer")) == 0
+  hand.let_go()
+  wait(500ms)
+  expect toasts(tab) == [] and selected(tab) == [] and life(tab) == "37 h 35 min"
+  tab.click(node("Clock"))
+  expect selected(tab) == ["Clock"]
 }
 
 test "on a phone, a finger lifts a part by resting on it, and a touch that's canceled moves nothing" {

@@ -2,7 +2,9 @@
 import random
 import test_tabs { BrowserTab, css, open_tab, wait }
 import ../figures
-import ../pages { choose_supply, enter, life, node, open_small_phone, saved_design, select, toasts }
+import ../pages {
+  choose_supply, enter, life, node, open_laptop, open_small_phone, saved_design, select, toasts,
+}
 import ../rules/samples { buck, sensor, small_design }
 import ../rules/units { InputRange, Millivolts, VoltageRange }
 
@@ -38,6 +40,17 @@ test "a voltage range's ends may be equal, but not a millivolt crossed" {
   expect ends(tab, "voltage") == ("4.8", "4.8") and tab.texts(css(".faulty b")) == ["Display"]
   expect tab.texts(css("#problems button"))
     == ["Display needs 4.8 V, and Display boost gives 4.6 V."]
+}
+
+test "neither end of a component's range can be blank" {
+  tab = open_laptop()
+  tab.click(node("Display"))
+  field = each("Lowest voltage", "Highest voltage")
+  enter(tab, field, "")
+  expect ends(tab, "voltage") == ("4.4", "4.8") and tab.is_disabled("Undo")
+  expect toasts(tab) == [
+    "Not changed. {field} has to be a number from 0.3 to 12 V, with at most 3 digits after a point. ×",
+  ]
 }
 
 test "an input range can't be crossed either, until its other end is blank" {
