@@ -6,7 +6,7 @@ import widgets/tabs
 import widgets/toasts
 import widgets/tooltips
 import ./diagram/diagram { Diagram }
-import ./diagram/drag { Steady }
+import ./diagram/steady { Steady }
 import ./panel/panel { Panel }
 import ./press
 import ./problems { Problems }

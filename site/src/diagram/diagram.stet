@@ -9,8 +9,10 @@ import ../rules/phone { Node }
 import ../rules/parts { Part }
 import ../rules/phone { Node }
 import ../workbench
-import ./drag { Ghost, Offer }
+import ./drag
+import ./ghost { Ghost }
 import ./layout { Place, Spot, lay_out }
+import ./offer { Offer }
 
 live plan = lay_out(workbench.phone)
 live highest_cost = workbench.ledger.highest_cost()
@@ -54,7 +56,7 @@ pub view Diagram() {
         </p>
       }
     </div>
-    <Ghost/>
+    if drag.gesture.is_lifted { <Ghost pointer={drag.gesture.pointer}/> }
   </div>
 }
 
