@@ -8,7 +8,7 @@ import widgets/tooltips
 import ./diagram/diagram { Diagram }
 import ./diagram/steady { Steady }
 import ./panel/panel { Panel }
-import ./press
+import ./pending_click
 import ./problems { Problems }
 import ./summary { ActivityTabs, Summary }
 import ./tables/charges { Charges }
@@ -41,7 +41,7 @@ fn run(shortcut: Shortcut) {
 task leave_field_with_page {
   loop {
     await Window.wait_for(["pagehide"])
-    press.end()
+    pending_click.end()
     Window.focus("panel")
   }
 }
@@ -51,7 +51,7 @@ view Page() {
 
   <div
     class="app"
-    on.mount={press.watch()}
+    on.mount={pending_click.watch()}
     on.keydown={if @listener.press(event, commands) is some(id) { run(id) }}
   >
     <header class="masthead">

@@ -2,7 +2,7 @@
 import unicode
 import widgets/toasts
 import ./figures
-import ./press
+import ./pending_click
 import ./rules/curve { full_efficiency, lowest_efficiency }
 import ./rules/parts { Name, largest_capacity, longest_name }
 import ./rules/units { Millivolts, highest_current, highest_voltage, lowest_voltage, minutes_a_day }
@@ -38,7 +38,7 @@ view TextInput(text: Str, on.enter: Text, ...input) {
     restart if running
 
     @waiting = typed
-    await until not press.awaits_click
+    await until not pending_click.is_awaited
     @waiting = none
     on.enter(typed)
   }

@@ -62,17 +62,6 @@ pub fn show_activity(id: Id?) { @shown_activity = id }
 
 pub fn select(node: Node?) { @chosen = node }
 
-// The id of a node's button in the diagram.
-pub fn button_id(node: Node) -> HtmlName {
-  :part(id) = node else return "node-battery"
-  "node-{id}"
-}
-
-pub fn close_panel() {
-  if @selected is some(node) { Window.focus(button_id(node)) }
-  select(none)
-}
-
 // Every change to the project is one step to undo, whichever tab made it.
 fn record_step() {
   if @project == @recorded { return }

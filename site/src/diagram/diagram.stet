@@ -9,6 +9,7 @@ import ../rules/phone { Node }
 import ../rules/parts { Part }
 import ../rules/phone { Node }
 import ../workbench
+import ./boxes { button_id }
 import ./drag
 import ./ghost { Ghost }
 import ./layout { Place, Spot, lay_out }
@@ -93,21 +94,12 @@ view Box(spot: Spot, depth: Int, children: view(), ...div) {
 }
 
 view NodeButton(node: Node, children: view(), ...button) {
-  fn press(event: PointerEvent) {
-    has_slipped = drag.end_slip()
-    if workbench.selected == node and not has_slipped { return workbench.select(none) }
-    workbench.select(node)
-
-    // By the keyboard, the rest of the diagram would be between this button and its panel.
-    if event.click_count == 0 { Window.focus("panel") }
-  }
-
   <button
-    id={workbench.button_id(node)}
+    id={button_id(node)}
     class="plain node"
     class.faulty={has_problem(node)}
     aria-pressed={workbench.selected == node}
-    on.click={press(event)}
+    on.click={drag.click(node, event)}
     ...
   >
     children()

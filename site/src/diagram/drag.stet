@@ -1,15 +1,12 @@
-// Dragging a part to another supply.
+// A press on a part's box, which ends as a click, a slip or a drag to another supply.
 import browser { HTMLElement }
-import page
-import extra/sortable/dragging
-import ../press
+import extra/sortable/dragging { Point }
+import ../pending_click
 import ../rewiring
 import ../rules/phone { Node }
 import ../workbench
+import ./boxes { button_id, drop_target, is_on_box }
 import ./ghost
-
-// A drop counts this many pixels outside a supply's box.
-const reach = 4.0
 
 // A hand can slip this many pixels, even out of the box that it pressed, and still be clicking.
 const slack = 12.0
@@ -20,34 +17,37 @@ const tremor = 4.0
 // A finger's click can come a moment after it's let go.
 const click_delay = 60ms
 
-// The gesture lifts a part after a few pixels, which is too soon to tell a drag from a click.
-data Press { node: Node, pointer: Int, x: F64, y: F64, has_lifted: Bool = false }
+// The box that a pointer went down on, and where.
+data Grip { node: Node, pointer: Int, start: Point }
 
-fn Press.distance_to(self, x: F64, y: F64) -> F64 { (x - @x).hypot(y - @y) }
+fn Grip.distance_to(self, point: Point) -> F64 { (point.x - @start.x).hypot(point.y - @start.y) }
 
-fn Press.is_drag_at(self, x: F64, y: F64) -> Bool {
-  @distance_to(x, y) > slack and not is_on_box(@node, x, y)
+fn Grip.is_steady_at(self, point: Point) -> Bool {
+  @distance_to(point) <= tremor and is_on_box(@node, point)
 }
 
-fn is_on_box(node: Node, x: F64, y: F64) -> Bool {
-  browser.document.element_from_point(x, y)?.closest("#{workbench.button_id(node)}") is not none
+fn Grip.is_drag_at(self, point: Point) -> Bool {
+  @distance_to(point) > slack and not is_on_box(@node, point)
 }
 
-// The press on a part, until it's let go or becomes a drag.
-var undecided: Press? = none
+// A press goes through these in order, and can end at any of them.
+type Press =
+  | idle
+  // Letting go is a click if the hand was steady, and otherwise a slip.
+  | down(Grip)
+  // The gesture lifts a part after a few pixels or a finger's rest, which is too soon to tell a
+  // drag from a click. Its card shows, but letting go is a slip.
+  | lifted(Grip)
+  // Only now is anything scrolled or aimed at. Letting go is a drop.
+  | dragging
 
-// Whether the latest press has become a drag. Until it has, nothing scrolls or is aimed at.
-var is_dragging = false
-
-// The part whose press slipped and was let go, until it's selected.
-var slipped: Node? = none
-
+var press = Press.idle
 var scroller: HTMLElement? = none
 
 pub live gesture = dragging.drag<Node>(
   on.lift: lift(value),
-  on.follow: aim(),
-  on.drop: rewiring.drop(),
+  on.follow: follow(),
+  on.drop: drop(),
   on.cancel: cancel(),
 )
 
@@ -58,78 +58,79 @@ pub fn watch(element: HTMLElement) {
 
 pub fn begin(node: Node, event: PointerEvent) {
   if not @gesture.begin(node, event.handle) { return }
-  @undecided = Press { node, pointer: event.id, x: event.client_x, y: event.client_y }
-  @is_dragging = false
+  start = Point { x: event.client_x, y: event.client_y }
+  @press = :down(Grip { node, pointer: event.id, start })
 }
 
 fn lift(node: Node) {
   rewiring.hold(node)
-  if edit @undecided is some(pressed) { pressed.has_lifted = true }
+  if @press is :down(grip) { @press = :lifted(grip) }
 }
 
-fn cancel() {
-  rewiring.let_go()
-  @undecided = none
-}
-
-fn release(event: browser.PointerEvent) {
-  if event.pointer_id != @undecided?.pointer { return }
-  pressed = @undecided.take() else return
-  (x, y) = (event.client_x, event.client_y)
-  if pressed.is_drag_at(x, y) { return }
-  if pressed.has_lifted or pressed.distance_to(x, y) > tremor or not is_on_box(pressed.node, x, y) {
-    @slipped = pressed.node
-  }
-}
-
-// A box calls this when it's clicked. It's true if that click slipped.
-pub fn end_slip() -> Bool { @slipped.take() is not none }
-
-// The browser may send the box no click after a slip, or after a finger has rested.
-task select_without_click {
-  run while @slipped is not none
-
-  await sleep(click_delay)
-  node = @slipped else return
-
-  // A field has to lose the focus, and be saved, before its panel goes.
-  browser.document.get_element_by_id(workbench.button_id(node))?.focus(prevent_scroll: true)
-  await sleep(0ms)
-  workbench.select(node)
-  @slipped = none
+fn follow() {
+  pointer = @gesture.pointer
+  ghost.place_card(pointer)
+  if @press is :lifted(grip) and grip.is_drag_at(pointer) { start_drag() }
+  if @press == :dragging { aim(pointer) }
 }
 
 fn start_drag() {
-  (@undecided, @is_dragging) = (none, true)
-  press.end()
+  @press = :dragging
+  pending_click.end()
 
   // Otherwise a drop back on the part's own box would click it.
   if @scroller is some(element) { @gesture.capture_in(element) }
 }
 
-fn aim() {
-  pointer = @gesture.pointer
-  ghost.place_card(pointer)
-  if @undecided?.is_drag_at(pointer.x, pointer.y) == true { start_drag() }
+fn aim(pointer: Point) {
+  held = Node.part(workbench.phone.id_of(rewiring.tried else return))
+  rewiring.aim_at(drop_target(workbench.phone, held, pointer))
+}
 
-  own = Node.part(workbench.phone.id_of(rewiring.tried else return))
-  if not @is_dragging or is_on_box(own, pointer.x, pointer.y) { return rewiring.aim_at(none) }
+// The gesture drops a part that was only lifted too. That's aimed at nothing, and `release` ends
+// it.
+fn drop() {
+  if @press == :dragging { @press = :idle }
+  rewiring.drop()
+}
 
-  // A supply keeps its box when it's behind the panel, or scrolled past the diagram's edge.
-  under = browser.document.element_from_point(pointer.x, pointer.y)
-  if under?.closest("#diagram") is none { return rewiring.aim_at(none) }
+fn cancel() {
+  @press = :idle
+  rewiring.let_go()
+}
 
-  spot = page.Rect {
-    x: pointer.x - reach,
-    y: pointer.y - reach,
-    width: 2.0 * reach,
-    height: 2.0 * reach,
-  }
+// Ends a press that hasn't become a drag.
+fn release(event: browser.PointerEvent) {
+  :down(grip) | :lifted(grip) = copy @press else return
+  if event.pointer_id != grip.pointer { return }
+  point = Point { x: event.client_x, y: event.client_y }
+  is_click = @press is :down(_) and grip.is_steady_at(point)
+  @press = :idle
+  if not is_click and not grip.is_drag_at(point) { select_after_slip(grip.node) }
+}
 
-  rewiring.aim_at(workbench.phone.supplies().first_where(supply => {
-    node = workbench.phone.node_of(supply)
-    node != own and (page.rect("#{workbench.button_id(node)}")?.overlaps(spot) else false)
-  }))
+// The browser may send the box no click after a slip, so this selects it unless one comes first.
+// It's no stage of `Press`, since the next press may begin while it waits.
+action select_after_slip(node: Node) {
+  restart if running
+
+  await sleep(click_delay)
+
+  // A field has to lose the focus, and be saved, before its panel goes.
+  browser.document.get_element_by_id(button_id(node))?.focus(prevent_scroll: true)
+  await sleep(0ms)
+  workbench.select(node)
+}
+
+// A click selects its box. On the one that's selected it closes the panel, unless it slipped.
+pub fn click(node: Node, event: PointerEvent) {
+  has_slipped = select_after_slip.running
+  select_after_slip.stop()
+  if workbench.selected == node and not has_slipped { return workbench.select(none) }
+  workbench.select(node)
+
+  // By the keyboard, the rest of the diagram would be between this button and its panel.
+  if event.click_count == 0 { Window.focus("panel") }
 }
 
 // A tree can be taller than the window, and scrolling changes what's under a pointer that's still.
@@ -139,12 +140,12 @@ task scroll_while_dragging {
   var last_frame = await Window.next_frame()
   loop {
     now = await Window.next_frame()
-    if @is_dragging and @scroller is some(element) {
+    if @press == :dragging and @scroller is some(element) {
       @gesture.scroll_near_edges(element, now - last_frame)
     }
 
     last_frame = now
-    aim()
+    follow()
   }
 }
 

@@ -1,4 +1,5 @@
 import icons { Icon }
+import ../diagram/boxes { button_id }
 import ../inputs { NameInput }
 import ../rules/edits
 import ../rules/parts { Name, Part }
@@ -34,6 +35,11 @@ pub view PartHeader(part: Part) {
   </Header>
 }
 
+fn close_panel() {
+  if workbench.selected is some(node) { Window.focus(button_id(node)) }
+  workbench.select(none)
+}
+
 pub view Header(children: view()) {
   <header>
     children()
@@ -41,7 +47,7 @@ pub view Header(children: view()) {
       class="ghost icon"
       aria-label="Close"
       data-tip="Back to the suggestions"
-      on.click={workbench.close_panel()}
+      on.click={close_panel()}
     >
       <Icon name={icons.x}/>
     </button>

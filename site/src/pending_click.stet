@@ -2,14 +2,14 @@
 // could slide another control under the pointer, so the field waits while a click may be coming.
 import browser
 
-pub var awaits_click = false
+pub var is_awaited = false
 
 // Lets a field that's waiting be saved.
-pub fn end() { @awaits_click = false }
+pub fn end() { @is_awaited = false }
 
 // A select opens at the press, and its list may keep the release from the page.
 fn begin(event: browser.MouseEvent) {
-  @awaits_click = event.button == 0 and event.target?.as<HTMLSelectElement>() is none
+  @is_awaited = event.button == 0 and event.target?.as<HTMLSelectElement>() is none
 }
 
 // These hear each event before its control does, so a click acts on the phone as it's just been
@@ -21,7 +21,7 @@ pub fn watch() {
 }
 
 task end_without_click {
-  run while @awaits_click
+  run while @is_awaited
 
   await Window.wait_for(["pointerup", "mouseup", "pointercancel", "contextmenu", "blur"])
 
