@@ -44,7 +44,7 @@ what its controls do, are tested. The files are in site/src/rules.
 | Components are charged for just what the battery gives. | Their charges add up to it in each activity and over the day, and so does each column: loads, conversion and idle. A component's shares add up to the losses that it's charged, and the shares of a regulator's loss add up to that loss. A component pays only if it's awake or leaking, and only for the regulators that feed it. | bill.stet, ledger.stet |
 | The battery's life is its energy over the day's average power. | It is, rounded down to a minute. | day.stet |
 | A figure that breaks a limit is flagged. | Every overloaded supply and every part at the wrong voltage is listed, and nothing else. | limits.stet |
-| A voltage range changes only at the end that was typed. | Changing one end of a component's or a regulator's range leaves the other as it was, and is refused just when they'd cross. That each field changes its own end is only tested. | units.stet |
+| A voltage range changes only at the end that was typed. | Changing one end of a component's or a regulator's range leaves the other as it was, and is refused just when they'd cross. That each field changes its own end is only tested. | ranges.stet |
 | The page never asks for a voltage that can't exist. | A regulator's needs are only put into words if some voltage from 0.3 to 12 V would run it, and its figures are said to clash just when none would. The words, and the figures in them, are only tested. | limits.stet, ../sentences.stet |
 | The page asks before it replaces or discards a phone. | The step that opens another phone, and the one that discards an unreadable phone, only run after a yes. That nothing else replaces or loses a phone is only tested. | ../app.stet |
 

@@ -74,16 +74,16 @@ pub view NumberInput(name: Str, quantity: Quantity, amount: Int, on.change: Int)
   <AmountInput name={name} quantity={quantity} amount={amount} on.enter={enter(value)}/>
 }
 
-// A limit on a voltage, which is left blank for none.
-pub view VoltageLimitField(name: Str, limit: Millivolts?, on.change: Millivolts?) {
+// A blank is none if it's allowed, and is otherwise turned down like any text that's no voltage.
+pub view VoltageField(name: Str, voltage: Millivolts?, can_be_blank: Bool, on.change: Millivolts?) {
   fn enter(text: Str) {
-    if text.is_blank() { return on.change(none) }
+    if can_be_blank and text.is_blank() { return on.change(none) }
     on.change(Millivolts(read_amount(text, name, :voltage) else return))
   }
 
   <label>
     {name}
-    <AmountInput name={name} quantity={:voltage} amount={limit} on.enter={enter(value)}/>
+    <AmountInput name={name} quantity={:voltage} amount={voltage} on.enter={enter(value)}/>
   </label>
 }
 

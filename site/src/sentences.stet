@@ -4,7 +4,16 @@ import ./rules/limits { can_ever_run, dropout }
 import ./rules/moves { Obstacle, Outcome }
 import ./rules/parts { Part, Regulator, Supply }
 import ./rules/phone { Phone }
-import ./rules/units { Crossing, highest_voltage, lowest_voltage }
+import ./rules/ranges { Crossing, End }
+import ./rules/units { highest_voltage, lowest_voltage }
+
+// The label of a range's field, which the sentences call it by too.
+pub table end_name(part: Part, end: End) -> Str {
+  :component(_) | :low  => "Lowest voltage"
+  :component(_) | :high => "Highest voltage"
+  :regulator(_) | :low  => "Lowest input"
+  :regulator(_) | :high => "Highest input"
+}
 
 // The voltages that a part can run from.
 fn needed_voltage(phone: Phone, part: Part) -> Text {
@@ -62,12 +71,12 @@ fn clash(phone: Phone, part: Part) -> Text? {
   if can_ever_run(regulator) { return none }
 
   low = match regulator.input.low {
-    some(voltage) => "its Lowest input of {figures.voltage(voltage)}"
+    some(voltage) => "its {end_name(part, :low)} of {figures.voltage(voltage)}"
     none => "the page's lowest voltage of {figures.voltage(lowest_voltage)}"
   }
 
   high = match regulator.input.high {
-    some(voltage) => "its Highest input of {figures.voltage(voltage)}"
+    some(voltage) => "its {end_name(part, :high)} of {figures.voltage(voltage)}"
     none => "the page's highest voltage of {figures.voltage(highest_voltage)}"
   }
 
@@ -96,14 +105,10 @@ pub fn mismatch(phone: Phone, part: Part, supply: Supply) -> Text {
   "{name} needs {needs}, and {source} gives {figures.voltage(voltage)}."
 }
 
-// `figure` is the last word of the two fields' labels, such as "voltage".
-pub fn crossing(crossed: Crossing, figure: Str) -> Text {
-  (typed, side, other, voltage) = match crossed {
-    :above_highest(high) => ("Lowest", "above", "Highest", high)
-    :below_lowest(low) => ("Highest", "below", "Lowest", low)
-  }
-
-  "{typed} {figure} can't be {side} the {other} {figure} of {figures.voltage(voltage)}. Change that first."
+pub fn crossing(part: Part, crossed: Crossing) -> Text {
+  (side, other) = if crossed.typed == :low { ("above", End.high) } else { ("below", End.low) }
+  obstacle = "{end_name(part, other)} of {figures.voltage(crossed.other)}"
+  "{end_name(part, crossed.typed)} can't be {side} the {obstacle}. Change that first."
 }
 
 pub fn overload(name: Str, activity: Str, microamps: F64, limit: Int, verb: Str) -> Text {

@@ -1,25 +1,15 @@
 // A selected component: what it costs, where it's wired, and when it's awake.
 import ../draws { DrawInput }
 import ../figures
-import ../inputs { NumberField, turn_down }
-import ../rules/units { Crossing, VoltageRange }
-import ../sentences
+import ../inputs { NumberField }
 import ../workbench
 import ./header { PartHeader }
+import ./range { RangeFields }
 import ./receipt { Receipt }
 import ./supply { PinSwitch, SupplyPicker }
 
 pub view ComponentPanel(index: Size) {
-  fn change_range(changed: fn(VoltageRange) -> VoltageRange fails Crossing) {
-    next = changed(workbench.phone.components[index].range) catch crossed {
-      return turn_down(sentences.crossing(crossed, "voltage"))
-    }
-
-    workbench.change(design => design.components[index].range = next)
-  }
-
   component = workbench.phone.components.get(index) else return
-  range = component.range
 
   <PartHeader part={:component(index)}/>
   <section>
@@ -31,20 +21,7 @@ pub view ComponentPanel(index: Size) {
     <h3>"Supply"</h3>
     <SupplyPicker part={:component(index)}/>
     <PinSwitch part={:component(index)}/>
-    <div class="field-row">
-      <NumberField
-        name="Lowest voltage"
-        quantity={:voltage}
-        amount={range.low}
-        on.change={change_range(it => it.with_low(value))}
-      />
-      <NumberField
-        name="Highest voltage"
-        quantity={:voltage}
-        amount={range.high}
-        on.change={change_range(it => it.with_high(value))}
-      />
-    </div>
+    <RangeFields part={:component(index)}/>
   </section>
   <section>
     <h3>"Awake in"</h3>

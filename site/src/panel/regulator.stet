@@ -1,12 +1,11 @@
 // A selected regulator: what it loses, what keeps it awake, and its ratings.
-import ../inputs { NumberField, VoltageLimitField, turn_down }
+import ../inputs { NumberField }
 import ../figures
 import ../rules/parts { Kind, Regulator }
-import ../rules/units { Crossing, InputRange }
-import ../sentences
 import ../workbench
 import ./efficiency { Efficiency }
 import ./header { PartHeader }
+import ./range { RangeFields }
 import ./source { AddHere, Fact, Headroom }
 import ./supply { PinSwitch, SupplyPicker }
 
@@ -54,14 +53,6 @@ view Ratings(index: Size) {
     workbench.change(design => make_change(edit design.regulators[index]))
   }
 
-  fn change_input(changed: fn(InputRange) -> InputRange fails Crossing) {
-    next = changed(workbench.phone.regulators[index].input) catch crossed {
-      return turn_down(sentences.crossing(crossed, "input"))
-    }
-
-    change(it => it.input = next)
-  }
-
   regulator = workbench.phone.regulators[index]
 
   <section>
@@ -73,18 +64,7 @@ view Ratings(index: Size) {
       </select>
     </div>
     <PinSwitch part={:regulator(index)}/>
-    <div class="field-row">
-      <VoltageLimitField
-        name="Lowest input"
-        limit={regulator.input.low}
-        on.change={change_input(it => it.with_low(value))}
-      />
-      <VoltageLimitField
-        name="Highest input"
-        limit={regulator.input.high}
-        on.change={change_input(it => it.with_high(value))}
-      />
-    </div>
+    <RangeFields part={:regulator(index)}/>
     <div class="field-row">
       <NumberField
         name="Output"
