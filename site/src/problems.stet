@@ -15,17 +15,6 @@ fn node_of(phone: Phone, problem: Problem) -> Node {
   }
 }
 
-fn describe(phone: Phone, problem: Problem) -> Text {
-  match problem {
-    :wrong_voltage(part) => sentences.mismatch(phone, part, phone.supply_of(part))
-    :overload(peak) => {
-      (name, activity) = (phone.name_of(peak.supply), phone.activities[peak.activity].name)
-      microamps = F64(peak.power) / F64(phone.voltage_of(peak.supply))
-      sentences.overload(name, activity, microamps, phone.limit_of(peak.supply), "carries")
-    }
-  }
-}
-
 pub view Problems() {
   if @problems.is_empty() { return }
 
@@ -34,7 +23,7 @@ pub view Problems() {
     // A button keeps its problem, since the click that presses it may also save a figure.
     for problem in @problems key (node_of(workbench.phone, problem), problem is :overload(_)) {
       <button class="link" on.click={workbench.select(node_of(workbench.phone, problem))}>
-        {describe(workbench.phone, problem)}
+        {sentences.problem(workbench.phone, problem)}
       </button>
     }
   </div>

@@ -1,6 +1,6 @@
 // What the page says about moves and problems.
 import ./figures
-import ./rules/limits { can_ever_run, dropout }
+import ./rules/limits { Peak, Problem, can_ever_run, dropout }
 import ./rules/moves { Obstacle, Outcome }
 import ./rules/parts { Part, Regulator, Supply }
 import ./rules/phone { Phone }
@@ -93,7 +93,7 @@ pub fn where_to_drop(phone: Phone, part: Part) -> Text {
   clash(phone, part) else "Drop it on a supply of {needed_voltage(phone, part)}."
 }
 
-pub fn mismatch(phone: Phone, part: Part, supply: Supply) -> Text {
+fn mismatch(phone: Phone, part: Part, supply: Supply) -> Text {
   if clash(phone, part) is some(reason) { return reason }
 
   (name, needs) = (phone.part_name(part), needed_voltage(phone, part))
@@ -111,7 +111,10 @@ pub fn crossing(part: Part, crossed: Crossing) -> Text {
   "{end_name(part, crossed.typed)} can't be {side} the {obstacle}. Change that first."
 }
 
-pub fn overload(name: Str, activity: Str, microamps: F64, limit: Int, verb: Str) -> Text {
+// Such as "1.28 A in Photos, over its limit of 1 A".
+fn excess(phone: Phone, peak: Peak) -> Text {
+  (microamps, limit) = (peak.current(phone), phone.limit_of(peak.supply))
+
   // Three figures could make a current that's just over its limit look as if it weren't.
   is_close = microamps < F64(limit) * 1.01
   current = if is_close {
@@ -120,7 +123,14 @@ pub fn overload(name: Str, activity: Str, microamps: F64, limit: Int, verb: Str)
     figures.current(microamps)
   }
 
-  "{name} {verb} {current} in {activity}, over its limit of {figures.rating(limit)}."
+  "{current} in {phone.activities[peak.activity].name}, over its limit of {figures.rating(limit)}"
+}
+
+pub fn problem(phone: Phone, found: Problem) -> Text {
+  match found {
+    :wrong_voltage(part) => mismatch(phone, part, phone.supply_of(part))
+    :overload(peak) => "{phone.name_of(peak.supply)} carries {excess(phone, peak)}."
+  }
 }
 
 pub fn pinned(phone: Phone, part: Part) -> Text {
@@ -137,10 +147,7 @@ pub fn refusal(phone: Phone, part: Part, to: Supply, obstacle: Obstacle) -> Text
       "{phone.name_of(to)} isn't working. {cause}"
     }
     :wrong_voltage => mismatch(phone, part, to)
-    :overload(worst) => {
-      activity = phone.activities[worst.activity].name
-      overload(worst.name, activity, worst.microamps, worst.limit, "would carry")
-    }
+    :overload(peak) => "{phone.name_of(peak.supply)} would carry {excess(phone, peak)}."
   }
 }
 

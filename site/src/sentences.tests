@@ -6,7 +6,7 @@ import ./rules/moves { try_move }
 import ./rules/parts { Kind }
 import ./rules/phone { Design }
 import ./rules/samples {
-  boost, buck, checked, largest_design, linear, sensor, small_design, small_phone,
+  boost, buck, checked, largest_design, linear, photos, sensor, small_design, small_phone,
 }
 import ./rules/sketches { pick_supply }
 import ./rules/units { InputRange, Millivolts, highest_voltage, lowest_voltage }
@@ -163,8 +163,10 @@ test "a voltage is asked for just if there is one, and otherwise two figures cla
 }
 
 test "a current that's barely over its limit isn't rounded down to it" {
-  expect overload("Buck", "Photos", 300_000.4, 300_000, "carries")
-    == "Buck carries 300.001 mA in Photos, over its limit of 300 mA."
+  // That's 300,000.4 µA at 2.5 V.
+  peak = Peak { supply: :regulator(linear), activity: photos, power: 750_001_000 }
+  expect problem(small_phone(), :overload(peak))
+    == "Linear carries 300.001 mA in Photos, over its limit of 300 mA."
 }
 
 test "a refusal names the supply that's overloaded, though the move would reorder the regulators" {

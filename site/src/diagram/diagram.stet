@@ -154,7 +154,7 @@ view ComponentNode(index: Size) {
     if component.is_pinned { <Pin/> }
     if not is_off {
       <SpendingBar spending={spending} scale={@highest_cost}/>
-      markup = spending.total() / spending.used
+      markup = spending.markup()
       <span class="markup" class.high={markup >= 3.0}>{figures.multiple(markup)}</span>
     } else if has_load {
       <span class="leaking">"off"</span>

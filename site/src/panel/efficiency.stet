@@ -131,7 +131,7 @@ view WorkingPoint(index: Size) {
   if workbench.period == :whole_day or workbench.ledger.is_asleep(index) { return }
 
   spending = workbench.ledger.regulator(index)
-  microamps = spending.used / F64(workbench.phone.regulators[index].voltage)
+  microamps = workbench.phone.current_of(:regulator(index), spending.used)
 
   <circle
     class="now"

@@ -12,7 +12,7 @@ pub view Receipt(index: Size) {
 
   <ol class="receipt">
     <Line label="Its own load" spending={Spending { used: charge.used }} scale={cost}>
-      microamps = charge.used / F64(phone.voltage_of(component.supply))
+      microamps = phone.current_of(component.supply, charge.used)
       "{figures.current(microamps)} at {figures.voltage(phone.voltage_of(component.supply))}"
     </Line>
     for regulator in phone.path_up(component.supply) {

@@ -11,7 +11,6 @@ pub view Headroom(supply: Supply) {
   phone = workbench.phone
   peak = peak_of(workbench.day, supply)
   rated = rated_power(phone, supply)
-  microamps = F64(peak.power) / F64(phone.voltage_of(supply))
 
   <div class="headroom" class.over={peak.power > rated}>
     <span class="gauge">
@@ -21,7 +20,7 @@ pub view Headroom(supply: Supply) {
       if peak.power == 0 {
         "Nothing draws from it in any activity."
       } else {
-        "It peaks at {figures.current(microamps)} in {phone.activities[peak.activity].name}, "
+        "It peaks at {figures.current(peak.current(phone))} in {phone.activities[peak.activity].name}, "
         "which is {figures.percent(F64(peak.power) / F64(rated))} of its limit."
       }
     </p>

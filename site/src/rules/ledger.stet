@@ -19,6 +19,9 @@ pub data Spending { used: F64 = 0.0, conversion: F64 = 0.0, idle: F64 = 0.0 }
 pub fn Spending.lost(self) -> F64 { @conversion + @idle }
 pub fn Spending.total(self) -> F64 { @used + @lost() }
 
+// What a component costs the battery, over its own load.
+pub fn Spending.markup(self) -> F64 { @total() / @used }
+
 // A ledger is kept in whole numbers, so that its sums are exact, and is averaged as it's read.
 pub type Ledger {
   pub readonly balance: Balance,

@@ -61,6 +61,8 @@ pub fn rated_power(phone: Phone, supply: Supply) -> Nanowatts {
 // The most that a supply is asked for, and the activity in which that happens.
 pub data Peak { supply: Supply, activity: Size, power: Nanowatts }
 
+pub fn Peak.current(self, phone: Phone) -> F64 { phone.current_of(@supply, F64(@power)) }
+
 pub fn peak_of(day: Day, supply: Supply) -> Peak {
   claim result.supply == supply and result.activity < day.flows.size
   claim result.power == day.flows[result.activity].delivered_by(supply)

@@ -2,7 +2,7 @@
 import ./day { Day }
 import ./flow { Flow }
 import ./gains { LifeChange }
-import ./limits { accepts, rated_power, stalled_above }
+import ./limits { Peak, accepts, rated_power, stalled_above }
 import ./order
 import ./parts { Id, Name, Part, Supply }
 import ./phone { Phone, is_rewired }
@@ -10,19 +10,16 @@ import ./promises {
   gives_its_voltage, is_gain_between, is_just_that_move, keeps_every_limit, keeps_pins,
   survive_reordering, tells_of, tells_of_all_sleep,
 }
-import ./units { Microamps }
 
-// A supply that a move would take over its limit, at its worst.
-pub data Overload { name: Text, activity: Size, microamps: F64, limit: Microamps }
-
-// `stalled` names a regulator that can't run, and that the new supply depends on.
+// `stalled` names a regulator that can't run, and that the new supply depends on. `overload` has
+// the worst that the move would do to a supply. Both go by positions in the phone before the move.
 pub type Obstacle =
   | already_there
   | pinned
   | feeds_itself
   | stalled(Size)
   | wrong_voltage
-  | overload(Overload)
+  | overload(Peak)
 
 // A regulator whose sleep a move changes, and the activities in which it does.
 pub data SleepChange { id: Id, name: Name, can_sleep_in: List<Size>, must_wake_in: List<Size> }
@@ -81,7 +78,8 @@ pub fn try_move(day: Day, part: Part, to: Supply) -> Verdict {
     survive_reordering(day, arranged, positions, moved, to, supply, outcome)
   }
 
-  verdict
+  :refused(:overload(peak)) = verdict else return verdict
+  :refused(:overload(Peak { ..peak, supply: order.old_supply(positions, peak.supply) }))
 }
 
 // The new supply has to be within its limit in every activity. So does any other, unless it was
@@ -149,7 +147,7 @@ pub fn outcome_between(before: Day, take after: Day) -> Outcome {
   Outcome { after, gain, sleep_changes: changes }
 }
 
-fn new_overload(before: Day, after: Day, supply: Supply, to: Supply) -> Overload? {
+fn new_overload(before: Day, after: Day, supply: Supply, to: Supply) -> Peak? {
   claim (result is none) == keeps_limit(before, after, supply, to)
 
   phone = before.phone
@@ -167,12 +165,7 @@ fn new_overload(before: Day, after: Day, supply: Supply, to: Supply) -> Overload
     if power > highest and not is_no_worse { (worst, highest) = (activity, power) }
   }
 
-  Overload {
-    name: phone.name_of(supply),
-    activity: try worst,
-    microamps: F64(highest) / F64(phone.voltage_of(supply)),
-    limit: phone.limit_of(supply),
-  }
+  Peak { supply, activity: try worst, power: highest }
 }
 
 fn sleep_changes(before: Day, after: Day) -> List<SleepChange> {

@@ -51,18 +51,13 @@ test "a move may fill a supply to its limit, but not past it" {
   (part, to) = (Part.component(camera), Supply.regulator(buck))
   expect verdict_on(part, to, it => it.regulators[buck].limit = 299_960) is :allowed(_)
   expect verdict_on(part, to, it => it.regulators[buck].limit = 299_959)
-    == :refused(:overload(Overload {
-      name: "Buck",
-      activity: photos,
-      microamps: 299_960.0,
-      limit: 299_959,
-    }))
+    == :refused(:overload(Peak { supply: to, activity: photos, power: 299_960 * 2000 }))
 }
 
 test "a move is refused if it overloads a supply further up" {
   verdict =
     verdict_on(:component(chip), :regulator(linear), it => it.regulators[boost].limit = 300_000)
-  expect verdict is :refused(:overload(Overload { name: "Boost", .. }))
+  expect verdict is :refused(:overload(peak)) and peak.supply == :regulator(boost)
 }
 
 test "a move counts the leaks that it stops, and those that it starts" {
@@ -77,11 +72,10 @@ test "a move counts the leaks that it stops, and those that it starts" {
   design.components[camera].off_current = 300_000
   day = Day(checked(design))
   expect day.life() == 3197 and problems_in(day) == []
-  expect try_move(day, part, :regulator(linear)) == :refused(:overload(Overload {
-    name: "Linear",
+  expect try_move(day, part, :regulator(linear)) == :refused(:overload(Peak {
+    supply: :regulator(linear),
     activity: standby,
-    microamps: 300_040.0,
-    limit: 300_000,
+    power: 300_040 * 2500,
   }))
 }
 
@@ -185,5 +179,25 @@ test "a part's verdict on each supply is the model's, in every detail" (sketch: 
     expect model.in_id_order(outcome.after.phone.design()) == after
     expect outcome.gain == model.gain(before, after)
     expect outcome.sleep_changes.sorted_by(it => it.id) == expected_sleep_changes(before, after)
+  }
+}
+
+test "an overload that's refused is the model's, in the phone before the move" (
+  seed: u32,
+  which: u8,
+) {
+  day = Day(Sketch.full(seed).phone())
+  before = day.phone.design()
+  part = day.phone.parts()[Int(which) % day.phone.parts().size]
+  for to in model.supplies(before) {
+    :refused(:overload(peak)) = try_move(day, part, to) else continue
+    var after = copy before
+    match part {
+      :component(index) => after.components[index].supply = to
+      :regulator(index) => after.regulators[index].supply = to
+    }
+
+    expect model.is_overloaded(after, peak.supply, peak.activity)
+    expect peak.power == model.demand(after, peak.supply, peak.activity)
   }
 }

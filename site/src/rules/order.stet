@@ -70,3 +70,9 @@ pub fn new_supply(positions: [Size], supply: Supply) -> Supply {
   :regulator(index) = supply else return :battery
   :regulator(new_position(positions, index))
 }
+
+// The reverse of `new_supply`.
+pub fn old_supply(positions: [Size], supply: Supply) -> Supply {
+  :regulator(index) = supply else return :battery
+  :regulator(positions[index])
+}

@@ -198,6 +198,11 @@ pub fn Phone.voltage_of(self, supply: Supply) -> Millivolts {
   }
 }
 
+// The microamps that a supply gives when it delivers this many nanowatts.
+pub fn Phone.current_of(self, supply: Supply, nanowatts: F64) -> F64 {
+  nanowatts / F64(@voltage_of(supply))
+}
+
 pub fn Phone.limit_of(self, supply: Supply) -> Microamps {
   match supply {
     :battery => @battery.limit

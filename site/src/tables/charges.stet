@@ -45,7 +45,7 @@ fn rows() -> List<Row> {
       conversion: spending.conversion,
       idle: spending.idle,
       cost: spending.total(),
-      markup: spending.total() / spending.used,
+      markup: spending.markup(),
       share: spending.total() / workbench.ledger.battery_power(),
     })
   }
