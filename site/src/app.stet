@@ -10,6 +10,7 @@ import ./diagram/steady { Steady }
 import ./panel/panel { Panel }
 import ./pending_click
 import ./problems { Problems }
+import ./saving
 import ./summary { ActivityTabs, Summary }
 import ./tables/charges { Charges }
 import ./tables/schedule { Schedule }
@@ -32,8 +33,8 @@ const commands = [
 
 fn run(shortcut: Shortcut) {
   match shortcut {
-    :undo => workbench.undo_change()
-    :redo => workbench.redo_change()
+    :undo => saving.undo_change()
+    :redo => saving.redo_change()
   }
 }
 

@@ -5,13 +5,14 @@ import widgets/dialog
 import widgets/toasts
 import ./project { Project }
 import ./rules/phone { Phone }
+import ./saving
 import ./workbench
 
 // The largest phone's file is under a tenth of this.
 const largest_file = 1_000_000
 
 pub fn download() {
-  text = json.pretty(json.encode(workbench.project))
+  text = json.pretty(json.encode(saving.project))
   Files.download(File([text], "phone-power-tree.json"))
 }
 

@@ -4,6 +4,7 @@ import ./bar { SpendingBar, percent_of }
 import ./figures
 import ./gain { Gain }
 import ./rules/parts { Id }
+import ./saving
 import ./workbench
 
 pub view Summary() {
@@ -18,9 +19,9 @@ view Life() {
     <h2>"Battery life on a typical day"</h2>
     <p>
       <strong id="life">{figures.life(workbench.day.life())}</strong>
-      if workbench.day.life() is some(life) and workbench.project.baseline != life {
+      if workbench.day.life() is some(life) and saving.project.baseline != life {
         <span class="baseline">
-          if workbench.project.baseline is some(baseline) {
+          if saving.project.baseline is some(baseline) {
             <span id="since-baseline">
               <Gain change={:minutes(life - baseline)}/>" on {figures.duration(baseline)}"
             </span>

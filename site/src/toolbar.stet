@@ -5,6 +5,7 @@ import ./about { About }
 import ./example
 import ./files
 import ./rules/edits
+import ./saving
 import ./workbench
 
 pub view Toolbar() {
@@ -15,10 +16,10 @@ pub view Toolbar() {
     <button class="ghost" aria-label="Add a component" on.click={workbench.add_component(:battery)}>
       <Icon name={icons.plus}/>"Component"
     </button>
-    <Tool label="Undo" disabled={not workbench.can_undo} on.click={workbench.undo_change()}>
+    <Tool label="Undo" disabled={not saving.can_undo} on.click={saving.undo_change()}>
       <Icon name={icons.undo_2}/>
     </Tool>
-    <Tool label="Redo" disabled={not workbench.can_redo} on.click={workbench.redo_change()}>
+    <Tool label="Redo" disabled={not saving.can_redo} on.click={saving.redo_change()}>
       <Icon name={icons.redo_2}/>
     </Tool>
     <uploads.FileButton

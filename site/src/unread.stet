@@ -3,13 +3,14 @@ import browser
 import storage
 import widgets/dialog
 import ./example
-import ./workbench { saved_key }
+import ./saving { saved_key }
+import ./workbench
 
 var texts = List<Text>()
 live other_tabs = storage.watch(saved_key, on.outside_change: look())
 
 task follow_saves {
-  restart on workbench.project, workbench.is_unreadable
+  restart on saving.project, saving.is_unreadable
 
   look()
 }
@@ -18,7 +19,7 @@ task follow_saves {
 // to "project.unread.2" and so on.
 fn keys() -> List<Text> {
   Storage.keys(:local).filter(key => {
-    key.starts_with("{saved_key}.unread") or (key == saved_key and workbench.is_unreadable)
+    key.starts_with("{saved_key}.unread") or (key == saved_key and saving.is_unreadable)
   })
 }
 
@@ -28,11 +29,10 @@ fn look() {
 
 // This goes by the text, since another tab's save may have moved it while the question was open.
 pub fn discard(text: Str) {
-  shown = copy workbench.project
   for key in keys() {
     if Storage.get(:local, key) != text { continue }
     _ = Storage.set(:local, key, none)
-    if key == saved_key { workbench.save_again(shown) }
+    if key == saved_key { saving.save_again() }
   }
 
   look()
@@ -54,7 +54,7 @@ pub view Unread() {
   for text in @texts {
     <div class="unread alert warning" role="alert">
       <p>
-        if workbench.is_unreadable and workbench.phone == example.phone() {
+        if saving.is_unreadable and workbench.phone == example.phone() {
           "A phone that was saved in this browser couldn't be read, so this is the example."
         } else {
           "A phone that was saved in this browser couldn't be read, and has been kept."

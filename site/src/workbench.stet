@@ -1,33 +1,14 @@
 // The phone that's being worked on, and what's worked out from it.
-import storage
-import extra/undo
 import widgets/toasts
-import ./example
 import ./project { Project }
 import ./rules/day { Day }
 import ./rules/edits
 import ./rules/ledger { Period, ledger_for }
 import ./rules/parts { Id, Part, Supply }
 import ./rules/phone { Design, Node, Phone, max_components, max_regulators }
+import ./saving
 
-pub const saved_key = "project"
-
-live store = storage.slot(saved_key, Project(example.phone()), on.outside_change: record_step())
-
-// No step is ever forgotten, since the oldest may be the only copy of a phone that was replaced.
-var history = undo.History<Project>.new(max_steps: Size.largest())
-
-// Where the history has got to. The store doesn't say what another tab's change replaced.
-var recorded = @store.value
-
-// No change gets past the history.
-tested claim @recorded == @project
-
-pub live project = @store.value
-pub live phone = @project.phone
-pub live is_unreadable = @store.is_unreadable
-pub live can_undo = @history.can_undo()
-pub live can_redo = @history.can_redo()
+pub live phone = saving.project.phone
 
 // The activity that's on show, or none for the whole day.
 pub var shown_activity: Id? = @phone.activities[0].id
@@ -62,29 +43,15 @@ pub fn show_activity(id: Id?) { @shown_activity = id }
 
 pub fn select(node: Node?) { @chosen = node }
 
-// Every change to the project is one step to undo, whichever tab made it.
-fn record_step() {
-  if @project == @recorded { return }
-  @history.record(@recorded)
-  @recorded = @project
-}
-
-fn set_project(next: Project) {
-  if next == @project { return }
-  @store.set(next)
-  record_step()
-}
-
-// Puts the project back after its saved text was removed, which would leave the example on show.
-pub fn save_again(shown: Project) { @store.set(shown) }
-
 // Another project's ids mean other things, so nothing stays selected.
 pub fn open(next: Project) {
-  set_project(next)
+  saving.set_project(next)
   (@chosen, @shown_activity) = (none, next.phone.activities[0].id)
 }
 
-pub fn set_phone(next: Phone) { set_project(Project { ..@project, phone: next }) }
+pub fn set_phone(next: Phone) {
+  saving.set_project(Project { ..saving.project, phone: next })
+}
 
 pub fn change(make_change: fn(edit Design)) { set_phone(edits.changed(@phone, make_change)) }
 
@@ -124,12 +91,4 @@ pub fn remove(part: Part) {
   toasts.show("Removed {name}. Undo brings it back.")
 }
 
-pub fn set_baseline() { set_project(Project(@phone)) }
-
-pub fn undo_change() {
-  if @history.undo(edit @recorded) { @store.set(@recorded) }
-}
-
-pub fn redo_change() {
-  if @history.redo(edit @recorded) { @store.set(@recorded) }
-}
+pub fn set_baseline() { saving.set_project(Project(@phone)) }
