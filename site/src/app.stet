@@ -7,6 +7,7 @@ import widgets/toasts
 import widgets/tooltips
 import ./diagram/diagram { Diagram }
 import ./diagram/steady { Steady }
+import ./files
 import ./panel/panel { Panel }
 import ./pending_click
 import ./problems { Problems }
@@ -16,10 +17,9 @@ import ./tables/charges { Charges }
 import ./tables/schedule { Schedule }
 import ./toolbar { Toolbar }
 import ./unread { Unread }
-import ./workbench
 
 // Only one phone is saved, and Undo doesn't outlast a reload, so replacing it takes a yes.
-claim before workbench.open(_) { dialog.confirm returned true }
+claim before files.open(_) { dialog.confirm returned true }
 
 // Nothing brings back a phone that couldn't be read, so discarding one takes a yes too.
 claim before unread.discard(_) { dialog.confirm returned true }

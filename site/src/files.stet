@@ -3,10 +3,11 @@ import browser
 import json
 import widgets/dialog
 import widgets/toasts
+import ./on_show
 import ./project { Project }
 import ./rules/phone { Phone }
 import ./saving
-import ./workbench
+import ./selection
 
 // The largest phone's file is under a tenth of this.
 const largest_file = 1_000_000
@@ -40,5 +41,12 @@ pub action start_over(question: Text, phone: Phone) {
 
 fn offer(question: Str, project: Project) {
   detail = "It replaces the phone that's here. Undo brings that back, until the page is reloaded."
-  if await dialog.confirm(question, detail: detail, accept: "Replace") { workbench.open(project) }
+  if await dialog.confirm(question, detail: detail, accept: "Replace") { open(project) }
+}
+
+// Another project's ids mean other things, so nothing stays selected.
+pub fn open(next: Project) {
+  saving.set_project(next)
+  selection.select(none)
+  on_show.show_activity(next.phone.activities[0].id)
 }

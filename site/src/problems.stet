@@ -1,6 +1,7 @@
 // The limits that the phone breaks as it stands.
 import ./rules/limits { Problem }
 import ./rules/phone { Node, Phone }
+import ./selection
 import ./sentences
 import ./workbench
 
@@ -22,7 +23,7 @@ pub view Problems() {
     <b>"This phone wouldn't work as it's wired, so its figures are only a guide."</b>
     // A button keeps its problem, since the click that presses it may also save a figure.
     for problem in @problems key (node_of(workbench.phone, problem), problem is :overload(_)) {
-      <button class="link" on.click={workbench.select(node_of(workbench.phone, problem))}>
+      <button class="link" on.click={selection.select(node_of(workbench.phone, problem))}>
         {sentences.problem(workbench.phone, problem)}
       </button>
     }

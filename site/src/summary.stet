@@ -3,6 +3,7 @@ import widgets/tabs
 import ./bar { SpendingBar, percent_of }
 import ./figures
 import ./gain { Gain }
+import ./on_show
 import ./rules/parts { Id }
 import ./saving
 import ./workbench
@@ -34,14 +35,14 @@ view Life() {
 }
 
 view Balance() {
-  live spending = workbench.ledger.battery()
+  live spending = on_show.ledger.battery()
 
   <section class="balance" aria-label="Power balance">
     <dl id="balance">
       <Term
         class="whole"
-        label="From the battery {workbench.during}"
-        power={workbench.ledger.battery_power()}
+        label="From the battery {on_show.during}"
+        power={on_show.ledger.battery_power()}
       />
       <Term class="used" label="Loads" power={@spending.used}/>
       <Term class="conversion" label="Conversion loss" power={@spending.conversion}/>
@@ -57,7 +58,7 @@ view Term(label: Str, power: F64, ...div) {
 
 pub view ActivityTabs() {
   live choices = workbench.phone.activities.map(it => some(it.id)) + [none]
-  live shown: Id? = if workbench.period == :whole_day { none } else { workbench.shown_activity }
+  live shown: Id? = if on_show.period == :whole_day { none } else { on_show.activity_id }
 
   <tabs.Tabs
     id="activities"
@@ -65,7 +66,7 @@ pub view ActivityTabs() {
     aria-label="Activity to show"
     items={@choices}
     selected={@shown}
-    on.select={workbench.show_activity(value)}
+    on.select={on_show.show_activity(value)}
   >
     view label(id) { <ActivityLabel id={id}/> }
   </tabs.Tabs>

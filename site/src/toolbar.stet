@@ -2,18 +2,26 @@ import icons { Icon }
 import uploads
 import widgets/menus
 import ./about { About }
+import ./assembling
 import ./example
 import ./files
 import ./rules/edits
 import ./saving
-import ./workbench
 
 pub view Toolbar() {
   <div class="toolbar row end">
-    <button class="ghost" aria-label="Add a regulator" on.click={workbench.add_regulator(:battery)}>
+    <button
+      class="ghost"
+      aria-label="Add a regulator"
+      on.click={assembling.add_regulator(:battery)}
+    >
       <Icon name={icons.plus}/>"Regulator"
     </button>
-    <button class="ghost" aria-label="Add a component" on.click={workbench.add_component(:battery)}>
+    <button
+      class="ghost"
+      aria-label="Add a component"
+      on.click={assembling.add_component(:battery)}
+    >
       <Icon name={icons.plus}/>"Component"
     </button>
     <Tool label="Undo" disabled={not saving.can_undo} on.click={saving.undo_change()}>

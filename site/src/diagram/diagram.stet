@@ -3,11 +3,13 @@ import browser
 import icons { Icon }
 import ../bar { SpendingBar, percent_of }
 import ../figures
+import ../on_show
 import ../problems { has_problem }
 import ../rewiring
 import ../rules/phone { Node }
 import ../rules/parts { Part }
 import ../rules/phone { Node }
+import ../selection
 import ../workbench
 import ./boxes { button_id }
 import ./drag
@@ -16,7 +18,7 @@ import ./layout { Place, Spot, lay_out }
 import ./offer { Offer }
 
 live plan = lay_out(workbench.phone)
-live highest_cost = workbench.ledger.highest_cost()
+live highest_cost = on_show.ledger.highest_cost()
 
 pub view Diagram() {
   <div
@@ -63,14 +65,14 @@ pub view Diagram() {
 
 // Whether the wire to `part` is on the way from the battery to the selected part.
 fn is_traced(part: Part) -> Bool {
-  selected = workbench.selected_part else return false
+  selected = selection.selected_part else return false
   :regulator(index) = part else return part == selected
   part == selected or workbench.phone.feeds(:regulator(index), workbench.phone.supply_of(selected))
 }
 
 view Wires() {
   <svg viewBox="0 0 {@plan.width} {@plan.height}" preserveAspectRatio="none" aria-hidden="true">
-    for wire in @plan.wires(workbench.phone, workbench.ledger) {
+    for wire in @plan.wires(workbench.phone, on_show.ledger) {
       <g class="wire" class.live={wire.is_live} class.traced={is_traced(wire.part)}>
         <path d={wire.path} stroke-width={wire.thickness}/>
         if wire.is_live { <path class="current" d={wire.path}/> }
@@ -98,7 +100,7 @@ view NodeButton(node: Node, children: view(), ...button) {
     id={button_id(node)}
     class="plain node"
     class.faulty={has_problem(node)}
-    aria-pressed={workbench.selected == node}
+    aria-pressed={selection.selected == node}
     on.click={drag.click(node, event)}
     ...
   >
@@ -128,8 +130,8 @@ view Pin() {
 
 view RegulatorNode(index: Size) {
   regulator = workbench.phone.regulators.get(index) else return
-  spending = workbench.ledger.regulator(index)
-  is_asleep = workbench.ledger.is_asleep(index)
+  spending = on_show.ledger.regulator(index)
+  is_asleep = on_show.ledger.is_asleep(index)
 
   <NodeButton node={:part(regulator.id)} class="regulator" class.asleep={is_asleep}>
     <b>{regulator.name}</b>
@@ -146,8 +148,8 @@ view RegulatorNode(index: Size) {
 
 view ComponentNode(index: Size) {
   component = workbench.phone.components.get(index) else return
-  spending = workbench.ledger.charge(index)
-  (is_off, has_load) = (workbench.ledger.is_off(index), workbench.ledger.has_load(index))
+  spending = on_show.ledger.charge(index)
+  (is_off, has_load) = (on_show.ledger.is_off(index), on_show.ledger.has_load(index))
 
   <NodeButton node={:part(component.id)} class="component" class.off={is_off}>
     <b>{component.name}</b>

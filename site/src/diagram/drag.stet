@@ -4,6 +4,7 @@ import extra/sortable/dragging { Point }
 import ../pending_click
 import ../rewiring
 import ../rules/phone { Node }
+import ../selection
 import ../workbench
 import ./boxes { button_id, drop_target, is_on_box }
 import ./ghost
@@ -119,15 +120,15 @@ action select_after_slip(node: Node) {
   // A field has to lose the focus, and be saved, before its panel goes.
   browser.document.get_element_by_id(button_id(node))?.focus(prevent_scroll: true)
   await sleep(0ms)
-  workbench.select(node)
+  selection.select(node)
 }
 
 // A click selects its box. On the one that's selected it closes the panel, unless it slipped.
 pub fn click(node: Node, event: PointerEvent) {
   has_slipped = select_after_slip.running
   select_after_slip.stop()
-  if workbench.selected == node and not has_slipped { return workbench.select(none) }
-  workbench.select(node)
+  if selection.selected == node and not has_slipped { return selection.select(none) }
+  selection.select(node)
 
   // By the keyboard, the rest of the diagram would be between this button and its panel.
   if event.click_count == 0 { Window.focus("panel") }

@@ -2,6 +2,7 @@
 import ../draws { DrawInput }
 import ../figures
 import ../inputs { NumberField }
+import ../on_show
 import ../workbench
 import ./header { PartHeader }
 import ./range { RangeFields }
@@ -13,9 +14,9 @@ pub view ComponentPanel(index: Size) {
 
   <PartHeader part={:component(index)}/>
   <section>
-    <h3>"Cost {workbench.during}"</h3>
+    <h3>"Cost {on_show.during}"</h3>
     if state_note(index) is some(note) { <p class="hint" id="state">{note}</p> }
-    if workbench.ledger.has_load(index) { <Receipt index={index}/> }
+    if on_show.ledger.has_load(index) { <Receipt index={index}/> }
   </section>
   <section>
     <h3>"Supply"</h3>
@@ -49,8 +50,8 @@ pub view ComponentPanel(index: Size) {
 // What being off does to a component's cost. It's none if there's nothing to explain.
 fn state_note(index: Size) -> Text? {
   component = workbench.phone.components[index]
-  is_whole_day = workbench.period == :whole_day
-  if not workbench.ledger.is_off(index) {
+  is_whole_day = on_show.period == :whole_day
+  if not on_show.ledger.is_off(index) {
     if not is_whole_day or component.off_current == 0 { return none }
     return "This includes anything that it leaks while it's off."
   }
@@ -60,7 +61,7 @@ fn state_note(index: Size) -> Text? {
   }
 
   supply = workbench.phone.name_of(component.supply)
-  if not workbench.ledger.has_load(index) {
+  if not on_show.ledger.has_load(index) {
     return "It's off, and costs nothing, since {supply} is asleep and gives it no voltage."
   }
 

@@ -2,6 +2,7 @@
 import icons { Icon }
 import ../inputs { NumberInput, turn_down }
 import ../figures
+import ../on_show
 import ../rules/curve { Curve, Point, full_efficiency, max_points }
 import ../rules/parts { Regulator }
 import ../workbench
@@ -25,7 +26,7 @@ pub view Efficiency(index: Size) {
     <p class="key hint">
       <span class="conversion">"Conversion"</span>
       <span class="overall">"With idle draw"</span>
-      if not workbench.ledger.is_asleep(index) and workbench.period is :activity(activity) {
+      if not on_show.ledger.is_asleep(index) and on_show.period is :activity(activity) {
         <span class="now">{workbench.phone.activities[activity].name}</span>
       }
     </p>
@@ -128,9 +129,9 @@ view Axes() {
 
 // Where the regulator is working in the activity on show.
 view WorkingPoint(index: Size) {
-  if workbench.period == :whole_day or workbench.ledger.is_asleep(index) { return }
+  if on_show.period == :whole_day or on_show.ledger.is_asleep(index) { return }
 
-  spending = workbench.ledger.regulator(index)
+  spending = on_show.ledger.regulator(index)
   microamps = workbench.phone.current_of(:regulator(index), spending.used)
 
   <circle

@@ -1,8 +1,10 @@
 import icons { Icon }
+import ../assembling
 import ../diagram/boxes { button_id }
 import ../inputs { NameInput }
 import ../rules/edits
 import ../rules/parts { Name, Part }
+import ../selection
 import ../workbench
 
 fn rename(part: Part, name: Name) {
@@ -28,7 +30,7 @@ pub view PartHeader(part: Part) {
       aria-label="Remove"
       aria-disabled={not can_remove}
       data-tip={if can_remove { "Remove" } else { "Move or remove what it feeds first" }}
-      on.click={workbench.remove(part)}
+      on.click={assembling.remove(part)}
     >
       <Icon name={icons.trash_2}/>
     </button>
@@ -36,8 +38,8 @@ pub view PartHeader(part: Part) {
 }
 
 fn close_panel() {
-  if workbench.selected is some(node) { Window.focus(button_id(node)) }
-  workbench.select(none)
+  if selection.selected is some(node) { Window.focus(button_id(node)) }
+  selection.select(none)
 }
 
 pub view Header(children: view()) {

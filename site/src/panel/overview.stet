@@ -2,6 +2,7 @@
 // moves.
 import ../figures
 import ../gain { Gain }
+import ../on_show
 import ../outcome { Consequences }
 import ../rewiring
 import ../rules/suggestions { Suggestion, suggest }
@@ -19,15 +20,15 @@ pub view Overview() {
 
 view Finding() {
   <section id="finding">
-    <h3>"Highest markup {workbench.during}"</h3>
-    if workbench.ledger.most_marked_up() is some(index) {
-      spending = workbench.ledger.charge(index)
+    <h3>"Highest markup {on_show.during}"</h3>
+    if on_show.ledger.most_marked_up() is some(index) {
+      spending = on_show.ledger.charge(index)
       <h2>
         "{workbench.phone.components[index].name} uses {figures.power(spending.used)}, "
         "and costs the battery {figures.power(spending.total())}."
       </h2>
       <Receipt index={index}/>
-    } else if workbench.ledger.battery().lost() > 0.0 {
+    } else if on_show.ledger.battery().lost() > 0.0 {
       <p class="hint">"No component that's awake is paying for a regulator."</p>
     } else {
       <p class="hint">"Nothing is lost, since no component is paying for a regulator."</p>

@@ -1,5 +1,5 @@
 // The panel beside the diagram, which is about whatever is selected.
-import ../workbench
+import ../selection
 import ./battery { BatteryPanel }
 import ./component { ComponentPanel }
 import ./overview { Overview }
@@ -8,16 +8,16 @@ import ./regulator { RegulatorPanel }
 pub view Panel() {
   <aside
     class="panel sheet"
-    class.inspecting={workbench.selected is not none}
+    class.inspecting={selection.selected is not none}
     id="panel"
     aria-label="Details"
     tabindex="-1"
-    key={workbench.selected}
+    key={selection.selected}
   >
-    match workbench.selected_part {
+    match selection.selected_part {
       some(:component(index)) => <ComponentPanel index={index}/>
       some(:regulator(index)) => <RegulatorPanel index={index}/>
-      none => if workbench.selected == :battery { <BatteryPanel/> } else { <Overview/> }
+      none => if selection.selected == :battery { <BatteryPanel/> } else { <Overview/> }
     }
   </aside>
 }

@@ -1,13 +1,14 @@
 // Why a component costs what it does, from its own load up to the battery.
 import ../bar { SpendingBar }
 import ../figures
+import ../on_show
 import ../rules/ledger { Spending }
 import ../workbench
 
 pub view Receipt(index: Size) {
   phone = workbench.phone
   component = phone.components.get(index) else return
-  charge = workbench.ledger.charge(index)
+  charge = on_show.ledger.charge(index)
   cost = charge.total()
 
   <ol class="receipt">
@@ -16,7 +17,7 @@ pub view Receipt(index: Size) {
       "{figures.current(microamps)} at {figures.voltage(phone.voltage_of(component.supply))}"
     </Line>
     for regulator in phone.path_up(component.supply) {
-      toll = workbench.ledger.toll(regulator, index)
+      toll = on_show.ledger.toll(regulator, index)
       <Line label={phone.regulators[regulator].name} spending={toll} scale={cost}>
         "{figures.power(toll.conversion)} conversion + {figures.power(toll.idle)} idle"
         if is_alone_below(index, regulator) { <em>"Nothing else keeps it awake."</em> }
@@ -28,7 +29,7 @@ pub view Receipt(index: Size) {
 
 // Whether a component is all that's awake below a regulator, which one that's leaking isn't.
 fn is_alone_below(component: Size, regulator: Size) -> Bool {
-  :activity(activity) = workbench.period else return false
+  :activity(activity) = on_show.period else return false
   workbench.phone.awake_below(:regulator(regulator), activity)
     == [workbench.phone.components[component]]
 }

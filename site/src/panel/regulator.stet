@@ -1,6 +1,7 @@
 // A selected regulator: what it loses, what keeps it awake, and its ratings.
 import ../inputs { NumberField }
 import ../figures
+import ../on_show
 import ../rules/parts { Kind, Regulator }
 import ../workbench
 import ./efficiency { Efficiency }
@@ -20,12 +21,12 @@ pub view RegulatorPanel(index: Size) {
 }
 
 view Losses(index: Size) {
-  spending = workbench.ledger.regulator(index)
+  spending = on_show.ledger.regulator(index)
 
   <section>
-    <h3>"Power {workbench.during}"</h3>
+    <h3>"Power {on_show.during}"</h3>
     <p id="wakefulness">{wakefulness(index)}</p>
-    if not workbench.ledger.is_asleep(index) {
+    if not on_show.ledger.is_asleep(index) {
       <dl class="facts">
         <Fact label="Delivers" figure={figures.power(spending.used)}/>
         <Fact label="Conversion loss" figure={figures.power(spending.conversion)}/>
@@ -40,7 +41,7 @@ view Losses(index: Size) {
 }
 
 fn wakefulness(index: Size) -> Text {
-  :activity(activity) = workbench.period
+  :activity(activity) = on_show.period
     else return "It sleeps for {figures.duration(workbench.day.minutes_asleep(index))} of the day."
 
   awake = workbench.phone.awake_below(:regulator(index), activity)

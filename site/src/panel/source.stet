@@ -1,5 +1,6 @@
 // The sections that the battery's panel and a regulator's have in common.
 import icons { Icon }
+import ../assembling
 import ../bar { percent_of }
 import ../figures
 import ../rules/limits { peak_of, rated_power }
@@ -31,10 +32,10 @@ pub view AddHere(supply: Supply) {
   <section>
     <h3>"Wire something new to it"</h3>
     <div class="field-row">
-      <button aria-label="Add a component here" on.click={workbench.add_component(supply)}>
+      <button aria-label="Add a component here" on.click={assembling.add_component(supply)}>
         <Icon name={icons.plus}/>"Component"
       </button>
-      <button aria-label="Add a regulator here" on.click={workbench.add_regulator(supply)}>
+      <button aria-label="Add a regulator here" on.click={assembling.add_regulator(supply)}>
         <Icon name={icons.plus}/>"Regulator"
       </button>
     </div>

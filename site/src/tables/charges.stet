@@ -2,8 +2,10 @@
 import fields
 import extra/data_table { Query }
 import ../figures
+import ../on_show
 import ../rules/parts { Id }
 import ../rules/phone { max_components }
+import ../selection
 import ../workbench
 
 data Row {
@@ -35,8 +37,8 @@ const columns = [
 fn rows() -> List<Row> {
   var found = List<Row>()
   for index, component in workbench.phone.components {
-    if not workbench.ledger.has_load(index) { continue }
-    spending = workbench.ledger.charge(index)
+    if not on_show.ledger.has_load(index) { continue }
+    spending = on_show.ledger.charge(index)
     found.push(Row {
       id: component.id,
       name: component.name,
@@ -46,7 +48,7 @@ fn rows() -> List<Row> {
       idle: spending.idle,
       cost: spending.total(),
       markup: spending.markup(),
-      share: spending.total() / workbench.ledger.battery_power(),
+      share: spending.total() / on_show.ledger.battery_power(),
     })
   }
 
@@ -66,7 +68,7 @@ pub view Charges() {
 
   <section class="sheet" id="charges">
     <header>
-      <h2>"Who pays {workbench.during}"</h2>
+      <h2>"Who pays {on_show.during}"</h2>
       <p class="hint">
         "A regulator's losses are shared among the components below it, by the power that each takes through it."
       </p>
@@ -74,7 +76,7 @@ pub view Charges() {
     <data_table.Table table={@table} label="Charges" empty="Nothing is awake." cards={false}>
       view cell(row, field) {
         match field {
-          "name" => <button class="link" on.click={workbench.select(:part(row.id))}>
+          "name" => <button class="link" on.click={selection.select(:part(row.id))}>
             {row.name}
           </button>
           "supply" => "{row.supply}"
