@@ -11,7 +11,7 @@ import ./rules/units { Millivolts, highest_current, highest_voltage, lowest_volt
 pub table Quantity | unit: Str | places: Int | low: Int          | high: Int {
   voltage          | "V"       | 3           | lowest_voltage    | highest_voltage
   current          | "mA"      | 3           | 1                 | highest_current
-  idle             | "µA"      | 0           | 0                 | highest_current
+  background       | "µA"      | 0           | 0                 | highest_current
   capacity         | "mAh"     | 0           | 1                 | largest_capacity
   efficiency       | "%"       | 2           | lowest_efficiency | full_efficiency
   minutes          | "min"     | 0           | 0                 | minutes_a_day

@@ -6,7 +6,6 @@ import ../figures
 import ../on_show
 import ../problems { has_problem }
 import ../rewiring
-import ../rules/phone { Node }
 import ../rules/parts { Part }
 import ../rules/phone { Node }
 import ../selection
@@ -17,7 +16,7 @@ import ./ghost { Ghost }
 import ./layout { Place, Spot, lay_out }
 import ./offer { Offer }
 
-live plan = lay_out(workbench.phone)
+live layout = lay_out(workbench.phone)
 live highest_cost = on_show.ledger.highest_cost()
 
 pub view Diagram() {
@@ -30,13 +29,13 @@ pub view Diagram() {
   >
     <div
       class="tree"
-      class.tight={@plan.spacing == :tight}
-      style.--width="{@plan.width}px"
-      style.--height="{@plan.height}px"
+      class.tight={@layout.spacing == :tight}
+      style.--width="{@layout.width}px"
+      style.--height="{@layout.height}px"
     >
       <Wires/>
-      <Box spot={@plan.battery} depth={0}><BatteryNode/><Offer supply={:battery}/></Box>
-      for place in @plan.places {
+      <Box spot={@layout.battery} depth={0}><BatteryNode/><Offer supply={:battery}/></Box>
+      for place in @layout.places {
         <Box
           spot={place.spot}
           depth={place.depth}
@@ -53,7 +52,7 @@ pub view Diagram() {
           }
         </Box>
       }
-      if @plan.places.is_empty() {
+      if @layout.places.is_empty() {
         <p class="invitation">
           "Nothing is wired to the battery yet. Add a regulator or a component to begin."
         </p>
@@ -71,8 +70,8 @@ fn is_traced(part: Part) -> Bool {
 }
 
 view Wires() {
-  <svg viewBox="0 0 {@plan.width} {@plan.height}" preserveAspectRatio="none" aria-hidden="true">
-    for wire in @plan.wires(workbench.phone, on_show.ledger) {
+  <svg viewBox="0 0 {@layout.width} {@layout.height}" preserveAspectRatio="none" aria-hidden="true">
+    for wire in @layout.wires(workbench.phone, on_show.ledger) {
       <g class="wire" class.live={wire.is_live} class.traced={is_traced(wire.part)}>
         <path d={wire.path} stroke-width={wire.thickness}/>
         if wire.is_live { <path class="current" d={wire.path}/> }
@@ -85,9 +84,9 @@ view Box(spot: Spot, depth: Int, children: view(), ...div) {
   <div
     class="box"
     data-depth={depth}
-    style.--x="{percent_of(spot.x, @plan.width)}%"
+    style.--x="{percent_of(spot.x, @layout.width)}%"
     style.--y="{spot.y}px"
-    style.--share="{percent_of(spot.width, @plan.width)}%"
+    style.--share="{percent_of(spot.width, @layout.width)}%"
     style.--depth="{depth}"
     ...
   >

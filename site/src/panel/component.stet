@@ -38,7 +38,7 @@ pub view ComponentPanel(index: Size) {
     <div class="field-row">
       <NumberField
         name="Off current"
-        quantity={:idle}
+        quantity={:background}
         amount={component.off_current}
         on.change={workbench.change(design => design.components[index].off_current = value)}
       />

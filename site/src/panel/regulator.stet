@@ -81,7 +81,7 @@ view Ratings(index: Size) {
       />
       <NumberField
         name="Idle current"
-        quantity={:idle}
+        quantity={:background}
         amount={regulator.idle}
         on.change={change(it => it.idle = value)}
       />

@@ -28,7 +28,7 @@ pub data Outcome { after: Day, gain: LifeChange, sleep_changes: List<SleepChange
 
 pub type Verdict = allowed(Outcome) | refused(Obstacle)
 
-// This is what a drop, a supply's list and the suggestions all call.
+// This is what a drop, a Supply list, the suggestions and a plan's steps all call.
 pub fn try_move(day: Day, part: Part, to: Supply) -> Verdict {
   claim if result is :allowed(outcome) {
     is_just_that_move(day.phone, outcome.after.phone, part, to)

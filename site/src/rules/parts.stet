@@ -9,7 +9,9 @@ pub const largest_capacity = 50_000
 pub type Id = Int where 0 <= it <= 1_000_000
 pub type Name = Text where 1 <= it.size <= longest_name
 pub type MilliampHours = Int where 1 <= it <= largest_capacity
-pub type IdleCurrent = Int where 0 <= it <= highest_current
+
+// A regulator's idle current or a component's off current, in microamps. Either may be 0.
+pub type BackgroundCurrent = Int where 0 <= it <= highest_current
 
 // Where a part gets its power. A regulator is named by its position in the phone's list.
 pub type Supply = battery | regulator(Size)
@@ -45,7 +47,7 @@ pub data Regulator {
   kind: Kind,
   voltage: Millivolts,
   limit: Microamps,
-  idle: IdleCurrent,
+  idle: BackgroundCurrent,
   curve: Curve,
   input: InputRange = InputRange {},
   is_pinned: Bool = false,
@@ -63,7 +65,7 @@ pub data Component {
   range: VoltageRange,
   draws: List<Draw>,
   is_pinned: Bool = false,
-  off_current: IdleCurrent = 0,
+  off_current: BackgroundCurrent = 0,
 }
 
 pub data Activity { id: Id, name: Name, minutes: Minutes }

@@ -2,10 +2,11 @@ import ./limits { problems_in }
 import ./model
 import ./moves { try_move }
 import ./order
-import ./parts { Part }
+import ./parts { Draw, Part }
 import ./phone { Design }
 import ./samples { checked, largest_design, leaking_design, sensor, small_design }
 import ./sketches { Sketch, plannable }
+import ./suggestions { suggest }
 
 fn id_in(design: Design, part: Part) -> Id {
   match part {
@@ -91,6 +92,21 @@ test "ties go the same way, whatever order the regulators are in" {
   phones = [checked(design), order.keep_regulators(checked(design), [3, 2, 1, 0])]
   ends = phones.map(phone => model.in_id_order(plan(Day(phone), 3).after.phone.design()))
   expect ends[0] == ends[1] and ends[0] != design
+}
+
+test "a suggestion ties on whole minutes and goes by the list, where a plan goes by energy and ids" {
+  // Two bucks suit the one component. The second is as good as the first, or saves a few
+  // microwatts.
+  var design = largest_design()
+  design.regulators.truncate(3)
+  design.components.truncate(1)
+  for index in [1, 2] { design.regulators[index].voltage = 1500 }
+  for edit draw in design.components[0].draws { draw = Draw { is_awake: true, current: 1_000_000 } }
+
+  if each(true, false) { design.regulators[2].id = 1 } else { design.regulators[2].idle -= 1 }
+  day = Day(checked(design))
+  expect suggest(day).first_where(it => it.part == :component(0))?.to == :regulator(1)
+  expect plan(day, 1).steps[0].moves.map(it => (it.part, it.to)) == [(:component(0), :regulator(2))]
 }
 
 test "a phone that draws nothing has no plan, and a regulator that only feeds spare ones is spare" {

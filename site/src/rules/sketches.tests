@@ -3,7 +3,7 @@ import random { Rng }
 import ./curve { Curve, Point }
 import ./day { Day }
 import ./limits { peak_of }
-import ./parts { Activity, Battery, Component, Draw, IdleCurrent, Kind, Regulator, Supply }
+import ./parts { Activity, Battery, Component, Draw, BackgroundCurrent, Kind, Regulator, Supply }
 import ./phone { Design, Phone, max_activities, max_components, max_regulators }
 import ./samples { checked }
 import ./units {
@@ -50,7 +50,7 @@ pub fn plannable(seed: u32) -> Phone {
 pub data Pieces {
   battery: Battery,
   regulators: List<(u8, Regulator)>,
-  components: List<(u8, VoltageRange, Draw, List<Draw>, IdleCurrent)>,
+  components: List<(u8, VoltageRange, Draw, List<Draw>, BackgroundCurrent)>,
   later_activities: List<Minutes>,
 }
 

@@ -66,7 +66,7 @@ pub fn best_step(day: Day, moved: [Id], room: Int) -> Step? {
   best
 }
 
-// Each part's best move, and then each group's step.
+// A step for each part's move, and then one for each group.
 fn possible_steps(day: Day, moved: [Id], room: Int) -> List<Step> {
   claim every step in result { step.is_possible(day, moved, room) }
 
@@ -78,7 +78,7 @@ fn possible_steps(day: Day, moved: [Id], room: Int) -> List<Step> {
     invariant every step in steps { step.is_possible(day, moved, room) }
 
     if moved.has(phone.id_of(part)) { continue }
-    move = rankings.best_move([], day, part, none) else continue
+    move = rankings.least_energy_move([], day, part, none) else continue
     steps.push(Step { outcome: move.outcome, moves: [move] })
   }
 
@@ -123,8 +123,17 @@ fn ranked_supplies(day: Day, part: Part) -> List<Supply> {
 // group and the part that's next. Many groups begin alike, and this is where the time goes.
 type Rankings { known: Map<(List<(Part, Supply)>, Part), List<Supply>> = Map() }
 
-// The best move of a part, other than to `avoided` or below it. `day` is what `earlier` leaves.
-fn Rankings.best_move(edit self, earlier: [Move], day: Day, part: Part, avoided: Supply?) -> Move? {
+// The move of a part that leaves the least energy for a day, even if it loses minutes, other than
+// to `avoided` or below it. `day` is what `earlier` leaves. Nothing is rounded, and a tie goes to
+// the battery and then by ids. suggestions.stet's `most_minutes_move` has to go on choosing
+// differently, so don't merge them.
+fn Rankings.least_energy_move(
+  edit self,
+  earlier: [Move],
+  day: Day,
+  part: Part,
+  avoided: Supply?,
+) -> Move? {
   claim if result is some(move) {
     move.works_by_hand() and move.before == day and move.part == part
   }
@@ -173,7 +182,7 @@ fn Rankings.group_step(edit self, day: Day, source: Supply, members: [Size]) -> 
     invariant every index, was in day.phone.components { now.phone.components[index].id == was.id }
     invariant every done, move in moves { day.phone.components.get(members[done])?.id == move.id }
 
-    move = try @best_move(moves, now, :component(member), source)
+    move = try @least_energy_move(moves, now, :component(member), source)
     now = move.outcome.after
     moves.push(move)
   }

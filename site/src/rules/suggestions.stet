@@ -84,13 +84,16 @@ pub fn suggest(day: Day) -> List<Suggestion> {
       is_safe(day.phone, suggestion) and suggestion.outcome.gain.is_a_gain()
     }
 
-    if best_move(day, part) is some(suggestion) { found.push(suggestion) }
+    if most_minutes_move(day, part) is some(suggestion) { found.push(suggestion) }
   }
 
   found.sorted_by(suggestion => suggestion.outcome.gain.ranking())
 }
 
-fn best_move(day: Day, part: Part) -> Suggestion? {
+// The move of a part that gains the most whole minutes, if any gains one. A tie goes to the supply
+// that's first in the phone's list. steps.stet's `least_energy_move` has to go on choosing
+// differently, so don't merge them.
+fn most_minutes_move(day: Day, part: Part) -> Suggestion? {
   claim if result is some(best) { is_safe(day.phone, best) and best.outcome.gain.is_a_gain() }
   claim if result is some(best) { best.part == part and is_worth_taking(day, best) }
   claim gains_at_most(day, part, result?.outcome.gain else no_change)
