@@ -1,6 +1,7 @@
 // The page as a whole.
 import test_tabs { css, open_tab }
-import ./pages { life, open_design, open_small_phone, select }
+import ./hands { Hand }
+import ./pages { box_named, life, open_design, open_laptop, open_small_phone, select }
 import ./rules/phone { Design }
 import ./rules/samples { largest_design, small_design }
 
@@ -10,6 +11,31 @@ test "the page opens on the example's standby" {
   tab = open_tab("/")
   expect life(tab) == "36 h 28 min"
   expect tab.texts(css(".asleep b")) == ["Display boost", "GPS LDO"]
+}
+
+test "the README's example runs as it's shown" {
+  tab = open_laptop()
+  expect tab.texts(css("#finding h2"))
+    == ["Motion sensor uses 56.0 µW, and costs the battery 13.9 mW."]
+  expect tab.texts(css(".receipt .label")) == ["Its own load", "Camera LDO", "Media boost"]
+  expect tab.texts(css(".receipt .amount")) == ["56.0 µW", "1.79 mW", "12.0 mW", "13.9 mW"]
+  expect tab.texts(css(".receipt em")) == ["Nothing else keeps it awake."; 2]
+
+  hand = Hand { tab }
+  hand.hold_over("Motion sensor", "System buck")
+  expect tab.texts(css(".ghost-card :is(.gain, .consequences span)")) == [
+    "+1 h 6 min",
+    "Media boost can now sleep in Standby, Music and Browsing.",
+    "Camera LDO can now sleep in everything but Photos.",
+  ]
+
+  hand.let_go()
+  expect life(tab) == "37 h 34 min"
+  expect tab.texts(css("#since-baseline")) == ["+1 h 6 min on 36 h 28 min"]
+  expect tab.texts(css(".asleep b")) == ["Media boost", "Camera LDO", "Display boost", "GPS LDO"]
+  expect tab.has_text(box_named("Motion sensor"), "63.7 µW")
+  tab.press("ctrl+z")
+  expect life(tab) == "36 h 28 min"
 }
 
 test "a phone with no components sleeps, and never runs down" {
