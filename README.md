@@ -46,7 +46,7 @@ behind the page, and hold for every phone. This says which of [the rules](#the-r
 | Subject | What's proved | Where, in site/src/rules |
 |-|-|-|
 | Wiring | Each component has exactly one supply. A move, an addition or a removal leaves the other parts alone. | phone, moves, order, edits |
-| Power | Battery power equals the loads plus the losses, to the nanowatt. The loads, a regulator's loss up to 10 A and the battery's life follow their rules. | flow, loss, totals, day |
+| Power | Battery power equals the loads plus the losses, to the nanowatt, and each supply delivers just what's wired to it. The loads, a regulator's loss up to 10 A and the battery's life follow their rules. | flow, loss, totals, day |
 | Sleep | A regulator sleeps just when everything below it is off, and what's said to keep it awake is right. | flow, ledger, phone |
 | Leaks | A component leaks just when and what its rule says, and is still called off. | flow, ledger |
 | Charges | The charges and the shares add up, and nobody pays without a load or for a regulator that doesn't feed them. The highest markup is an awake component's. | bill, ledger |
@@ -166,8 +166,9 @@ calculations are also compared with a plain model on generated phones of up to t
   - The new supply is within its limit in every activity, and no other supply goes over its limit,
     or further over.
 - A move says how many minutes it gains, and when each regulator can now sleep or has to wake.
-- A move that leaves the phone drawing nothing all day says "Endless life", and counts as gaining
-  more than any minutes. One that ends an endless life says what the life comes down to.
+- A move can make the life endless, by putting the only leak on a regulator that sleeps all day. It
+  then says "Endless life", and counts as gaining more than any minutes. A move that ends an endless
+  life says what the life comes down to.
 - Each component or regulator whose best move gains a minute has that move suggested. They're in one
   list with the largest gain first, and the panel shows the first six.
 
@@ -220,7 +221,7 @@ calculations are also compared with a plain model on generated phones of up to t
 - The phone is saved in the browser, and can be downloaded or opened as a file. A browser's crash
   can lose the last minute of edits, and of two tabs that are edited at the same moment, the later
   wins. **A download is the safe copy.**
-- The page asks before it replaces a phone or discards one.
+- The page asks before it replaces a phone or discards one that can't be read.
 - A file's unknown fields are ignored with no message, so a misspelled one counts as missing. A
   phone from before pins, input ranges or off currents opens with none.
 - A saved phone that can't be read stays on offer, through edits and reloads, until it's discarded.

@@ -1,5 +1,4 @@
-// The project that's saved in the browser, and its history for Undo. Nothing else can set the
-// store.
+// The project that's saved in the browser, and its history for Undo. Only this file sets the store.
 import storage
 import extra/undo
 import ./example

@@ -88,8 +88,7 @@ fn aim(pointer: Point) {
   rewiring.aim_at(drop_target(workbench.phone, held, pointer))
 }
 
-// The gesture drops a part that was only lifted too. That's aimed at nothing, and `release` ends
-// it.
+// A part that was only lifted is dropped too, on nothing. `release` ends that press.
 fn drop() {
   if @press == :dragging { @press = :idle }
   rewiring.drop()
